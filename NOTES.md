@@ -1,0 +1,29 @@
+# Notes
+
+## Open questions
+- **Who is "the sculptor"?** We took it to be whoever adds a sculpture. So one person can be the sculptor of one piece and a helper on another, and the site's admin has no say in either.
+- **Are a click and a scrape at one turn the same noise?** We count them as two, since they may come from two parts.
+- **How late is too late?** There's no deadline. A run takes reports after it has ended, and marks them as late.
+- **Is a cycle always a whole number of turns?** Gears often make it a fraction, so 7.5 and 10/3 are allowed, and are kept exactly. The counter shows only whole turns.
+
+## Rules that always hold
+Who may see and do what:
+- Only a sculpture's crew, which is its sculptor and its helpers, can see anything of it. Staff and admins look after accounts, and see no more of sculptures than anyone else.
+- Whoever adds a sculpture is its only sculptor, for as long as it exists.
+- Only the sculptor renames or deletes a sculpture, or changes its parts.
+- Only the sculptor sees or changes the crew's code. A helper joins by entering it, and nobody is put on a crew by someone else.
+- A helper may leave, and the sculptor may remove one. Someone who was removed can't come back with the code that they had.
+- Only the sculptor starts or ends a run.
+- Anyone on the crew can report a noise, but only in their own name.
+- Only its reporter or the sculptor can remove a report.
+
+Runs and dials:
+- Runs are numbered in order, and only the newest can be in progress.
+- A run that has ended never changes, and keeps the parts that it ended with.
+- A report stays with the run that it was made for, however late it comes.
+- The same noise reported at the same turn of a run counts once, however many people report it.
+- A noise's place on a dial is the exact remainder of its turn, divided by the part's cycle.
+- A dial shows one run. Noises are never pooled across runs.
+- Parts are ranked by how far the bunching on their dials exceeds an even spread.
+
+## Other rules
