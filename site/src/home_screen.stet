@@ -1,0 +1,43 @@
+// The first screen has the sculptures that someone works on, and ways to get another.
+import icons { Icon }
+import ../../src/sculptures { Summary }
+import ./layout { Field, Shell }
+
+view HomeScreen() at "/" in Shell {
+  live mine = await Server.sculptures.mine()
+
+  <h1>"Your sculptures"</h1>
+  if @mine.is_empty() {
+    <div class="empty">
+      <Icon name={icons.cog}/>
+      <h2>"Nothing on the bench yet"</h2>
+      <p>"Add a sculpture of your own, or join the crew of someone else's."</p>
+    </div>
+  } else {
+    <div class="sculptures">
+      for sculpture in @mine { <SculptureCard sculpture={sculpture}/> }
+    </div>
+  }
+  <div class="columns">
+    <NewSculpture/>
+  </div>
+}
+
+view SculptureCard(sculpture: Summary) {
+  <div class="card stack"><h2>{sculpture.title}</h2></div>
+}
+
+view NewSculpture() {
+  <section>
+    <h2>"Is your own sculpture making a noise?"</h2>
+    <form
+      on.submit={
+        _ = await Server.sculptures.add(form)
+        form.reset()
+      }
+    >
+      <Field label="Title" name="title" required autocomplete="off"/>
+      <button class="primary">"Add sculpture"</button>
+    </form>
+  </section>
+}

@@ -1,0 +1,53 @@
+// These tests break each rule on purpose. The mutations never do, so nothing else would notice if a
+// rule were weakened or removed.
+import server/private_rows { Private }
+import server/saved_state
+import ./roles { Role }
+import ./state { Sculpture }
+
+// Ann is the sculptor of the heron, and Bo and Cy help her.
+fn studio() -> State {
+  var db = State {}
+  add_sculpture(edit db, "heron", "ann")
+  for helper in ["bo", "cy"] { db.crew.insert(("heron", helper), :helper) }
+  db
+}
+
+fn add_sculpture(edit db: State, id: Str, sculptor_id: Str) {
+  db.sculptures.insert(id, Private(id, Sculpture { title: "Untitled" }))
+  db.crew.insert((id, sculptor_id), :sculptor)
+}
+
+// Returns whether the rules let `user_id` make this edit to the studio.
+fn is_allowed(user_id: Str, role: Int = 0, make_edit: fn(edit State)) -> Bool {
+  before = studio()
+  var after = copy before, tx = saved_state.fake_tx(user_id, Moment.epoch(), role)
+  make_edit(edit after)
+  saved_state.run_rules(before, after, edit tx)
+  tx.broken_rule is none
+}
+
+test "only staff can set someone else's name" {
+  expect is_allowed("ann", db => db.names.put("ann", "Ann"))
+  expect not is_allowed("bo", db => db.names.put("ann", "Ann"))
+  expect is_allowed("bo", Role.staff.rank(), db => db.names.put("ann", "Ann"))
+}
+
+test "only its sculptor can change a sculpture" {
+  renamed = Private("heron", Sculpture { title: "Stork" })
+  expect is_allowed("ann", db => db.sculptures.put("heron", renamed))
+
+  other = each("bo", "mal")
+  expect not is_allowed(other, Role.admin.rank(), db => db.sculptures.put("heron", renamed))
+  expect not is_allowed(other, db => db.sculptures.remove("heron"))
+}
+
+test "whoever adds a sculpture stays its only sculptor" {
+  expect is_allowed("bo", db => add_sculpture(edit db, "whale", "bo"))
+  expect not is_allowed("bo", db => add_sculpture(edit db, "whale", "ann"))
+
+  someone = each("ann", "bo")
+  expect not is_allowed(someone, db => db.crew.put(("heron", "bo"), :sculptor))
+  expect not is_allowed(someone, db => db.crew.put(("heron", "ann"), :helper))
+  expect not is_allowed(someone, db => db.crew.remove(("heron", "ann")))
+}
