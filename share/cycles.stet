@@ -1,0 +1,83 @@
+// How many crank turns a part takes to come round, and where a turn falls on its dial. Gears often
+// make a cycle a fraction, and rounding one would smear a bunch round the dial as the turns add up.
+// So all of this is in whole numbers.
+
+// A reading of the turn counter.
+pub type Turn = Int where 0 <= it <= 999_999, "Enter the counter's reading, from 0 to 999999."
+
+const max_cycle = 100_000
+const max_steps_per_turn = 1_000
+
+pub type Steps = Int where 1 <= it <= max_cycle * max_steps_per_turn
+pub type StepsPerTurn = Int where 1 <= it <= max_steps_per_turn
+
+// A cycle of `steps / steps_per_turn` turns. Its dial has `steps` positions, and each turn of the
+// crank moves on by `steps_per_turn` of them. So 7.5 turns is a dial of 15 half turns.
+pub data Cycle { steps: Steps, steps_per_turn: StepsPerTurn = 1 }
+
+// Returns the remainder of `turn` divided by this cycle, in steps.
+pub fn Cycle.position_of(self, turn: Turn) -> Int {
+  claim 0 <= result < @steps
+  claim any laps: Int { turn * @steps_per_turn == laps * @steps + result }
+
+  turn * @steps_per_turn % @steps
+}
+
+// A counter of whole turns can't tell one moment of such a cycle from another.
+pub fn Cycle.is_too_fast(self) -> Bool { @steps <= @steps_per_turn }
+
+// ## Reading and writing
+
+// Reads "12", "7.5", "40/12" or "3 1/3", and gives the cycle in its lowest terms.
+pub fn parse(text: Str) -> Cycle? {
+  (numerator, denominator) = try parse_fraction(text.trim())
+  if numerator <= 0 or denominator <= 0 or numerator > max_cycle * denominator { return none }
+  divisor = greatest_common_divisor(numerator, denominator)
+  Cycle {
+    steps: try Steps.of(numerator / divisor),
+    steps_per_turn: try StepsPerTurn.of(denominator / divisor),
+  }
+}
+
+fn parse_fraction(text: Str) -> (Int, Int)? {
+  (above, some(below)) = text.cut('/') else return parse_decimal(text)
+  denominator = try parse_whole(below.trim())
+  (first, rest) = above.trim().cut(' ')
+  leading = try parse_whole(first)
+  second = rest else return (leading, denominator)
+  (leading * denominator + try parse_whole(second.trim()), denominator)
+}
+
+fn parse_decimal(text: Str) -> (Int, Int)? {
+  (whole, some(decimals)) = text.cut('.') else return (try parse_whole(text), 1)
+  digits = try parse_whole("{whole}{decimals}")
+  (digits, 10.pow(decimals.size))
+}
+
+// Nine digits are enough for any cycle, and keep the products above from overflowing.
+fn parse_whole(text: Str) -> Int? {
+  if text.size <= 9 { text.parse_digits(10) } else { none }
+}
+
+fn greatest_common_divisor(a: Int, b: Int) -> Int {
+  if b == 0 { a } else { greatest_common_divisor(b, a % b) }
+}
+
+// Writes the cycle's length in turns, as `parse` reads it.
+pub fn Cycle.length(self) -> Text { @in_turns(@steps) }
+
+// Writes a number of steps as an exact number of turns, such as "4", "2.5" or "3 1/3".
+pub fn Cycle.in_turns(self, steps: Int) -> Text {
+  (whole, rest) = (steps / @steps_per_turn, steps % @steps_per_turn)
+  if rest == 0 { return "{whole}" }
+  for places in 1..=3 {
+    scaled = rest * 10.pow(places)
+    if scaled % @steps_per_turn == 0 {
+      return "{whole}.{(scaled / @steps_per_turn).zero_pad(places)}"
+    }
+  }
+
+  divisor = greatest_common_divisor(rest, @steps_per_turn)
+  fraction = "{rest / divisor}/{@steps_per_turn / divisor}"
+  if whole == 0 { fraction } else { "{whole} {fraction}" }
+}
