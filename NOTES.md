@@ -27,3 +27,5 @@ Runs and dials:
 - Parts are ranked by how far the bunching on their dials exceeds an even spread.
 
 ## Other rules
+- A sculpture has up to 50 parts, and no two have the same name, whatever their case.
+- A cycle is at most 100,000 turns, and no finer than a thousandth of a turn. A finer one is refused, and never rounded.

@@ -6,6 +6,13 @@
 :root { --font-heading: "Iowan Old Style", "Palatino Linotype", Palatino, Charter, Georgia, serif }
 
 .account { color: inherit; text-decoration: none }
+.back { display: inline-flex; align-items: center; margin-block-end: 0.25rem; color: var(--muted-foreground); text-decoration: none }
+.back:hover { color: var(--primary-text) }
+
+/* Labeled fields side by side, and then their button, which stays put when a field shows an error. */
+.fields { display: flex; flex-wrap: wrap; align-items: start; gap: 0.75rem }
+.fields > div { flex: 1 1 9rem }
+.fields > button { margin-block-start: 1.65rem }
 
 .sign-in { width: 100%; max-width: 24rem; margin-inline: auto }
 .signed-out { visibility: hidden }

@@ -22,6 +22,19 @@ pub fn viewer_for(db: State, user: User, sculpture_id: Str) -> Viewer {
   Viewer { reader: private_rows.read_as(sculpture_id), id: user.id, role }
 }
 
+// What only a sculptor may do.
+pub table SculptorsJob | words: Str {
+  change_parts         | "change the parts"
+}
+
+pub fn sculptor_for(db: State, user: User, sculpture_id: Str, job: SculptorsJob) -> Viewer {
+  claim succeeds == (db.crew.row((sculpture_id, user.id)) == :sculptor)
+
+  viewer = viewer_for(db, user, sculpture_id)
+  if not viewer.is_sculptor() { fail calls.forbidden("Only the sculptor can {job.words}.") }
+  viewer
+}
+
 // Gives a Viewer for each sculpture that the user works on, with the newest first.
 pub fn viewers_for(db: State, user: User) -> List<Viewer> {
   keys = db.crew.all_with_key(it => it.person, user.id).reversed().keys()
@@ -29,6 +42,8 @@ pub fn viewers_for(db: State, user: User) -> List<Viewer> {
 }
 
 pub fn Viewer.sculpture_id(self) -> Str { @reader.owner }
+
+pub fn Viewer.is_sculptor(self) -> Bool { @role == :sculptor }
 
 fn Viewer.open<T: Copy + Owned>(self, stored: Private<T>) -> T {
   stored.read(@reader) else panic("a row is saved under its own sculpture's id")

@@ -4,6 +4,7 @@ import server/members
 import server/private_rows { Private }
 import server/saved_state
 import server/store
+import ../share/cycles { Cycle }
 import ./roles { Role }
 import ./rules
 
@@ -14,7 +15,12 @@ pub type UserName = Text
 pub type Title = Text
   where not it.is_blank() and it.char_count() <= 80, "Enter a title of up to 80 characters."
 
-pub data Sculpture { title: Title }
+pub type PartName = Text
+  where not it.is_blank() and it.char_count() <= 60, "Name the part in up to 60 characters."
+
+pub data Part { id: Text, name: PartName, cycle: Cycle }
+
+pub data Sculpture { title: Title, parts: List<Part> = [] }
 
 // What someone is on one sculpture's crew. It has nothing to do with their account's Role.
 pub type CrewRole = sculptor | helper
@@ -36,6 +42,10 @@ pub type State {
 }
 
 pub State is store.Tables
+
+pub fn State.put_sculpture(edit self, id: Str, take sculpture: Sculpture) {
+  @sculptures.put(id, Private(id, sculpture))
+}
 
 pub const database = saved_state.Database<State>.new()
 

@@ -1,5 +1,6 @@
 // The first screen has the sculptures that someone works on, and ways to get another.
 import icons { Icon }
+import router
 import ../../src/sculptures { Summary }
 import ./layout { Field, Shell }
 
@@ -24,7 +25,7 @@ view HomeScreen() at "/" in Shell {
 }
 
 view SculptureCard(sculpture: Summary) {
-  <div class="card stack"><h2>{sculpture.title}</h2></div>
+  <a class="card stack" href="/sculptures/{sculpture.id}"><h2>{sculpture.title}</h2></a>
 }
 
 view NewSculpture() {
@@ -32,8 +33,8 @@ view NewSculpture() {
     <h2>"Is your own sculpture making a noise?"</h2>
     <form
       on.submit={
-        _ = await Server.sculptures.add(form)
-        form.reset()
+        id = await Server.sculptures.add(form)
+        router.push("/sculptures/{id}")
       }
     >
       <Field label="Title" name="title" required autocomplete="off"/>

@@ -1,6 +1,9 @@
 // What the screens share.
 import avatar { Avatar }
 import icons { Icon }
+import widgets/dialog
+import widgets/toasts
+import widgets/tooltips
 import ../../src/account
 import ./sign_in { SignInAgain }
 
@@ -36,6 +39,9 @@ pub view Shell(children: view()) in Layout {
     </header>
     <main class="flow">children()</main>
   </div>
+  <dialog.ConfirmDialog/>
+  <toasts.ToastList/>
+  <tooltips.Tooltips/>
 }
 
 // Goes around a form that a visitor can use.
@@ -44,3 +50,12 @@ pub view Narrow(children: view()) in Layout { <main class="flow narrow">children
 // An input and its label. If what's typed is refused, Stet puts the reason after the label, inside
 // the div.
 pub view Field(label: Str, ...input) {<div><label>{label} <input .../></label></div>}
+
+pub view BackLink(children: view(), ...a) {
+  <a class="back" ...><Icon name={icons.chevron_left}/>children()</a>
+}
+
+// A button that shows only an icon. `label` is its tooltip, and what a screen reader says.
+pub view IconButton(label: Str, children: view(), ...button) {
+  <button class="ghost icon small" aria-label={label} data-tip={label} ...>children()</button>
+}

@@ -1,0 +1,91 @@
+// A sculpture's moving parts, and how many crank turns each takes to come round.
+import calls { Edit, Seen }
+import fields
+import unicode
+import server/backend { Tx, User }
+import ../share/cycles
+import ./access
+import ./state { Part, Sculpture, State }
+
+// Each part's dial is worked out afresh whenever a run is shown.
+const max_parts = 50
+
+pub type PartName = state.PartName
+
+pub type CycleText = Text
+  where cycles.parse(it) is not none, "Enter a number of turns, such as 12, 7.5 or 40/12."
+
+pub data PartDetails { name: PartName, cycle: CycleText }
+
+pub data ListedPart { key id: Text, details: PartDetails }
+
+pub ListedPart is fields.Fields
+
+fn listed(part: Part) -> ListedPart {
+  cycle = CycleText.of(part.cycle.length()) else panic("a cycle reads back as it's written")
+  ListedPart { id: part.id, details: PartDetails { name: part.name, cycle } }
+}
+
+export query list(user: User, db: State, sculpture_id: Text) -> List<ListedPart> {
+  access.sculpture(db, access.viewer_for(db, user, sculpture_id)).parts.map(listed)
+}
+
+export mutation add(
+  user: User,
+  edit db: State,
+  edit tx: Tx,
+  sculpture_id: Text,
+  details: PartDetails,
+) {
+  var sculpture = sculpture_to_change(db, user, sculpture_id)
+  if sculpture.parts.size >= max_parts {
+    fail calls.invalid("A sculpture can have up to {max_parts} parts.")
+  }
+
+  part = checked_part(sculpture, tx.new_id(), details)
+  sculpture.parts.push(part)
+  db.put_sculpture(sculpture_id, sculpture)
+}
+
+export mutation update(
+  user: User,
+  edit db: State,
+  sculpture_id: Text,
+  part_id: Text,
+  change: Edit<PartDetails>,
+) -> PartDetails {
+  var sculpture = sculpture_to_change(db, user, sculpture_id)
+  at = find_part(sculpture, part_id)
+  part = checked_part(sculpture, part_id, change.over(listed(sculpture.parts[at]).details))
+  sculpture.parts[at] = part
+  db.put_sculpture(sculpture_id, sculpture)
+  listed(part).details
+}
+
+export mutation remove(user: User, edit db: State, sculpture_id: Text, seen: Seen<ListedPart>) {
+  var sculpture = sculpture_to_change(db, user, sculpture_id)
+  at = find_part(sculpture, seen.value.id)
+  seen.check_unchanged(listed(sculpture.parts[at]))
+  _ = sculpture.parts.remove(at)
+  db.put_sculpture(sculpture_id, sculpture)
+}
+
+fn sculpture_to_change(db: State, user: User, sculpture_id: Str) -> Sculpture {
+  access.sculpture(db, access.sculptor_for(db, user, sculpture_id, :change_parts))
+}
+
+fn find_part(sculpture: Sculpture, id: Str) -> Int {
+  sculpture.parts.find_where(part => part.id == id)
+    else fail calls.not_found("That part has been removed.")
+}
+
+// A culprit is known by its name, so no other part may have the same one.
+fn checked_part(sculpture: Sculpture, id: Str, details: PartDetails) -> Part {
+  name_key = unicode.name_key(details.name)
+  if sculpture.parts.any(other => other.id != id and unicode.name_key(other.name) == name_key) {
+    fail calls.invalid("Another part has that name.", field: "name")
+  }
+
+  cycle = cycles.parse(details.cycle) else panic("a CycleText is a cycle")
+  Part { id, name: details.name, cycle }
+}

@@ -1,0 +1,90 @@
+import test_tabs { BrowserTab, css }
+import server/scenarios { TestClient }
+import ./account { joined }
+import ./main { play }
+import ./sculptures
+
+with scenarios
+
+// Adds a sculpture whose parts take 5, 6 and 12 turns, and returns its id.
+pub fn add_heron(sculptor: TestClient) -> Text {
+  id = sculptor.send(Server.sculptures.add("Heron"))
+  add_part(sculptor, id, "Beak", "5")
+  add_part(sculptor, id, "Neck", "6")
+  add_part(sculptor, id, "Wing", "12")
+  id
+}
+
+pub fn add_part(sculptor: TestClient, id: Str, name: PartName, cycle: CycleText) {
+  sculptor.send(Server.parts.add(id, PartDetails { name, cycle }))
+}
+
+pub fn set_cycle(sculptor: TestClient, id: Str, part: ListedPart, cycle: CycleText) {
+  change = Edit.of(part.details, PartDetails { ..part.details, cycle })
+  _ = sculptor.send(Server.parts.update(id, part.id, change))
+}
+
+fn add_by_form(tab: BrowserTab, name: Str, cycle: Str) {
+  tab.type("New part", name)
+  tab.type("Crank turns per cycle", cycle)
+  tab.click("Add part")
+}
+
+fn cells(tab: BrowserTab) -> List<Text> {
+  tab.texts(css("#parts td")).filter(text => not text.is_empty())
+}
+
+test "a sculptor adds, edits and removes parts" with test_tabs {
+  play(() => {
+    tab = joined("ann").open_tab("/")
+    tab.type("Title", "Heron")
+    tab.click("Add sculpture")
+    add_by_form(tab, "Wing", "12")
+    add_by_form(tab, "Eye", "40/12")
+    expect cells(tab) == ["Wing", "12", "Eye", "3 1/3"]
+
+    tab.click("Edit Eye")
+    tab.type("Its turns per cycle", "15/2")
+    tab.click("Save")
+    tab.click("Remove Wing")
+    tab.click("Remove")
+    expect cells(tab) == ["Eye", "7.5"]
+  })
+}
+
+test "a mistake in a part is explained, and what was typed stays" with test_tabs {
+  play(() => {
+    ann = joined("ann")
+    tab = ann.open_tab("/sculptures/{add_heron(ann)}")
+    add_by_form(tab, "Tail", "0")
+    expect tab.is_visible("Enter a number of turns, such as 12, 7.5 or 40/12.")
+    add_by_form(tab, "wing ", "9")
+    expect tab.is_visible("Another part has that name.") and tab.value("New part") == "wing "
+    expect cells(tab) == ["Beak", "5", "Neck", "6", "Wing", "12"]
+  })
+}
+
+test "a part isn't edited or removed from a screen that's out of date" {
+  play(() => {
+    ann = joined("ann")
+    id = add_heron(ann)
+    beak = copy ann.send(Server.parts.list(id))[0]
+    set_cycle(ann, id, beak, "7")
+    expect set_cycle(ann, id, beak, "8") fails calls.CallError { code: "changed_elsewhere", .. }
+    expect ann.send(Server.parts.remove(id, Seen.of(beak))) fails e
+      and e.code == "changed_elsewhere"
+  })
+}
+
+test "a sculpture has up to 50 parts" {
+  play(() => {
+    ann = joined("ann")
+    id = add_heron(ann)
+    for n in 4..=50 {
+      add_part(ann, id, PartName.of("Feather {n}") else never, "9")
+    }
+
+    one_more = Server.parts.add(id, PartDetails { name: "Tail", cycle: "9" })
+    expect ann.send(one_more) fails e and e.message == "A sculpture can have up to 50 parts."
+  })
+}
