@@ -29,3 +29,4 @@ Runs and dials:
 ## Other rules
 - A sculpture has up to 50 parts, and no two have the same name, whatever their case.
 - A cycle is at most 100,000 turns, and no finer than a thousandth of a turn. A finer one is refused, and never rounded.
+- A helper's reports stay when they leave or are removed. Leaving doesn't change the code, and a code doesn't expire.

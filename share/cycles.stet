@@ -60,7 +60,9 @@ fn parse_whole(text: Str) -> Int? {
 }
 
 fn greatest_common_divisor(a: Int, b: Int) -> Int {
-  if b == 0 { a } else { greatest_common_divisor(b, a % b) }
+  var divisor = a, rest = b
+  while rest != 0 { (divisor, rest) = (rest, divisor % rest) }
+  divisor
 }
 
 // Writes the cycle's length in turns, as `parse` reads it.

@@ -3,6 +3,7 @@
 import calls
 import server/backend { User }
 import server/private_rows { Private, Reader }
+import ./crew_codes
 import ./state { CrewRole, Sculpture, State }
 
 // Someone on one sculpture's crew. Only this module can make one, so no export can skip the test.
@@ -25,6 +26,7 @@ pub fn viewer_for(db: State, user: User, sculpture_id: Str) -> Viewer {
 // What only a sculptor may do.
 pub table SculptorsJob | words: Str {
   change_parts         | "change the parts"
+  manage_crew          | "remove a helper or change the code"
 }
 
 pub fn sculptor_for(db: State, user: User, sculpture_id: Str, job: SculptorsJob) -> Viewer {
@@ -32,6 +34,16 @@ pub fn sculptor_for(db: State, user: User, sculpture_id: Str, job: SculptorsJob)
 
   viewer = viewer_for(db, user, sculpture_id)
   if not viewer.is_sculptor() { fail calls.forbidden("Only the sculptor can {job.words}.") }
+  viewer
+}
+
+// Leaving is the one thing that only a helper may do.
+pub fn helper_for(db: State, user: User, sculpture_id: Str) -> Viewer {
+  viewer = viewer_for(db, user, sculpture_id)
+  if viewer.is_sculptor() {
+    fail calls.forbidden("A sculptor can't leave their own sculpture.")
+  }
+
   viewer
 }
 
@@ -51,4 +63,22 @@ fn Viewer.open<T: Copy + Owned>(self, stored: Private<T>) -> T {
 
 pub fn sculpture(db: State, viewer: Viewer) -> Sculpture {
   viewer.open(db.sculptures.get(viewer.sculpture_id()) else panic("a crew has a sculpture"))
+}
+
+// Gives each person's id and role.
+pub fn crew(db: State, viewer: Viewer) -> List<(Text, CrewRole)> {
+  db.crew.all().under(viewer.sculpture_id()).map(row => (row.key().1, row.value()))
+}
+
+pub fn crew_code(db: State, viewer: Viewer) -> Text? {
+  claim if viewer.role == :helper { result is none }
+
+  if not viewer.is_sculptor() { return none }
+  viewer.open(try db.codes.get(viewer.sculpture_id()))
+}
+
+// Whoever knows a crew's code may learn its sculpture's id, and join.
+pub fn sculpture_with_code(db: State, code: Str) -> Text? {
+  (id, _) = try db.codes.find(it => it.fingerprint, crew_codes.fingerprint(code))
+  id
 }

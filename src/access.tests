@@ -1,9 +1,12 @@
 import server/access_test { Customer }
-import server/scenarios { anonymous }
+import server/scenarios { TestClient, anonymous }
 import server/two_worlds
 import ./account { joined, signed_in }
+import ./crew { code_of, member_id, new_helper }
 import ./main { play }
+import ./parts { PartName, add_part, set_cycle }
 import ./people { invited }
+import ./sculptures { Title }
 
 // This fails if a user can see or change what's another's, or use what's only for staff. It finds
 // each export by itself. If the app is meant to share something, list that here.
@@ -12,10 +15,23 @@ test "each route keeps users apart" with scenarios {
   access_test.run(play, set_up_users, [
     :shared("/_calls/account/join"),
     :shared("/_calls/reset/*"),
+    // The next test covers these. Staff are kept out of it, since they may disable its sculptor.
+    :untested("/_calls/crew/*"),
+    :untested("/_calls/parts/*"),
   ])
 }
 
-// The test above lets a `:shared` route send anything. This one plays a scene twice, changing only
+test "each route keeps crews apart, and keeps a helper from the sculptor's jobs" with scenarios {
+  set_time_limit(5m)
+  access_test.run(play, set_up_crew, [
+    :shared_input("POST /_calls/crew/join", "code"),  // A code works for whoever has it.
+    :untested("/_calls/account/*"),
+    :untested("/_calls/people/*"),
+    :untested("/_calls/reset/*"),
+  ])
+}
+
+// The tests above let a `:shared` route send anything. This one plays a scene twice, changing only
 // a secret, and fails if any route then sends an outsider something different. Copy it for each
 // thing that your app hides, such as a private title or a bid.
 test "only staff can tell what a member's email address is" with scenarios {
@@ -44,11 +60,38 @@ fn set_up_users(name: Str) -> Customer {
   expect signed_out.post("/_calls/sign_out", "").status() == 204
   ((clerk, _), (leaver, leaver_id)) =
     (invited("clerk-{name}", :staff), invited("left-{name}", :staff))
+  _ = leaver.send(Server.crew.join(code_of(user, set_up_sculpture(name, user))))
   Customer {
     people: [user],
-    staff: [copy admin, copy clerk],  // They may see every user's data.
+    staff: [copy admin, copy clerk],  // They may see every user's account.
     staff_only: ["/_calls/people/*"],
     refused: [(signed_out, "/_calls/account/my_name"), (clerk, only_for_admins)],
     leavers: [(leaver, admin.new_call(Server.people.set_disabled(leaver_id, true)))],
   }
+}
+
+const only_for_sculptors = """
+  /_calls/parts/* /_calls/crew/*
+  except /_calls/parts/list /_calls/crew/list /_calls/crew/join /_calls/crew/leave
+  """
+
+fn set_up_crew(name: Str) -> Customer {
+  sculptor = joined(name)
+  id = set_up_sculpture(name, sculptor)
+  (helper, leaver) =
+    (new_helper("helper-{name}", sculptor, id), new_helper("left-{name}", sculptor, id))
+  removal = sculptor.new_call(Server.crew.remove(id, member_id(sculptor, id, "left-{name}")))
+  Customer {
+    people: [sculptor, copy helper],
+    refused: [(helper, only_for_sculptors)],
+    leavers: [(leaver, removal)],
+  }
+}
+
+// The test knows a leak by the name that's in these texts.
+fn set_up_sculpture(name: Str, sculptor: TestClient) -> Text {
+  id = sculptor.send(Server.sculptures.add(Title.of("Heron by {name}") else never))
+  add_part(sculptor, id, PartName.of("Wing by {name}") else never, "12")
+  set_cycle(sculptor, id, sculptor.send(Server.parts.list(id))[0], "9")
+  id
 }

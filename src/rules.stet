@@ -8,9 +8,10 @@ pub fn sets_own_name(before: State, after: State, user_id: Str) -> Bool {
 }
 
 pub fn sculptor_changes_sculpture(before: State, after: State, user_id: Str) -> Bool {
-  after.sculptures.all_changes(before.sculptures, (id, old_row, _) => {
-    if old_row is none { is_sculptor(after, id, user_id) } else { is_sculptor(before, id, user_id) }
-  })
+  after.sculptures.all_changes(
+    before.sculptures,
+    (id, _, _) => is_sculptor(before, after, id, user_id),
+  )
 }
 
 pub fn maker_stays_sculptor(before: State, after: State, user_id: Str) -> Bool {
@@ -20,6 +21,26 @@ pub fn maker_stays_sculptor(before: State, after: State, user_id: Str) -> Bool {
   })
 }
 
-fn is_sculptor(db: State, sculpture_id: Str, person_id: Str) -> Bool {
-  db.crew.get((sculpture_id, person_id)) == :sculptor
+pub fn helpers_come_and_go(before: State, after: State, user_id: Str) -> Bool {
+  after.crew.all_changes(before.crew, ((id, person_id), _, new_role) => {
+    person_id == user_id or (new_role is none and is_sculptor(before, after, id, user_id))
+  })
+}
+
+pub fn sculptor_changes_code(before: State, after: State, user_id: Str) -> Bool {
+  after.codes.all_changes(before.codes, (id, _, _) => is_sculptor(before, after, id, user_id))
+}
+
+pub fn removal_changes_code(before: State, after: State, user_id: Str) -> Bool {
+  after.crew.all_changes(before.crew, ((id, person_id), _, new_role) => {
+    is_removal = new_role is none and person_id != user_id
+    not is_removal or not after.codes.has(id) or after.codes.get(id) != before.codes.get(id)
+  })
+}
+
+// A sculpture that this change adds has no sculptor until it's over.
+fn is_sculptor(before: State, after: State, sculpture_id: Str, user_id: Str) -> Bool {
+  before.crew.get((sculpture_id, user_id)) == :sculptor
+    or (not before.sculptures.has(sculpture_id)
+      and after.crew.get((sculpture_id, user_id)) == :sculptor)
 }

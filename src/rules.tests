@@ -16,6 +16,7 @@ fn studio() -> State {
 fn add_sculpture(edit db: State, id: Str, sculptor_id: Str) {
   db.sculptures.insert(id, Private(id, Sculpture { title: "Untitled" }))
   db.crew.insert((id, sculptor_id), :sculptor)
+  db.codes.insert(id, Private(id, "CODE-{id}"))
 }
 
 // Returns whether the rules let `user_id` make this edit to the studio.
@@ -50,4 +51,29 @@ test "whoever adds a sculpture stays its only sculptor" {
   expect not is_allowed(someone, db => db.crew.put(("heron", "bo"), :sculptor))
   expect not is_allowed(someone, db => db.crew.put(("heron", "ann"), :helper))
   expect not is_allowed(someone, db => db.crew.remove(("heron", "ann")))
+}
+
+fn remove_helper(edit db: State, helper_id: Str) {
+  db.crew.remove(("heron", helper_id))
+  db.codes.put("heron", Private("heron", "NEW"))
+}
+
+test "helpers join by themselves, and only they or the sculptor can take them off a crew" {
+  expect is_allowed("di", db => db.crew.put(("heron", "di"), :helper))
+  expect not is_allowed("ann", db => db.crew.put(("heron", "di"), :helper))
+  expect is_allowed("bo", db => db.crew.remove(("heron", "bo")))
+  expect is_allowed("ann", db => remove_helper(edit db, "bo"))
+
+  var after = studio()
+  after.crew.remove(("heron", "bo"))
+  expect not helpers_come_and_go(studio(), after, "cy")
+}
+
+test "only the sculptor can change the crew's code" {
+  expect is_allowed("ann", db => db.codes.put("heron", Private("heron", "NEW")))
+  expect not is_allowed("bo", db => db.codes.put("heron", Private("heron", "NEW")))
+}
+
+test "the code changes when someone is removed" {
+  expect not is_allowed("ann", db => db.crew.remove(("heron", "bo")))
 }

@@ -1,5 +1,6 @@
 // The sculptures that someone works on.
 import server/backend { Tx, User }
+import server/private_rows { Private }
 import ./access
 import ./state { Sculpture, State }
 
@@ -24,7 +25,8 @@ fn summary(db: State, viewer: access.Viewer) -> Summary {
 // Makes the user the sculptor of a new sculpture, and returns its id.
 export mutation add(user: User, edit db: State, edit tx: Tx, title: Title) -> Text {
   id = tx.new_id()
-  db.put_sculpture(id, Sculpture { title })
+  db.sculptures.insert(id, Private(id, Sculpture { title }))
   db.crew.insert((id, user.id), :sculptor)
+  db.renew_code(edit tx, id)
   id
 }

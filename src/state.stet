@@ -5,6 +5,7 @@ import server/private_rows { Private }
 import server/saved_state
 import server/store
 import ../share/cycles { Cycle }
+import ./crew_codes
 import ./roles { Role }
 import ./rules
 
@@ -31,6 +32,14 @@ pub CrewIndexes is store.Indexes<(Text, Text), CrewRole> {
   fn add_keys(edit self, key: (Text, Text), _role: CrewRole) { @person.add(key.1) }
 }
 
+pub data CodeIndexes { fingerprint: store.Index<Text> }
+
+pub CodeIndexes is store.Indexes<Text, Private<Text>> {
+  fn add_keys(edit self, _sculpture_id: Text, code: Private<Text>) {
+    @fingerprint.add_unique(crew_codes.fingerprint(code.read_for_index(@fingerprint)))
+  }
+}
+
 // A private row's owner is its sculpture's id.
 pub type State {
   // By user id. Show these to others, and not email addresses.
@@ -39,12 +48,19 @@ pub type State {
 
   // By sculpture id and user id.
   pub crew: store.Table<(Text, Text), CrewRole, store.InMemory, CrewIndexes> = store.Table(),
+
+  // Each crew's code, by sculpture id.
+  pub codes: store.Table<Text, Private<Text>, store.InMemory, CodeIndexes> = store.Table(),
 }
 
 pub State is store.Tables
 
 pub fn State.put_sculpture(edit self, id: Str, take sculpture: Sculpture) {
   @sculptures.put(id, Private(id, sculpture))
+}
+
+pub fn State.renew_code(edit self, edit tx: saved_state.Tx, sculpture_id: Str) {
+  @codes.put(sculpture_id, Private(sculpture_id, crew_codes.from_seed(tx.new_id())))
 }
 
 pub const database = saved_state.Database<State>.new()
@@ -69,7 +85,7 @@ pub State is saved_state.Stored {
   // nothing is saved. `stet prove` shows that no mutation breaks one that has a `proved require`.
   fn rules(before: State, after: State, edit tx: saved_state.Tx) {
     // A new table won't compile until it's listed here. Give it a rule in rules.stet.
-    State { names: _, sculptures: _, crew: _ } = after
+    State { names: _, sculptures: _, crew: _, codes: _ } = after
 
     tx.guard_rule(
       "only staff can set someone else's name",
@@ -87,5 +103,22 @@ pub State is saved_state.Stored {
       rules.maker_stays_sculptor(before, after, tx.user_id),
     )
     proved require kept_sculptors
+
+    kept_helpers = tx.keeps_rule(
+      "helpers join by themselves, and only they or the sculptor can take them off a crew",
+      rules.helpers_come_and_go(before, after, tx.user_id),
+    )
+    proved require kept_helpers
+
+    kept_codes = tx.keeps_rule(
+      "only the sculptor can change the crew's code",
+      rules.sculptor_changes_code(before, after, tx.user_id),
+    )
+    proved require kept_codes
+
+    tx.guard_rule(
+      "the code changes when someone is removed",
+      rules.removal_changes_code(before, after, tx.user_id),
+    )
   }
 }

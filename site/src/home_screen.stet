@@ -2,6 +2,7 @@
 import icons { Icon }
 import router
 import ../../src/sculptures { Summary }
+import ./join_screen { JoinForm }
 import ./layout { Field, Shell }
 
 view HomeScreen() at "/" in Shell {
@@ -21,6 +22,10 @@ view HomeScreen() at "/" in Shell {
   }
   <div class="columns">
     <NewSculpture/>
+    <section>
+      <h2>"Helping with someone else's?"</h2>
+      <JoinForm/>
+    </section>
   </div>
 }
 
@@ -37,8 +42,10 @@ view NewSculpture() {
         router.push("/sculptures/{id}")
       }
     >
-      <Field label="Title" name="title" required autocomplete="off"/>
-      <button class="primary">"Add sculpture"</button>
+      <div class="fields">
+        <Field label="Title" name="title" required autocomplete="off"/>
+        <button class="primary">"Add sculpture"</button>
+      </div>
     </form>
   </section>
 }
