@@ -9,6 +9,11 @@
 .back { display: inline-flex; align-items: center; margin-block-end: 0.25rem; color: var(--muted-foreground); text-decoration: none }
 .back:hover { color: var(--primary-text) }
 
+/* A grid of cards that are links. */
+.cards { display: grid; gap: 1rem; grid-template-columns: repeat(auto-fill, minmax(min(17rem, 100%), 1fr)) }
+.cards > a { --gap: 0.5rem; color: inherit; text-decoration: none; overflow-wrap: anywhere }
+.cards > a:hover { border-color: var(--primary) }
+
 /* Labeled fields side by side, and then their button, which stays put when a field shows an error. */
 .fields { display: flex; flex-wrap: wrap; align-items: start; gap: 0.75rem }
 .fields > div { flex: 1 1 9rem }

@@ -4,7 +4,7 @@ import calls
 import server/backend { User }
 import server/private_rows { Private, Reader }
 import ./crew_codes
-import ./state { CrewRole, Sculpture, State }
+import ./state { CrewRole, Ending, Run, Sculpture, State }
 
 // Someone on one sculpture's crew. Only this module can make one, so no export can skip the test.
 pub check Viewer { reader: Reader, pub readonly id: Text, pub readonly role: CrewRole }
@@ -27,6 +27,8 @@ pub fn viewer_for(db: State, user: User, sculpture_id: Str) -> Viewer {
 pub table SculptorsJob | words: Str {
   change_parts         | "change the parts"
   manage_crew          | "remove a helper or change the code"
+  start_run            | "start a run"
+  end_run              | "end a run"
 }
 
 pub fn sculptor_for(db: State, user: User, sculpture_id: Str, job: SculptorsJob) -> Viewer {
@@ -81,4 +83,22 @@ pub fn crew_code(db: State, viewer: Viewer) -> Text? {
 pub fn sculpture_with_code(db: State, code: Str) -> Text? {
   (id, _) = try db.codes.find(it => it.fingerprint, crew_codes.fingerprint(code))
   id
+}
+
+// Runs are numbered from 1, so this is also the newest one's number.
+pub fn run_count(db: State, viewer: Viewer) -> Int { db.runs.count_under(viewer.sculpture_id()) }
+
+// Fails unless the viewer's sculpture has such a run.
+pub fn run_key(db: State, viewer: Viewer, number: Int) -> (Text, Int) {
+  key: (Text, Int) = (viewer.sculpture_id(), number)
+  if not db.runs.has(key) { fail calls.not_found("That run hasn't been started.") }
+  key
+}
+
+pub fn run(db: State, viewer: Viewer, number: Int) -> Run {
+  viewer.open(db.runs.get(run_key(db, viewer, number)) else never)
+}
+
+pub fn ending(db: State, viewer: Viewer, number: Int) -> Ending? {
+  viewer.open(try db.endings.get(run_key(db, viewer, number)))
 }

@@ -6,6 +6,7 @@ import ./crew { code_of, member_id, new_helper }
 import ./main { play }
 import ./parts { PartName, add_part, set_cycle }
 import ./people { invited }
+import ./runs { RunNote }
 import ./sculptures { Title }
 
 // This fails if a user can see or change what's another's, or use what's only for staff. It finds
@@ -18,6 +19,7 @@ test "each route keeps users apart" with scenarios {
     // The next test covers these. Staff are kept out of it, since they may disable its sculptor.
     :untested("/_calls/crew/*"),
     :untested("/_calls/parts/*"),
+    :untested("/_calls/runs/*"),
   ])
 }
 
@@ -71,8 +73,9 @@ fn set_up_users(name: Str) -> Customer {
 }
 
 const only_for_sculptors = """
-  /_calls/parts/* /_calls/crew/*
+  /_calls/parts/* /_calls/crew/* /_calls/runs/*
   except /_calls/parts/list /_calls/crew/list /_calls/crew/join /_calls/crew/leave
+  /_calls/runs/list /_calls/runs/one
   """
 
 fn set_up_crew(name: Str) -> Customer {
@@ -93,5 +96,9 @@ fn set_up_sculpture(name: Str, sculptor: TestClient) -> Text {
   id = sculptor.send(Server.sculptures.add(Title.of("Heron by {name}") else never))
   add_part(sculptor, id, PartName.of("Wing by {name}") else never, "12")
   set_cycle(sculptor, id, sculptor.send(Server.parts.list(id))[0], "9")
+  for number in 1..=2 {
+    sculptor.send(Server.runs.start(id, number, RunNote.of("Oiled by {name}") else never))
+  }
+
   id
 }

@@ -38,6 +38,37 @@ pub fn removal_changes_code(before: State, after: State, user_id: Str) -> Bool {
   })
 }
 
+pub fn sculptor_changes_runs(before: State, after: State, user_id: Str) -> Bool {
+  after.runs.all_changes(before.runs, ((id, _), _, _) => is_sculptor(before, after, id, user_id))
+    and after.endings.all_changes(
+      before.endings,
+      ((id, _), _, _) => is_sculptor(before, after, id, user_id),
+    )
+}
+
+pub fn runs_follow_in_order(before: State, after: State) -> Bool {
+  starts_in_order = after.runs.all_changes(before.runs, ((id, number), _, run) => {
+    run is none or number == 1 or (number > 1 and after.endings.has((id, number - 1)))
+  })
+
+  ends_after_start = after.endings.all_changes(
+    before.endings,
+    (key, _, ending) => ending is none or after.runs.has(key),
+  )
+  starts_in_order and ends_after_start
+}
+
+pub fn runs_never_change(before: State, after: State) -> Bool {
+  after.runs.all_changes(
+    before.runs,
+    ((id, _), old_run, _) => old_run is none or not after.sculptures.has(id),
+  )
+    and after.endings.all_changes(
+      before.endings,
+      ((id, _), old_ending, _) => old_ending is none or not after.sculptures.has(id),
+    )
+}
+
 // A sculpture that this change adds has no sculptor until it's over.
 fn is_sculptor(before: State, after: State, sculpture_id: Str, user_id: Str) -> Bool {
   before.crew.get((sculpture_id, user_id)) == :sculptor

@@ -3,14 +3,25 @@
 import server/private_rows { Private }
 import server/saved_state
 import ./roles { Role }
-import ./state { Sculpture }
+import ./state { Ending, Run, Sculpture }
 
-// Ann is the sculptor of the heron, and Bo and Cy help her.
+// Ann is the sculptor of the heron, and Bo and Cy help her. Run 1 has ended, and run 2 hasn't.
 fn studio() -> State {
   var db = State {}
   add_sculpture(edit db, "heron", "ann")
   for helper in ["bo", "cy"] { db.crew.insert(("heron", helper), :helper) }
+  start_run(edit db, 1)
+  end_run(edit db, 1)
+  start_run(edit db, 2)
   db
+}
+
+fn start_run(edit db: State, number: Int, at: Moment = Moment.epoch()) {
+  db.runs.put(("heron", number), Private("heron", Run { note: "", started_at: at }))
+}
+
+fn end_run(edit db: State, number: Int, at: Moment = Moment.epoch()) {
+  db.endings.put(("heron", number), Private("heron", Ending { at, parts: [] }))
 }
 
 fn add_sculpture(edit db: State, id: Str, sculptor_id: Str) {
@@ -76,4 +87,35 @@ test "only the sculptor can change the crew's code" {
 
 test "the code changes when someone is removed" {
   expect not is_allowed("ann", db => db.crew.remove(("heron", "bo")))
+}
+
+test "only the sculptor can start or end a run" {
+  expect is_allowed("ann", db => end_run(edit db, 2))
+  expect not is_allowed(each("bo", "mal"), Role.admin.rank(), db => end_run(edit db, 2))
+
+  var after = studio()
+  start_run(edit after, 3)
+  expect sculptor_changes_runs(studio(), after, "ann")
+  expect not sculptor_changes_runs(studio(), after, "bo")
+}
+
+test "a run only starts once the one before it has ended" {
+  expect not is_allowed("ann", db => start_run(edit db, 3))
+  expect not is_allowed("ann", db => end_run(edit db, 3))
+
+  number = each(0, 3, 4)
+  may_start = is_allowed("ann", db => {
+    end_run(edit db, 2)
+    start_run(edit db, number)
+  })
+
+  expect may_start == (number == 3)
+}
+
+test "a run and its ending never change, and only go with their sculpture" {
+  later = Moment.epoch() + 1h
+  expect not is_allowed("ann", db => start_run(edit db, 1, later))
+  expect not is_allowed("ann", db => end_run(edit db, 1, later))
+  expect not is_allowed("ann", db => db.runs.remove(("heron", 2)))
+  expect not is_allowed("ann", db => db.endings.remove(("heron", 1)))
 }

@@ -7,7 +7,14 @@ import ./state { Sculpture, State }
 pub type Title = state.Title
 pub type CrewRole = state.CrewRole
 
-pub data Summary { key id: Text, title: Title, my_role: CrewRole }
+pub data Summary {
+  key id: Text,
+  title: Title,
+  my_role: CrewRole,
+  part_count: Int,
+  run_count: Int,
+  run_in_progress: Int?,
+}
 
 export query mine(user: User, db: State) -> List<Summary> {
   access.viewers_for(db, user).map(viewer => summary(db, viewer))
@@ -19,7 +26,16 @@ export query one(user: User, db: State, sculpture_id: Text) -> Summary {
 
 fn summary(db: State, viewer: access.Viewer) -> Summary {
   sculpture = access.sculpture(db, viewer)
-  Summary { id: viewer.sculpture_id(), title: sculpture.title, my_role: viewer.role }
+  run_count = access.run_count(db, viewer)
+  is_running = run_count > 0 and access.ending(db, viewer, run_count) is none
+  Summary {
+    id: viewer.sculpture_id(),
+    title: sculpture.title,
+    my_role: viewer.role,
+    part_count: sculpture.parts.size,
+    run_count,
+    run_in_progress: if is_running { run_count } else { none },
+  }
 }
 
 // Makes the user the sculptor of a new sculpture, and returns its id.

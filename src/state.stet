@@ -23,6 +23,13 @@ pub data Part { id: Text, name: PartName, cycle: Cycle }
 
 pub data Sculpture { title: Title, parts: List<Part> = [] }
 
+pub type RunNote = Text where it.char_count() <= 200, "Keep the note to 200 characters."
+
+pub data Run { note: RunNote, started_at: Moment }
+
+// A run keeps the parts that it ended with, since the sculptor may then go on to change a gear.
+pub data Ending { at: Moment, parts: List<Part> }
+
 // What someone is on one sculpture's crew. It has nothing to do with their account's Role.
 pub type CrewRole = sculptor | helper
 
@@ -51,6 +58,10 @@ pub type State {
 
   // Each crew's code, by sculpture id.
   pub codes: store.Table<Text, Private<Text>, store.InMemory, CodeIndexes> = store.Table(),
+
+  // These are by sculpture id and run number. A run that has no ending is in progress.
+  pub runs: store.Table<(Text, Int), Private<Run>> = store.Table(),
+  pub endings: store.Table<(Text, Int), Private<Ending>> = store.Table(),
 }
 
 pub State is store.Tables
@@ -85,7 +96,7 @@ pub State is saved_state.Stored {
   // nothing is saved. `stet prove` shows that no mutation breaks one that has a `proved require`.
   fn rules(before: State, after: State, edit tx: saved_state.Tx) {
     // A new table won't compile until it's listed here. Give it a rule in rules.stet.
-    State { names: _, sculptures: _, crew: _, codes: _ } = after
+    State { names: _, sculptures: _, crew: _, codes: _, runs: _, endings: _ } = after
 
     tx.guard_rule(
       "only staff can set someone else's name",
@@ -120,5 +131,23 @@ pub State is saved_state.Stored {
       "the code changes when someone is removed",
       rules.removal_changes_code(before, after, tx.user_id),
     )
+
+    kept_runs = tx.keeps_rule(
+      "only the sculptor can start or end a run",
+      rules.sculptor_changes_runs(before, after, tx.user_id),
+    )
+    proved require kept_runs
+
+    kept_order = tx.keeps_rule(
+      "a run only starts once the one before it has ended",
+      rules.runs_follow_in_order(before, after),
+    )
+    proved require kept_order
+
+    kept_history = tx.keeps_rule(
+      "a run and its ending never change, and only go with their sculpture",
+      rules.runs_never_change(before, after),
+    )
+    proved require kept_history
   }
 }

@@ -16,7 +16,7 @@ view HomeScreen() at "/" in Shell {
       <p>"Add a sculpture of your own, or join the crew of someone else's."</p>
     </div>
   } else {
-    <div class="sculptures">
+    <div class="cards">
       for sculpture in @mine { <SculptureCard sculpture={sculpture}/> }
     </div>
   }
@@ -30,7 +30,20 @@ view HomeScreen() at "/" in Shell {
 }
 
 view SculptureCard(sculpture: Summary) {
-  <a class="card stack" href="/sculptures/{sculpture.id}"><h2>{sculpture.title}</h2></a>
+  <a class="card stack" href="/sculptures/{sculpture.id}">
+    <h2>{sculpture.title}</h2>
+    <p class="muted">
+      "{sculpture.part_count.with_noun("part", "parts")} · {sculpture.run_count.with_noun("run", "runs")}"
+    </p>
+    <div class="row">
+      <span class="badge">
+        if sculpture.my_role == :sculptor { "Yours" } else { "You're helping" }
+      </span>
+      if sculpture.run_in_progress is some(number) {
+        <span class="badge success">"Run {number} in progress"</span>
+      }
+    </div>
+  </a>
 }
 
 view NewSculpture() {

@@ -20,6 +20,11 @@ pub view PartsSection(sculpture: Summary, all_parts: List<ListedPart>) {
 
   <section class="wide" id="parts">
     <h2>"Moving parts"</h2>
+    if @may_change and sculpture.run_in_progress is some(number) {
+      <p class="muted">
+        "Run {number} is in progress, and its dials follow this list. If you've changed the mechanism itself, end the run first."
+      </p>
+    }
     if all_parts.is_empty() {
       <p class="muted">"No parts are listed yet. Each one gets a dial of its own."</p>
     } else {

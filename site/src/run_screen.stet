@@ -1,0 +1,37 @@
+// One test run. Its number is in the address, so the screen never moves on to another by itself.
+import widgets/dialog
+import ../../src/runs { RunSummary }
+import ../../src/sculptures { Summary }
+import ./layout { BackLink, Shell }
+import ./runs_section { RunStatus }
+
+view RunScreen(id: Text, number: Int) at "/sculptures/{id}/runs/{number}" in Shell {
+  live sculpture = await Server.sculptures.one(id)
+  live run = await Server.runs.one(id, number)
+
+  <title>"Run {number} of {@sculpture.title}"</title>
+  <RunHeader sculpture={@sculpture} run={@run.summary}/>
+}
+
+view RunHeader(sculpture: Summary, run: RunSummary) {
+  fn end_run() {
+    detail = "It will keep the parts as they are now, and helpers can still send late reports."
+    if await dialog.confirm("End run {run.number}?", detail, accept: "End it") {
+      await Server.runs.end(sculpture.id, run.number)
+    }
+  }
+
+  <header>
+    <div>
+      <BackLink href="/sculptures/{sculpture.id}">{sculpture.title}</BackLink>
+      <div class="row">
+        <h1>"Run {run.number}"</h1>
+        <RunStatus run={run}/>
+      </div>
+      if not run.note.is_blank() { <p class="muted">{run.note}</p> }
+    </div>
+    if sculpture.my_role == :sculptor and run.ended_at is none {
+      <button on.click={await end_run()}>"End run"</button>
+    }
+  </header>
+}

@@ -1,0 +1,75 @@
+import tasks
+import test_tabs { css }
+import server/scenarios { wait }
+import ./account { joined }
+import ./crew { new_helper }
+import ./main { play }
+import ./parts { add_heron }
+
+with scenarios
+
+test "a sculptor starts a run, starts another, and ends that" with test_tabs {
+  play(() => {
+    ann = joined("ann")
+    id = add_heron(ann)
+    tab = ann.open_tab("/sculptures/{id}")
+    tab.click("Start run 1")
+    tab.click("Heron")
+    tab.type("What's different this time? (optional)", "Oiled the neck")
+    tab.click("Start run 2")
+    expect tab.address() == "/sculptures/{id}/runs/2" and tab.is_visible("Oiled the neck")
+
+    tab.click("Heron")
+    expect tab.texts(css("#runs h3, #runs .badge")) == ["Run 2", "In progress", "Run 1", "Ended"]
+    tab.back()
+    tab.click("End run")
+    tab.click("End it")
+    expect tab.is_visible("Ended") and not tab.is_visible("End run")
+  })
+}
+
+test "a helper isn't offered the start or the end of a run, and is refused both" with test_tabs {
+  play(() => {
+    ann = joined("ann")
+    id = add_heron(ann)
+    bo = new_helper("bo", ann, id)
+    expect not bo.open_tab("/sculptures/{id}").is_visible("Start run 1")
+    expect bo.send(Server.runs.start(id, 1, "")) fails e
+      and e.message == "Only the sculptor can start a run."
+
+    ann.send(Server.runs.start(id, 1, ""))
+    expect not bo.open_tab("/sculptures/{id}/runs/1").is_visible("End run")
+    expect bo.send(Server.runs.end(id, 1)) fails e
+      and e.message == "Only the sculptor can end a run."
+  })
+}
+
+test "if several screens start the same run at once, it starts once" {
+  play(() => {
+    ann = joined("ann")
+    id = add_heron(ann)
+    starting = Server.runs.start(id, 1, "")
+    replies = simulate(only: [], () => tasks.map_index(3, _ => ann.post_call(starting)))
+    expect replies.count(reply => reply.status() == 200) == 1
+    expect replies.count(reply => reply.contains("Run 1 has already been started.")) == 2
+    expect ann.send(Server.runs.list(id)).map(run => run.ended_at is none) == [true]
+  })
+}
+
+test "a run can't be skipped, or ended before it starts, and ending it again changes nothing" {
+  play(() => {
+    ann = joined("ann")
+    id = add_heron(ann)
+    expect ann.send(Server.runs.start(id, each(-1, 0, 2), "")) fails e
+      and e.message == "The next run is run 1."
+    expect ann.send(Server.runs.end(id, 1)) fails e and e.message == "That run hasn't been started."
+
+    ann.send(Server.runs.start(id, 1, ""))
+    ann.send(Server.runs.end(id, 1))
+    ended = ann.send(Server.runs.one(id, 1)).summary
+    wait(1h)
+    ann.send(Server.runs.end(id, 1))
+    ann.send(Server.runs.start(id, 2, ""))
+    expect ann.send(Server.runs.one(id, 1)).summary == ended
+  })
+}
