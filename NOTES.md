@@ -30,3 +30,7 @@ Runs and dials:
 - A sculpture has up to 50 parts, and no two have the same name, whatever their case.
 - A cycle is at most 100,000 turns, and no finer than a thousandth of a turn. A finer one is refused, and never rounded.
 - A helper's reports stay when they leave or are removed. Leaving doesn't change the code, and a code doesn't expire.
+- A reading is a whole number from 0 to 999,999. The counter needn't start a run at 0, but it mustn't be reset during one.
+- A report goes to the run whose screen it was typed on. That screen never moves to a newer run by itself, but it says that one has started.
+- Starting a run ends the one in progress. Until it ends, a run follows any change to the parts.
+- A noise is marked late only if nobody reported it before the run ended. It counts like any other.

@@ -3,7 +3,11 @@
 /* Brass and warm paper, as on a workbench. */
 @palette { color: #a8621b; gray: warm }
 
-:root { --font-heading: "Iowan Old Style", "Palatino Linotype", Palatino, Charter, Georgia, serif }
+:root {
+  --font-heading: "Iowan Old Style", "Palatino Linotype", Palatino, Charter, Georgia, serif;
+  --click: light-dark(#c2410c, #fb923c);
+  --scrape: light-dark(#0e7490, #4cc3dd);
+}
 
 .account { color: inherit; text-decoration: none }
 .back { display: inline-flex; align-items: center; margin-block-end: 0.25rem; color: var(--muted-foreground); text-decoration: none }
@@ -13,6 +17,11 @@
 .cards { display: grid; gap: 1rem; grid-template-columns: repeat(auto-fill, minmax(min(17rem, 100%), 1fr)) }
 .cards > a { --gap: 0.5rem; color: inherit; text-decoration: none; overflow-wrap: anywhere }
 .cards > a:hover { border-color: var(--primary) }
+
+/* A click is a round bead and a scrape a square one, so they differ in more than color. */
+.bead::before { content: ""; display: inline-block; width: 0.7em; height: 0.7em; margin-inline-end: 0.45em }
+.bead-click::before { background: var(--click); border-radius: 50% }
+.bead-scrape::before { background: var(--scrape) }
 
 /* Labeled fields side by side, and then their button, which stays put when a field shows an error. */
 .fields { display: flex; flex-wrap: wrap; align-items: start; gap: 0.75rem }

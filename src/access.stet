@@ -3,8 +3,9 @@
 import calls
 import server/backend { User }
 import server/private_rows { Private, Reader }
+import ../share/noises { Noise }
 import ./crew_codes
-import ./state { CrewRole, Ending, Run, Sculpture, State }
+import ./state { CrewRole, Ending, Report, ReportKey, Run, Sculpture, State }
 
 // Someone on one sculpture's crew. Only this module can make one, so no export can skip the test.
 pub check Viewer { reader: Reader, pub readonly id: Text, pub readonly role: CrewRole }
@@ -29,10 +30,12 @@ pub table SculptorsJob | words: Str {
   manage_crew          | "remove a helper or change the code"
   start_run            | "start a run"
   end_run              | "end a run"
+  strike_noise         | "strike a noise"
 }
 
 pub fn sculptor_for(db: State, user: User, sculpture_id: Str, job: SculptorsJob) -> Viewer {
   claim succeeds == (db.crew.row((sculpture_id, user.id)) == :sculptor)
+  claim if succeeds { result.sculpture_id() == sculpture_id }
 
   viewer = viewer_for(db, user, sculpture_id)
   if not viewer.is_sculptor() { fail calls.forbidden("Only the sculptor can {job.words}.") }
@@ -101,4 +104,30 @@ pub fn run(db: State, viewer: Viewer, number: Int) -> Run {
 
 pub fn ending(db: State, viewer: Viewer, number: Int) -> Ending? {
   viewer.open(try db.endings.get(run_key(db, viewer, number)))
+}
+
+pub data FiledReport { key: ReportKey, report: Report }
+
+pub fn FiledReport.reporter_id(self) -> Str { @key.2 }
+
+pub fn FiledReport.is_by(self, viewer: Viewer) -> Bool { @reporter_id() == viewer.id }
+
+// This is the only way to read reports, and it never gives those of two runs together.
+pub fn reports(db: State, viewer: Viewer, number: Int) -> List<FiledReport> {
+  claim if succeeds {
+    every filed in result {
+      filed.key.0 == viewer.sculpture_id() and filed.key.1 == number
+    }
+  }
+
+  rows = db.reports.all().under(run_key(db, viewer, number)).to_list()
+  rows.map(((key, stored)) => FiledReport { key, report: viewer.open(stored) })
+}
+
+pub fn reports_of(db: State, viewer: Viewer, number: Int, noise: Noise) -> List<FiledReport> {
+  claim if succeeds {
+    every filed in result { filed.key.0 == viewer.sculpture_id() }
+  }
+
+  reports(db, viewer, number).filter(filed => filed.report.noise == noise)
 }

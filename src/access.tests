@@ -6,6 +6,7 @@ import ./crew { code_of, member_id, new_helper }
 import ./main { play }
 import ./parts { PartName, add_part, set_cycle }
 import ./people { invited }
+import ./reports { report }
 import ./runs { RunNote }
 import ./sculptures { Title }
 
@@ -19,6 +20,7 @@ test "each route keeps users apart" with scenarios {
     // The next test covers these. Staff are kept out of it, since they may disable its sculptor.
     :untested("/_calls/crew/*"),
     :untested("/_calls/parts/*"),
+    :untested("/_calls/reports/*"),
     :untested("/_calls/runs/*"),
   ])
 }
@@ -73,7 +75,7 @@ fn set_up_users(name: Str) -> Customer {
 }
 
 const only_for_sculptors = """
-  /_calls/parts/* /_calls/crew/* /_calls/runs/*
+  /_calls/parts/* /_calls/crew/* /_calls/runs/* /_calls/reports/strike
   except /_calls/parts/list /_calls/crew/list /_calls/crew/join /_calls/crew/leave
   /_calls/runs/list /_calls/runs/one
   """
@@ -100,5 +102,7 @@ fn set_up_sculpture(name: Str, sculptor: TestClient) -> Text {
     sculptor.send(Server.runs.start(id, number, RunNote.of("Oiled by {name}") else never))
   }
 
+  report(sculptor, id, 1, :click, [5, 14, 23])
+  report(sculptor, id, 1, :scrape, [5])
   id
 }

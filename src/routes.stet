@@ -6,6 +6,7 @@ import ./account_mail
 import ./crew
 import ./parts
 import ./people
+import ./reports
 import ./reset
 import ./runs
 import ./sculptures
@@ -24,6 +25,7 @@ pub fn add(edit router: backend.Router) {
   crew.add_routes(edit router)
   parts.add_routes(edit router)
   people.add_routes(edit router)
+  reports.add_routes(edit router)
   reset.add_routes(edit router)
   runs.add_routes(edit router)
   sculptures.add_routes(edit router)

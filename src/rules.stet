@@ -69,6 +69,27 @@ pub fn runs_never_change(before: State, after: State) -> Bool {
     )
 }
 
+pub fn crew_reports_as_themselves(before: State, after: State, user_id: Str) -> Bool {
+  after.reports.all_changes(before.reports, ((id, number, reporter_id, _), _, report) => {
+    report is none
+      or (reporter_id == user_id and after.crew.has((id, user_id)) and after.runs.has((id, number)))
+  })
+}
+
+pub fn reporter_or_sculptor_removes(before: State, after: State, user_id: Str) -> Bool {
+  after.reports.all_changes(before.reports, ((id, _, reporter_id, _), old_report, new_report) => {
+    may_remove = reporter_id == user_id or is_sculptor(before, after, id, user_id)
+    old_report is none or (new_report is none and may_remove)
+  })
+}
+
+// A report's run is in its key, so to move one, a change would have to remove a row and add
+// another.
+pub fn reports_never_move(before: State, after: State) -> Bool {
+  after.reports.all_changes(before.reports, (_, old_report, _) => old_report is none)
+    or after.reports.all_changes(before.reports, (_, _, new_report) => new_report is none)
+}
+
 // A sculpture that this change adds has no sculptor until it's over.
 fn is_sculptor(before: State, after: State, sculpture_id: Str, user_id: Str) -> Bool {
   before.crew.get((sculpture_id, user_id)) == :sculptor

@@ -3,7 +3,8 @@
 import server/private_rows { Private }
 import server/saved_state
 import ./roles { Role }
-import ./state { Ending, Run, Sculpture }
+import ../share/noises { Noise }
+import ./state { Ending, Report, Run, Sculpture }
 
 // Ann is the sculptor of the heron, and Bo and Cy help her. Run 1 has ended, and run 2 hasn't.
 fn studio() -> State {
@@ -13,8 +14,16 @@ fn studio() -> State {
   start_run(edit db, 1)
   end_run(edit db, 1)
   start_run(edit db, 2)
+  put_report(edit db, 1, "bo")
   db
 }
+
+fn put_report(edit db: State, number: Int, reporter_id: Str, is_late: Bool = false) {
+  report = Report { noise: Noise { turn: 17, kind: :click }, is_late }
+  db.reports.put(("heron", number, reporter_id, "id"), Private("heron", report))
+}
+
+fn remove_bos_report(edit db: State) { db.reports.remove(("heron", 1, "bo", "id")) }
 
 fn start_run(edit db: State, number: Int, at: Moment = Moment.epoch()) {
   db.runs.put(("heron", number), Private("heron", Run { note: "", started_at: at }))
@@ -118,4 +127,26 @@ test "a run and its ending never change, and only go with their sculpture" {
   expect not is_allowed("ann", db => end_run(edit db, 1, later))
   expect not is_allowed("ann", db => db.runs.remove(("heron", 2)))
   expect not is_allowed("ann", db => db.endings.remove(("heron", 1)))
+}
+
+test "only the crew can report, in their own names, and for a run that has started" {
+  expect is_allowed("cy", db => put_report(edit db, each(1, 2), "cy"))
+  expect not is_allowed("cy", db => put_report(edit db, 3, "cy"))
+  expect not is_allowed("ann", db => put_report(edit db, 2, "cy"))
+  expect not is_allowed("mal", db => put_report(edit db, 2, "mal"))
+}
+
+test "only its reporter or the sculptor can remove a report, and nobody can edit one" {
+  expect not is_allowed("cy", db => remove_bos_report(edit db))
+
+  someone = each("ann", "bo")
+  expect is_allowed(someone, db => remove_bos_report(edit db))
+  expect not is_allowed(someone, db => put_report(edit db, 1, "bo", is_late: true))
+}
+
+test "a report never moves to another run" {
+  expect not is_allowed("bo", db => {
+    remove_bos_report(edit db)
+    put_report(edit db, 2, "bo")
+  })
 }

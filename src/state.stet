@@ -5,6 +5,7 @@ import server/private_rows { Private }
 import server/saved_state
 import server/store
 import ../share/cycles { Cycle }
+import ../share/noises { Noise }
 import ./crew_codes
 import ./roles { Role }
 import ./rules
@@ -29,6 +30,12 @@ pub data Run { note: RunNote, started_at: Moment }
 
 // A run keeps the parts that it ended with, since the sculptor may then go on to change a gear.
 pub data Ending { at: Moment, parts: List<Part> }
+
+// A report is late if it came after its run had ended.
+pub data Report { noise: Noise, is_late: Bool }
+
+// A sculpture's id, a run's number, the reporter's id, and an id of the report's own.
+pub type ReportKey = (Text, Int, Text, Text)
 
 // What someone is on one sculpture's crew. It has nothing to do with their account's Role.
 pub type CrewRole = sculptor | helper
@@ -62,6 +69,8 @@ pub type State {
   // These are by sculpture id and run number. A run that has no ending is in progress.
   pub runs: store.Table<(Text, Int), Private<Run>> = store.Table(),
   pub endings: store.Table<(Text, Int), Private<Ending>> = store.Table(),
+
+  pub reports: store.Table<ReportKey, Private<Report>> = store.Table(),
 }
 
 pub State is store.Tables
@@ -96,7 +105,7 @@ pub State is saved_state.Stored {
   // nothing is saved. `stet prove` shows that no mutation breaks one that has a `proved require`.
   fn rules(before: State, after: State, edit tx: saved_state.Tx) {
     // A new table won't compile until it's listed here. Give it a rule in rules.stet.
-    State { names: _, sculptures: _, crew: _, codes: _, runs: _, endings: _ } = after
+    State { names: _, sculptures: _, crew: _, codes: _, runs: _, endings: _, reports: _ } = after
 
     tx.guard_rule(
       "only staff can set someone else's name",
@@ -149,5 +158,21 @@ pub State is saved_state.Stored {
       rules.runs_never_change(before, after),
     )
     proved require kept_history
+
+    kept_reporters = tx.keeps_rule(
+      "only the crew can report, in their own names, and for a run that has started",
+      rules.crew_reports_as_themselves(before, after, tx.user_id),
+    )
+    proved require kept_reporters
+
+    kept_reports = tx.keeps_rule(
+      "only its reporter or the sculptor can remove a report, and nobody can edit one",
+      rules.reporter_or_sculptor_removes(before, after, tx.user_id),
+    )
+    proved require kept_reports
+
+    kept_in_place =
+      tx.keeps_rule("a report never moves to another run", rules.reports_never_move(before, after))
+    proved require kept_in_place
   }
 }

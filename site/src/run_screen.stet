@@ -1,16 +1,26 @@
 // One test run. Its number is in the address, so the screen never moves on to another by itself.
 import widgets/dialog
+import ../../src/reports
 import ../../src/runs { RunSummary }
 import ../../src/sculptures { Summary }
 import ./layout { BackLink, Shell }
+import ./noise_log { NoiseLog }
+import ./report_form { ReportForm }
 import ./runs_section { RunStatus }
 
 view RunScreen(id: Text, number: Int) at "/sculptures/{id}/runs/{number}" in Shell {
   live sculpture = await Server.sculptures.one(id)
   live run = await Server.runs.one(id, number)
+  live log = await Server.reports.list(id, number)
 
   <title>"Run {number} of {@sculpture.title}"</title>
   <RunHeader sculpture={@sculpture} run={@run.summary}/>
+  <div class="bench">
+    <aside><ReportForm sculpture_id={id} run={@run}/></aside>
+    <div class="stack results">
+      <NoiseLog sculpture={@sculpture} number={number} log={@log}/>
+    </div>
+  </div>
 }
 
 view RunHeader(sculpture: Summary, run: RunSummary) {
