@@ -34,3 +34,4 @@ Runs and dials:
 - A report goes to the run whose screen it was typed on. That screen never moves to a newer run by itself, but it says that one has started.
 - Starting a run ends the one in progress. Until it ends, a run follows any change to the parts.
 - A noise is marked late only if nobody reported it before the run ended. It counts like any other.
+- A dial's bunch is its busiest stretch that's one crank turn wide. Its score is the bunch's share of the noises, less the share that an even spread would put there. Parts that tie share a rank.

@@ -26,6 +26,14 @@ pub fn Cycle.position_of(self, turn: Turn) -> Int {
 // A counter of whole turns can't tell one moment of such a cycle from another.
 pub fn Cycle.is_too_fast(self) -> Bool { @steps <= @steps_per_turn }
 
+// How many of the dial's positions go by in one turn of the crank.
+pub fn Cycle.stretch(self) -> StepsPerTurn { min(@steps_per_turn, @steps) }
+
+// Whether `position` is less than one turn on from `start`, going past the top if need be.
+pub fn Cycle.is_within_a_turn(self, start: Int, position: Int) -> Bool {
+  (position - start).floor_mod(@steps) < @steps_per_turn
+}
+
 // ## Reading and writing
 
 // Reads "12", "7.5", "40/12" or "3 1/3", and gives the cycle in its lowest terms.

@@ -1,0 +1,102 @@
+// Wraps one run's noises round a part's dial, finds where they bunch, and ranks the dials.
+import ./cycles { Cycle, Steps }
+import ./noises { Noise }
+
+// `positions` has one entry for each noise, in the same order. The bunch is the busiest stretch of
+// the dial that's one crank turn wide, since a counter can't place a noise more closely than that.
+pub data Dial { name: Text, cycle: Cycle, positions: List<Int>, bunch_start: Int, bunch_size: Size }
+
+pub fn wrap(name: Str, cycle: Cycle, noises: [Noise]) -> Dial {
+  claim result.name == name and result.cycle == cycle
+  claim result.positions == noises.map(noise => cycle.position_of(noise.turn))
+  claim result.bunch_size <= noises.size
+
+  positions = noises.map(noise => cycle.position_of(noise.turn))
+  bunch_start = busiest_start(cycle, positions.sorted())
+  bunch_size = positions.count(position => cycle.is_within_a_turn(bunch_start, position))
+  Dial { name, cycle, positions, bunch_start, bunch_size }
+}
+
+// Of the busiest stretches, one begins at a noise, so only those are tried.
+fn busiest_start(cycle: Cycle, sorted: [Int]) -> Int {
+  busiest = sorted.max_by(start => {
+    end = start + cycle.stretch()
+    past_the_top = count_below(sorted, end - cycle.steps)
+    (count_below(sorted, end) - count_below(sorted, start) + past_the_top, -start)
+  })
+
+  busiest else 0
+}
+
+fn count_below(sorted: [Int], limit: Int) -> Int {
+  sorted.partition_point(position => position < limit)
+}
+
+pub fn Dial.is_in_bunch(self, position: Int) -> Bool {
+  @cycle.is_within_a_turn(@bunch_start, position)
+}
+
+// ## Ranking
+
+// How many more noises the bunch has than an even spread would put there, times the dial's steps so
+// that it's a whole number.
+fn Dial.surplus(self) -> i128 {
+  i128(@bunch_size) * @cycle.steps - i128(@positions.size) * @cycle.stretch()
+}
+
+// Compares two dials of the same noises exactly, so that rounding never makes a tie or breaks one.
+pub fn Dial.outranks(self, other: Dial) -> Bool {
+  @surplus() * other.cycle.steps > other.surplus() * @cycle.steps
+}
+
+// Puts the dial whose bunch most exceeds an even spread first. Dials that tie stay in order.
+pub fn ranked(dials: [Dial]) -> List<Dial> {
+  claim is_permutation(result, dials)
+  claim every i in 0..result.size {
+    every above in 0..i { not result[i].outranks(result[above]) }
+  }
+
+  proof outranking_is_an_order(dials)
+  var ranking: List<Dial> = dials
+  ranking.sort_with((a, b) => a.outranks(b))
+  ranking
+}
+
+proof fn outranking_is_an_order(dials: [Dial]) {
+  claim is_strict_weak_order(dials, (a, b) => a.outranks(b))
+
+  prove every a in dials {
+    every b in dials {
+      every c in dials { not a.outranks(c) or a.outranks(b) or b.outranks(c) }
+    }
+  } by {
+    fractions_are_ordered(
+      a.surplus(),
+      a.cycle.steps,
+      b.surplus(),
+      b.cycle.steps,
+      c.surplus(),
+      c.cycle.steps,
+    )
+  }
+}
+
+// If a/p <= b/q and b/q <= c/r, then a/p <= c/r.
+proof fn fractions_are_ordered(a: i128, p: Steps, b: i128, q: Steps, c: i128, r: Steps) {
+  claim if a * q <= b * p and b * r <= c * q { a * r <= c * p }
+}
+
+// Counts from 1. Dials that tie have the same rank.
+pub fn Dial.rank_among(self, dials: [Dial]) -> Int {
+  dials.count(other => other.outranks(self)) + 1
+}
+
+// ## Shares
+// These are for showing, and the ranking doesn't use them.
+
+pub fn Dial.bunch_share(self) -> F64 {
+  if @positions.is_empty() { 0.0 } else { F64(@bunch_size) / F64(@positions.size) }
+}
+
+// The share of the noises that the bunch's stretch would hold if they were spread evenly.
+pub fn Dial.even_share(self) -> F64 { F64(@cycle.stretch()) / F64(@cycle.steps) }
