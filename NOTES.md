@@ -5,6 +5,7 @@
 - **Are a click and a scrape at one turn the same noise?** We count them as two, since they may come from two parts.
 - **How late is too late?** There's no deadline. A run takes reports after it has ended, and marks them as late.
 - **Is a cycle always a whole number of turns?** Gears often make it a fraction, so 7.5 and 10/3 are allowed, and are kept exactly. The counter shows only whole turns.
+- **Is the first-ranked part always the culprit?** We rank just as the brief says, but name a suspect by which bunch is the least likely to be luck. The two nearly always agree. One stray noise can lift a 6-turn part above a guilty 12-turn one, and the page then says why they differ.
 
 ## Rules that always hold
 Who may see and do what:
@@ -35,3 +36,5 @@ Runs and dials:
 - Starting a run ends the one in progress. Until it ends, a run follows any change to the parts.
 - A noise is marked late only if nobody reported it before the run ended. It counts like any other.
 - A dial's bunch is its busiest stretch that's one crank turn wide. Its score is the bunch's share of the noises, less the share that an even spread would put there. Parts that tie share a rank.
+- A part is only named if its bunch has noises at three or more turns. It's "likely" if random noises would bunch so much, on any dial, in at most 1 run in 100, and "possible" for 1 in 10.
+- Once a suspect is named, the other noises are searched for another. Parts with the same cycle are named together, and one whose cycle is a turn or less is never named.

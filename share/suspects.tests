@@ -1,0 +1,78 @@
+import random
+import ./cycles { Turn }
+import ./dials { clicks, ranking }
+
+// Each suspect is named for its cycle.
+fn blamed(lengths: [Str], heard: [Noise]) -> List<Text> {
+  find(ranking(lengths, heard), heard)
+    .map(suspect => "{suspect.confidence.name} {suspect.names.join(" or ")}")
+}
+
+test "confidence grows as the noises come" {
+  // With n clicks in one place, the bound is 3 parts × n × (1/12)^(n - 1).
+  parts: [Str] = ["5", "6", "12"]
+  expect blamed(parts, []).is_empty() and blamed(parts, clicks([5, 17])).is_empty()
+  expect blamed(parts, clicks([5, 17, 29])) == ["possible 12"]    // 6.3%
+  expect blamed(parts, clicks([5, 17, 29, 41])) == ["likely 12"]  // 0.7%
+}
+
+test "more parts take more evidence, and two noises are never enough" {
+  expect blamed(["5", "7", "11", "13", "12"], clicks([5, 17, 29])).is_empty()  // 10.4%
+  expect blamed(["5000"], clicks([5, 5005])).is_empty()
+}
+
+test "a click and a scrape at one turn aren't twice the evidence" {
+  both = clicks([5, 17]) + [Noise { turn: 5, kind: :scrape }, Noise { turn: 17, kind: :scrape }]
+  expect blamed(["12"], both).is_empty()
+}
+
+test "parts with the same cycle are blamed together" {
+  expect blamed(["12", "7", "24/2"], clicks([5, 17, 29, 41])) == ["likely 12 or 24/2"]
+}
+
+test "a second fault is found, and a part that only echoes the first isn't blamed" {
+  heard = clicks([5, 17, 29, 41, 53, 65, 77, 89, 3, 22, 60, 79, 98])
+  expect blamed(["4", "6", "12", "19", "24"], heard) == ["likely 12", "likely 19"]
+}
+
+test "one stray noise can lift a shorter cycle to first place, but doesn't move the blame" {
+  heard = clicks([5, 17, 29, 41, 53, 65, 77, 89, 11])
+  expect ranking(["12", "6"], heard)[0].name == "6"
+  expect blamed(["12", "6"], heard) == ["likely 12"]
+}
+
+test "readings that are a turn late don't make a second suspect" {
+  expect blamed(["6", "12"], clicks([5, 17, 30, 41, 54, 65, 78, 90, 101, 113])) == ["likely 12"]
+}
+
+test "nobody is blamed for a noise at every turn" {
+  expect blamed(["0.5", "1", "2", "12"], clicks(List.filled_by(60, turn => Turn(turn)))).is_empty()
+}
+
+test "a long run still tells a culprit from its echo" {
+  heard = clicks(List.filled_by(1_000, lap => Turn(5 + lap * 12)))
+  expect blamed(["6", "24", "12"], heard) == ["likely 12"]
+}
+
+test "random noises seldom get a part blamed" {
+  var rng = random.new(1), possible = 0, likely = 0
+  for _ in 0..500 {
+    heard = clicks(List.filled_by(15, _ => Turn(rng.below(600))))
+    names = blamed(["3", "7.5", "8", "12", "19", "45"], heard)
+    if not names.is_empty() { possible += 1 }
+    if names.any(name => name.starts_with("likely")) { likely += 1 }
+  }
+
+  expect possible <= 50 and likely <= 5
+}
+
+test "the chance of 3 or more sixes in 5 throws is 276 in 7,776" {
+  expect log_chance_of_at_least(3, 5, 1.0 / 6.0).exp().is_near(276.0 / 7776.0, 1e-12)
+}
+
+test "a suspect says when to listen next" {
+  heard = clicks([2, 9, 17, 24, 32, 39])
+  eye = copy find(ranking(["7.5"], heard), heard)[0]
+  expect eye.turns_after(39) == [47, 54, 62] and eye.turns_after(38) == [39, 47, 54]
+  expect eye.turns_after(0) == [2, 9, 17]
+}
