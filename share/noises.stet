@@ -10,6 +10,9 @@ pub data Noise { turn: Turn, kind: NoiseKind }
 
 pub fn Noise.describe(self) -> Text { "{@kind.name} at turn {@turn}" }
 
+// A filter of none lets every kind through.
+pub fn Noise.passes(self, only: NoiseKind?) -> Bool { only is none or @kind == only }
+
 // The same noise at the same turn counts once, however many times it was reported.
 pub fn counted_once(reported: [Noise]) -> List<Noise> {
   claim every noise: Noise { result.has(noise) == reported.has(noise) }

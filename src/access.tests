@@ -19,6 +19,7 @@ test "each route keeps users apart" with scenarios {
     :shared("/_calls/reset/*"),
     // The next test covers these. Staff are kept out of it, since they may disable its sculptor.
     :untested("/_calls/crew/*"),
+    :untested("/_calls/findings/*"),
     :untested("/_calls/parts/*"),
     :untested("/_calls/reports/*"),
     :untested("/_calls/runs/*"),

@@ -4,6 +4,7 @@ import server/http
 import ./account
 import ./account_mail
 import ./crew
+import ./findings
 import ./parts
 import ./people
 import ./reports
@@ -23,6 +24,7 @@ pub fn config() -> http.Config {
 pub fn add(edit router: backend.Router) {
   account.add_routes(edit router)
   crew.add_routes(edit router)
+  findings.add_routes(edit router)
   parts.add_routes(edit router)
   people.add_routes(edit router)
   reports.add_routes(edit router)

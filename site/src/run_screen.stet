@@ -1,23 +1,33 @@
 // One test run. Its number is in the address, so the screen never moves on to another by itself.
 import widgets/dialog
+import ../../src/findings
 import ../../src/reports
 import ../../src/runs { RunSummary }
 import ../../src/sculptures { Summary }
+import ./dials_section { DialsSection, NoiseFilter }
 import ./layout { BackLink, Shell }
 import ./noise_log { NoiseLog }
 import ./report_form { ReportForm }
 import ./runs_section { RunStatus }
+import ./verdict { Verdict }
 
-view RunScreen(id: Text, number: Int) at "/sculptures/{id}/runs/{number}" in Shell {
+view RunScreen(
+  id: Text,
+  number: Int,
+  edit show: NoiseFilter = :both,
+) at "/sculptures/{id}/runs/{number}" in Shell {
   live sculpture = await Server.sculptures.one(id)
   live run = await Server.runs.one(id, number)
   live log = await Server.reports.list(id, number)
+  live found = await Server.findings.of_run(id, number, @show.only)
 
   <title>"Run {number} of {@sculpture.title}"</title>
   <RunHeader sculpture={@sculpture} run={@run.summary}/>
   <div class="bench">
     <aside><ReportForm sculpture_id={id} run={@run}/></aside>
     <div class="stack results">
+      <Verdict found={@found} is_running={@run.summary.ended_at is none}/>
+      <DialsSection found={@found} log={@log} filter={edit @show}/>
       <NoiseLog sculpture={@sculpture} number={number} log={@log}/>
     </div>
   </div>

@@ -1,0 +1,53 @@
+// One part's place in the ranking, with its dial and the figures behind it.
+import ../../share/cycles { Cycle }
+import ../../share/dials { Dial }
+import ../../src/findings { Findings }
+import ./dial_face { DialFace }
+
+pub view DialCard(dial: Dial, found: Findings) {
+  live is_suspect = found.suspects.any(suspect => suspect.cycle == dial.cycle)
+  live tallest = found.ranking
+      .filter(other => not other.cycle.is_too_fast())
+      .map(other => other.bunch_size)
+      .max()
+    else 0
+
+  <li class="card dial" class.suspect={@is_suspect}>
+    <div class="heading">
+      if not found.noises.is_empty() { <span class="rank">{dial.rank_among(found.ranking)}</span> }
+      <div>
+        <h3>{dial.name}</h3>
+        <small class="muted">"Every {in_words(dial.cycle)}"</small>
+        if @is_suspect { <span class="sr-only">"Suspect"</span> }
+      </div>
+    </div>
+    <DialFace dial={dial} noises={found.noises} tallest={@tallest} is_suspect={@is_suspect}/>
+    if dial.cycle.is_too_fast() {
+      <small class="muted">"It comes round too fast for the counter to tell."</small>
+    } else if not found.noises.is_empty() {
+      <Score dial={dial}/>
+    }
+  </li>
+}
+
+// The bar is the bunch's share of the noises, and its pale part is an even spread's.
+view Score(dial: Dial) {
+  live bunch = 100.0 * dial.bunch_share()
+  live even = 100.0 * dial.even_share()
+
+  <div class="score">
+    <p><strong>"+{(@bunch - @even).to_fixed(1)}"</strong>" points over even"</p>
+    <div class="bar" aria-hidden="true">
+      <span class="even" style.width="{@even.round_to(1)}%"></span>
+      <span class="excess" style.width="{(@bunch - @even).round_to(1)}%"></span>
+    </div>
+    <small class="muted">
+      "Bunch: {dial.bunch_size} of {dial.positions.size}, or {@bunch.to_fixed(1)}%"
+    </small>
+    <small class="muted">"Even spread: {@even.to_fixed(1)}%"</small>
+  </div>
+}
+
+pub fn in_words(cycle: Cycle) -> Text {
+  if cycle.steps == cycle.steps_per_turn { "turn" } else { "{cycle.length()} turns" }
+}

@@ -1,0 +1,83 @@
+// Says in words what the dials show.
+import locale
+import ../../share/noises { Noise, NoiseKind }
+import ../../share/suspects { Suspect }
+import ../../src/findings { Findings }
+import ./dial_card { in_words }
+
+pub view Verdict(found: Findings, is_running: Bool) {
+  <div class="verdict stack" class.has-suspect={not found.suspects.is_empty()}>
+    if found.suspects.is_empty() {
+      (title, advice) = without_suspect(found)
+      <div><h2>{title}</h2><p>{advice}</p></div>
+    }
+    for i, suspect in found.suspects key i {
+      <SuspectNote suspect={suspect} found={found} is_first={i == 0} is_running={is_running}/>
+    }
+  </div>
+}
+
+fn without_suspect(found: Findings) -> (Text, Text) {
+  if found.ranking.is_empty() {
+    ("No parts to compare", "Each part that the sculptor lists gets a dial here.")
+  } else if found.noises.is_empty() {
+    ("All quiet so far", "Turn the crank, and report the counter's reading at each noise.")
+  } else {
+    (
+      "Nothing stands out yet",
+      "Luck could explain every bunch so far. If more noises don't change that, a part may be missing, or its cycle may be wrong.",
+    )
+  }
+}
+
+view SuspectNote(suspect: Suspect, found: Findings, is_first: Bool, is_running: Bool) {
+  live last_turn = found.noises.map(noise => noise.turn).max() else 0
+
+  <div class.later={not is_first}>
+    <small>
+      if is_first {
+        "A {suspect.confidence.name} culprit"
+      } else {
+        "Another {suspect.confidence.name} culprit"
+      }
+    </small>
+    <h2>{names_of(suspect)}</h2>
+    <p>
+      "It comes round every {in_words(suspect.cycle)}, and {tally(suspect.noises)} came at the same point of that cycle."
+    </p>
+    if suspect.names.size > 1 {
+      <p>
+        "These parts have the same cycle. To tell them apart, disconnect one and start a new run."
+      </p>
+    }
+    if is_first and outranked_by(suspect, found) is some(leader) {
+      <p>"{leader} ranks higher, but its bunch is easier to put down to luck."</p>
+    }
+    if is_running {
+      <p>
+        "Listen for it at turns "
+        <strong>{locale.list(suspect.turns_after(@last_turn).map(turn => "{turn}"))}</strong> "."
+      </p>
+    }
+  </div>
+}
+
+pub fn names_of(suspect: Suspect) -> Text { locale.list(suspect.names, :disjunction) }
+
+// Gives words such as "7 clicks and 1 scrape".
+fn tally(noises: [Noise]) -> Text {
+  var counts = List<Text>()
+  for kind in NoiseKind.all {
+    count = noises.count(noise => noise.kind == kind)
+    if count > 0 { counts.push(count.with_noun(kind.name, kind.plural)) }
+  }
+
+  locale.list(counts)
+}
+
+// Returns the name of the first-ranked part, if it's ahead of this suspect.
+fn outranked_by(suspect: Suspect, found: Findings) -> Text? {
+  leader = try found.ranking.first()
+  own = try found.ranking.first_where(dial => dial.cycle == suspect.cycle)
+  if leader.outranks(own) { leader.name } else { none }
+}

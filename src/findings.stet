@@ -1,0 +1,44 @@
+// What one run's noises say about the parts.
+import server/backend { User }
+import ../share/dials { Dial }
+import ../share/noises { Noise, NoiseKind, counted_once, has_no_repeats }
+import ../share/suspects { Suspect }
+import ./access { Viewer }
+import ./state { Part, State }
+
+pub data Findings { noises: List<Noise>, ranking: List<Dial>, suspects: List<Suspect> }
+
+// With `only`, the other kind of noise is left out.
+export query of_run(
+  user: User,
+  db: State,
+  sculpture_id: Text,
+  number: Int,
+  only: NoiseKind?,
+) -> Findings {
+  viewer = access.viewer_for(db, user, sculpture_id)
+  chosen = reported(db, viewer, number).filter(noise => noise.passes(only))
+  examine(parts_of_run(db, viewer, number), chosen)
+}
+
+fn reported(db: State, viewer: Viewer, number: Int) -> List<Noise> {
+  access.reports(db, viewer, number).map(filed => filed.report.noise)
+}
+
+fn parts_of_run(db: State, viewer: Viewer, number: Int) -> List<Part> {
+  access.ending(db, viewer, number)?.parts else access.sculpture(db, viewer).parts
+}
+
+fn examine(parts: [Part], reports: [Noise]) -> Findings {
+  // Every noise that was reported is on every dial just once, at its exact remainder.
+  claim every noise: Noise { result.noises.has(noise) == reports.has(noise) }
+  claim has_no_repeats(result.noises)
+  claim result.ranking.size == parts.size
+  claim every dial in result.ranking {
+    dial.positions == result.noises.map(noise => dial.cycle.position_of(noise.turn))
+  }
+
+  counted = counted_once(reports)
+  ranking = dials.ranked(parts.map(part => dials.wrap(part.name, part.cycle, counted)))
+  Findings { suspects: suspects.find(ranking, counted), noises: counted, ranking }
+}

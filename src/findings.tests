@@ -1,0 +1,113 @@
+import test_tabs { BrowserTab, css }
+import server/scenarios { becomes_true }
+import ./main { play }
+import ./parts { add_part, set_cycle }
+import ./reports { first_run, report }
+import ./runs
+
+with scenarios, test_tabs
+
+fn verdict(tab: BrowserTab) -> List<Text> {
+  tab.texts(css(".verdict small, .verdict h2, .verdict p"))
+}
+
+fn of_dials(tab: BrowserTab, selector: Str) -> List<Text> { tab.texts(css(".dial {selector}")) }
+
+test "the sculptor watches the parts fall into rank as the reports come" {
+  play(() => {
+    (ann, bo, id) = first_run()
+    tab = ann.open_tab("/sculptures/{id}/runs/1")
+    expect verdict(tab)[0] == "All quiet so far" and of_dials(tab, ".rank").is_empty()
+    report(ann, id, 1, :click, [5, 17])
+    expect becomes_true(2s, () => verdict(tab)[0] == "Nothing stands out yet")
+
+    report(bo, id, 1, :click, [5, 17, 53, 29, 41, 30])
+    expect becomes_true(2s, () => tab.is_visible("6 noises from 8 reports"))
+    expect verdict(tab) == [
+      "A likely culprit",
+      "Wing",
+      "It comes round every 12 turns, and 5 clicks came at the same point of that cycle.",
+      "Listen for it at turns 65, 77, and 89.",
+    ]
+
+    expect of_dials(tab, "h3") == ["Wing", "Neck", "Beak"]
+      and of_dials(tab, ".rank") == ["1", "2", "3"]
+    expect tab.texts(css(".dial.suspect h3")) == ["Wing"]
+    expect of_dials(tab, ".score strong") == ["+75.0", "+66.7", "+13.3"]
+    expect of_dials(tab, ".score small").chunks(2).map(lines => lines.join(". ")) == [
+      "Bunch: 5 of 6, or 83.3%. Even spread: 8.3%",
+      "Bunch: 5 of 6, or 83.3%. Even spread: 16.7%",
+      "Bunch: 2 of 6, or 33.3%. Even spread: 20.0%",
+    ]
+  })
+}
+
+test "beads are drawn at their remainders, and pile up from the rim" {
+  play(() => {
+    (_, bo, id) = first_run()
+    report(bo, id, 1, :click, [3, 15, 27, 8])
+    report(bo, id, 1, :scrape, [39])
+    tab = bo.open_tab("/sculptures/{id}/runs/1")
+    (wing, pile) = (".dial:first-child", ".dial:first-child .pile:first-of-type")
+
+    // On a dial of 12, a remainder of 3 is a quarter of the way round, and 8 is two thirds.
+    expect tab.count(css("{wing} .pile")) == 2
+    expect tab.attribute(css(pile), "transform") == "rotate(90.0)"
+    expect tab.attribute(css("{wing} .pile:last-of-type"), "transform") == "rotate(240.0)"
+    expect tab.attribute(css("{wing} .bunch"), "d") == "M0 0 L71.5 -19.2 A74 74 0 0 1 71.5 19.2Z"
+    expect tab.texts(css("{wing} text")).join(" ") == "0 1 2 3 4 5 6 7 8 9 10 11"
+
+    // The beads are 9.5 apart, so three clicks reach from 67 to 48, and the scrape is at 38.5.
+    expect tab.attribute(css("{pile} .beads-click"), "y1") == "-67.0"
+    expect tab.attribute(css("{pile} .beads-click"), "y2") == "-47.8"
+    expect tab.attribute(css("{pile} .beads-scrape"), "y1") == "-38.5"
+  })
+}
+
+test "clicks and scrapes can point to different parts, and be shown apart" {
+  play(() => {
+    (ann, bo, id) = first_run()
+    add_part(ann, id, "Tail", "19")
+    report(bo, id, 1, :click, [5, 17, 29, 41, 53, 65, 77, 89])
+    report(bo, id, 1, :scrape, [2, 21, 40, 59])
+    ann.send(Server.runs.end(id, 1))
+    tab = bo.open_tab("/sculptures/{id}/runs/1")
+    expect tab.texts(css(".verdict h2")) == ["Wing", "Tail"]
+      and not tab.screen().contains("Listen for")
+    expect tab.texts(css("[role=tab]")) == ["All (12)", "Clicks (8)", "Scrapes (4)"]
+    tab.click("Scrapes (4)")
+    expect tab.texts(css(".verdict h2")) == ["Tail"]
+      and of_dials(tab, ".score strong")[0] == "+94.7"
+  })
+}
+
+test "the verdict owns up to twins, and to a part that outranks its suspect" {
+  play(() => {
+    (ann, bo, id) = first_run()
+    add_part(ann, id, "Tail", "12")
+    add_part(ann, id, "Crank", "1")
+    report(bo, id, 1, :click, [5, 17, 29, 41, 53, 65, 77, 89, 11])
+    tab = bo.open_tab("/sculptures/{id}/runs/1")
+    expect of_dials(tab, "h3") == ["Neck", "Wing", "Tail", "Beak", "Crank"]
+    expect of_dials(tab, ".rank") == ["1", "2", "2", "4", "5"]
+    expect verdict(tab)[1] == "Wing or Tail"
+      and verdict(tab)[3].starts_with("These parts have the same cycle.")
+    expect verdict(tab)[4] == "Neck ranks higher, but its bunch is easier to put down to luck."
+    expect tab.is_visible("It comes round too fast for the counter to tell.")
+  })
+}
+
+test "each run has its own noises, and keeps the parts that it ended with" {
+  play(() => {
+    (ann, bo, id) = first_run()
+    report(bo, id, 1, :click, [17])
+    ann.send(Server.runs.start(id, 2, ""))
+    set_cycle(ann, id, ann.send(Server.parts.list(id))[2], "13")
+    report(bo, id, 2, :click, [17, 20])
+    report(bo, id, 1, :click, [30])
+
+    (number, expected) = each((1, [5, 6]), (2, [4, 7]))
+    ranking = bo.send(Server.findings.of_run(id, number, none)).ranking
+    expect ranking.any(dial => dial.name == "Wing" and dial.positions == expected)
+  })
+}
