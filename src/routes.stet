@@ -4,6 +4,7 @@ import server/http
 import ./account
 import ./account_mail
 import ./crew
+import ./example
 import ./findings
 import ./parts
 import ./people
@@ -24,6 +25,7 @@ pub fn config() -> http.Config {
 pub fn add(edit router: backend.Router) {
   account.add_routes(edit router)
   crew.add_routes(edit router)
+  example.add_routes(edit router)
   findings.add_routes(edit router)
   parts.add_routes(edit router)
   people.add_routes(edit router)

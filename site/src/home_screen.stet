@@ -1,6 +1,7 @@
 // The first screen has the sculptures that someone works on, and ways to get another.
 import icons { Icon }
 import router
+import ../../src/example
 import ../../src/sculptures { Summary }
 import ./join_screen { JoinForm }
 import ./layout { Field, Shell }
@@ -14,6 +15,14 @@ view HomeScreen() at "/" in Shell {
       <Icon name={icons.cog}/>
       <h2>"Nothing on the bench yet"</h2>
       <p>"Add a sculpture of your own, or join the crew of someone else's."</p>
+      <button
+        on.click={
+          id = await Server.example.add()
+          router.push("/sculptures/{id}/runs/1")
+        }
+      >
+        "Try an example"
+      </button>
     </div>
   } else {
     <div class="cards">
