@@ -63,11 +63,14 @@ fn one_for_each_turn(noises: [Noise]) -> List<Noise> {
   by_turn.values()
 }
 
-// The logarithm of a bound on the chance that random noises would make so large a bunch. Any one of
-// them may begin it, and then enough of the others have to land in its stretch.
+// The logarithm of a bound on the chance that random noises would make so large a bunch. It has to
+// begin at some position, and also at some noise. Each gives a bound, and the second is the closer
+// one on a finely divided dial, whose stretches overlap.
 fn log_luck(dial: Dial) -> F64 {
-  count = dial.positions.size
-  F64(count).ln() + log_chance_of_at_least(dial.bunch_size - 1, count - 1, dial.even_share())
+  (size, count, chance) = (dial.bunch_size, dial.positions.size, dial.even_share())
+  by_position = F64(dial.cycle.steps).ln() + log_chance_of_at_least(size, count, chance)
+  by_noise = F64(count).ln() + log_chance_of_at_least(size - 1, count - 1, chance)
+  min(by_position, by_noise)
 }
 
 // This is a binomial distribution's tail. It's a logarithm, since a long run's is too small for an

@@ -9,15 +9,17 @@ fn blamed(lengths: [Str], heard: [Noise]) -> List<Text> {
 }
 
 test "confidence grows as the noises come" {
-  // With n clicks in one place, the bound is 3 parts × n × (1/12)^(n - 1).
+  // With n clicks in one place, the bound is 3 parts × (1/12)^(n - 1).
   parts: [Str] = ["5", "6", "12"]
   expect blamed(parts, []).is_empty() and blamed(parts, clicks([5, 17])).is_empty()
-  expect blamed(parts, clicks([5, 17, 29])) == ["possible 12"]    // 6.3%
-  expect blamed(parts, clicks([5, 17, 29, 41])) == ["likely 12"]  // 0.7%
+  expect blamed(parts, clicks([5, 17, 29])) == ["possible 12"]    // 2.1%
+  expect blamed(parts, clicks([5, 17, 29, 41])) == ["likely 12"]  // 0.2%
 }
 
 test "more parts take more evidence, and two noises are never enough" {
-  expect blamed(["5", "7", "11", "13", "12"], clicks([5, 17, 29])).is_empty()  // 10.4%
+  expect blamed(["12"], clicks([5, 17, 29])) == ["likely 12"]  // 0.7%
+  fifteen_parts = "5 7 8 9 10 11 12 13 14 15 16 17 18 19 20".words().list()
+  expect blamed(fifteen_parts, clicks([5, 17, 29])).is_empty()  // 10.4%
   expect blamed(["5000"], clicks([5, 5005])).is_empty()
 }
 
