@@ -26,6 +26,11 @@ pub fn Cycle.position_of(self, turn: Turn) -> Int {
 // A counter of whole turns can't tell one moment of such a cycle from another.
 pub fn Cycle.is_too_fast(self) -> Bool { @steps <= @steps_per_turn }
 
+// Whether this comes round a whole number of times in one of `other`.
+pub fn Cycle.divides(self, other: Cycle) -> Bool {
+  (other.steps * @steps_per_turn) % (@steps * other.steps_per_turn) == 0
+}
+
 // How many of the dial's positions go by in one turn of the crank.
 pub fn Cycle.stretch(self) -> StepsPerTurn { min(@steps_per_turn, @steps) }
 

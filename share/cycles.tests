@@ -56,3 +56,8 @@ test "a position is the exact remainder, however many turns have gone by" {
   expect remainder(24, "7.5") == "1.5"
   expect remainder(999_997, "10/3") == "1/3"
 }
+
+test "one cycle divides another if it fits a whole number of times" {
+  expect cycle("6").divides(cycle("12")) and cycle("2.5").divides(cycle(each("7.5", "10")))
+  expect not cycle("12").divides(cycle("6")) and not cycle("5").divides(cycle("7.5"))
+}

@@ -33,6 +33,9 @@ test "the sculptor watches the parts fall into rank as the reports come" {
     expect of_dials(tab, "h3") == ["Wing", "Neck", "Beak"]
       and of_dials(tab, ".rank") == ["1", "2", "3"]
     expect tab.texts(css(".dial.suspect h3")) == ["Wing"]
+    expect tab.texts(css(".dial:nth-child(2) .echo"))
+      == ["It echoes Wing, whose cycle is a multiple of its own."]
+    expect of_dials(tab, ".echo").size == 1
     expect of_dials(tab, ".score strong") == ["+75.0", "+66.7", "+13.3"]
     expect of_dials(tab, ".score small").chunks(2).map(lines => lines.join(". ")) == [
       "Bunch: 5 of 6, or 83.3%. Even spread: 8.3%",
@@ -109,5 +112,20 @@ test "each run has its own noises, and keeps the parts that it ended with" {
     (number, expected) = each((1, [5, 6]), (2, [4, 7]))
     ranking = bo.send(Server.findings.of_run(id, number, none)).ranking
     expect ranking.any(dial => dial.name == "Wing" and dial.positions == expected)
+  })
+}
+
+test "a dial opens to show each turn's exact remainder" {
+  play(() => {
+    (ann, bo, id) = first_run()
+    add_part(ann, id, "Eye", "40/12")
+    report(bo, id, 1, :click, [999_991, 1, 4, 3])
+    tab = bo.open_tab("/sculptures/{id}/runs/1")
+    tab.click("Eye")
+    expect tab.texts(css("dialog td:first-child")) == ["2/3", "1", "3"]
+    expect tab.texts(css("dialog .bead")) == ["4", "1", "999991", "3"]
+    expect tab.texts(css("dialog .in-bunch")) == ["2/3", "1"]
+    tab.click("Close")
+    expect tab.count(css("dialog")) == 0
   })
 }

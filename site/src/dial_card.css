@@ -1,5 +1,6 @@
 /* The cards in a row share its tracks, so their wheels line up under names of any length. */
-.dial { display: grid; grid-row: span 3; grid-template-rows: subgrid; gap: 0.5rem; padding: 0.875rem }
+.dial { position: relative; display: grid; grid-row: span 3; grid-template-rows: subgrid; gap: 0.5rem; padding: 0.875rem }
+.dial:hover { border-color: var(--primary) }
 .dial.suspect { border-color: var(--primary); box-shadow: 0 0 0 1px var(--primary) }
 
 .heading { display: flex; align-items: start; gap: 0.5rem; overflow-wrap: anywhere }
@@ -7,6 +8,11 @@
 .rank { flex: none; display: grid; place-items: center; width: 1.6rem; height: 1.6rem; border-radius: 50%; background: var(--muted); font-weight: 600 }
 .suspect .rank { background: var(--primary); color: var(--primary-foreground) }
 
+/* The name's button covers the whole card. */
+h3 button { position: static; font: inherit; text-align: start }
+h3 button::after { content: ""; position: absolute; inset: 0 }
+
+.echo { display: block; margin-block-start: 0.35rem; font-style: italic }
 .score { display: grid; align-content: start }
 .score strong { font-size: 1.15rem; font-variant-numeric: tabular-nums }
 .bar { display: flex; height: 0.4rem; margin-block: 0.25rem 0.4rem; overflow: hidden; border-radius: 1rem; background: var(--muted); color: var(--muted-foreground) }

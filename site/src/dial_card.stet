@@ -2,7 +2,9 @@
 import ../../share/cycles { Cycle }
 import ../../share/dials { Dial }
 import ../../src/findings { Findings }
+import ./dial_details { DialDetails }
 import ./dial_face { DialFace }
+import ./verdict { names_of }
 
 pub view DialCard(dial: Dial, found: Findings) {
   live is_suspect = found.suspects.any(suspect => suspect.cycle == dial.cycle)
@@ -11,12 +13,18 @@ pub view DialCard(dial: Dial, found: Findings) {
       .map(other => other.bunch_size)
       .max()
     else 0
+  live echoed = found.suspects.first_where(suspect => dial.cycle.divides(suspect.cycle))
+  var is_open = false
 
   <li class="card dial" class.suspect={@is_suspect}>
     <div class="heading">
       if not found.noises.is_empty() { <span class="rank">{dial.rank_among(found.ranking)}</span> }
       <div>
-        <h3>{dial.name}</h3>
+        <h3>
+          <button class="plain" aria-haspopup="dialog" on.click={@is_open = true}>
+            {dial.name}
+          </button>
+        </h3>
         <small class="muted">"Every {in_words(dial.cycle)}"</small>
         if @is_suspect { <span class="sr-only">"Suspect"</span> }
       </div>
@@ -25,7 +33,22 @@ pub view DialCard(dial: Dial, found: Findings) {
     if dial.cycle.is_too_fast() {
       <small class="muted">"It comes round too fast for the counter to tell."</small>
     } else if not found.noises.is_empty() {
-      <Score dial={dial}/>
+      <div>
+        <Score dial={dial}/>
+        if not @is_suspect and @echoed is some(suspect) {
+          <small class="echo">
+            "It echoes {names_of(suspect)}, whose cycle is a multiple of its own."
+          </small>
+        }
+      </div>
+    }
+    if @is_open {
+      <DialDetails
+        dial={dial}
+        noises={found.noises}
+        is_suspect={@is_suspect}
+        on.close={@is_open = false}
+      />
     }
   </li>
 }

@@ -1,5 +1,6 @@
 // Draws a dial as a toothed wheel, with 0 at the top. Each noise is a bead at the rim, and those in
 // one place pile up toward the hub, so that a bunch points like a clock's hand.
+import fields
 import ../../share/cycles { Cycle }
 import ../../share/dials { Dial }
 import ../../share/noises { Noise, NoiseKind }
@@ -10,6 +11,8 @@ const deepest_pile = 56.0
 
 // The noises at one position on a dial, in the order of their turns.
 pub data Pile { key position: Int, noises: List<Noise> }
+
+pub Pile is fields.Fields
 
 pub fn piles_on(dial: Dial, noises: [Noise]) -> List<Pile> {
   var at_position = Map<Int, List<Noise>>()
