@@ -21,6 +21,20 @@ export query of_run(
   examine(parts_of_run(db, viewer, number), chosen)
 }
 
+pub data RunResult { number: Int, noise_count: Int, suspects: List<Suspect> }
+
+// Each run is examined by itself.
+export query of_each_run(user: User, db: State, sculpture_id: Text) -> List<RunResult> {
+  viewer = access.viewer_for(db, user, sculpture_id)
+  var results = List<RunResult>()
+  for number in 1..=access.run_count(db, viewer) {
+    found = examine(parts_of_run(db, viewer, number), reported(db, viewer, number))
+    results.push(RunResult { number, noise_count: found.noises.size, suspects: found.suspects })
+  }
+
+  results
+}
+
 fn reported(db: State, viewer: Viewer, number: Int) -> List<Noise> {
   access.reports(db, viewer, number).map(filed => filed.report.noise)
 }

@@ -129,3 +129,17 @@ test "a dial opens to show each turn's exact remainder" {
     expect tab.count(css("dialog")) == 0
   })
 }
+
+test "the list of runs gives each its own result, and doesn't pool them" {
+  play(() => {
+    (ann, bo, id) = first_run()
+    for person in [copy ann, copy bo] { report(person, id, 1, :click, [5, 17, 29]) }
+    ann.send(Server.runs.start(id, 2, ""))
+    report(bo, id, 2, :click, [41, 53])
+    tab = bo.open_tab("/sculptures/{id}")
+    expect tab.texts(css("#runs .card small")).map(text => Text(text.cut_text(" ·").0))
+      == ["2 noises", "3 noises"]
+    expect tab.count(css("#runs .card:first-child .suspect")) == 0
+    expect tab.texts(css("#runs .suspect")) == ["Wing (possible)"]
+  })
+}

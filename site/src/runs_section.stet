@@ -1,11 +1,14 @@
 // The list of a sculpture's test runs, and the sculptor's form for starting the next.
+import icons { Icon }
 import locale
 import router
+import ../../src/findings { RunResult }
 import ../../src/runs { RunSummary }
 import ../../src/sculptures { Summary }
 import ./layout { Field }
+import ./verdict { names_of }
 
-pub view RunsSection(sculpture: Summary, all_runs: List<RunSummary>) {
+pub view RunsSection(sculpture: Summary, all_runs: List<RunSummary>, results: List<RunResult>) {
   <section id="runs">
     <h2>"Test runs"</h2>
     if sculpture.my_role == :sculptor {
@@ -15,7 +18,10 @@ pub view RunsSection(sculpture: Summary, all_runs: List<RunSummary>) {
     }
     if not all_runs.is_empty() {
       <div class="cards">
-        for run in all_runs { <RunCard sculpture_id={sculpture.id} run={run}/> }
+        for run in all_runs {
+          found = results.first_where(it => it.number == run.number) else continue
+          <RunCard sculpture_id={sculpture.id} run={run} found={found}/>
+        }
       </div>
     }
   </section>
@@ -42,14 +48,17 @@ view StartRunForm(sculpture_id: Str, newest: RunSummary?) {
   </form>
 }
 
-view RunCard(sculpture_id: Str, run: RunSummary) {
+view RunCard(sculpture_id: Str, run: RunSummary, found: RunResult) {
   <a class="card stack" href="/sculptures/{sculpture_id}/runs/{run.number}">
     <div class="row">
       <h3>"Run {run.number}"</h3>
       <RunStatus run={run}/>
     </div>
     if not run.note.is_blank() { <p>{run.note}</p> }
-    <small class="muted">"Started {locale.date_time(run.started_at)}"</small>
+    for i, suspect in found.suspects key i {
+      <p class="suspect"><Icon name={icons.cog}/><span><strong>{names_of(suspect)}</strong>" ({suspect.confidence.name})"</span></p>
+    }
+    <small class="muted">"{found.noise_count.with_noun("noise", "noises")} · {locale.date_time(run.started_at)}"</small>
   </a>
 }
 
