@@ -5,7 +5,7 @@ import server/backend { User }
 import server/private_rows { Private, Reader }
 import ../share/noises { Noise }
 import ./crew_codes
-import ./state { CrewRole, Ending, Report, ReportKey, Run, Sculpture, State }
+import ./state { CrewRole, Ending, Part, Report, ReportKey, Run, Sculpture, State }
 
 // Someone on one sculpture's crew. Only this module can make one, so no export can skip the test.
 pub check Viewer { reader: Reader, pub readonly id: Text, pub readonly role: CrewRole }
@@ -104,6 +104,10 @@ pub fn run(db: State, viewer: Viewer, number: Int) -> Run {
 
 pub fn ending(db: State, viewer: Viewer, number: Int) -> Ending? {
   viewer.open(try db.endings.get(run_key(db, viewer, number)))
+}
+
+pub fn parts_of_run(db: State, viewer: Viewer, number: Int) -> List<Part> {
+  ending(db, viewer, number)?.parts else sculpture(db, viewer).parts
 }
 
 pub data FiledReport { key: ReportKey, report: Report }

@@ -8,17 +8,25 @@ import ./state { Part, State }
 
 pub data Findings { noises: List<Noise>, ranking: List<Dial>, suspects: List<Suspect> }
 
-// With `only`, the other kind of noise is left out.
+// With `only`, the other kind of noise is left out. `with_todays_parts` tries a run that has ended
+// against the parts as they're listed now, in case one was missing or had the wrong cycle.
 export query of_run(
   user: User,
   db: State,
   sculpture_id: Text,
   number: Int,
-  only: NoiseKind?,
+  only: NoiseKind? = none,
+  with_todays_parts: Bool = false,
 ) -> Findings {
   viewer = access.viewer_for(db, user, sculpture_id)
   chosen = reported(db, viewer, number).filter(noise => noise.passes(only))
-  examine(parts_of_run(db, viewer, number), chosen)
+  parts = if with_todays_parts {
+    access.sculpture(db, viewer).parts
+  } else {
+    access.parts_of_run(db, viewer, number)
+  }
+
+  examine(parts, chosen)
 }
 
 pub data RunResult { number: Int, noise_count: Int, suspects: List<Suspect> }
@@ -28,7 +36,7 @@ export query of_each_run(user: User, db: State, sculpture_id: Text) -> List<RunR
   viewer = access.viewer_for(db, user, sculpture_id)
   var results = List<RunResult>()
   for number in 1..=access.run_count(db, viewer) {
-    found = examine(parts_of_run(db, viewer, number), reported(db, viewer, number))
+    found = examine(access.parts_of_run(db, viewer, number), reported(db, viewer, number))
     results.push(RunResult { number, noise_count: found.noises.size, suspects: found.suspects })
   }
 
@@ -37,10 +45,6 @@ export query of_each_run(user: User, db: State, sculpture_id: Text) -> List<RunR
 
 fn reported(db: State, viewer: Viewer, number: Int) -> List<Noise> {
   access.reports(db, viewer, number).map(filed => filed.report.noise)
-}
-
-fn parts_of_run(db: State, viewer: Viewer, number: Int) -> List<Part> {
-  access.ending(db, viewer, number)?.parts else access.sculpture(db, viewer).parts
 }
 
 fn examine(parts: [Part], reports: [Noise]) -> Findings {

@@ -143,3 +143,18 @@ test "the list of runs gives each its own result, and doesn't pool them" {
     expect tab.texts(css("#runs .suspect")) == ["Wing (possible)"]
   })
 }
+
+test "a part that was forgotten can be tried against a run that has ended" {
+  play(() => {
+    (ann, bo, id) = first_run()
+    report(bo, id, 1, :scrape, [2, 21, 40, 59])
+    ann.send(Server.runs.end(id, 1))
+    expect ann.open_tab("/sculptures/{id}/runs/1").count(css("[role=switch]")) == 0
+
+    add_part(ann, id, "Tail", "19")
+    tab = bo.open_tab("/sculptures/{id}/runs/1")
+    expect verdict(tab)[0] == "Nothing stands out yet" and of_dials(tab, "h3").size == 3
+    tab.click(css("[role=switch]"))
+    expect verdict(tab)[1] == "Tail" and of_dials(tab, "h3").size == 4
+  })
+}

@@ -10,7 +10,7 @@ pub type RunNote = state.RunNote
 pub data RunSummary { key number: Int, note: RunNote, started_at: Moment, ended_at: Moment? }
 
 // `newest` is the number of the sculpture's newest run, which may be a later one.
-pub data RunDetails { summary: RunSummary, newest: Int }
+pub data RunDetails { summary: RunSummary, newest: Int, have_parts_changed: Bool }
 
 // Gives the newest run first.
 export query list(user: User, db: State, sculpture_id: Text) -> List<RunSummary> {
@@ -25,7 +25,12 @@ export query list(user: User, db: State, sculpture_id: Text) -> List<RunSummary>
 
 export query one(user: User, db: State, sculpture_id: Text, number: Int) -> RunDetails {
   viewer = access.viewer_for(db, user, sculpture_id)
-  RunDetails { summary: summary(db, viewer, number), newest: access.run_count(db, viewer) }
+  RunDetails {
+    summary: summary(db, viewer, number),
+    newest: access.run_count(db, viewer),
+    have_parts_changed: access.parts_of_run(db, viewer, number)
+      != access.sculpture(db, viewer).parts,
+  }
 }
 
 fn summary(db: State, viewer: Viewer, number: Int) -> RunSummary {

@@ -15,17 +15,24 @@ view RunScreen(
   id: Text,
   number: Int,
   edit show: NoiseFilter = :both,
+  edit todays_parts: Bool = false,
 ) at "/sculptures/{id}/runs/{number}" in Shell {
   live sculpture = await Server.sculptures.one(id)
   live run = await Server.runs.one(id, number)
   live log = await Server.reports.list(id, number)
-  live found = await Server.findings.of_run(id, number, @show.only)
+  live found = await Server.findings.of_run(id, number, @show.only, @todays_parts)
 
   <title>"Run {number} of {@sculpture.title}"</title>
   <RunHeader sculpture={@sculpture} run={@run.summary}/>
   <div class="bench">
     <aside><ReportForm sculpture_id={id} run={@run}/></aside>
     <div class="stack results">
+      if @run.have_parts_changed {
+        <label>
+          <input type="checkbox" role="switch" checked={edit @todays_parts}/>
+          "The parts have changed since this run. Try its noises on today's."
+        </label>
+      }
       <Verdict found={@found} is_running={@run.summary.ended_at is none}/>
       <DialsSection found={@found} log={@log} filter={edit @show}/>
       <NoiseLog sculpture={@sculpture} number={number} log={@log}/>
