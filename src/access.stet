@@ -31,6 +31,8 @@ pub table SculptorsJob | words: Str {
   start_run            | "start a run"
   end_run              | "end a run"
   strike_noise         | "strike a noise"
+  rename               | "rename a sculpture"
+  delete               | "delete a sculpture"
 }
 
 pub fn sculptor_for(db: State, user: User, sculpture_id: Str, job: SculptorsJob) -> Viewer {

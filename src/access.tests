@@ -77,6 +77,7 @@ fn set_up_users(name: Str) -> Customer {
 
 const only_for_sculptors = """
   /_calls/parts/* /_calls/crew/* /_calls/runs/* /_calls/reports/strike
+  /_calls/sculptures/rename /_calls/sculptures/delete
   except /_calls/parts/list /_calls/crew/list /_calls/crew/join /_calls/crew/leave
   /_calls/runs/list /_calls/runs/one
   """

@@ -1,12 +1,12 @@
 // A sculpture that's part of the way through a run, so that a newcomer can see what the dials do.
 import server/backend { Tx, User }
+import server/private_rows { Private }
 import ../share/cycles { Turn }
 import ../share/noises { Noise }
 import ./parts { PartDetails }
-import ./reports
 import ./runs
 import ./sculptures
-import ./state { State }
+import ./state { Report, State }
 
 const example_parts: List<PartDetails> = [
   PartDetails { name: "Beak lever", cycle: "5" },
@@ -30,6 +30,9 @@ export mutation add(user: User, edit db: State, edit tx: Tx) -> Text {
 
   clicks = click_turns.map(turn => Noise { turn, kind: :click })
   scrapes = scrape_turns.map(turn => Noise { turn, kind: :scrape })
-  for noise in clicks + scrapes { _ = reports.add(user, edit db, edit tx, id, 1, noise) }
+  for noise in clicks + scrapes {
+    db.reports.insert((id, 1, user.id, tx.new_id()), Private(id, Report { noise, is_late: false }))
+  }
+
   id
 }

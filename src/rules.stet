@@ -90,6 +90,18 @@ pub fn reports_never_move(before: State, after: State) -> Bool {
     or after.reports.all_changes(before.reports, (_, _, new_report) => new_report is none)
 }
 
+pub fn deleting_leaves_nothing(before: State, after: State) -> Bool {
+  State { names: _, sculptures, crew, codes, runs, endings, reports } = after
+  sculptures.all_changes(before.sculptures, (id, _, sculpture) => {
+    if sculpture is not none { return true }
+    rows_left = crew.count_under(id)
+      + runs.count_under(id)
+      + endings.count_under(id)
+      + reports.count_under(id)
+    rows_left == 0 and not codes.has(id)
+  })
+}
+
 // A sculpture that this change adds has no sculptor until it's over.
 fn is_sculptor(before: State, after: State, sculpture_id: Str, user_id: Str) -> Bool {
   before.crew.get((sculpture_id, user_id)) == :sculptor

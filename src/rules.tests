@@ -150,3 +150,17 @@ test "a report never moves to another run" {
     put_report(edit db, 2, "bo")
   })
 }
+
+test "nothing is left of a deleted sculpture" {
+  forgotten = each("nothing", "codes", "crew", "runs", "endings", "reports")
+  may_delete = is_allowed("ann", db => {
+    db.sculptures.remove("heron")
+    if forgotten != "codes" { db.codes.remove("heron") }
+    if forgotten != "crew" { _ = db.crew.remove_range(:all) }
+    if forgotten != "runs" { _ = db.runs.remove_range(:all) }
+    if forgotten != "endings" { _ = db.endings.remove_range(:all) }
+    if forgotten != "reports" { _ = db.reports.remove_range(:all) }
+  })
+
+  expect may_delete == (forgotten == "nothing")
+}

@@ -1,4 +1,5 @@
 // The sculptures that someone works on.
+import calls { Edit, Seen }
 import server/backend { Tx, User }
 import server/private_rows { Private }
 import ./access
@@ -45,4 +46,28 @@ export mutation add(user: User, edit db: State, edit tx: Tx, title: Title) -> Te
   db.crew.insert((id, user.id), :sculptor)
   db.renew_code(edit tx, id)
   id
+}
+
+export mutation rename(
+  user: User,
+  edit db: State,
+  sculpture_id: Text,
+  title: Edit<Title>,
+) -> Title {
+  var sculpture = access.sculpture(db, access.sculptor_for(db, user, sculpture_id, :rename))
+  sculpture.title = title.over(sculpture.title)
+  db.put_sculpture(sculpture_id, sculpture)
+  sculpture.title
+}
+
+export mutation delete(user: User, edit db: State, seen: Seen<Summary>) {
+  id = seen.value.id
+  seen.check_unchanged(summary(db, access.sculptor_for(db, user, id, :delete)))
+
+  db.sculptures.remove(id)
+  db.codes.remove(id)
+  _ = db.crew.remove_range(:under(id))
+  _ = db.runs.remove_range(:under(id))
+  _ = db.endings.remove_range(:under(id))
+  _ = db.reports.remove_range(:under(id))
 }

@@ -4,7 +4,9 @@ import ./account { join_by_form, joined }
 import ./crew { new_helper }
 import ./main { play }
 import ./parts { add_heron }
+import ./reports { first_run, report }
 import ./runs
+import ./example
 
 with scenarios
 
@@ -37,5 +39,36 @@ test "each card says whose sculpture it is, and whether a run is in progress" wi
     tab = bo.open_tab("/")
     expect tab.texts(css(".cards p")) == ["0 parts · 1 run", "3 parts · 2 runs"]
     expect tab.texts(css(".cards .badge")) == ["Yours", "You're helping", "Run 2 in progress"]
+  })
+}
+
+test "the sculptor renames a sculpture, and deletes it without touching another" with test_tabs {
+  play(() => {
+    (ann, bo, id) = first_run()
+    report(bo, id, 1, :click, [5])
+    other = ann.send(Server.example.add())
+    tab = ann.open_tab("/sculptures/{id}")
+    tab.click("Rename or delete")
+    tab.click("Rename")
+    tab.type("Title", "Stork")
+    tab.click("Save")
+    expect tab.texts(css("h1")) == ["Stork"]
+
+    tab.click("Rename or delete")
+    tab.click("Delete")
+    tab.click("Delete it")
+    expect tab.address() == "/" and tab.texts(css(".cards h2")) == ["Night Heron (example)"]
+    expect bo.send(Server.sculptures.mine()).is_empty()
+    expect ann.send(Server.reports.list(other, 1)).size == 13
+  })
+}
+
+test "a sculpture isn't deleted by a helper, or from a screen that hasn't seen its newest run" {
+  play(() => {
+    (ann, bo, id) = first_run()
+    deleting = Server.sculptures.delete(Seen.of(ann.send(Server.sculptures.one(id))))
+    expect bo.send(deleting) fails e and e.message == "Only the sculptor can delete a sculpture."
+    ann.send(Server.runs.start(id, 2, ""))
+    expect ann.send(deleting) fails e and e.code == "changed_elsewhere"
   })
 }

@@ -56,9 +56,14 @@ view RunCard(sculpture_id: Str, run: RunSummary, found: RunResult) {
     </div>
     if not run.note.is_blank() { <p>{run.note}</p> }
     for i, suspect in found.suspects key i {
-      <p class="suspect"><Icon name={icons.cog}/><span><strong>{names_of(suspect)}</strong>" ({suspect.confidence.name})"</span></p>
+      <p class="suspect">
+        <Icon name={icons.cog}/>
+        <span><strong>{names_of(suspect)}</strong>" ({suspect.confidence.name})"</span>
+      </p>
     }
-    <small class="muted">"{found.noise_count.with_noun("noise", "noises")} · {locale.date_time(run.started_at)}"</small>
+    <small class="muted">
+      "{found.noise_count.with_noun("noise", "noises")} · {locale.date_time(run.started_at)}"
+    </small>
   </a>
 }
 

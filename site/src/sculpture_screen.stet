@@ -8,6 +8,7 @@ import ./crew_section { CrewSection }
 import ./layout { BackLink, Shell }
 import ./parts_section { PartsSection }
 import ./runs_section { RunsSection }
+import ./sculpture_menu { SculptureMenu }
 
 view SculptureScreen(id: Text) at "/sculptures/{id}" in Shell {
   live sculpture = await Server.sculptures.one(id)
@@ -22,6 +23,7 @@ view SculptureScreen(id: Text) at "/sculptures/{id}" in Shell {
       <BackLink href="/">"Your sculptures"</BackLink>
       <h1>{@sculpture.title}</h1>
     </div>
+    if @sculpture.my_role == :sculptor { <SculptureMenu sculpture={@sculpture}/> }
   </header>
 
   // A new sculpture's first job is to list its parts, so the runs wait for one.
