@@ -10,6 +10,8 @@
 }
 
 .account { color: inherit; text-decoration: none }
+.page-title { flex: 1; min-width: 0; overflow-wrap: anywhere }
+.page-title :is(h1, p) { margin: 0 }
 .back { display: inline-flex; align-items: center; margin-block-end: 0.25rem; color: var(--muted-foreground); text-decoration: none }
 .back:hover { color: var(--primary-text) }
 
@@ -25,8 +27,9 @@
 
 /* Labeled fields side by side, and then their button, which stays put when a field shows an error. */
 .fields { display: flex; flex-wrap: wrap; align-items: start; gap: 0.75rem }
+.fields + small { margin-block-start: -0.75rem }
 .fields > div { flex: 1 1 9rem }
-.fields > button { margin-block-start: 1.65rem }
+.fields > button { margin-block-start: 1.6rem }
 
 .sign-in { width: 100%; max-width: 24rem; margin-inline: auto }
 .signed-out { visibility: hidden }

@@ -27,7 +27,7 @@ test "the sculptor watches the parts fall into rank as the reports come" {
       "A likely culprit",
       "Wing",
       "It comes round every 12 turns, and 5 clicks came at the same point of that cycle.",
-      "Listen for it at turns 65, 77, and 89.",
+      "It should sound again at turns 65, 77, and 89.",
     ]
 
     expect of_dials(tab, "h3") == ["Wing", "Neck", "Beak"]
@@ -76,7 +76,7 @@ test "clicks and scrapes can point to different parts, and be shown apart" {
     ann.send(Server.runs.end(id, 1))
     tab = bo.open_tab("/sculptures/{id}/runs/1")
     expect tab.texts(css(".verdict h2")) == ["Wing", "Tail"]
-      and not tab.screen().contains("Listen for")
+      and not tab.screen().contains("sound again")
     expect tab.texts(css("[role=tab]")) == ["All (12)", "Clicks (8)", "Scrapes (4)"]
     tab.click("Scrapes (4)")
     expect tab.texts(css(".verdict h2")) == ["Tail"]

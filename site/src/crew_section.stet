@@ -83,7 +83,7 @@ view CrewCode(sculpture_id: Str, code: Str) {
       <button class="small" on.click={await copy_link()}>
         <Icon name={icons.link}/>"Copy link"
       </button>
-      <button class="ghost small" on.click={await renew()}>"Change the code"</button>
+      <button class="small" on.click={await renew()}>"Change the code"</button>
     </div>
   </div>
 }

@@ -3,8 +3,9 @@
 .dial:hover { border-color: var(--primary) }
 .dial.suspect { border-color: var(--primary); box-shadow: 0 0 0 1px var(--primary) }
 
+h3, p { margin: 0 }
 .heading { display: flex; align-items: start; gap: 0.5rem; overflow-wrap: anywhere }
-.heading > div { flex: 1 }
+.heading > div { flex: 1; display: grid }
 .rank { flex: none; display: grid; place-items: center; width: 1.6rem; height: 1.6rem; border-radius: 50%; background: var(--muted); font-weight: 600 }
 .suspect .rank { background: var(--primary); color: var(--primary-foreground) }
 
@@ -19,3 +20,8 @@ h3 button::after { content: ""; position: absolute; inset: 0 }
 .suspect .bar { color: var(--primary) }
 .bar span { background: currentColor }
 .bar .even { opacity: 0.35 }
+
+@media (max-width: 30rem) {
+  .dial { padding: 0.625rem }
+  .score p, .score small, .echo { font-size: 0.75rem }
+}

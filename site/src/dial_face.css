@@ -10,4 +10,4 @@
 .beads-click { stroke: var(--click); stroke-linecap: round }
 .beads-scrape { stroke: var(--scrape); stroke-linecap: square }
 
-text { fill: var(--muted-foreground); font-size: 10px; text-anchor: middle; dominant-baseline: central }
+text { fill: var(--muted-foreground); font-size: 11px; text-anchor: middle; dominant-baseline: central }

@@ -107,6 +107,6 @@ view PartEditor(sculpture_id: Str, part: ListedPart, on.close) {
 
 view CycleHint() {
   <small class="muted">
-    "Be exact: 12, 7.5 or a ratio of teeth. A wheel of 40 teeth, driven by 12 on the crank, is 40/12."
+    "Be exact, as in 12 or 7.5. For 40 teeth driven by 12 on the crank, enter 40/12."
   </small>
 }

@@ -49,7 +49,11 @@ pub view ReportForm(sculpture_id: Str, run: RunDetails) {
     </div>
     <div class="receipt">
       <p role="status">
-        if @last is some((noise, outcome)) { {receipt(noise, outcome)} }
+        if @last is some((noise, outcome)) {
+          {receipt(noise, outcome)}
+        } else {
+          <span class="muted">"Type the reading, then pick the noise."</span>
+        }
       </p>
       if @last is some((noise, :first | :after_another)) {
         <button type="button" class="link" on.click={await undo(noise)}>"Undo"</button>

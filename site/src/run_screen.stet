@@ -49,7 +49,7 @@ view RunHeader(sculpture: Summary, run: RunSummary) {
   }
 
   <header>
-    <div>
+    <div class="page-title">
       <BackLink href="/sculptures/{sculpture.id}">{sculpture.title}</BackLink>
       <div class="row">
         <h1>"Run {run.number}"</h1>

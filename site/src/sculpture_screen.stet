@@ -19,7 +19,7 @@ view SculptureScreen(id: Text) at "/sculptures/{id}" in Shell {
 
   <title>{@sculpture.title}</title>
   <header>
-    <div>
+    <div class="page-title">
       <BackLink href="/">"Your sculptures"</BackLink>
       <h1>{@sculpture.title}</h1>
     </div>

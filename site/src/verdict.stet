@@ -6,7 +6,7 @@ import ../../src/findings { Findings }
 import ./dial_card { in_words }
 
 pub view Verdict(found: Findings, is_running: Bool) {
-  <div class="verdict stack" class.has-suspect={not found.suspects.is_empty()}>
+  <div class="verdict" class.has-suspect={not found.suspects.is_empty()}>
     if found.suspects.is_empty() {
       (title, advice) = without_suspect(found)
       <div><h2>{title}</h2><p>{advice}</p></div>
@@ -33,7 +33,7 @@ fn without_suspect(found: Findings) -> (Text, Text) {
 view SuspectNote(suspect: Suspect, found: Findings, is_first: Bool, is_running: Bool) {
   live last_turn = found.noises.map(noise => noise.turn).max() else 0
 
-  <div class.later={not is_first}>
+  <div>
     <small>
       if is_first {
         "A {suspect.confidence.name} culprit"
@@ -55,7 +55,7 @@ view SuspectNote(suspect: Suspect, found: Findings, is_first: Bool, is_running: 
     }
     if is_running {
       <p>
-        "Listen for it at turns "
+        "It should sound again at turns "
         <strong>{locale.list(suspect.turns_after(@last_turn).map(turn => "{turn}"))}</strong> "."
       </p>
     }
