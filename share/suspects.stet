@@ -91,6 +91,10 @@ fn log_chance_of_at_least(hits: Int, tries: Int, chance: F64) -> F64 {
 
 fn log_factorial(n: Int) -> F64 { F64(n + 1).ln_gamma() }
 
+pub fn include(suspects: [Suspect], dial: Dial) -> Bool {
+  suspects.any(suspect => suspect.cycle == dial.cycle)
+}
+
 pub fn Suspect.explains(self, noise: Noise) -> Bool {
   @cycle.is_within_a_turn(@bunch_start, @cycle.position_of(noise.turn))
 }

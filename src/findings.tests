@@ -1,5 +1,5 @@
 import test_tabs { BrowserTab, css }
-import server/scenarios { becomes_true }
+import server/scenarios { becomes_true, wait }
 import ./main { play }
 import ./parts { add_part, set_cycle }
 import ./reports { first_run, report }
@@ -156,5 +156,19 @@ test "a part that was forgotten can be tried against a run that has ended" {
     expect verdict(tab)[0] == "Nothing stands out yet" and of_dials(tab, "h3").size == 3
     tab.click(css("[role=switch]"))
     expect verdict(tab)[1] == "Tail" and of_dials(tab, "h3").size == 4
+  })
+}
+
+test "an open dial stays open as its rank changes, and a filter with no noises says so" {
+  play(() => {
+    (ann, bo, id) = first_run()
+    tab = ann.open_tab("/sculptures/{id}/runs/1")
+    tab.click("Beak")
+    report(bo, id, 1, :click, [5, 17])
+    expect becomes_true(2s, () => tab.texts(css("dialog td:first-child")) == ["0", "2"])
+    tab.press("escape")
+    wait(1s)
+    tab.click("Scrapes (0)")
+    expect verdict(tab) == ["No scrapes", "Nobody has reported a scrape in this run."]
   })
 }

@@ -25,6 +25,9 @@ test "a sculptor starts a run, starts another, and ends that" with test_tabs {
     tab.click("End run")
     tab.click("End it")
     expect tab.is_visible("Ended") and not tab.is_visible("End run")
+    expect tab.is_visible("A quiet run")
+    tab.click("Start run 3")
+    expect tab.address() == "/sculptures/{id}/runs/3"
   })
 }
 

@@ -1,29 +1,26 @@
 // One part's place in the ranking, with its dial and the figures behind it.
 import ../../share/cycles { Cycle }
 import ../../share/dials { Dial }
+import ../../share/suspects
 import ../../src/findings { Findings }
-import ./dial_details { DialDetails }
 import ./dial_face { DialFace }
 import ./verdict { names_of }
 
-pub view DialCard(dial: Dial, found: Findings) {
-  live is_suspect = found.suspects.any(suspect => suspect.cycle == dial.cycle)
+pub view DialCard(dial: Dial, found: Findings, on.open) {
+  live is_suspect = suspects.include(found.suspects, dial)
   live tallest = found.ranking
       .filter(other => not other.cycle.is_too_fast())
       .map(other => other.bunch_size)
       .max()
     else 0
   live echoed = found.suspects.first_where(suspect => dial.cycle.divides(suspect.cycle))
-  var is_open = false
 
   <li class="card dial" class.suspect={@is_suspect}>
     <div class="heading">
       if not found.noises.is_empty() { <span class="rank">{dial.rank_among(found.ranking)}</span> }
       <div>
         <h3>
-          <button class="plain" aria-haspopup="dialog" on.click={@is_open = true}>
-            {dial.name}
-          </button>
+          <button class="plain" aria-haspopup="dialog" on.click={on.open()}>{dial.name}</button>
         </h3>
         <small class="muted">"Every {in_words(dial.cycle)}"</small>
         if @is_suspect { <span class="sr-only">"Suspect"</span> }
@@ -41,14 +38,6 @@ pub view DialCard(dial: Dial, found: Findings) {
           </small>
         }
       </div>
-    }
-    if @is_open {
-      <DialDetails
-        dial={dial}
-        noises={found.noises}
-        is_suspect={@is_suspect}
-        on.close={@is_open = false}
-      />
     }
   </li>
 }

@@ -1,7 +1,7 @@
 .face { --metal: light-dark(#c9c2b8, #57514a); display: block; width: 100%; height: auto }
 .face.suspect { --metal: light-dark(#cf9a3a, #c9973f) }
 
-.teeth { fill: none; stroke: var(--metal); stroke-width: 9 }
+.teeth { fill: var(--metal) }
 .plate { fill: var(--card); stroke: var(--metal); stroke-width: 4 }
 .spoke { stroke: var(--metal); stroke-width: 0.6; opacity: 0.6 }
 .hub { fill: var(--metal) }

@@ -5,6 +5,7 @@ import ../../share/cycles { Cycle }
 import ../../share/dials { Dial }
 import ../../share/noises { Noise, NoiseKind }
 
+const tooth_tip = 83.0
 const rim = 74.0
 const first_bead = 67.0
 const deepest_pile = 56.0
@@ -50,11 +51,8 @@ pub view DialFace(dial: Dial, noises: List<Noise>, tallest: Int, is_suspect: Boo
   </svg>
 }
 
-// A wheel has a tooth for each position, unless they'd be too few or too many to look like one.
 view Wheel(cycle: Cycle) {
-  live teeth = if cycle.steps > 60 { 60 } else { cycle.steps * 12.ceil_div(cycle.steps) }
-
-  <circle class="teeth" r="78" pathLength={@teeth * 4} stroke-dasharray="1 2 1 0"/>
+  <path class="teeth" d={teeth(cycle)}/>
   <circle class="plate" r={rim}/>
   if cycle.steps <= 30 {
     for position in 0..cycle.steps {
@@ -104,13 +102,30 @@ fn labeled_positions(cycle: Cycle) -> List<Int> {
   List.filled_by(max((cycle.steps + gap / 2) / gap, 1), i => i * gap)
 }
 
+// A wheel has a tooth for each position, unless they'd be too few or too many to look like one.
+fn teeth(cycle: Cycle) -> Text {
+  count = if cycle.steps > 60 { 60 } else { cycle.steps * 12.ceil_div(cycle.steps) }
+  var corners = List<Text>()
+  for tooth in 0..count {
+    for (offset, radius) in [(-0.3, rim), (-0.18, tooth_tip), (0.18, tooth_tip), (0.3, rim)] {
+      corners.push(coordinates((F64(tooth) + offset) * 360.0 / F64(count), radius))
+    }
+  }
+
+  "M{corners.join(" L")}Z"
+}
+
 // The slice of the wheel that holds the bunch.
 fn wedge(dial: Dial) -> Text {
   start = degrees(dial.cycle, F64(dial.bunch_start) - 0.5)
   width = degrees(dial.cycle, F64(dial.cycle.stretch()))
-  ((x1, y1), (x2, y2)) = (point(start, rim), point(start + width, rim))
-  is_large = if width > 180.0 { 1 } else { 0 }
-  "M0 0 L{x1.to_fixed(1)} {y1.to_fixed(1)} A{rim} {rim} 0 {is_large} 1 {x2.to_fixed(1)} {y2.to_fixed(1)}Z"
+  large_arc = if width > 180.0 { 1 } else { 0 }
+  "M0 0 L{coordinates(start, rim)} A{rim} {rim} 0 {large_arc} 1 {coordinates(start + width, rim)}Z"
+}
+
+fn coordinates(angle: F64, radius: F64) -> Text {
+  (x, y) = point(angle, radius)
+  "{x.to_fixed(1)} {y.to_fixed(1)}"
 }
 
 fn degrees(cycle: Cycle, position: F64) -> F64 { 360.0 * position / F64(cycle.steps) }

@@ -1,9 +1,11 @@
 // The ranked dials, and the choice of which noises go on them.
 import widgets/tabs
 import ../../share/noises { NoiseKind }
+import ../../share/suspects
 import ../../src/findings { Findings }
 import ../../src/reports { LoggedNoise }
 import ./dial_card { DialCard }
+import ./dial_details { DialDetails }
 import ./report_form { KindLabel }
 
 pub table NoiseFilter | label: Str | only: NoiseKind? {
@@ -13,6 +15,8 @@ pub table NoiseFilter | label: Str | only: NoiseKind? {
 }
 
 pub view DialsSection(found: Findings, log: List<LoggedNoise>, edit filter: NoiseFilter) {
+  var open_name: Text? = none
+
   <section>
     <div class="row">
       <h2>"Dials"</h2>
@@ -31,14 +35,24 @@ pub view DialsSection(found: Findings, log: List<LoggedNoise>, edit filter: Nois
     </div>
     <tabs.Panel id="noises" class="stack">
       <ol class="dials">
-        for dial in found.ranking key dial.name { <DialCard dial={dial} found={found}/> }
+        for dial in found.ranking key dial.name {
+          <DialCard dial={dial} found={found} on.open={@open_name = dial.name}/>
+        }
       </ol>
       <p class="row muted">
         for kind in NoiseKind.all { <KindLabel kind={kind}/> }
         <span>
-          "Noises at one point of a cycle pile up. An even spread would reach the dashed ring."
+          "An even spread would only reach the dashed ring. Open a dial for its remainders."
         </span>
       </p>
     </tabs.Panel>
+    if found.ranking.first_where(dial => dial.name == @open_name) is some(dial) {
+      <DialDetails
+        dial={dial}
+        noises={found.noises}
+        is_suspect={suspects.include(found.suspects, dial)}
+        on.close={@open_name = none}
+      />
+    }
   </section>
 }

@@ -8,7 +8,7 @@ import ./dials_section { DialsSection, NoiseFilter }
 import ./layout { BackLink, Shell }
 import ./noise_log { NoiseLog }
 import ./report_form { ReportForm }
-import ./runs_section { RunStatus }
+import ./runs_section { RunStatus, StartRunForm }
 import ./verdict { Verdict }
 
 view RunScreen(
@@ -21,11 +21,17 @@ view RunScreen(
   live run = await Server.runs.one(id, number)
   live log = await Server.reports.list(id, number)
   live found = await Server.findings.of_run(id, number, @show.only, @todays_parts)
+  live is_running = @run.summary.ended_at is none
 
   <title>"Run {number} of {@sculpture.title}"</title>
   <RunHeader sculpture={@sculpture} run={@run.summary}/>
   <div class="bench">
-    <aside><ReportForm sculpture_id={id} run={@run}/></aside>
+    <aside class="stack">
+      <ReportForm sculpture_id={id} run={@run}/>
+      if @sculpture.my_role == :sculptor and @run.newest == number and not @is_running {
+        <StartRunForm sculpture_id={id} newest={@run.summary}/>
+      }
+    </aside>
     <div class="stack results">
       if @run.have_parts_changed {
         <label>
@@ -33,7 +39,7 @@ view RunScreen(
           "The parts have changed since this run. Try its noises on today's."
         </label>
       }
-      <Verdict found={@found} is_running={@run.summary.ended_at is none}/>
+      <Verdict found={@found} only={@show.only} is_running={@is_running}/>
       <DialsSection found={@found} log={@log} filter={edit @show}/>
       <NoiseLog sculpture={@sculpture} number={number} log={@log}/>
     </div>

@@ -27,7 +27,7 @@ pub view RunsSection(sculpture: Summary, all_runs: List<RunSummary>, results: Li
   </section>
 }
 
-view StartRunForm(sculpture_id: Str, newest: RunSummary?) {
+pub view StartRunForm(sculpture_id: Str, newest: RunSummary?) {
   live next = (newest?.number else 0) + 1
 
   <form

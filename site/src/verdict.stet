@@ -5,10 +5,10 @@ import ../../share/suspects { Suspect }
 import ../../src/findings { Findings }
 import ./dial_card { in_words }
 
-pub view Verdict(found: Findings, is_running: Bool) {
+pub view Verdict(found: Findings, only: NoiseKind?, is_running: Bool) {
   <div class="verdict" class.has-suspect={not found.suspects.is_empty()}>
     if found.suspects.is_empty() {
-      (title, advice) = without_suspect(found)
+      (title, advice) = without_suspect(found, only, is_running)
       <div><h2>{title}</h2><p>{advice}</p></div>
     }
     for i, suspect in found.suspects key i {
@@ -17,20 +17,28 @@ pub view Verdict(found: Findings, is_running: Bool) {
   </div>
 }
 
-fn without_suspect(found: Findings) -> (Text, Text) {
+fn without_suspect(found: Findings, only: NoiseKind?, is_running: Bool) -> (Text, Text) {
   if found.ranking.is_empty() {
-    ("No parts to compare", "Each part that the sculptor lists gets a dial here.")
-  } else if found.noises.is_empty() {
-    ("All quiet so far", "Turn the crank, and report the counter's reading at each noise.")
-  } else {
-    (
+    return ("No parts to compare", "Each part that the sculptor lists gets a dial here.")
+  }
+
+  if not found.noises.is_empty() {
+    return (
       "Nothing stands out yet",
       "Luck could explain every bunch so far. If more noises don't change that, a part may be missing, or its cycle may be wrong.",
     )
   }
+
+  match only {
+    some(kind) => ("No {kind.plural}", "Nobody has reported a {kind.name} in this run.")
+    none if is_running =>
+      ("All quiet so far", "Turn the crank, and report the counter at each noise.")
+    none => ("A quiet run", "Nobody reported a noise.")
+  }
 }
 
 view SuspectNote(suspect: Suspect, found: Findings, is_first: Bool, is_running: Bool) {
+  live among: Text = if is_first { ", and" } else { ". Of the other noises," }
   live last_turn = found.noises.map(noise => noise.turn).max() else 0
 
   <div>
@@ -43,7 +51,7 @@ view SuspectNote(suspect: Suspect, found: Findings, is_first: Bool, is_running: 
     </small>
     <h2>{names_of(suspect)}</h2>
     <p>
-      "It comes round every {in_words(suspect.cycle)}, and {tally(suspect.noises)} came at the same point of that cycle."
+      "It comes round every {in_words(suspect.cycle)}{@among} {tally(suspect.noises)} came at the same point of that cycle."
     </p>
     if suspect.names.size > 1 {
       <p>
