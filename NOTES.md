@@ -38,3 +38,4 @@ Runs and dials:
 - A dial's bunch is its busiest stretch that's one crank turn wide. Its score is the bunch's share of the noises, less the share that an even spread would put there. Parts that tie share a rank.
 - A part is only named if its bunch has noises at three or more turns. It's "likely" if random noises would bunch so much, on any dial, in at most 1 run in 100, and "possible" for 1 in 10.
 - Once a suspect is named, the other noises are searched for another. Parts with the same cycle are named together, and one whose cycle is a turn or less is never named.
+- A reading that can't be saved, as in an outage, is listed under the form to be sent again. That list is lost if the screen is left.

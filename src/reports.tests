@@ -1,9 +1,11 @@
+import tasks
 import test_tabs { BrowserTab, css }
-import server/scenarios { TestClient, becomes_true, wait }
+import server/scenarios { TestClient, becomes_true, kill, start, wait }
 import ../share/cycles { Turn }
 import ../share/noises { NoiseKind }
 import ./account { joined }
-import ./crew { new_helper }
+import ./crew { member_id, new_helper }
+import ./findings
 import ./main { play }
 import ./parts { add_heron }
 import ./runs
@@ -124,5 +126,140 @@ test "the sculptor strikes a noise from one run, once they've seen all who heard
     tab.click("Strike the click at turn 17")
     tab.click("Strike it")
     expect turns_in(bo, id, 1) == [29] and turns_in(bo, id, 2) == [17]
+  })
+}
+
+// ## When things go wrong
+
+test "a report that's held up until the next run has started stays with its own" with test_tabs {
+  play(() => {
+    (ann, bo, id) = first_run()
+    tab = bo.open_tab("/sculptures/{id}/runs/1")
+    tab.set_network(:offline)
+    report_by_form(tab, "41", "Scrape")
+    ann.send(Server.runs.start(id, 2, ""))
+    tab.set_network(:ok)
+    wait(20s)
+    expect log_rows(tab) == ["41 Scrape bo Late"] and turns_in(ann, id, 2).is_empty()
+  })
+}
+
+test "a report is saved once, whatever the network does" with test_tabs {
+  set_time_limit(2m)
+  play(() => {
+    (_, bo, id) = first_run()
+    tab = bo.open_tab("/sculptures/{id}/runs/1")
+    tab.set_network(each(:lost_request(1), :lost_reply(1), :repeat(5s)))
+    report_by_form(tab, "17", "Click")
+    wait(15s)
+    expect tab.is_visible("Noted a click at turn 17.") and tab.is_visible("1 noise from 1 report")
+  })
+}
+
+test "noises that come faster than a slow network are all saved" with test_tabs {
+  play(() => {
+    (_, bo, id) = first_run()
+    tab = bo.open_tab("/sculptures/{id}/runs/1")
+    tab.set_network(:late_reply(1900ms))
+    report_by_form(tab, "17", "Click")
+    wait(1s)
+    report_by_form(tab, "19", "Scrape")
+    tab.type("Turn counter", "2")
+    wait(5s)
+    expect turns_in(bo, id, 1) == [17, 19] and tab.value("Turn counter") == "2"
+  })
+}
+
+test "reports that are still waiting aren't lost by going on to the next run" with test_tabs {
+  play(() => {
+    (ann, bo, id) = first_run()
+    ann.send(Server.runs.start(id, 2, ""))
+    tab = bo.open_tab("/sculptures/{id}/runs/1")
+    tab.set_network(:late_reply(1900ms))
+    for turn in ["17", "19", "21", "23"] { report_by_form(tab, turn, "Click") }
+    tab.click("Go to run 2")
+    wait(10s)
+    expect tab.address() == "/sculptures/{id}/runs/2" and not tab.is_visible("Undo")
+    expect turns_in(bo, id, 1) == [17, 19, 21, 23] and turns_in(bo, id, 2).is_empty()
+  })
+}
+
+test "readings that a long outage kept from being saved can be sent again" with test_tabs {
+  set_time_limit(2m)
+  play(() => {
+    (_, bo, id) = first_run()
+    tab = bo.open_tab("/sculptures/{id}/runs/1")
+    tab.set_network(:offline)
+    report_by_form(tab, "17", "Click")
+    report_by_form(tab, "19", "Scrape")
+    wait(80s)  // Each is tried for 30 seconds, in its turn.
+    tab.set_network(:ok)
+    wait(10s)
+    tab.click("Resend the click at turn 17")
+    wait(1s)
+    tab.click("Resend the scrape at turn 19")
+    expect log_rows(tab) == ["19 Scrape bo", "17 Click bo"] and not tab.screen().contains("Resend")
+  })
+}
+
+test "helpers who report one click at once, as the next run starts, make one noise" {
+  set_time_limit(2m)
+  play(() => {
+    (ann, bo, id) = first_run()
+    helpers = [copy bo, bo, new_helper("cy", ann, id), new_helper("di", ann, id)]
+    reporting = Server.reports.add(id, 1, Noise { turn: 17, kind: :click })
+    replies = simulate(only: [], () => tasks.map_index(helpers.size + 1, i => {
+      if helpers.get(i) is some(helper) {
+        helper.post_call(reporting)
+      } else {
+        ann.post_call(Server.runs.start(id, 2, ""))
+      }
+    }))
+
+    expect replies.all(reply => reply.status() == 200)
+    expect ann.send(Server.reports.list(id, 1)).map(logged => logged.heard.names.join(" "))
+      == ["bo cy di"]
+    expect ann.send(Server.findings.of_each_run(id)).map(run => run.noise_count) == [1, 0]
+  })
+}
+
+test "a report is saved once, even if the server crashes or its disk fails" {
+  set_time_limit(2m)
+  play(() => {
+    (ann, bo, id) = first_run()
+    report(ann, id, 1, :click, [5])
+    reporting = Server.reports.add(id, 1, Noise { turn: 17, kind: :click })
+    _ = simulate(() => bo.post_call(reporting))
+    _ = bo.send(reporting)
+    expect ann.send(Server.reports.list(id, 1)).map(logged => logged.heard.names.join(" "))
+      == ["ann", "bo"]
+  })
+}
+
+test "a run that ended days ago has the same dials after a restart, and takes a late report" {
+  play(() => {
+    (ann, bo, id) = first_run()
+    report(bo, id, 1, :click, [5, 17, 29])
+    ann.send(Server.runs.end(id, 1))
+    found = bo.send(Server.findings.of_run(id, 1))
+    kill()
+    wait(72h)
+    start([])
+    expect bo.send(Server.findings.of_run(id, 1)) == found
+    report(bo, id, 1, :click, [41])
+    expect bo.send(Server.reports.list(id, 1)).map(logged => logged.is_late)
+      == [false, false, false, true]
+  })
+}
+
+test "a removed helper's reports stay, but they can't add to them or take them back" {
+  play(() => {
+    (ann, bo, id) = first_run()
+    report(bo, id, 1, :click, [5])
+    ann.send(Server.crew.remove(id, member_id(ann, id, "bo")))
+    noise = Noise { turn: 5, kind: :click }
+    expect bo.send(Server.reports.add(id, 1, noise)) fails e and e.kind is :not_found
+    expect bo.send(Server.reports.take_back(id, 1, noise)) fails e and e.kind is :not_found
+    expect turns_in(ann, id, 1) == [5]
   })
 }

@@ -1,5 +1,4 @@
-// Where someone reports a noise. It's made for one hand on a phone: type the turn, and press a
-// kind.
+// Where someone reports a noise, with one hand on a phone: they type the turn, and press a kind.
 import ../../share/noises { Noise, NoiseKind }
 import ../../src/reports { Outcome }
 import ../../src/runs { RunDetails }
@@ -8,11 +7,28 @@ import ./layout { Field }
 pub view ReportForm(sculpture_id: Str, run: RunDetails) {
   live number = run.summary.number
   live is_late = run.summary.ended_at is not none
+  var reading = ""
   var last: (Noise, Outcome)? = none
+  var unsaved: List<Noise> = []
 
-  fn send(noise: Noise) {
+  // The next noise may come before the reply does, so the field is cleared without waiting for it.
+  fn enter(noise: Noise) {
+    @reading = ""
+    Window.focus("turn")
+    send(noise)
+  }
+
+  // A reading that can't be saved is listed, since nobody would remember it.
+  action send(noise: Noise) {
+    queue if running
+
     @last = none
-    outcome = await Server.reports.add(sculpture_id, @number, noise)
+    @unsaved.retain(other => other != noise)
+    outcome = await Server.reports.add(sculpture_id, @number, noise) catch error {
+      if not @unsaved.has(noise) { @unsaved.push(noise) }
+      fail error
+    }
+
     @last = (noise, outcome)
   }
 
@@ -25,23 +41,10 @@ pub view ReportForm(sculpture_id: Str, run: RunDetails) {
     class="card report"
     class.late={@is_late}
     key="{sculpture_id}/{@number}"
-    on.submit={
-      await send(form)
-      form.reset()
-      Window.focus("turn")
-    }
+    on.submit={enter(form)}
   >
-    <h2>
-      if @is_late { "Late report for run {@number}" } else { "Heard something?" }
-    </h2>
-    <Field
-      label="Turn counter"
-      id="turn"
-      name="turn"
-      inputmode="numeric"
-      required
-      autocomplete="off"
-    />
+    <h2>if @is_late { "Late report for run {@number}" } else { "Heard something?" }</h2>
+    <Field label="Turn counter" id="turn" name="turn" value={edit @reading} inputmode="numeric" required autocomplete="off"/>
     <div class="kinds">
       for kind in NoiseKind.all {
         <button name="kind" value={kind.name}><KindLabel kind={kind}/></button>
@@ -51,6 +54,8 @@ pub view ReportForm(sculpture_id: Str, run: RunDetails) {
       <p role="status">
         if @last is some((noise, outcome)) {
           {receipt(noise, outcome)}
+        } else if send.running {
+          "Sending…"
         } else {
           <span class="muted">"Type the reading, then pick the noise."</span>
         }
@@ -60,16 +65,21 @@ pub view ReportForm(sculpture_id: Str, run: RunDetails) {
       }
     </div>
 
-    // This comes last, so that it doesn't move the buttons from under someone's thumb.
-    if run.newest > @number {
-      <p class="alert warning">
-        <span>
-          "Run {run.newest} has started. Reports from this screen still go to run {@number}. "
-          <a href="/sculptures/{sculpture_id}/runs/{run.newest}">"Go to run {run.newest}"</a>
-        </span>
-      </p>
+    // These come last, so that they don't move the buttons from under someone's thumb.
+    for noise in @unsaved key noise.describe() {
+      <button type="button" class="danger" on.click={send(noise)}>"Resend the {noise.describe()}"</button>
     }
+    if run.newest > @number { <NewerRun sculpture_id={sculpture_id} run={run}/> }
   </form>
+}
+
+view NewerRun(sculpture_id: Str, run: RunDetails) {
+  <p class="alert warning" role="alert">
+    <span>
+      "Run {run.newest} has started. Reports from this screen still go to run {run.summary.number}. "
+      <a href="/sculptures/{sculpture_id}/runs/{run.newest}">"Go to run {run.newest}"</a>
+    </span>
+  </p>
 }
 
 fn receipt(noise: Noise, outcome: Outcome) -> Text {
