@@ -1,12 +1,14 @@
 import server/access_test { Customer }
+import server/request_search
 import server/scenarios { TestClient, anonymous }
 import server/two_worlds
+import ../share/noises { Noise }
 import ./account { joined, signed_in }
 import ./crew { code_of, member_id, new_helper }
 import ./main { play }
 import ./parts { PartName, add_part, set_cycle }
 import ./people { invited }
-import ./reports { report }
+import ./reports { first_run, report }
 import ./runs { RunNote }
 import ./sculptures { Title }
 
@@ -50,6 +52,33 @@ test "only staff can tell what a member's email address is" with scenarios {
       () => admin.post_call(Server.people.invite("Ann", "amy@example.com", :member)),
     )
   })
+}
+
+test "nobody outside the crew can tell what's been heard, not even an admin" with scenarios {
+  set_time_limit(5m)
+  two_worlds.run(play, worlds => {
+    (ann, mal) = (joined("ann"), joined("mal"))
+    id = set_up_sculpture("ann", ann)
+    _ = worlds.secretly(
+      owner: ann,
+      outsiders: [mal, signed_in("admin"), anonymous()],
+      () => ann.post_call(Server.reports.add(id, 1, Noise { turn: 77, kind: :scrape })),
+    )
+  })
+}
+
+test "an admin is a stranger to a sculpture, and a helper isn't given its code" with scenarios {
+  play(() => {
+    ((_, bo, id), admin) = (first_run(), signed_in("admin"))
+    expect admin.send(Server.sculptures.one(id)) fails e and e.kind is :not_found
+    expect admin.send(Server.runs.start(id, 2, "")) fails e and e.kind is :not_found
+    expect bo.send(Server.crew.list(id)).code is none
+  })
+}
+
+test "no request breaks a rule or panics" (seed: request_search.Seed) with scenarios {
+  set_time_limit(10m)
+  request_search.run(play, seed, set_up_crew)
 }
 
 // List what a lower role may use after `except`, so that a route that's added later is refused too.

@@ -43,8 +43,18 @@ pub view ReportForm(sculpture_id: Str, run: RunDetails) {
     key="{sculpture_id}/{@number}"
     on.submit={enter(form)}
   >
-    <h2>if @is_late { "Late report for run {@number}" } else { "Heard something?" }</h2>
-    <Field label="Turn counter" id="turn" name="turn" value={edit @reading} inputmode="numeric" required autocomplete="off"/>
+    <h2>
+      if @is_late { "Late report for run {@number}" } else { "Heard something?" }
+    </h2>
+    <Field
+      label="Turn counter"
+      id="turn"
+      name="turn"
+      value={edit @reading}
+      inputmode="numeric"
+      required
+      autocomplete="off"
+    />
     <div class="kinds">
       for kind in NoiseKind.all {
         <button name="kind" value={kind.name}><KindLabel kind={kind}/></button>
@@ -67,7 +77,9 @@ pub view ReportForm(sculpture_id: Str, run: RunDetails) {
 
     // These come last, so that they don't move the buttons from under someone's thumb.
     for noise in @unsaved key noise.describe() {
-      <button type="button" class="danger" on.click={send(noise)}>"Resend the {noise.describe()}"</button>
+      <button type="button" class="danger" on.click={send(noise)}>
+        "Resend the {noise.describe()}"
+      </button>
     }
     if run.newest > @number { <NewerRun sculpture_id={sculpture_id} run={run}/> }
   </form>
