@@ -52,14 +52,27 @@ pub fn Dial.outranks(self, other: Dial) -> Bool {
 // Puts the dial whose bunch most exceeds an even spread first. Dials that tie stay in order.
 pub fn ranked(dials: [Dial]) -> List<Dial> {
   claim is_permutation(result, dials)
-  claim every i in 0..result.size {
-    every above in 0..i { not result[i].outranks(result[above]) }
-  }
+  claim is_in_order(result)
 
   proof outranking_is_an_order(dials)
   var ranking: List<Dial> = dials
   ranking.sort_with((a, b) => a.outranks(b))
   ranking
+}
+
+pub spec fn is_in_order(dials: [Dial]) -> Bool {
+  every i in 0..dials.size {
+    every above in 0..i { not dials[i].outranks(dials[above]) }
+  }
+}
+
+// A part that has every noise in one place is never beaten by one with a shorter cycle, such as a
+// wheel that turns twice as fast and so bunches just as tightly.
+pub proof fn culprit_beats_its_echoes(culprit: Dial, other: Dial) {
+  require culprit.cycle.steps_per_turn == 1 and other.cycle.steps_per_turn == 1
+  require other.bunch_size <= other.positions.size == culprit.positions.size
+  require culprit.bunch_size == culprit.positions.size > 0
+  claim if other.cycle.steps < culprit.cycle.steps { culprit.outranks(other) }
 }
 
 proof fn outranking_is_an_order(dials: [Dial]) {

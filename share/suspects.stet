@@ -45,7 +45,7 @@ fn best_suspect(ranking: [Dial], noises: [Noise]) -> Suspect? {
   candidates = ranking
     .map(dial => dials.wrap(dial.name, dial.cycle, moments))
     .filter(dial => dial.bunch_size >= min_turns_in_bunch)
-  best = try candidates.min_by(dial => log_luck(dial).ordered_bits())
+  best = try candidates.min_by(dial => log_luck(dial))
 
   luck = log_luck(best).exp() * F64(ranking.size)
   Suspect {

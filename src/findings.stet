@@ -56,6 +56,13 @@ fn examine(parts: [Part], reports: [Noise]) -> Findings {
     dial.positions == result.noises.map(noise => dial.cycle.position_of(noise.turn))
   }
 
+  // Each dial is a listed part's, and none is below one that it outranks.
+  claim every dial in result.ranking {
+    any part in parts { dial.name == part.name and dial.cycle == part.cycle }
+  }
+
+  claim dials.is_in_order(result.ranking)
+
   counted = counted_once(reports)
   ranking = dials.ranked(parts.map(part => dials.wrap(part.name, part.cycle, counted)))
   Findings { suspects: suspects.find(ranking, counted), noises: counted, ranking }
