@@ -172,3 +172,22 @@ test "an open dial stays open as its rank changes, and a filter with no noises s
     expect verdict(tab) == ["No scrapes", "Nobody has reported a scrape in this run."]
   })
 }
+
+test "a fractional dial is labeled in turns, and its bar and ring show an even spread" {
+  play(() => {
+    (ann, bo, id) = first_run()
+    add_part(ann, id, "Eye", "7.5")
+    report(bo, id, 1, :click, [2, 9, 17, 24, 32, 39, 50, 51])
+    tab = bo.open_tab("/sculptures/{id}/runs/1")
+    eye = ".dial:first-child"
+    expect tab.texts(css("{eye} text")).join(" ") == "0 1 2 3 4 5 6 7"
+    expect verdict(tab)[3] == "It should sound again at turns 54, 62, and 69."
+
+    // The bunch has 75% of the noises, and an even spread would give it 1 in 7.5.
+    expect tab.attribute(css("{eye} .bar .even"), "style")?.contains("13.3%") == true
+    expect tab.attribute(css("{eye} .bar .excess"), "style")?.contains("61.7%") == true
+
+    // Each position would get 8/15 of a bead, which is 5.1 in from the pile's edge at 71.75.
+    expect tab.attribute(css("{eye} circle.even"), "r") == "66.7"
+  })
+}
