@@ -31,6 +31,13 @@
 .fields > div { flex: 1 1 9rem }
 .fields > button { margin-block-start: 1.6rem }
 
+/* Where there's little room, the button gets a line of its own. */
+aside .fields > button { flex: 1 0 100%; margin: 0 }
+
+@media (max-width: 30rem) {
+  .fields > button { flex: 1 0 100%; margin: 0 }
+}
+
 .sign-in { width: 100%; max-width: 24rem; margin-inline: auto }
 .signed-out { visibility: hidden }
 .sign-in-again { width: 26rem; border: 0; background: none; box-shadow: none }

@@ -94,7 +94,7 @@ view Beads(cycle: Cycle, pile: Pile, spacing: F64) {
 // Labels up to 12 whole turns, at round numbers, and leaves room for the 0 at the top.
 fn labeled_positions(cycle: Cycle) -> List<Int> {
   var gap: Int = cycle.steps_per_turn
-  for turns in [1, 2, 5, 10, 25, 100, 250, 1_000, 2_500, 10_000, 25_000] {
+  for turns in [1, 2, 5, 10, 25, 50, 100, 250, 500, 1_000, 5_000, 25_000] {
     gap = turns * cycle.steps_per_turn
     if gap * 12 >= cycle.steps { break }
   }
