@@ -36,6 +36,10 @@ pub fn Cycle.stretch(self) -> StepsPerTurn { min(@steps_per_turn, @steps) }
 
 // Whether `position` is less than one turn on from `start`, going past the top if need be.
 pub fn Cycle.is_within_a_turn(self, start: Int, position: Int) -> Bool {
+  claim if 0 <= position < @steps {
+    result == any step in 0..@steps_per_turn { (start + step).floor_mod(@steps) == position }
+  }
+
   (position - start).floor_mod(@steps) < @steps_per_turn
 }
 

@@ -1,4 +1,6 @@
 // Wraps one run's noises round a part's dial, finds where they bunch, and ranks the dials.
+part proofs/dials
+
 import ./cycles { Cycle, Steps }
 import ./noises { Noise }
 
@@ -10,6 +12,7 @@ pub fn wrap(name: Str, cycle: Cycle, noises: [Noise]) -> Dial {
   claim result.name == name and result.cycle == cycle
   claim result.positions == noises.map(noise => cycle.position_of(noise.turn))
   claim result.bunch_size <= noises.size
+  claim result.has_busiest_bunch()
 
   positions = noises.map(noise => cycle.position_of(noise.turn))
   bunch_start = busiest_start(cycle, positions.sorted())
@@ -17,18 +20,48 @@ pub fn wrap(name: Str, cycle: Cycle, noises: [Noise]) -> Dial {
   Dial { name, cycle, positions, bunch_start, bunch_size }
 }
 
+// The bunch's size is the number of noises in its stretch, and no other stretch holds more.
+pub spec fn Dial.has_busiest_bunch(self) -> Bool {
+  0 <= @bunch_start < @cycle.steps
+    and @bunch_size == held(@cycle, @positions, @bunch_start)
+    and every start in 0..@cycle.steps { held(@cycle, @positions, start) <= @bunch_size }
+}
+
+spec fn held(cycle: Cycle, positions: [Int], start: Int) -> Int {
+  positions.count(position => (position - start).floor_mod(cycle.steps) < cycle.steps_per_turn)
+}
+
 // Of the busiest stretches, one begins at a noise, so only those are tried.
 fn busiest_start(cycle: Cycle, sorted: [Int]) -> Int {
+  proved require sorted.is_sorted() and every position in sorted { 0 <= position < cycle.steps }
+  claim 0 <= result < cycle.steps
+  claim every start in 0..cycle.steps { held(cycle, sorted, start) <= held(cycle, sorted, result) }
+
   busiest = sorted.max_by(start => {
     end = start + cycle.stretch()
     past_the_top = count_below(sorted, end - cycle.steps)
     (count_below(sorted, end) - count_below(sorted, start) + past_the_top, -start)
   })
 
+  prove every start in sorted {
+    held(cycle, sorted, start) <= held(cycle, sorted, busiest else 0)
+  } by {
+    held_by_counting(cycle, sorted, start)
+    held_by_counting(cycle, sorted, busiest else 0)
+  }
+
+  prove every start in 0..cycle.steps {
+    held(cycle, sorted, start) <= held(cycle, sorted, busiest else 0)
+  } by {
+    slides_to_a_noise(cycle, sorted, start)
+  }
+
   busiest else 0
 }
 
 fn count_below(sorted: [Int], limit: Int) -> Int {
+  claim if sorted.is_sorted() { result == sorted.count(position => position < limit) }
+
   sorted.partition_point(position => position < limit)
 }
 
@@ -73,30 +106,6 @@ pub proof fn culprit_beats_its_echoes(culprit: Dial, other: Dial) {
   require other.bunch_size <= other.positions.size == culprit.positions.size
   require culprit.bunch_size == culprit.positions.size > 0
   claim if other.cycle.steps < culprit.cycle.steps { culprit.outranks(other) }
-}
-
-proof fn outranking_is_an_order(dials: [Dial]) {
-  claim is_strict_weak_order(dials, (a, b) => a.outranks(b))
-
-  prove every a in dials {
-    every b in dials {
-      every c in dials { not a.outranks(c) or a.outranks(b) or b.outranks(c) }
-    }
-  } by {
-    fractions_are_ordered(
-      a.surplus(),
-      a.cycle.steps,
-      b.surplus(),
-      b.cycle.steps,
-      c.surplus(),
-      c.cycle.steps,
-    )
-  }
-}
-
-// If a/p <= b/q and b/q <= c/r, then a/p <= c/r.
-proof fn fractions_are_ordered(a: i128, p: Steps, b: i128, q: Steps, c: i128, r: Steps) {
-  claim if a * q <= b * p and b * r <= c * q { a * r <= c * p }
 }
 
 // Counts from 1. Dials that tie have the same rank.

@@ -1,0 +1,57 @@
+// The lemmas that the claims in dials.stet rest on.
+part of dials
+
+// A stretch holds what's between its ends, and what's past the top of the dial.
+proof fn held_by_counting(cycle: Cycle, positions: [Int], start: Int) {
+  require 0 <= start < cycle.steps and every position in positions { 0 <= position < cycle.steps }
+
+  spec end = start + cycle.stretch()
+  claim held(cycle, positions, start)
+    == positions.count(position => position < end)
+      - positions.count(position => position < start)
+      + positions.count(position => position < end - cycle.steps)
+
+  if positions.size > 0 {
+    held_by_counting(cycle, positions[..positions.size - 1], start)
+  }
+}
+
+// A stretch loses nothing by sliding on to the next noise.
+proof fn slides_to_a_noise(cycle: Cycle, positions: [Int], start: Int) {
+  require 0 <= start < cycle.steps and every position in positions { 0 <= position < cycle.steps }
+  claim positions.is_empty() or any next in positions {
+    held(cycle, positions, start) <= held(cycle, positions, next)
+  }
+
+  if positions.min_by(position => (position - start).floor_mod(cycle.steps)) is some(next) {
+    prove every position in positions {
+      (position - next).floor_mod(cycle.steps) <= (position - start).floor_mod(cycle.steps)
+    }
+
+    prove held(cycle, positions, start) <= held(cycle, positions, next)
+  }
+}
+
+proof fn outranking_is_an_order(dials: [Dial]) {
+  claim is_strict_weak_order(dials, (a, b) => a.outranks(b))
+
+  prove every a in dials {
+    every b in dials {
+      every c in dials { not a.outranks(c) or a.outranks(b) or b.outranks(c) }
+    }
+  } by {
+    fractions_are_ordered(
+      a.surplus(),
+      a.cycle.steps,
+      b.surplus(),
+      b.cycle.steps,
+      c.surplus(),
+      c.cycle.steps,
+    )
+  }
+}
+
+// If a/p <= b/q and b/q <= c/r, then a/p <= c/r.
+proof fn fractions_are_ordered(a: i128, p: Steps, b: i128, q: Steps, c: i128, r: Steps) {
+  claim if a * q <= b * p and b * r <= c * q { a * r <= c * p }
+}
