@@ -2,6 +2,7 @@
 part proofs/dials
 
 import ./cycles { Cycle, Steps }
+import ./fractions { Fraction }
 import ./noises { Noise }
 
 // `positions` has one entry for each noise, in the same order. The bunch is the busiest stretch of
@@ -71,6 +72,21 @@ pub fn Dial.is_in_bunch(self, position: Int) -> Bool {
 
 // ## Ranking
 
+// The brief's score, exactly: the bunch's share of the noises, less the share that an even spread
+// would put in one crank turn of the dial. The code doesn't use this, so one slip can't change
+// both.
+pub spec fn Dial.score(self) -> Fraction {
+  turns_per_cycle = Fraction { above: @cycle.steps, below: @cycle.steps_per_turn }
+  in_bunch = Fraction { above: @bunch_size, below: @positions.size }
+  whole = Fraction { above: 1, below: 1 }
+  in_bunch.minus(if turns_per_cycle.exceeds(whole) { turns_per_cycle.inverse() } else { whole })
+}
+
+// With no noises there are no scores, and all the dials tie.
+pub spec fn Dial.outscores(self, other: Dial) -> Bool {
+  @positions.size > 0 and @score().exceeds(other.score())
+}
+
 // How many more noises the bunch has than an even spread would put there, times the dial's steps so
 // that it's a whole number.
 fn Dial.surplus(self) -> i128 {
@@ -79,7 +95,14 @@ fn Dial.surplus(self) -> i128 {
 
 // Compares two dials of the same noises exactly, so that rounding never makes a tie or breaks one.
 pub fn Dial.outranks(self, other: Dial) -> Bool {
+  claim if @is_comparable_to(other) { result == @outscores(other) }
+
+  proof surplus_decides(self, other)
   @surplus() * other.cycle.steps > other.surplus() * @cycle.steps
+}
+
+pub spec fn Dial.is_comparable_to(self, other: Dial) -> Bool {
+  @bunch_size <= @positions.size and other.bunch_size <= other.positions.size == @positions.size
 }
 
 // Puts the dial whose bunch most exceeds an even spread first. Dials that tie stay in order.
@@ -102,14 +125,22 @@ pub spec fn is_in_order(dials: [Dial]) -> Bool {
 // A part that has every noise in one place is never beaten by one with a shorter cycle, such as a
 // wheel that turns twice as fast and so bunches just as tightly.
 pub proof fn culprit_beats_its_echoes(culprit: Dial, other: Dial) {
-  require culprit.cycle.steps_per_turn == 1 and other.cycle.steps_per_turn == 1
   require other.bunch_size <= other.positions.size == culprit.positions.size
   require culprit.bunch_size == culprit.positions.size > 0
-  claim if other.cycle.steps < culprit.cycle.steps { culprit.outranks(other) }
+
+  spec is_shorter = other.cycle.steps * culprit.cycle.steps_per_turn
+    < culprit.cycle.steps * other.cycle.steps_per_turn
+  claim if is_shorter and culprit.cycle.steps > culprit.cycle.steps_per_turn {
+    culprit.outranks(other)
+  }
 }
 
 // Counts from 1. Dials that tie have the same rank.
 pub fn Dial.rank_among(self, dials: [Dial]) -> Int {
+  claim if every other in dials { other.is_comparable_to(self) } {
+    result == dials.count(other => other.outscores(self)) + 1
+  }
+
   dials.count(other => other.outranks(self)) + 1
 }
 

@@ -74,3 +74,18 @@ test "no innocent part outranks one that clicks on each of its cycles" (
   guilty = wrap("", Cycle { steps: length }, heard)
   expect other == length or guilty.outranks(wrap("", Cycle { steps: other }, heard))
 }
+
+test "the shares that are shown agree with the ranks" (
+  lengths: List<(Small, Small)>,
+  turns: List<Turn>,
+) {
+  heard = clicks(turns + [7])
+  found = ranked(
+    lengths.map(((steps, steps_per_turn)) => wrap("", Cycle { steps, steps_per_turn }, heard))
+  )
+  points = found.map(dial => dial.bunch_share() - dial.even_share())
+  for i, dial in found {
+    expect dial.rank_among(found) == points.count(other => other > points[i] + 1e-12) + 1
+    expect points[i] >= 0.0  // The page puts a plus sign before it.
+  }
+}

@@ -55,3 +55,31 @@ proof fn outranking_is_an_order(dials: [Dial]) {
 proof fn fractions_are_ordered(a: i128, p: Steps, b: i128, q: Steps, c: i128, r: Steps) {
   claim if a * q <= b * p and b * r <= c * q { a * r <= c * p }
 }
+
+// A score is the surplus over noises × steps, and two dials of one run have the same noises.
+proof fn surplus_decides(a: Dial, b: Dial) {
+  claim if a.is_comparable_to(b) {
+    a.outscores(b) == (a.surplus() * b.cycle.steps > b.surplus() * a.cycle.steps)
+  }
+
+  if a.is_comparable_to(b) and a.positions.size > 0 {
+    count = a.positions.size
+    scaled_a = Fraction { above: a.surplus(), below: count * a.cycle.steps }
+    scaled_b = Fraction { above: b.surplus(), below: count * b.cycle.steps }
+    equal_fractions_agree(a.score(), scaled_a, b.score())
+    equal_fractions_agree(b.score(), scaled_b, scaled_a)
+    common_factor_cancels(a.surplus(), a.cycle.steps, b.surplus(), b.cycle.steps, count)
+  }
+}
+
+proof fn equal_fractions_agree(a: Fraction, same: Fraction, other: Fraction) {
+  require a.below > 0 and same.below > 0 and a.above * same.below == same.above * a.below
+  claim a.exceeds(other) == same.exceeds(other) and other.exceeds(a) == other.exceeds(same)
+
+  prove (a.above * other.below - other.above * a.below) * same.below
+    == (same.above * other.below - other.above * same.below) * a.below
+}
+
+proof fn common_factor_cancels(a: i128, p: Steps, b: i128, q: Steps, factor: Int) {
+  claim if factor > 0 { (a * (factor * q) > b * (factor * p)) == (a * q > b * p) }
+}
