@@ -48,22 +48,31 @@ fn reported(db: State, viewer: Viewer, number: Int) -> List<Noise> {
 }
 
 fn examine(parts: [Part], reports: [Noise]) -> Findings {
-  // Every noise that was reported is on every dial just once, at its exact remainder.
   claim every noise: Noise { result.noises.has(noise) == reports.has(noise) }
-  claim has_no_repeats(result.noises)
-  claim result.ranking.size == parts.size
-  claim every dial in result.ranking {
-    dial.positions == result.noises.map(noise => dial.cycle.position_of(noise.turn))
-  }
-
-  // Each dial is a listed part's, and none is below one that it outranks.
-  claim every dial in result.ranking {
-    any part in parts { dial.name == part.name and dial.cycle == part.cycle }
-  }
-
-  claim dials.is_in_order(result.ranking)
+  claim result.has_dials_for(parts)
 
   counted = counted_once(reports)
   ranking = dials.ranked(parts.map(part => dials.wrap(part.name, part.cycle, counted)))
   Findings { suspects: suspects.find(ranking, counted), noises: counted, ranking }
+}
+
+// ## What the findings have to be
+
+pub spec fn Findings.has_dials_for(self, parts: [Part]) -> Bool {
+  is_one_for_each_part = is_permutation(
+    @ranking.map(dial => (dial.name, dial.cycle)),
+    parts.map(part => (part.name, part.cycle)),
+  )
+
+  // Each noise is on every dial just once, at its exact remainder.
+  are_exact = has_no_repeats(@noises) and every dial in @ranking {
+    dial.positions == @noises.map(noise => dial.cycle.position_of(noise.turn))
+      and dial.has_busiest_bunch()
+  }
+
+  are_in_order = every i in 0..@ranking.size {
+    every above in 0..i { not @ranking[i].outscores(@ranking[above]) }
+  }
+
+  is_one_for_each_part and are_exact and are_in_order
 }
