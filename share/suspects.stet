@@ -1,6 +1,8 @@
 // Decides which parts to blame, if any. Some dial always ranks first, even if the noises are
 // random, so a part is only a suspect if luck would seldom make such a bunch.
-import ./cycles { Cycle }
+part proofs/suspects
+
+import ./cycles { Cycle, Turn }
 import ./dials { Dial }
 import ./noises { Noise }
 
@@ -23,12 +25,80 @@ pub data Suspect {
   confidence: Confidence,
 }
 
+// It names every part that has its cycle and no other, and there's at least one.
+pub spec fn Suspect.is_listed_in(self, ranking: [Dial]) -> Bool {
+  not @names.is_empty() and every name: Text {
+    @names.has(name) == any dial in ranking { dial.name == name and dial.cycle == @cycle }
+  }
+}
+
+// Its noises were heard, lie in its bunch, and came at three or more turns. That bunch is less
+// than the whole dial.
+pub spec fn Suspect.has_evidence_in(self, heard: [Noise]) -> Bool {
+  @cycle.steps_per_turn < @cycle.steps
+    and 0 <= @bunch_start < @cycle.steps
+    and has_three_turns(@noises)
+    and every noise in @noises { heard.has(noise) and @is_due_at(noise.turn) }
+}
+
+spec fn has_three_turns(noises: [Noise]) -> Bool {
+  any a in noises {
+    any b in noises {
+      any c in noises { a.turn != b.turn and a.turn != c.turn and b.turn != c.turn }
+    }
+  }
+}
+
+// Whether that turn falls in its bunch.
+pub spec fn Suspect.is_due_at(self, turn: Int) -> Bool { is_due(@cycle, @bunch_start, turn) }
+
+spec fn is_due(cycle: Cycle, bunch_start: Int, turn: Int) -> Bool {
+  (turn * cycle.steps_per_turn - bunch_start).floor_mod(cycle.steps) < cycle.steps_per_turn
+}
+
+pub spec fn Suspect.has_all_due_in(self, heard: [Noise]) -> Bool {
+  @noises == heard.filter(noise => @is_due_at(noise.turn))
+}
+
+// No part is blamed twice, and no noise is held against two suspects.
+pub spec fn are_apart(suspects: [Suspect]) -> Bool {
+  every i in 0..suspects.size {
+    every j in 0..i {
+      suspects[i].cycle != suspects[j].cycle
+        and every noise in suspects[i].noises { not suspects[j].is_due_at(noise.turn) }
+    }
+  }
+}
+
 // Finds the best suspect, sets its noises aside, and looks again. That uncovers a second fault, and
 // clears a part that only bunches because its cycle divides the culprit's.
 pub fn find(ranking: [Dial], noises: [Noise]) -> List<Suspect> {
+  claim every suspect in result {
+    suspect.is_listed_in(ranking) and suspect.has_evidence_in(noises)
+  }
+
+  claim are_apart(result)
+
+  // The first is charged with all the noises in its bunch.
+  claim if result.first() is some(first) { first.has_all_due_in(noises) }
+
   var suspects = List<Suspect>()
   var unexplained: List<Noise> = noises
   for _ in 0..max_rounds {
+    invariant every noise in unexplained { noises.has(noise) }
+    invariant every earlier in suspects {
+      earlier.is_listed_in(ranking)
+        and earlier.has_evidence_in(noises)
+        and every noise in unexplained { not earlier.is_due_at(noise.turn) }
+    }
+
+    invariant are_apart(suspects)
+    invariant if suspects.first() is some(first) {
+      first.has_all_due_in(noises)
+    } else {
+      unexplained == noises
+    }
+
     suspect = best_suspect(ranking, unexplained) else break
     unexplained.retain(noise => not suspect.explains(noise))
 
@@ -40,27 +110,59 @@ pub fn find(ranking: [Dial], noises: [Noise]) -> List<Suspect> {
 }
 
 fn best_suspect(ranking: [Dial], noises: [Noise]) -> Suspect? {
+  claim if result is some(suspect) {
+    suspect.is_listed_in(ranking)
+      and suspect.has_evidence_in(noises)
+      and suspect.has_all_due_in(noises)
+  }
+
   // A click and a scrape at one turn meet on every dial, which is no evidence against any.
   moments = one_for_each_turn(noises)
   candidates = ranking
     .map(dial => dials.wrap(dial.name, dial.cycle, moments))
-    .filter(dial => dial.bunch_size >= min_turns_in_bunch)
+    .filter(dial => dial.bunch_size >= min_turns_in_bunch and not dial.cycle.is_too_fast())
   best = try candidates.min_by(dial => log_luck(dial))
 
   luck = log_luck(best).exp() * F64(ranking.size)
+  confidence = try Confidence.all.first_where(level => luck <= level.max_luck)
+  suspect = accuse(best, ranking, noises, confidence)
+  proof bunch_has_three_turns(suspect, best, moments)
+  suspect
+}
+
+fn accuse(best: Dial, ranking: [Dial], noises: [Noise], confidence: Confidence) -> Suspect {
+  claim result.cycle == best.cycle and result.bunch_start == best.bunch_start
+  claim if any dial in ranking { dial.cycle == best.cycle } { result.is_listed_in(ranking) }
+  claim result.has_all_due_in(noises)
+
+  prove every noise in noises {
+    best.is_in_bunch(best.cycle.position_of(noise.turn))
+      == is_due(best.cycle, best.bunch_start, noise.turn)
+  } by {
+    position_decides(best.cycle, best.bunch_start, noise.turn)
+  }
+
   Suspect {
     names: ranking.filter(dial => dial.cycle == best.cycle).map(dial => copy dial.name),
     cycle: best.cycle,
     bunch_start: best.bunch_start,
     noises: noises.filter(noise => best.is_in_bunch(best.cycle.position_of(noise.turn))),
-    confidence: try Confidence.all.first_where(confidence => luck <= confidence.max_luck),
+    confidence,
   }
 }
 
 fn one_for_each_turn(noises: [Noise]) -> List<Noise> {
+  claim has_no_turn_twice(result) and every noise in result { noises.has(noise) }
+
   var by_turn = Map<Int, Noise>()
   for noise in noises { by_turn[noise.turn] = noise }
   by_turn.values()
+}
+
+spec fn has_no_turn_twice(noises: [Noise]) -> Bool {
+  every i in 0..noises.size {
+    every j in 0..i { noises[i].turn != noises[j].turn }
+  }
 }
 
 // The logarithm of a bound on the chance that random noises would make so large a bunch. It has to
@@ -96,6 +198,9 @@ pub fn include(suspects: [Suspect], dial: Dial) -> Bool {
 }
 
 pub fn Suspect.explains(self, noise: Noise) -> Bool {
+  claim result == @is_due_at(noise.turn)
+
+  proof position_decides(@cycle, @bunch_start, noise.turn)
   @cycle.is_within_a_turn(@bunch_start, @cycle.position_of(noise.turn))
 }
 
