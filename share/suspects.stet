@@ -206,7 +206,16 @@ pub fn Suspect.explains(self, noise: Noise) -> Bool {
 
 // Returns the next three turns at which this suspect should be heard, so that the crew can test it.
 pub fn Suspect.turns_after(self, turn: Int) -> List<Int> {
+  claim result.size == 3 and every next in result { next > turn and @is_due_at(next) }
+
+  // They're in order, and none is skipped.
+  claim if @cycle.steps_per_turn < @cycle.steps { result[0] < result[1] < result[2] }
+  claim every other in turn + 1..result[2] {
+    if @is_due_at(other) { result.has(other) }
+  }
+
   Cycle { steps, steps_per_turn } = @cycle
   next_lap = (turn * steps_per_turn - @bunch_start).floor_div(steps) + 1
+  proof laps_give_due_turns(self, turn, next_lap)
   List.filled_by(3, i => ((next_lap + i) * steps + @bunch_start).ceil_div(steps_per_turn))
 }

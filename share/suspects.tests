@@ -78,3 +78,28 @@ test "a suspect says when to listen next" {
   expect eye.turns_after(39) == [47, 54, 62] and eye.turns_after(38) == [39, 47, 54]
   expect eye.turns_after(0) == [2, 9, 17]
 }
+
+type Small = Int where 1 <= it <= 40
+
+test "a part that clicks on each of its cycles is named, and its next clicks are foretold" (
+  extra_steps: Small,
+  steps_per_turn: Small,
+  first_step: Small,
+  other: Small,
+) {
+  // Its cycle is over two turns, and the counter shows the whole turns that are done at each click.
+  // Forty clicks fall at every point of a turn that any later one can.
+  steps = 2 * steps_per_turn + extra_steps
+  readings = List.filled_by(43, lap => Turn((first_step + lap * steps) / steps_per_turn))
+  (guilty, heard) = ("{steps}/{steps_per_turn}", clicks(readings[..40]))
+  found = find(ranking(["{other}", guilty], heard), heard)
+  expect found.size == 1 and found[0].names.has(guilty) and found[0].confidence == :likely
+  expect found[0].noises == heard
+  expect found[0].turns_after(readings[39]) == readings[40..].map(turn => Int(turn))
+}
+
+test "until the edge of a fractional cycle's bunch has been heard, a forecast can be a turn late" {
+  // It goes on to click at 63 7/8, 65 31/32 and 68 1/16.
+  heard = clicks(List.filled_by(30, lap => Turn((34 + lap * 67) / 32)))
+  expect find(ranking(["67/32"], heard), heard)[0].turns_after(61) == [63, 66, 68]
+}
