@@ -5,6 +5,7 @@ import server/backend { User }
 import server/private_rows { Private, Reader }
 import ../share/noises { Noise }
 import ./crew_codes
+import ./on_record
 import ./state { CrewRole, Ending, Part, Report, ReportKey, Run, Sculpture, State }
 
 // Someone on one sculpture's crew. Only this module can make one, so no export can skip the test.
@@ -120,9 +121,29 @@ pub fn FiledReport.is_by(self, viewer: Viewer) -> Bool { @reporter_id() == viewe
 
 // This is the only way to read reports, and it never gives those of two runs together.
 pub fn reports(db: State, viewer: Viewer, number: Int) -> List<FiledReport> {
+  claim succeeds == (db.runs.row((viewer.sculpture_id(), number)) is not none)
   claim if succeeds {
     every filed in result {
-      filed.key.0 == viewer.sculpture_id() and filed.key.1 == number
+      filed.key.0 == viewer.sculpture_id()
+        and filed.key.1 == number
+        and on_record.report(db, filed.key) == filed.report
+    }
+  }
+
+  // None is missed.
+  claim if succeeds {
+    every key: ReportKey {
+      if on_record.is_in_run(key, viewer.sculpture_id(), number)
+          and db.reports.row(key) is not none {
+        any filed in result { filed.key == key }
+      }
+    }
+  }
+
+  // None comes twice.
+  claim if succeeds {
+    every i in 0..result.size {
+      every j in 0..i { result[i].key != result[j].key }
     }
   }
 
@@ -132,7 +153,17 @@ pub fn reports(db: State, viewer: Viewer, number: Int) -> List<FiledReport> {
 
 pub fn reports_of(db: State, viewer: Viewer, number: Int, noise: Noise) -> List<FiledReport> {
   claim if succeeds {
-    every filed in result { filed.key.0 == viewer.sculpture_id() }
+    every filed in result {
+      on_record.is_report_of(db, filed.key, viewer.sculpture_id(), number, noise)
+    }
+  }
+
+  claim if succeeds {
+    every key: ReportKey {
+      if on_record.is_report_of(db, key, viewer.sculpture_id(), number, noise) {
+        any filed in result { filed.key == key }
+      }
+    }
   }
 
   reports(db, viewer, number).filter(filed => filed.report.noise == noise)

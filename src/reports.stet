@@ -3,10 +3,11 @@ import calls { Seen }
 import fields
 import server/backend { Tx, User }
 import server/private_rows { Private }
-import ../share/noises { Noise }
+import ../share/noises { Noise, has_no_repeats }
 import ./access
 import ./account
-import ./state { Report, State }
+import ./on_record { is_report_of, is_report_unchanged, was_heard, was_heard_by }
+import ./state { Report, ReportKey, State }
 
 // A noise, and the names of those who reported it.
 pub data Heard { noise: Noise, names: List<Text> = [] }
@@ -18,9 +19,23 @@ pub LoggedNoise is fields.Fields
 
 // Lists each of a run's noises once.
 export query list(user: User, db: State, sculpture_id: Text, number: Int) -> List<LoggedNoise> {
+  claim if succeeds { has_no_repeats(result.map(logged => logged.heard.noise)) }
+  claim if succeeds {
+    every noise: Noise {
+      was_heard(db, sculpture_id, number, noise)
+        == any logged in result { logged.heard.noise == noise }
+    }
+  }
+
   viewer = access.viewer_for(db, user, sculpture_id)
+  all_filed = access.reports(db, viewer, number)
   var log = Map<Noise, LoggedNoise>()
-  for filed in access.reports(db, viewer, number) {
+  for at, filed in all_filed {
+    invariant every listed, entry in log { entry.heard.noise == listed }
+    invariant every listed: Noise {
+      log.has(listed) == any done in all_filed[..at] { done.report.noise == listed }
+    }
+
     noise = filed.report.noise
     edit logged = log.get_or_insert(noise, LoggedNoise { heard: Heard { noise } })
     logged.heard.names.push(account.name_of(db, filed.reporter_id()))
@@ -43,10 +58,32 @@ export mutation add(
   number: Int,
   noise: Noise,
 ) -> Outcome {
-  claim every key: state.ReportKey {
-    (key.0 == sculpture_id and key.1 == number)
-      or identical(db.reports.row(key), (old db).reports.row(key))
+  // Anyone on the crew can report for any run that has started, and their noise is then on record.
+  spec is_on_crew = (old db).crew.row((sculpture_id, user.id)) is not none
+  claim succeeds == (is_on_crew and (old db).runs.row((sculpture_id, number)) is not none)
+  claim if succeeds { was_heard_by(db, user.id, sculpture_id, number, noise) }
+
+  // No report is touched, but for a new one of theirs, with that noise and in that run.
+  spec is_late = (old db).endings.row((sculpture_id, number)) is not none
+  claim every key: ReportKey {
+    is_report_unchanged(old db, db, key)
+      or ((old db).reports.row(key) is none
+        and on_record.is_in_run(key, sculpture_id, number)
+        and key.2 == user.id
+        and on_record.report(db, key) == Report { noise, is_late })
   }
+
+  claim if succeeds and result != :after_myself {
+    any key: ReportKey { db.reports.differs_only_at((old db).reports, key) }
+  }
+
+  // Sending it again saves nothing, and the reply says truly whether it had been heard.
+  claim if succeeds {
+    (result == :first) != was_heard(old db, sculpture_id, number, noise)
+      and (result == :after_myself) == was_heard_by(old db, user.id, sculpture_id, number, noise)
+  }
+
+  claim if succeeds and result == :after_myself { identical(db.reports, (old db).reports) }
 
   viewer = access.viewer_for(db, user, sculpture_id)
   earlier = access.reports_of(db, viewer, number, noise)
@@ -65,6 +102,20 @@ export mutation take_back(
   number: Int,
   noise: Noise,
 ) {
+  spec is_on_crew = (old db).crew.row((sculpture_id, user.id)) is not none
+  claim if is_on_crew and (old db).runs.row((sculpture_id, number)) is not none {
+    succeeds == was_heard_by(old db, user.id, sculpture_id, number, noise)
+  }
+
+  claim if succeeds {
+    any key: ReportKey {
+      key.2 == user.id
+        and is_report_of(old db, key, sculpture_id, number, noise)
+        and db.reports.row(key) is none
+        and db.reports.differs_only_at((old db).reports, key)
+    }
+  }
+
   viewer = access.viewer_for(db, user, sculpture_id)
   mine = access.reports_of(db, viewer, number, noise).first_where(filed => filed.is_by(viewer))
     else fail calls.not_found("You have no report of that noise. It may have been removed already.")
@@ -80,6 +131,16 @@ export mutation strike(
   number: Int,
   seen: Seen<Heard>,
 ) {
+  claim if succeeds {
+    every key: ReportKey {
+      if is_report_of(old db, key, sculpture_id, number, seen.value.noise) {
+        db.reports.row(key) is none
+      } else {
+        is_report_unchanged(old db, db, key)
+      }
+    }
+  }
+
   sculptor = access.sculptor_for(db, user, sculpture_id, :strike_noise)
   noise = seen.value.noise
   struck = access.reports_of(db, sculptor, number, noise)
