@@ -40,6 +40,8 @@ pub fn Cycle.is_within_a_turn(self, start: Int, position: Int) -> Bool {
     result == any step in 0..@steps_per_turn { (start + step).floor_mod(@steps) == position }
   }
 
+  spec ahead = (position - start).floor_mod(@steps)
+  prove if 0 <= position < @steps { (start + ahead).floor_mod(@steps) == position }
   (position - start).floor_mod(@steps) < @steps_per_turn
 }
 

@@ -4,6 +4,7 @@ import ../share/dials { Dial }
 import ../share/noises { Noise, NoiseKind, counted_once, has_no_repeats }
 import ../share/suspects { Suspect }
 import ./access { Viewer }
+import ./on_record
 import ./state { Part, State }
 
 pub data Findings { noises: List<Noise>, ranking: List<Dial>, suspects: List<Suspect> }
@@ -18,6 +19,29 @@ export query of_run(
   only: NoiseKind? = none,
   with_todays_parts: Bool = false,
 ) -> Findings {
+  claim succeeds == on_record.has_run_for(db, user.id, sculpture_id, number)
+
+  // The noises are all those that were reported for this run, and no others.
+  claim if succeeds {
+    every noise: Noise {
+      result.noises.has(noise)
+        == (on_record.was_heard(db, sculpture_id, number, noise)
+          and (only is none or only == noise.kind))
+    }
+  }
+
+  spec saved_parts = if with_todays_parts {
+    on_record.todays_parts(db, sculpture_id)
+  } else {
+    on_record.parts_of_run(db, sculpture_id, number)
+  }
+
+  claim if succeeds {
+    saved_parts is some(listed)
+      and result.has_dials_for(listed)
+      and result.has_suspects_among(listed)
+  }
+
   viewer = access.viewer_for(db, user, sculpture_id)
   chosen = reported(db, viewer, number).filter(noise => noise.passes(only))
   parts = if with_todays_parts {
@@ -33,10 +57,22 @@ pub data RunResult { number: Int, noise_count: Int, suspects: List<Suspect> }
 
 // Each run is examined by itself.
 export query of_each_run(user: User, db: State, sculpture_id: Text) -> List<RunResult> {
+  claim if succeeds { result.size == db.runs.count_in(:under(sculpture_id)) }
+  claim if succeeds {
+    every i, run in result {
+      run.number == i + 1 and run.agrees_with_its_screen(user, db, sculpture_id)
+    }
+  }
+
   viewer = access.viewer_for(db, user, sculpture_id)
   var results = List<RunResult>()
   for number in 1..=access.run_count(db, viewer) {
-    found = examine(access.parts_of_run(db, viewer, number), reported(db, viewer, number))
+    invariant results.size == number - 1
+    invariant every i, run in results {
+      run.number == i + 1 and run.agrees_with_its_screen(user, db, sculpture_id)
+    }
+
+    found = of_run(user, db, sculpture_id, number)
     results.push(RunResult { number, noise_count: found.noises.size, suspects: found.suspects })
   }
 
@@ -44,15 +80,28 @@ export query of_each_run(user: User, db: State, sculpture_id: Text) -> List<RunR
 }
 
 fn reported(db: State, viewer: Viewer, number: Int) -> List<Noise> {
+  claim if succeeds {
+    every noise: Noise {
+      result.has(noise) == on_record.was_heard(db, viewer.sculpture_id(), number, noise)
+    }
+  }
+
   access.reports(db, viewer, number).map(filed => filed.report.noise)
 }
 
 fn examine(parts: [Part], reports: [Noise]) -> Findings {
   claim every noise: Noise { result.noises.has(noise) == reports.has(noise) }
   claim result.has_dials_for(parts)
+  claim result.has_suspects_among(parts)
 
   counted = counted_once(reports)
-  ranking = dials.ranked(parts.map(part => dials.wrap(part.name, part.cycle, counted)))
+  wrapped = parts.map(part => dials.wrap(part.name, part.cycle, counted))
+  ranking = dials.ranked(wrapped)
+
+  // Ranking only reorders the parts' dials.
+  prove wrapped.map(dial => (dial.name, dial.cycle)) == parts.map(part => (part.name, part.cycle))
+  proof permutation_map(ranking, wrapped, dial => (dial.name, dial.cycle))
+
   Findings { suspects: suspects.find(ranking, counted), noises: counted, ranking }
 }
 
@@ -75,4 +124,23 @@ pub spec fn Findings.has_dials_for(self, parts: [Part]) -> Bool {
   }
 
   is_one_for_each_part and are_exact and are_in_order
+}
+
+pub spec fn Findings.has_suspects_among(self, parts: [Part]) -> Bool {
+  are_listed = every suspect in @suspects {
+    not suspect.names.is_empty() and every name: Text {
+      suspect.names.has(name)
+        == any part in parts { part.name == name and part.cycle == suspect.cycle }
+    }
+  }
+
+  have_evidence = every suspect in @suspects { suspect.has_evidence_in(@noises) }
+  first_misses_none = if @suspects.first() is some(first) { first.has_all_due_in(@noises) }
+  are_listed and have_evidence and first_misses_none and suspects.are_apart(@suspects)
+}
+
+spec fn RunResult.agrees_with_its_screen(self, user: User, db: State, sculpture_id: Text) -> Bool {
+  of_run(user, db, sculpture_id, @number) returns found
+    and @noise_count == found.noises.size
+    and @suspects == found.suspects
 }

@@ -59,8 +59,7 @@ export mutation add(
   noise: Noise,
 ) -> Outcome {
   // Anyone on the crew can report for any run that has started, and their noise is then on record.
-  spec is_on_crew = (old db).crew.row((sculpture_id, user.id)) is not none
-  claim succeeds == (is_on_crew and (old db).runs.row((sculpture_id, number)) is not none)
+  claim succeeds == on_record.has_run_for(old db, user.id, sculpture_id, number)
   claim if succeeds { was_heard_by(db, user.id, sculpture_id, number, noise) }
 
   // No report is touched, but for a new one of theirs, with that noise and in that run.
@@ -102,8 +101,7 @@ export mutation take_back(
   number: Int,
   noise: Noise,
 ) {
-  spec is_on_crew = (old db).crew.row((sculpture_id, user.id)) is not none
-  claim if is_on_crew and (old db).runs.row((sculpture_id, number)) is not none {
+  claim if on_record.has_run_for(old db, user.id, sculpture_id, number) {
     succeeds == was_heard_by(old db, user.id, sculpture_id, number, noise)
   }
 
