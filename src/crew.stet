@@ -3,6 +3,8 @@ import calls
 import server/backend { Tx, User }
 import ./access
 import ./account
+import ./crew_codes
+import ./on_record
 import ./sculptures { CrewRole }
 import ./state { State }
 
@@ -13,6 +15,10 @@ pub data Crew { members: List<CrewMember>, code: Text? }
 
 // Lists the sculptor, and then the helpers by name.
 export query list(user: User, db: State, sculpture_id: Text) -> Crew {
+  claim if succeeds and result.code is not none {
+    db.crew.row((sculpture_id, user.id)) == :sculptor
+  }
+
   viewer = access.viewer_for(db, user, sculpture_id)
   var members = access.crew(db, viewer)
     .map(((id, role)) => CrewMember { id, name: account.name_of(db, id), role })
@@ -22,6 +28,17 @@ export query list(user: User, db: State, sculpture_id: Text) -> Crew {
 
 // Returns the sculpture's id. Someone who is already on its crew stays as they are.
 export mutation join(user: User, edit db: State, code: Text) -> Text {
+  claim if succeeds {
+    on_record.crew_code(old db, result) is some(saved)
+      and crew_codes.fingerprint(saved) == crew_codes.fingerprint(code)
+  }
+
+  claim if succeeds {
+    db.crew.row((result, user.id)) is not none and every key: (Text, Text) {
+      key == (result, user.id) or db.crew.row(key) == (old db).crew.row(key)
+    }
+  }
+
   id = access.sculpture_with_code(db, code) else fail calls.invalid(
     "No crew has that code. Ask the sculptor for the newest one.",
     field: "code",

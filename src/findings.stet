@@ -57,7 +57,7 @@ pub data RunResult { number: Int, noise_count: Int, suspects: List<Suspect> }
 
 // Each run is examined by itself.
 export query of_each_run(user: User, db: State, sculpture_id: Text) -> List<RunResult> {
-  claim if succeeds { result.size == db.runs.count_in(:under(sculpture_id)) }
+  claim if succeeds { result.size == db.runs.count_under(sculpture_id) }
   claim if succeeds {
     every i, run in result {
       run.number == i + 1 and run.agrees_with_its_screen(user, db, sculpture_id)

@@ -57,6 +57,10 @@ pub spec fn has_run_for(db: State, user_id: Str, sculpture_id: Str, number: Int)
     and db.runs.row((sculpture_id, number)) is not none
 }
 
+pub spec fn crew_code(db: State, sculpture_id: Str) -> Text? {
+  inside(try db.codes.row(sculpture_id))
+}
+
 spec fn inside<T: Copy + Owned>(stored: Private<T>) -> T? {
   stored.read(private_rows.read_as(stored.owner))
 }

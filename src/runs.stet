@@ -3,6 +3,7 @@ import calls
 import server/backend { Tx, User }
 import server/private_rows { Private }
 import ./access { Viewer }
+import ./on_record
 import ./state { Ending, Run, State }
 
 pub type RunNote = state.RunNote
@@ -48,6 +49,17 @@ export mutation start(
   number: Int,
   note: RunNote,
 ) {
+  spec is_sculptor = (old db).crew.row((sculpture_id, user.id)) == :sculptor
+  spec count = (old db).runs.count_under(sculpture_id)
+
+  // A proof starts from any rows at all, though the rules leave no gap in the runs' numbers.
+  claim if count == 0 or (old db).runs.row((sculpture_id, count)) is not none {
+    succeeds == (is_sculptor and number == count + 1)
+  }
+
+  claim if succeeds { db.runs.row((sculpture_id, number)) is not none }
+  claim if succeeds { keeps_every_dial(old db, db, sculpture_id) }
+
   sculptor = access.sculptor_for(db, user, sculpture_id, :start_run)
   newest = access.run_count(db, sculptor)
   if 1 <= number <= newest { fail calls.invalid("Run {number} has already been started.") }
@@ -58,6 +70,11 @@ export mutation start(
 }
 
 export mutation end(user: User, edit db: State, edit tx: Tx, sculpture_id: Text, number: Int) {
+  spec is_sculptor = (old db).crew.row((sculpture_id, user.id)) == :sculptor
+  claim succeeds == (is_sculptor and (old db).runs.row((sculpture_id, number)) is not none)
+  claim if succeeds { db.endings.row((sculpture_id, number)) is not none }
+  claim if succeeds { keeps_every_dial(old db, db, sculpture_id) }
+
   end_run(edit db, access.sculptor_for(db, user, sculpture_id, :end_run), number, tx.now)
 }
 
@@ -67,4 +84,14 @@ fn end_run(edit db: State, sculptor: Viewer, number: Int, now: Moment) {
   if db.endings.has(key) { return }
   ending = Ending { at: now, parts: access.sculpture(db, sculptor).parts }
   db.endings.insert(key, Private(sculptor.sculpture_id(), ending))
+}
+
+// Each run still has its reports and its parts, so one that has just ended keeps those that it had.
+spec fn keeps_every_dial(before: State, after: State, sculpture_id: Str) -> Bool {
+  identical(after.reports, before.reports) and every number: Int {
+    identical(
+      on_record.parts_of_run(after, sculpture_id, number),
+      on_record.parts_of_run(before, sculpture_id, number),
+    )
+  }
 }

@@ -175,9 +175,10 @@ pub State is saved_state.Stored {
       tx.keeps_rule("a report never moves to another run", rules.reports_never_move(before, after))
     proved require kept_in_place
 
-    tx.guard_rule(
+    kept_nothing = tx.keeps_rule(
       "nothing is left of a deleted sculpture",
       rules.deleting_leaves_nothing(before, after),
     )
+    proved require kept_nothing
   }
 }
