@@ -20,9 +20,12 @@ pub fn viewer_for(db: State, user: User, sculpture_id: Str) -> Viewer {
       and db.crew.row((sculpture_id, user.id)) == result.role
   }
 
-  role = db.crew.get((sculpture_id, user.id))
-    else fail calls.not_found("That sculpture has been deleted, or you aren't on its crew.")
+  role = db.crew.get((sculpture_id, user.id)) else fail not_on_crew()
   Viewer { reader: private_rows.read_as(sculpture_id), id: user.id, role }
+}
+
+pub fn not_on_crew() -> calls.CallError {
+  calls.not_found("That sculpture has been deleted, or you aren't on its crew.")
 }
 
 // What only a sculptor may do.

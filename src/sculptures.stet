@@ -18,6 +18,10 @@ pub data Summary {
 }
 
 export query mine(user: User, db: State) -> List<Summary> {
+  claim if succeeds {
+    every listed in result { db.crew.row((listed.id, user.id)) == listed.my_role }
+  }
+
   access.viewers_for(db, user).map(viewer => summary(db, viewer))
 }
 
