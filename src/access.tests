@@ -1,16 +1,18 @@
+import calls { Edit, Seen }
 import server/access_test { Customer }
 import server/request_search
-import server/scenarios { TestClient, anonymous }
+import server/scenarios { TestClient, anonymous, checkpoint }
 import server/two_worlds
 import ../share/noises { Noise }
-import ./account { joined, signed_in }
+import ./account { joined, mailed_code, signed_in }
 import ./crew { code_of, member_id, new_helper }
 import ./main { play }
-import ./parts { PartName, add_part, set_cycle }
+import ./parts { ListedPart, PartDetails, PartName, add_part, set_cycle }
 import ./people { invited }
-import ./reports { first_run, report }
+import ./reports { Heard, first_run, report }
 import ./runs { RunNote }
 import ./sculptures { Title }
+import ./reset
 
 // This fails if a user can see or change what's another's, or use what's only for staff. It finds
 // each export by itself. If the app is meant to share something, list that here.
@@ -51,20 +53,57 @@ test "only staff can tell what a member's email address is" with scenarios {
       () => admin.post_call(Server.people.invite("Ann", "ann@example.com", :member)),
       () => admin.post_call(Server.people.invite("Ann", "amy@example.com", :member)),
     )
+
+    // The test can't make up arguments for these writes.
+    ann = admin.send(Server.people.list()).first_where(person => person.name == "Ann") else never
+    id = set_up_sculpture("bo", bo)
+    wing = copy bo.send(Server.parts.list(id))[0]
+    for outsider in [copy bo, anonymous()] {
+      _ = outsider.post_call(Server.people.withdraw(ann.id))
+      try_writes(outsider, id, wing)
+    }
   })
 }
 
 test "nobody outside the crew can tell what's been heard, not even an admin" with scenarios {
   set_time_limit(5m)
   two_worlds.run(play, worlds => {
-    (ann, mal) = (joined("ann"), joined("mal"))
+    ann = joined("ann")
     id = set_up_sculpture("ann", ann)
+    secret = Noise { turn: 77, kind: :scrape }
+    outsiders = [joined("mal"), signed_in("admin"), anonymous()]
     _ = worlds.secretly(
       owner: ann,
-      outsiders: [mal, signed_in("admin"), anonymous()],
-      () => ann.post_call(Server.reports.add(id, 1, Noise { turn: 77, kind: :scrape })),
+      outsiders: outsiders,
+      () => ann.post_call(Server.reports.add(id, 1, secret)),
     )
+
+    // The test can't make up a mailed link, and mightn't guess the noise.
+    wing = copy ann.send(Server.parts.list(id))[0]
+    for outsider in outsiders {
+      try_writes(outsider, id, wing)
+      _ = outsider.post_call(Server.reports.take_back(id, 1, secret))
+      _ = outsider.post_call(Server.reports.strike(id, 1, Seen.of(Heard {
+        noise: secret,
+        names: ["ann"],
+      })))
+
+      _ = outsider.post_call(Server.reports.add(id, 1, secret))
+    }
+
+    for i, outsider in outsiders {
+      since = checkpoint()
+      signed_in("admin").send(Server.people.invite("New", "new-{i}@example.com", :member))
+      outsider.send(Server.reset.set_password(mailed_code("new-{i}", since), "a-password"))
+    }
   })
+}
+
+// Their arguments have to agree with what `set_up_sculpture` saved.
+fn try_writes(person: TestClient, id: Str, part: ListedPart) {
+  change = Edit.of(part.details, PartDetails { ..part.details, cycle: "8" })
+  _ = person.post_call(Server.parts.update(id, part.id, change))
+  _ = person.post_call(Server.runs.start(id, 3, ""))
 }
 
 test "an admin is a stranger to a sculpture, and a helper isn't given its code" with scenarios {
