@@ -8,7 +8,7 @@ import ./account { joined, mailed_code, signed_in }
 import ./crew { code_of, member_id, new_helper }
 import ./main { play }
 import ./parts { ListedPart, PartDetails, PartName, add_part, set_cycle }
-import ./people { invited }
+import ./people { id_of, invited }
 import ./reports { Heard, first_run, report }
 import ./runs { RunNote }
 import ./sculptures { Title }
@@ -117,7 +117,56 @@ test "an admin is a stranger to a sculpture, and a helper isn't given its code" 
 
 test "no request breaks a rule or panics" (seed: request_search.Seed) with scenarios {
   set_time_limit(10m)
-  request_search.run(play, seed, set_up_crew)
+  request_search.run(play, seed, set_up_busy_crew, except: account_writes)
+}
+
+// An admin would soon disable the crew in the search above, so these have one of their own.
+const account_writes: [Str] = [
+  "POST /_calls/people/invite",
+  "POST /_calls/people/withdraw",
+  "POST /_calls/people/set_role",
+  "POST /_calls/people/set_disabled",
+  "POST /_calls/reset/set_password",
+]
+
+test "no request by an admin breaks a rule or panics" (seed: request_search.Seed) with scenarios {
+  set_time_limit(10m)
+
+  // A search can't read mail, so reset.tests tries the links.
+  request_search.run(play, seed, set_up_busy_admin, except: ["POST /_calls/reset/set_password"])
+}
+
+// A search copies its set-up's requests, so these send the ones that it can't make up.
+fn set_up_busy_crew(name: Str) -> Customer {
+  customer = set_up_crew(name)
+  sculptor = copy customer.people[0]
+  id = copy sculptor.send(Server.sculptures.mine())[0].id
+  add_part(sculptor, id, "Spare", "7.5")
+  sculptor.send(Server.parts.remove(id, Seen.of(sculptor.send(Server.parts.list(id))[1])))
+  report(sculptor, id, 2, :click, [8, 9])
+  sculptor.send(Server.reports.take_back(id, 2, Noise { turn: 9, kind: :click }))
+  sculptor.send(
+    Server.reports.strike(id, 2, Seen.of(sculptor.send(Server.reports.list(id, 2))[0].heard))
+  )
+  _ = new_helper("guest-{name}", sculptor, id)
+  sculptor.send(Server.crew.remove(id, member_id(sculptor, id, "guest-{name}")))
+  sketch_id = sculptor.send(Server.sculptures.add("Sketch"))
+  sculptor.send(Server.sculptures.delete(Seen.of(sculptor.send(Server.sculptures.one(sketch_id)))))
+  customer
+}
+
+fn set_up_busy_admin(name: Str) -> Customer {
+  admin = signed_in("admin")
+  admin.send(Server.people.invite("Unasked", "unasked-{name}@example.com", :member))
+  admin.send(Server.people.withdraw(id_of(admin, "unasked-{name}")))
+  for i in 0..4 {
+    admin.send(Server.people.invite("Asked", "asked-{i}-{name}@example.com", :member))
+  }
+
+  (_, clerk_id) = invited("clerk-{name}")
+  admin.send(Server.people.set_role(clerk_id, :staff))
+  admin.send(Server.people.set_disabled(clerk_id, true))
+  Customer { people: [admin] + set_up_busy_crew(name).people }
 }
 
 // List what a lower role may use after `except`, so that a route that's added later is refused too.
