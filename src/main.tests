@@ -1,6 +1,13 @@
 // Scenes run the real main on a simulated network, disk and clock.
-import server/scenarios
+import calls { Seen }
+import server/scenarios { TestClient, kill, start }
+import ../share/cycles { Turn }
+import ../share/noises { Noise, NoiseKind }
 import ./account { joined }  // so that stet eval has it
+import ./findings
+import ./parts { CycleText, set_cycle }
+import ./reports { first_run }
+import ./runs
 
 // Starts the server and runs a scene. Put any settings that the server needs here, as in "LIMIT=5".
 pub fn play(scene: fn()) {
@@ -13,4 +20,135 @@ pub fn play(scene: fn()) {
   ]
 
   scenarios.run(main, settings: settings, scene)
+}
+
+// ## The server against a notebook
+// This covers what lies outside the claims: who is signed in, what's sent, and what's on the disk.
+
+type Person = ann | bo
+type RunNumber = Int where 1 <= it <= 3
+
+// There are few of these, so that they're often repeated.
+table Sound | turn: Turn | kind: NoiseKind {
+  early     | 17         | :click
+  rough     | 17         | :scrape
+  last      | 999_999    | :click
+}
+
+type Action =
+  | report(Person, RunNumber, Sound)
+  | take_back(Person, RunNumber, Sound)
+  | strike_oldest(Person, RunNumber)
+  | start_next(Person)
+  | end_newest(Person)
+  | change_wing
+  | crash
+
+type Actions = List<Action> where it.size <= 24
+
+data Entry { person: Person, sound: Sound, is_late: Bool }
+data NotebookPage { wing: Int, has_ended: Bool = false, entries: List<Entry> = [] }
+
+fn Sound.noise(self) -> Noise { Noise { turn: @turn, kind: @kind } }
+
+test "the server agrees with a notebook that has a page for each run" (actions: Actions)
+    with scenarios {
+  set_time_limit(2m)
+  opening: List<Action> = [
+    :report(:ann, 1, :early), :report(:bo, 1, :early), :start_next(:ann), :report(:bo, 2, :early),
+  ]
+  play(() => {
+    (ann, bo, id) = first_run()
+    people = [copy ann, copy bo]
+    var wing = 12, pages: List<NotebookPage> = [NotebookPage { wing: 12 }]
+    for action in opening + actions {
+      newest = pages.size
+      match action {
+        :report(person, number, sound) => {
+          reply = people[Int(person)].post_call(Server.reports.add(id, number, sound.noise()))
+          expect reply.status() == if number <= newest { 200 } else { 404 }
+          if edit pages.get(number - 1) is some(page) and not page.has(person, sound) {
+            page.entries.push(Entry { person, sound, is_late: page.has_ended })
+          }
+        }
+        :take_back(person, number, sound) => {
+          is_theirs = number <= newest and pages[number - 1].has(person, sound)
+          reply = people[Int(person)].post_call(Server.reports.take_back(id, number, sound.noise()))
+          expect reply.status() == if is_theirs { 200 } else { 404 }
+          if is_theirs {
+            pages[number - 1].entries.retain(
+              entry => (entry.person, entry.sound) != (person, sound)
+            )
+          }
+        }
+        :strike_oldest(person, number) => if number <= newest
+            and pages[number - 1].entries.first()?.sound is some(sound) {
+          logged = ann.send(Server.reports.list(id, number))
+              .first_where(it => it.heard.noise == sound.noise())
+            else never
+          reply =
+            people[Int(person)].post_call(Server.reports.strike(id, number, Seen.of(logged.heard)))
+          expect reply.status() == sculptors_status(person)
+          if person == :ann {
+            pages[number - 1].entries.retain(entry => entry.sound != sound)
+          }
+        }
+        :start_next(person) => {
+          reply = people[Int(person)].post_call(Server.runs.start(id, newest + 1, ""))
+          expect reply.status() == sculptors_status(person)
+          if person == :ann {
+            pages[newest - 1].has_ended = true
+            pages.push(NotebookPage { wing })
+          }
+        }
+        :end_newest(person) => {
+          reply = people[Int(person)].post_call(Server.runs.end(id, newest))
+          expect reply.status() == sculptors_status(person)
+          if person == :ann { pages[newest - 1].has_ended = true }
+        }
+        :change_wing => {
+          wing += 1
+          set_cycle(ann, id, ann.send(Server.parts.list(id))[2], CycleText.of("{wing}") else never)
+          if not pages[newest - 1].has_ended { pages[newest - 1].wing = wing }
+        }
+        :crash => {
+          kill()
+          start([])
+        }
+      }
+
+      for i, page in pages { expect_page(bo, id, i + 1, page) }
+      expect bo.send(Server.findings.of_each_run(id)).map(run => run.noise_count)
+        == pages.map(page => page.sounds().size)
+    }
+  })
+}
+
+fn sculptors_status(person: Person) -> Int {
+  if person == :ann { 200 } else { 403 }
+}
+
+fn NotebookPage.has(self, person: Person, sound: Sound) -> Bool {
+  @entries.any(entry => entry.person == person and entry.sound == sound)
+}
+
+fn NotebookPage.sounds(self) -> List<Sound> {
+  Sound.all.filter(sound => @entries.any(entry => entry.sound == sound))
+}
+
+fn expect_page(bo: TestClient, id: Str, number: Int, page: NotebookPage) {
+  (found, log) =
+    (bo.send(Server.findings.of_run(id, number)), bo.send(Server.reports.list(id, number)))
+  expect found.noises.size == page.sounds().size and log.size == page.sounds().size
+  dial = found.ranking.first_where(it => it.name == "Wing") else panic("the wing has no dial")
+  for sound in page.sounds() {
+    at = found.noises.find(sound.noise()) else panic("a noise isn't on the dials")
+    expect dial.positions[at] == sound.turn % page.wing
+
+    logged = log.first_where(it => it.heard.noise == sound.noise()) else panic("it isn't logged")
+    entries = page.entries.filter(entry => entry.sound == sound)
+    expect logged.heard.names.sorted() == entries.map(entry => Text(entry.person.name)).sorted()
+    expect logged.is_late == entries.all(entry => entry.is_late)
+    expect logged.is_mine == page.has(:bo, sound)
+  }
 }

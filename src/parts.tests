@@ -88,3 +88,17 @@ test "a sculpture has up to 50 parts" {
     expect ann.send(one_more) fails e and e.message == "A sculpture can have up to 50 parts."
   })
 }
+
+test "a part can't be renamed to another's name, but can change the case of its own" {
+  play(() => {
+    ann = joined("ann")
+    id = add_heron(ann)
+    beak = copy ann.send(Server.parts.list(id))[0]
+    (name, expected) = each(("WING", "Beak"), ("BEAK", "BEAK"))
+    change =
+      Edit.of(beak.details, PartDetails { ..beak.details, name: PartName.of(name) else never })
+    reply = ann.post_call(Server.parts.update(id, beak.id, change))
+    expect reply.contains("Another part has that name.") == (name == "WING")
+    expect ann.send(Server.parts.list(id))[0].details.name == expected
+  })
+}
