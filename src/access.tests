@@ -78,7 +78,7 @@ test "nobody outside the crew can tell what's been heard, not even an admin" wit
       () => ann.post_call(Server.reports.add(id, 1, secret)),
     )
 
-    // The test can't make up a mailed link, and mightn't guess the noise.
+    // The test mightn't guess the noise.
     wing = copy ann.send(Server.parts.list(id))[0]
     for outsider in outsiders {
       try_writes(outsider, id, wing)
@@ -91,12 +91,37 @@ test "nobody outside the crew can tell what's been heard, not even an admin" wit
       _ = outsider.post_call(Server.reports.add(id, 1, secret))
     }
 
-    for i, outsider in outsiders {
-      since = checkpoint()
-      signed_in("admin").send(Server.people.invite("New", "new-{i}@example.com", :member))
-      outsider.send(Server.reset.set_password(mailed_code("new-{i}", since), "a-password"))
-    }
+    use_mailed_links(outsiders)
   })
+}
+
+test "a helper can't tell that the crew's code has changed, except by trying it" with scenarios {
+  set_time_limit(5m)
+  two_worlds.run(
+    play,
+    worlds => {
+      ann = joined("ann")
+      id = set_up_sculpture("ann", ann)
+      bo = new_helper("bo", ann, id)
+      _ = worlds.secretly(
+        owner: ann,
+        outsiders: [bo],
+        () => ann.post_call(Server.crew.renew_code(id)),
+      )
+      try_writes(bo, id, bo.send(Server.parts.list(id))[0])
+      use_mailed_links([bo])
+    },
+    except: ["POST /_calls/crew/join"],
+  )
+}
+
+// A test of two worlds can't make up a link.
+fn use_mailed_links(people: [TestClient]) {
+  for i, person in people {
+    since = checkpoint()
+    signed_in("admin").send(Server.people.invite("New", "new-{i}@example.com", :member))
+    person.send(Server.reset.set_password(mailed_code("new-{i}", since), "a-password"))
+  }
 }
 
 // Their arguments have to agree with what `set_up_sculpture` saved.
