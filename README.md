@@ -13,21 +13,35 @@ These are proved of every mutation, and checked again as each change is saved:
 - Only the sculptor starts or ends a run, changes the sculpture or its parts, or changes the crew's code. Whoever adds a sculpture stays its only sculptor.
 - A run starts only once the one before it has ended. A run, and the parts that it ended with, never change while the sculpture exists.
 - A report is made by someone on the crew, in their own name, for a run that has started. It's never edited or moved to another run, and only its reporter or the sculptor can remove it.
-- Nobody is put on a crew by someone else, or taken off by anyone but themselves or the sculptor. That joining takes the right code is only tested.
+- Nobody is put on a crew by someone else, or taken off by anyone but themselves or the sculptor.
+- None of a deleted sculpture's rows is left.
 
-These are proved of the functions that do the job:
-- A report is never saved under a run other than the one that its call names, and reading a run's reports never gives another run's. That the page names the right run, and that no report is missed, are only tested.
-- Of the reports that are examined, each noise is on every dial exactly once, at its exact remainder. Reading and writing a cycle such as 40/12 are only tested.
-- No dial is listed below one that it outscores. Among whole cycles, a part whose bunch has every noise outscores any part with a shorter cycle. Finding the busiest bunch, and the score's formula, are only tested.
-- Only someone on a sculpture's crew gets the Viewer that opens its private rows, which are its title, parts, code, runs and reports. A helper's Viewer isn't given the code. That no reply leaks anything is only tested, and the table of who is on each crew isn't private.
+These are proved of the server's calls, from the saved rows to the reply:
+- **Reports.** A report by anyone on the crew, for any run that has started, is accepted. It's saved once, with the noise that was sent and under the run that was named, and as late just if that run had ended. Taking it back removes only that report, and striking a noise removes just that run's reports of it. The log lists each of a run's noises once. The names and marks beside them are only tested.
+- **Dials.** A run's dials have all the noises that were reported for it, or all of the chosen kind, and no others. Each is on every dial once, at its exact remainder. Each of that run's parts has exactly one dial, or each of today's if they're asked for. Starting or ending a run changes no run's reports or parts.
+- **Ranking.** A dial's bunch is its busiest stretch that's one crank turn wide. No dial is listed below one with a lower score, which is the bunch's share of the noises less an even spread's share, as an exact fraction. If a part's cycle is over a turn and its bunch has every noise, it outranks any part with a shorter cycle.
+- **Suspects.** A suspect names just the listed parts that have its cycle, which is over a turn. Its noises are the run's own, lie in its bunch, and came at three or more turns. No cycle is blamed twice, and no noise is held against two suspects. Whether to name anyone, whom, for which bunch and how confidently rests on odds that are only tested.
+- **The list of runs** gives each run the same count and suspects as its own screen.
+- **Privacy.** Someone who isn't on a sculpture's crew, even an admin, gets one fixed refusal from each call that names it, and doesn't find it in their list. That covers the calls in src/privacy.stet, where a new one has to be added by hand. Only the crew gets the Viewer that opens its private rows, which are its title, parts, code, runs and reports. The table of who is on each crew isn't private.
+- **The crew's code.** The list of the crew has it only for the sculptor. Joining takes a code with the same fingerprint as the saved one. Making codes and fingerprints is only tested, and so is that no other reply gives a code away.
 
-Two rules are checked on every change, but not proved: the code changes when a helper is removed, and nothing is left of a deleted sculpture. The naming of suspects, its odds, and all of the page are only tested. So are races, lost replies, crashes and restarts. The proofs take the word of Stet's store.
+Two functions that the page calls are proved too. A rank is one more than the number of dials with a higher score, so ties share one. A forecast is the next three turns that fall in the suspect's bunch, with none skipped.
+
+Two rules are checked on every change, but not proved: the code changes when a helper is removed, and only staff can set someone else's name.
+
+The rest is only tested:
+- All of the page, including which run it names and the percentages that it shows.
+- Reading and writing a cycle such as 40/12, that a part is saved as it was entered, and the limits on parts.
+- That the other valid calls, such as listing the runs or joining with the right code, aren't refused.
+- Accounts, races, lost replies, crashes and restarts. Generated actions compare the server with a plain notebook of runs, and two searches look for a request that breaks a rule. They can't follow a mailed link, so links have a test of their own.
+
+The proofs take the word of Stet's store, and of its sign-in for who is calling. They say nothing of a call that panics, or of how long one takes.
 
 The odds suppose that stray noises fall at random. A part that isn't listed can get the blame put on one whose cycle is related to its own.
 
 ## The code
-- share/ has the arithmetic: cycles, noises, dials and suspects, in that order.
-- src/ is the server. Start at state.stet for the data, rules.stet for its rules, and access.stet for who may do what.
+- share/ has the arithmetic: cycles, noises, dials and suspects, in that order. Their lemmas are in share/proofs/.
+- src/ is the server. Start at state.stet for the data, rules.stet for its rules, and access.stet for who may do what. on_record.stet and privacy.stet are only for proofs.
 - site/ is the page, which starts in site/src/app.stet.
 
 The page uses Stet's look, data tables, dialogs, menus, tabs, toasts, tooltips and icons. There's no part for charts, so it draws the dials itself. It leaves out extra/zoomable, since an open dial lists its exact remainders; extra/sortable, since the ranking orders the parts; and widgets/shortcuts, since a helper's focus stays in a field, where plain keys don't work as shortcuts.
