@@ -18,7 +18,7 @@ These are proved of every mutation, and checked again as each change is saved:
 
 These are proved of the server's calls, from the saved rows to the reply:
 - **Reports.** A report by anyone on the crew, for any run that has started, is accepted. It's saved once, with the noise that was sent and under the run that was named, and as late just if that run had ended. Taking it back removes only that report, and striking a noise removes just that run's reports of it. The log lists each of a run's noises once. The names and marks beside them are only tested.
-- **Dials.** A run's dials have all the noises that were reported for it, or all of the chosen kind, and no others. Each is on every dial once, at its exact remainder. Each of that run's parts has exactly one dial, or each of today's if they're asked for. Starting or ending a run changes no run's reports or parts.
+- **Dials.** A run's dials have all the noises that were reported for it, or all of the chosen kind, and no others. Each is on every dial once, at its exact remainder. Each of that run's parts has exactly one dial, or each of today's if they're asked for. Starting or ending a run leaves each of that sculpture's runs with the reports and parts that it had.
 - **Ranking.** A dial's bunch is its busiest stretch that's one crank turn wide. No dial is listed below one with a lower score, which is the bunch's share of the noises less an even spread's share, as an exact fraction. If a part's cycle is over a turn and its bunch has every noise, it outranks any part with a shorter cycle.
 - **Suspects.** A suspect names just the listed parts that have its cycle, which is over a turn. Its noises are the run's own, lie in its bunch, and came at three or more turns. No cycle is blamed twice, and no noise is held against two suspects. Whether to name anyone, whom, for which bunch and how confidently rests on odds that are only tested.
 - **The list of runs** gives each run the same count and suspects as its own screen.
