@@ -47,6 +47,18 @@ test "readings that are a turn late don't make a second suspect" {
   expect blamed(["6", "12"], clicks([5, 17, 30, 41, 54, 65, 78, 90, 101, 113])) == ["likely 12"]
 }
 
+test "late readings aren't blamed on a slower wheel that they happen to fit" {
+  // The wheel of 12 clicks 20 times, and is read a turn late at 18, 66 and 138.
+  heard = clicks(List.filled_by(20, lap => Turn(lap * 12 + if lap is 1 | 5 | 11 { 6 } else { 5 })))
+  expect blamed(["12", "24"], heard) == ["likely 12"]
+}
+
+test "stray noises aren't blamed on a wheel whose dial the culprit has half emptied" {
+  // Strays can only be told apart at odd turns, so 6 of 7 on one side of the 4 is no surprise.
+  heard = clicks(List.filled_by(60, lap => Turn(lap * 2)) + [5, 17, 33, 47, 61, 89, 109])
+  expect blamed(["2", "4"], heard) == ["likely 2"]
+}
+
 test "nobody is blamed for a noise at every turn" {
   expect blamed(["0.5", "1", "2", "12"], clicks(List.filled_by(60, turn => Turn(turn)))).is_empty()
 }
