@@ -1,6 +1,7 @@
 import random
-import ./cycles { Turn }
+import ./cycles { Turn, cycle }
 import ./dials { clicks, ranking }
+import ./noises { counted_once }
 
 // Each suspect is named for its cycle.
 fn blamed(lengths: [Str], heard: [Noise]) -> List<Text> {
@@ -78,6 +79,53 @@ test "random noises seldom get a part blamed" {
   }
 
   expect possible <= 50 and likely <= 5
+}
+
+// Each part's cycle is related to others', as it is when they're geared together.
+const gear_trains: [Str] = [
+  "2 4 8 16", "3 6 12 24", "4 6 12 24 36 48", "2.5 5 7.5 15 30", "10/3 7 10 20",
+]
+
+// In 600 turns, the crew misses 1 in 5 of the culprit's clicks, and may read the counter a turn
+// out.
+fn crank(edit rng: random.Rng, culprit: Str, percent_misread: Int, strays: Int) -> List<Noise> {
+  Cycle { steps, steps_per_turn } = cycle(culprit)
+  error = if rng.below(2) == 0 { 1 } else { -1 }
+  var turns = List.filled_by(strays, _ => Turn(rng.below(600)))
+  var step = steps_per_turn + rng.below(steps)
+  while step < 600 * steps_per_turn {
+    reading = step / steps_per_turn + if rng.below(100) < percent_misread { error } else { 0 }
+    if rng.below(5) > 0 { turns.push(Turn(reading)) }
+    step += steps
+  }
+
+  counted_once(clicks(turns))
+}
+
+test "one fault seldom gets a second part blamed, whatever else is heard" {
+  set_time_limit(2m)
+  parts = gear_trains[each(0..gear_trains.size)].words().list()
+  (percent_misread, strays) = each((20, 0), (0, 30), (20, 30))
+  var rng = random.new(1), possible = 0, likely = 0
+  for _ in 0..300 {
+    culprit = parts[rng.below(parts.size)]
+    names = blamed(parts, crank(edit rng, culprit, percent_misread, strays))
+    if names.size < 2 { continue }
+    possible += 1
+    if names[1..].any(name => name.starts_with("likely")) { likely += 1 }
+  }
+
+  // These are the odds that the two words promise.
+  expect possible <= 30 and likely <= 3
+}
+
+test "a second fault is still found on a part that's geared to the first" {
+  (first, second) = each((2, 12), (3, 24), (4, 12), (5, 45), (12, 24), (12, 18))
+  heard = clicks(
+    List.filled_by(600 / first, lap => Turn(lap * first))
+      + List.filled_by(600 / second, lap => Turn(1 + lap * second))
+  )
+  expect blamed(["{first}", "{second}"], heard) == ["likely {first}", "likely {second}"]
 }
 
 test "the chance of 3 or more sixes in 5 throws is 276 in 7,776" {
