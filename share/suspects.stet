@@ -82,7 +82,7 @@ pub fn find(ranking: [Dial], noises: [Noise]) -> List<Suspect> {
   // The first is charged with all the noises in its bunch.
   claim if result.first() is some(first) { first.has_all_due_in(noises) }
 
-  var suspects = List<Suspect>()
+  var suspects = List<Suspect>(), set_aside = List<Suspect>()
   var unexplained: List<Noise> = noises
   for _ in 0..max_rounds {
     invariant every noise in unexplained { noises.has(noise) }
@@ -100,10 +100,16 @@ pub fn find(ranking: [Dial], noises: [Noise]) -> List<Suspect> {
     }
 
     suspect = best_suspect(ranking, unexplained) else break
-    unexplained.retain(noise => not suspect.explains(noise))
 
     // A part bunches twice if the counter was often read a turn late.
-    if not suspects.any(earlier => earlier.cycle == suspect.cycle) { suspects.push(suspect) }
+    is_new = not suspects.any(earlier => earlier.cycle == suspect.cycle)
+    if is_new
+        and suspect.confidence_beside(set_aside, unexplained, ranking.size) is some(confidence) {
+      suspects.push(Suspect { ..suspect, confidence })
+    }
+
+    unexplained.retain(noise => not suspect.explains(noise))
+    set_aside.push(suspect)
   }
 
   suspects
@@ -121,10 +127,9 @@ fn best_suspect(ranking: [Dial], noises: [Noise]) -> Suspect? {
   candidates = ranking
     .map(dial => dials.wrap(dial.name, dial.cycle, moments))
     .filter(dial => dial.bunch_size >= min_turns_in_bunch and not dial.cycle.is_too_fast())
-  best = try candidates.min_by(dial => log_luck(dial))
+  best = try candidates.min_by(dial => log_luck(dial, dial.even_share()))
 
-  luck = log_luck(best).exp() * F64(ranking.size)
-  confidence = try Confidence.all.first_where(level => luck <= level.max_luck)
+  confidence = try confidence_in(best, best.even_share(), ranking.size)
   suspect = accuse(best, ranking, noises, confidence)
   proof bunch_has_three_turns(suspect, best, moments)
   suspect
@@ -165,11 +170,73 @@ spec fn has_no_turn_twice(noises: [Noise]) -> Bool {
   }
 }
 
-// The logarithm of a bound on the chance that random noises would make so large a bunch. It has to
-// begin at some position, and also at some noise. Each gives a bound, and the second is the closer
-// one on a finely divided dial, whose stretches overlap.
-fn log_luck(dial: Dial) -> F64 {
-  (size, count, chance) = (dial.bunch_size, dial.positions.size, dial.even_share())
+// ## The odds
+
+// What other bunches leave isn't spread evenly. If a wheel of 2 turns explains the even turns, the
+// rest can only reach half of a dial of 4, and so luck makes larger bunches there.
+fn Suspect.confidence_beside(
+  self,
+  set_aside: [Suspect],
+  unexplained: [Noise],
+  part_count: Int,
+) -> Confidence? {
+  if set_aside.is_empty() { return @confidence }
+
+  moments = one_for_each_turn(unexplained)
+  dial = dials.wrap("", @cycle, moments)
+  chance = chance_in_bunch(dial, moments.map(noise => noise.turn).sorted(), set_aside)
+  confidence_in(dial, max(chance, dial.even_share()), part_count)
+}
+
+// This is enough to show how cycles mesh, and keeps one far-off reading from making a run slow.
+const max_turns_counted = 5_000
+
+data TurnCount { all: Int = 0, in_bunch: Int = 0 }
+
+// The chance that a noise like these would fall in the bunch if its part were innocent. Each might
+// as well have come at any other turn with the same standing.
+fn chance_in_bunch(dial: Dial, sorted: [Turn], set_aside: [Suspect]) -> F64 {
+  var counts = Map<Standing, TurnCount>()
+  for turn in sorted[0]..=min(sorted[sorted.size - 1], sorted[0] + max_turns_counted) {
+    edit count = counts.get_or_insert(standing_of(turn, set_aside), TurnCount {})
+    count.all += 1
+    if dial.is_in_bunch(dial.cycle.position_of(turn)) { count.in_bunch += 1 }
+  }
+
+  expected = sorted.sum(turn => match counts.get(standing_of(turn, set_aside)) {
+    some(count) => F64(count.in_bunch) / F64(count.all)
+    none => dial.even_share()  // It's beyond the turns that were counted.
+  })
+
+  expected / F64(sorted.size)
+}
+
+// Where a turn lies among the bunches that were set aside. A noise that's next to one may belong to
+// it, and have been misread.
+type Standing = explained | just_after(bunch: Int) | just_before(bunch: Int) | elsewhere
+
+fn standing_of(turn: Turn, set_aside: [Suspect]) -> Standing {
+  if set_aside.any(it => it.would_be_read_at(turn, 0)) { return :explained }
+  if set_aside.find_where(it => it.would_be_read_at(turn, 1)) is some(i) { return :just_after(i) }
+  if set_aside.find_where(it => it.would_be_read_at(turn, -1)) is some(i) { return :just_before(i) }
+  :elsewhere
+}
+
+fn Suspect.would_be_read_at(self, turn: Turn, turns_late: Int) -> Bool {
+  start = @bunch_start + turns_late * @cycle.steps_per_turn
+  @cycle.is_within_a_turn(start, @cycle.position_of(turn))
+}
+
+fn confidence_in(dial: Dial, chance: F64, part_count: Int) -> Confidence? {
+  luck = log_luck(dial, chance).exp() * F64(part_count)
+  Confidence.all.first_where(level => luck <= level.max_luck)
+}
+
+// The logarithm of a bound on the odds of so large a bunch, if each noise had that `chance` of
+// falling in it. It has to begin at some position, and also at some noise. Each gives a bound, and
+// the second is the closer one on a finely divided dial, whose stretches overlap.
+fn log_luck(dial: Dial, chance: F64) -> F64 {
+  (size, count) = (dial.bunch_size, dial.positions.size)
   by_position = F64(dial.cycle.steps).ln() + log_chance_of_at_least(size, count, chance)
   by_noise = F64(count).ln() + log_chance_of_at_least(size - 1, count - 1, chance)
   min(by_position, by_noise)
@@ -192,6 +259,8 @@ fn log_chance_of_at_least(hits: Int, tries: Int, chance: F64) -> F64 {
 }
 
 fn log_factorial(n: Int) -> F64 { F64(n + 1).ln_gamma() }
+
+// ## Asking about suspects
 
 pub fn include(suspects: [Suspect], dial: Dial) -> Bool {
   suspects.any(suspect => suspect.cycle == dial.cycle)
