@@ -60,6 +60,18 @@ test "stray noises aren't blamed on a wheel whose dial the culprit has half empt
   expect blamed(["2", "4"], heard) == ["likely 2"]
 }
 
+// The part clicks on every lap for 2,000 turns, and `misread` of each 10 readings are a turn late.
+fn clicking(length: Int, first: Int, misread: Int) -> List<Noise> {
+  clicks(List.filled_by(2_000 / length, lap => {
+    Turn(first + lap * length + if lap % 10 < misread { 1 } else { 0 })
+  }))
+}
+
+test "the late readings of two faults don't hide a third" {
+  heard = counted_once(clicking(7, 0, 3) + clicking(11, 0, 3) + clicking(61, 0, 0))
+  expect blamed(["7", "11", "61"], heard) == ["likely 7", "likely 11", "likely 61"]
+}
+
 test "nobody is blamed for a noise at every turn" {
   expect blamed(["0.5", "1", "2", "12"], clicks(List.filled_by(60, turn => Turn(turn)))).is_empty()
 }
