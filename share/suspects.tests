@@ -170,6 +170,19 @@ test "a part that clicks on each of its cycles is named, and its next clicks are
   expect found[0].turns_after(readings[39]) == readings[40..].map(turn => Int(turn))
 }
 
+type Misread = Int where 0 <= it <= 4
+
+test "each of up to four parts that click on every lap is named" (faults: [(Small, Misread)?; 4]) {
+  var heard = List<Noise>(), guilty = List<Text>()
+  for i, length in [7, 11, 23, 61] {
+    (first, misread) = faults[i] else continue
+    heard += clicking(length, first, misread)
+    guilty.push("likely {length}")
+  }
+
+  expect blamed(["7", "11", "23", "61"], counted_once(heard)).sorted() == guilty.sorted()
+}
+
 test "until the edge of a fractional cycle's bunch has been heard, a forecast can be a turn late" {
   // It goes on to click at 63 7/8, 65 31/32 and 68 1/16.
   heard = clicks(List.filled_by(30, lap => Turn((34 + lap * 67) / 32)))
