@@ -37,7 +37,7 @@ Runs and dials:
 - A noise is marked late only if nobody reported it before the run ended. It counts like any other.
 - A dial's bunch is its busiest stretch that's one crank turn wide. Its score is the bunch's share of the noises, less the share that an even spread would put there. Parts that tie share a rank.
 - A part is only named if its bunch has noises at three or more turns. It's "likely" if random noises would bunch so much, on any dial, in at most 1 run in 100, and "possible" for 1 in 10.
-- Once a suspect is named, the other noises are searched for another, up to four in all. Parts with the same cycle are named together, and one whose cycle is a turn or less is never named.
+- Once a suspect is named, the other noises are searched for another, up to four in all, among the twelve strongest bunches. Parts with the same cycle are named together, and one whose cycle is a turn or less is never named.
 - A later suspect's odds allow for the turns that earlier bunches have taken, and for their noises having been read a turn early or late. So a second fault on a part that's geared to the first needs a longer run to show.
 - A suspect's bunch is found among the noises that are still unexplained, counting each turn once. So it may not be the stretch that's shaded on its dial.
 - A forecast gives the next three turns in the suspect's bunch, after the highest reading that's shown. For a fractional cycle it can be a turn late, until the bunch's earliest point has been heard.

@@ -14,7 +14,10 @@ pub table Confidence | max_luck: F64 {
 
 // Two noises are a coincidence, however long the cycle.
 const min_turns_in_bunch = 3
-const max_rounds = 4
+const max_suspects = 4
+
+// Each suspect may also make a bunch of early readings, and one of late ones.
+const max_bunches = 3 * max_suspects
 
 // Parts that have the same cycle can't be told apart, so one suspect may have several names.
 pub data Suspect {
@@ -77,14 +80,14 @@ pub fn find(ranking: [Dial], noises: [Noise]) -> List<Suspect> {
     suspect.is_listed_in(ranking) and suspect.has_evidence_in(noises)
   }
 
-  claim are_apart(result)
+  claim are_apart(result) and result.size <= 4
 
   // The first is charged with all the noises in its bunch.
   claim if result.first() is some(first) { first.has_all_due_in(noises) }
 
   var suspects = List<Suspect>(), set_aside = List<Suspect>()
   var unexplained: List<Noise> = noises
-  for _ in 0..max_rounds {
+  for _ in 0..max_bunches {
     invariant every noise in unexplained { noises.has(noise) }
     invariant every earlier in suspects {
       earlier.is_listed_in(ranking)
@@ -92,13 +95,14 @@ pub fn find(ranking: [Dial], noises: [Noise]) -> List<Suspect> {
         and every noise in unexplained { not earlier.is_due_at(noise.turn) }
     }
 
-    invariant are_apart(suspects)
+    invariant are_apart(suspects) and suspects.size <= max_suspects
     invariant if suspects.first() is some(first) {
       first.has_all_due_in(noises)
     } else {
       unexplained == noises
     }
 
+    if suspects.size == max_suspects { break }
     suspect = best_suspect(ranking, unexplained) else break
 
     // A part bunches twice if the counter was often read a turn late.
