@@ -84,6 +84,19 @@ test "clicks and scrapes can point to different parts, and be shown apart" {
   })
 }
 
+test "a forecast names no turn that has gone by, whichever noises are shown" {
+  play(() => {
+    (ann, bo, id) = first_run()
+    add_part(ann, id, "Tail", "19")
+    report(bo, id, 1, :scrape, [2, 21, 40, 59])
+    report(bo, id, 1, :click, [125])
+    tab = bo.open_tab("/sculptures/{id}/runs/1")
+    expect verdict(tab)[3] == "It should sound again at turns 135, 154, and 173."
+    tab.click("Scrapes (4)")
+    expect verdict(tab)[3] == "It should sound again at turns 135, 154, and 173."
+  })
+}
+
 test "the verdict owns up to twins, and to a part that outranks its suspect" {
   play(() => {
     (ann, bo, id) = first_run()
