@@ -1,5 +1,6 @@
 // What one run's noises say about the parts.
 import server/backend { User }
+import ../share/cycles { Turn }
 import ../share/dials { Dial }
 import ../share/noises { Noise, NoiseKind, counted_once, has_no_repeats }
 import ../share/suspects { Suspect }
@@ -7,7 +8,13 @@ import ./access { Viewer }
 import ./on_record
 import ./state { Part, State }
 
-pub data Findings { noises: List<Noise>, ranking: List<Dial>, suspects: List<Suspect> }
+// A forecast goes on from `last_turn`.
+pub data Findings {
+  noises: List<Noise>,
+  ranking: List<Dial>,
+  suspects: List<Suspect>,
+  last_turn: Turn,
+}
 
 // With `only`, the other kind of noise is left out. `with_todays_parts` tries a run that has ended
 // against the parts as they're listed now, in case one was missing or had the wrong cycle.
@@ -27,6 +34,19 @@ export query of_run(
       result.noises.has(noise)
         == (on_record.was_heard(db, sculpture_id, number, noise)
           and (only is none or only == noise.kind))
+    }
+  }
+
+  // The counter is known to have reached the last turn, and no report of either kind is past it.
+  claim if succeeds {
+    every noise: Noise {
+      if on_record.was_heard(db, sculpture_id, number, noise) { noise.turn <= result.last_turn }
+    }
+  }
+
+  claim if succeeds and result.last_turn > 0 {
+    any noise: Noise {
+      on_record.was_heard(db, sculpture_id, number, noise) and noise.turn == result.last_turn
     }
   }
 
@@ -50,7 +70,7 @@ export query of_run(
     access.parts_of_run(db, viewer, number)
   }
 
-  examine(parts, chosen)
+  examine(parts, chosen, chosen.map(noise => noise.turn).max() else 0)
 }
 
 pub data RunResult { number: Int, noise_count: Int, suspects: List<Suspect> }
@@ -89,7 +109,8 @@ fn reported(db: State, viewer: Viewer, number: Int) -> List<Noise> {
   access.reports(db, viewer, number).map(filed => filed.report.noise)
 }
 
-fn examine(parts: [Part], reports: [Noise]) -> Findings {
+fn examine(parts: [Part], reports: [Noise], last_turn: Turn) -> Findings {
+  claim result.last_turn == last_turn
   claim every noise: Noise { result.noises.has(noise) == reports.has(noise) }
   claim result.has_dials_for(parts)
   claim result.has_suspects_among(parts)
@@ -102,7 +123,7 @@ fn examine(parts: [Part], reports: [Noise]) -> Findings {
   prove wrapped.map(dial => (dial.name, dial.cycle)) == parts.map(part => (part.name, part.cycle))
   proof permutation_map(ranking, wrapped, dial => (dial.name, dial.cycle))
 
-  Findings { suspects: suspects.find(ranking, counted), noises: counted, ranking }
+  Findings { suspects: suspects.find(ranking, counted), noises: counted, ranking, last_turn }
 }
 
 // ## What the findings have to be

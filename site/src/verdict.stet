@@ -39,7 +39,6 @@ fn without_suspect(found: Findings, only: NoiseKind?, is_running: Bool) -> (Text
 
 view SuspectNote(suspect: Suspect, found: Findings, is_first: Bool, is_running: Bool) {
   live among: Text = if is_first { ", and" } else { ". Of the other noises," }
-  live last_turn = found.noises.map(noise => noise.turn).max() else 0
 
   <div>
     <small>
@@ -64,7 +63,9 @@ view SuspectNote(suspect: Suspect, found: Findings, is_first: Bool, is_running: 
     if is_running {
       <p>
         "It should sound again at turns "
-        <strong>{locale.list(suspect.turns_after(@last_turn).map(turn => "{turn}"))}</strong> "."
+        <strong>
+          {locale.list(suspect.turns_after(found.last_turn).map(turn => "{turn}"))}
+        </strong> "."
       </p>
     }
   </div>
