@@ -63,14 +63,15 @@ export query of_run(
   }
 
   viewer = access.viewer_for(db, user, sculpture_id)
-  chosen = reported(db, viewer, number).filter(noise => noise.passes(only))
+  heard = reported(db, viewer, number)
+  chosen = heard.filter(noise => noise.passes(only))
   parts = if with_todays_parts {
     access.sculpture(db, viewer).parts
   } else {
     access.parts_of_run(db, viewer, number)
   }
 
-  examine(parts, chosen, chosen.map(noise => noise.turn).max() else 0)
+  examine(parts, chosen, heard.map(noise => noise.turn).max() else 0)
 }
 
 pub data RunResult { number: Int, noise_count: Int, suspects: List<Suspect> }
