@@ -202,6 +202,27 @@ test "readings that a long outage kept from being saved can be sent again" with 
   })
 }
 
+test "a reading that wasn't saved can be sent to its own run from the next one" with test_tabs {
+  set_time_limit(2m)
+  play(() => {
+    (ann, bo, id) = first_run()
+    tab = bo.open_tab("/sculptures/{id}/runs/1")
+    tab.set_network(:offline)
+    report_by_form(tab, "17", "Click")
+    ann.send(Server.runs.start(id, 2, ""))
+    wait(40s)
+    tab.set_network(:ok)
+    wait(20s)
+    tab.click("Go to run 2")
+    wait(1s)
+    tab.click("Resend run 1's click at turn 17")
+    expect turns_in(bo, id, 1) == [17] and turns_in(bo, id, 2).is_empty()
+    wait(1s)
+    tab.click("Undo")
+    expect turns_in(bo, id, 1).is_empty()
+  })
+}
+
 test "helpers who report one click at once, as the next run starts, make one noise" {
   set_time_limit(2m)
   play(() => {
