@@ -223,6 +223,48 @@ test "a reading that wasn't saved can be sent to its own run from the next one" 
   })
 }
 
+type WayOut = reload | link | close_tab
+
+test "each reading is saved or offered again, whenever and however its screen is left"
+    with test_tabs {
+  set_time_limit(5m)
+  play(() => {
+    (_, bo, id) = first_run()
+    address: Text = "/sculptures/{id}/runs/1"
+    var tab = bo.open_tab(address)
+    report_by_form(tab, "5", "Click")
+    tab.set_network(:offline)
+    for turn in ["17", "29"] { report_by_form(tab, turn, "Click") }
+    wait(each(2s, 40s, 80s))  // By then the page has given up on neither, one or both.
+    match each(WayOut.reload, WayOut.link, WayOut.close_tab) {
+      :reload => {
+        tab.reload()
+        tab.set_network(:ok)
+      }
+      :link => {
+        tab.set_network(:ok)
+        tab.click("Heron")
+        expect becomes_true(1m, () => tab.address() != address)
+        tab.back()
+      }
+      :close_tab => {
+        tab.set_network(:ok)
+        tab.close()
+        tab = bo.open_tab(address)
+      }
+    }
+
+    wait(20s)
+    for turn in [17, 29] {
+      button: Text = "Resend the click at turn {turn}"
+      if tab.is_visible(button) { tab.click(button) }
+      wait(1s)
+    }
+
+    expect turns_in(bo, id, 1) == [5, 17, 29] and not tab.screen().contains("Resend")
+  })
+}
+
 test "helpers who report one click at once, as the next run starts, make one noise" {
   set_time_limit(2m)
   play(() => {
