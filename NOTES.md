@@ -41,4 +41,4 @@ Runs and dials:
 - A later suspect's odds allow for the turns that earlier bunches have taken, and for their noises having been read a turn early or late. So a second fault on a part that's geared to the first needs a longer run to show.
 - A suspect's bunch is found among the noises that are still unexplained, counting each turn once. So it may not be the stretch that's shaded on its dial.
 - A forecast gives the next three turns in the suspect's bunch, after the run's highest reading of either kind. For a fractional cycle it can be a turn late, until the bunch's earliest point has been heard.
-- A reading that can't be saved, as in an outage, is listed under the form to be sent again. That list is lost if the screen is left.
+- A reading stays on the device until it's saved or discarded, even through a sign-out. One that couldn't be saved, as in an outage, is listed under the form of each of that sculpture's runs, to be resent to its own.

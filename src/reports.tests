@@ -180,6 +180,7 @@ test "reports that are still waiting aren't lost by going on to the next run" wi
     tab.click("Go to run 2")
     wait(10s)
     expect tab.address() == "/sculptures/{id}/runs/2" and not tab.is_visible("Undo")
+    expect not tab.screen().contains("Resend")
     expect turns_in(bo, id, 1) == [17, 19, 21, 23] and turns_in(bo, id, 2).is_empty()
   })
 }
@@ -220,6 +221,40 @@ test "a reading that wasn't saved can be sent to its own run from the next one" 
     wait(1s)
     tab.click("Undo")
     expect turns_in(bo, id, 1).is_empty()
+  })
+}
+
+test "an unsaved reading isn't offered on another sculpture, and can be discarded" with test_tabs {
+  set_time_limit(2m)
+  play(() => {
+    (_, bo, id) = first_run()
+    other = add_heron(bo)
+    bo.send(Server.runs.start(other, 1, ""))
+    tab = bo.open_tab("/sculptures/{id}/runs/1")
+    tab.set_network(:offline)
+    report_by_form(tab, "71", "Click")
+    expect not tab.screen().contains("Resend")  // The page is still trying.
+    wait(40s)
+    tab.set_network(:ok)
+    wait(20s)
+    tab.visit("/sculptures/{other}/runs/1")
+    expect tab.is_visible("Heard something?") and not tab.screen().contains("Resend")
+
+    tab.visit("/sculptures/{id}/runs/1")
+    tab.click("Discard the click at turn 71")
+    tab.click("Discard it")
+    tab.reload()
+    expect not tab.screen().contains("Resend") and turns_in(bo, id, 1).is_empty()
+  })
+}
+
+test "a reading is sent even if the device has no room to keep it" with test_tabs {
+  play(() => {
+    (_, bo, id) = first_run()
+    tab = bo.open_tab("/sculptures/{id}/runs/1")
+    tab.set_storage_full(true)
+    report_by_form(tab, "17", "Click")
+    expect turns_in(bo, id, 1) == [17]
   })
 }
 

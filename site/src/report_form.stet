@@ -1,40 +1,68 @@
 // Where someone reports a noise, with one hand on a phone: they type the turn, and press a kind.
+import icons { Icon }
+import json { Json }
+import storage
+import widgets/dialog
 import ../../share/noises { Noise, NoiseKind }
 import ../../src/reports { Outcome }
 import ../../src/runs { RunDetails }
-import ./layout { Field }
+import ./layout { Field, IconButton }
+
+data Entry { sculpture_id: Text, run: Int, noise: Noise }
+
+Entry is Json
+
+// Nobody would remember a reading, so each stays on the device until the server has it. Sending one
+// twice does no harm, since it counts once.
+live unsaved = storage.slot("unsaved-readings", List<Entry>(), area: :unsent)
+var being_sent: List<Entry> = []
+
+fn forget(entry: Entry) {
+  @unsaved.change(entries => entries.retain(other => other != entry))
+}
 
 pub view ReportForm(sculpture_id: Str, run: RunDetails) {
   live number = run.summary.number
   live is_late = run.summary.ended_at is not none
+  live stranded = @unsaved.value.filter(
+    entry => entry.sculpture_id == sculpture_id and not @being_sent.has(entry)
+  )
   var reading = ""
-  var last: (Noise, Outcome)? = none
-  var unsaved: List<Noise> = []
+  var last: (Entry, Outcome)? = none
 
   // The next noise may come before the reply does, so the field is cleared without waiting for it.
   fn enter(noise: Noise) {
     @reading = ""
     Window.focus("turn")
-    send(noise)
+    keep_and_send(Entry { sculpture_id, run: @number, noise })
   }
 
-  // A reading that can't be saved is listed, since nobody would remember it.
-  action send(noise: Noise) {
+  fn keep_and_send(entry: Entry) {
+    @unsaved.change(entries => if not entries.has(entry) { entries.push(entry) })
+    @being_sent.push(entry)
+    send(entry)
+  }
+
+  action send(entry: Entry) {
     queue if running
 
+    on_exit(() => @being_sent.retain(other => other != entry))
     @last = none
-    @unsaved.retain(other => other != noise)
-    outcome = await Server.reports.add(sculpture_id, @number, noise) catch error {
-      if not @unsaved.has(noise) { @unsaved.push(noise) }
-      fail error
-    }
-
-    @last = (noise, outcome)
+    outcome = await Server.reports.add(entry.sculpture_id, entry.run, entry.noise)
+    forget(entry)
+    @last = (entry, outcome)
   }
 
-  fn undo(noise: Noise) {
-    await Server.reports.take_back(sculpture_id, @number, noise)
+  fn undo(entry: Entry) {
+    await Server.reports.take_back(entry.sculpture_id, entry.run, entry.noise)
     @last = none
+  }
+
+  fn discard(entry: Entry) {
+    (title, detail) = ("Discard the {entry.noise.describe()}?", "It won't be sent again.")
+    if await dialog.confirm(title, detail, accept: "Discard it", is_destructive: true) {
+      forget(entry)
+    }
   }
 
   <form
@@ -62,24 +90,34 @@ pub view ReportForm(sculpture_id: Str, run: RunDetails) {
     </div>
     <div class="receipt">
       <p role="status">
-        if @last is some((noise, outcome)) {
-          {receipt(noise, outcome)}
+        if @last is some((entry, outcome)) {
+          {receipt(entry.noise, outcome)}
         } else if send.running {
           "Sending…"
         } else {
           <span class="muted">"Type the reading, then pick the noise."</span>
         }
       </p>
-      if @last is some((noise, :first | :after_another)) {
-        <button type="button" class="link" on.click={await undo(noise)}>"Undo"</button>
+      if @last is some((entry, :first | :after_another)) {
+        <button type="button" class="link" on.click={await undo(entry)}>"Undo"</button>
       }
     </div>
 
     // These come last, so that they don't move the buttons from under someone's thumb.
-    for noise in @unsaved key noise.describe() {
-      <button type="button" class="danger" on.click={send(noise)}>
-        "Resend the {noise.describe()}"
-      </button>
+    for entry in @stranded key "{entry.run} {entry.noise.describe()}" {
+      which: Text = if entry.run == @number { "the" } else { "run {entry.run}'s" }
+      <div class="stranded">
+        <button type="button" class="danger" on.click={keep_and_send(entry)}>
+          "Resend {which} {entry.noise.describe()}"
+        </button>
+        <IconButton
+          type="button"
+          label="Discard {which} {entry.noise.describe()}"
+          on.click={await discard(entry)}
+        >
+          <Icon name={icons.x}/>
+        </IconButton>
+      </div>
     }
     if run.newest > @number { <NewerRun sculpture_id={sculpture_id} run={run}/> }
   </form>
