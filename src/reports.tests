@@ -68,6 +68,18 @@ test "a reading that the counter can't show is refused" with test_tabs {
   })
 }
 
+test "the field is only marked as wrong after a reading that's refused" with test_tabs {
+  play(() => {
+    (_, bo, id) = first_run()
+    tab = bo.open_tab("/sculptures/{id}/runs/1")
+    marked = css("#turn:user-invalid, #turn[aria-invalid=true]")
+    report_by_form(tab, "ten", "Click")
+    expect tab.count(marked) == 1 and tab.value("Turn counter") == "ten"
+    report_by_form(tab, "10", "Click")
+    expect tab.is_visible("Noted a click at turn 10.") and tab.count(marked) == 0
+  })
+}
+
 test "a report that's typed as the next run starts stays with its own run" with test_tabs {
   play(() => {
     (ann, bo, id) = first_run()
