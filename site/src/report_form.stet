@@ -69,7 +69,10 @@ pub view ReportForm(sculpture_id: Str, run: RunDetails) {
     class="card report"
     class.late={@is_late}
     key="{sculpture_id}/{@number}"
-    on.submit={enter(form)}
+    on.submit={
+      enter(form)
+      form.reset()  // Otherwise the browser marks the emptied field as wrong.
+    }
   >
     <h2>
       if @is_late { "Late report for run {@number}" } else { "Heard something?" }
