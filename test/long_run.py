@@ -1,31 +1,10 @@
 #!/usr/bin/env python3
 """Gives the built server the most parts that it allows, and a run far longer than anyone would crank."""
-import http.client, json, os, subprocess, time, uuid
-
-
-class Client:
-    def __init__(self, port):
-        self.connection = http.client.HTTPConnection("127.0.0.1", port, timeout=60)
-        self.headers = {"Content-Type": "application/json", "Origin": f"http://127.0.0.1:{port}"}
-        for _ in range(300):
-            try:
-                return self.connection.connect()
-            except ConnectionRefusedError:
-                time.sleep(0.1)
-
-    def call(self, export, **arguments):
-        headers = {**self.headers, "Idempotency-Key": str(uuid.uuid4())}
-        self.connection.request("POST", f"/_calls/{export}", json.dumps(arguments), headers)
-        reply = self.connection.getresponse()
-        body = reply.read()
-        assert reply.status == 200, (export, reply.status, body)
-        if cookie := reply.getheader("Set-Cookie"):
-            self.headers["Cookie"] = cookie.split(";")[0]
-        return json.loads(body)
+import time
+from client import signed_in
 
 
 def crank(client):
-    client.call("account/sign_in", email="ann@example.com", password="a-long-password")
     sculpture = {"sculpture_id": client.call("sculptures/add", title="Orrery")}
     for cycle in range(2, 52):
         client.call("parts/add", **sculpture, details={"name": f"Wheel {cycle}", "cycle": str(cycle)})
@@ -47,10 +26,5 @@ def crank(client):
         assert dial["positions"] == [noise["turn"] % cycle for noise in found["noises"]]
 
 
-settings = {**os.environ, "ADMIN_EMAIL": "ann@example.com", "ADMIN_PASSWORD": "a-long-password"}
-server = subprocess.Popen([os.environ["PROGRAM"]], env=settings, stderr=subprocess.DEVNULL)
-try:
-    crank(Client(int(os.environ["PORT"])))
-finally:
-    server.terminate()
-    server.wait()
+with signed_in() as client:
+    crank(client)
