@@ -18,8 +18,11 @@ def start_runs(client, numbers):
         client.call("runs/start", sculpture_id=sculpture_id, number=number, note="𝄞" * 200)
 
 
+# These are the calls that save far more than they're sent.
 floods = {
     "runs of one sculpture": lambda client: start_runs(client, itertools.count(1)),
+    "runs of many sculptures": lambda client: start_runs(client, range(1, 101)),
+    "examples": lambda client: client.call("example/add"),
 }
 
 statuses = {}
