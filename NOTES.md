@@ -29,6 +29,7 @@ Runs and dials:
 
 ## Other rules
 - A sculpture has up to 50 parts, and no two have the same name, whatever their case.
+- A sculptor keeps up to 200 sculptures, and up to 2,000 runs among them. Deleting a sculpture makes room.
 - A cycle is at most 100,000 turns, and no finer than a thousandth of a turn. A finer one is refused, and never rounded.
 - A helper's reports stay when they leave or are removed. Leaving doesn't change the code, and a code doesn't expire.
 - A reading is a whole number from 0 to 999,999. The counter needn't start a run at 0, but it mustn't be reset during one.

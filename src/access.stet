@@ -64,6 +64,16 @@ pub fn viewers_for(db: State, user: User) -> List<Viewer> {
   keys.map(((sculpture_id, _)) => viewer_for(db, user, sculpture_id))
 }
 
+// The ids of the sculptures that the user is the sculptor of.
+pub fn own_sculptures(db: State, user: User) -> List<Text> {
+  keys = db.crew.all_with_key(it => it.person, user.id).keys()
+  keys.filter(key => db.crew.get(key) == :sculptor).map(key => copy key.0)
+}
+
+pub fn own_run_count(db: State, user: User) -> Int {
+  own_sculptures(db, user).sum(id => db.runs.count_under(id))
+}
+
 pub fn Viewer.sculpture_id(self) -> Str { @reader.owner }
 
 pub fn Viewer.is_sculptor(self) -> Bool { @role == :sculptor }

@@ -6,6 +6,9 @@ import ./access { Viewer }
 import ./on_record
 import ./state { Ending, Run, State }
 
+// This is for all of a sculptor's sculptures together, since each run keeps a copy of its parts.
+const max_runs = 2_000
+
 pub type RunNote = state.RunNote
 
 pub data RunSummary { key number: Int, note: RunNote, started_at: Moment, ended_at: Moment? }
@@ -51,10 +54,11 @@ export mutation start(
 ) {
   spec is_sculptor = (old db).crew.row((sculpture_id, user.id)) == :sculptor
   spec count = (old db).runs.count_under(sculpture_id)
+  spec has_room = access.own_run_count(old db, user) < 2_000
 
   // A proof starts from any rows at all, though the rules leave no gap in the runs' numbers.
   claim if count == 0 or (old db).runs.row((sculpture_id, count)) is not none {
-    succeeds == (is_sculptor and number == count + 1)
+    succeeds == (is_sculptor and number == count + 1 and has_room)
   }
 
   claim if succeeds { db.runs.row((sculpture_id, number)) is not none }
@@ -64,6 +68,11 @@ export mutation start(
   newest = access.run_count(db, sculptor)
   if 1 <= number <= newest { fail calls.invalid("Run {number} has already been started.") }
   if number != newest + 1 { fail calls.invalid("The next run is run {newest + 1}.") }
+  if access.own_run_count(db, user) >= max_runs {
+    fail calls.invalid(
+      "You can keep up to {max_runs} runs in all. Delete a sculpture to make room."
+    )
+  }
 
   if newest > 0 { end_run(edit db, sculptor, newest, tx.now) }
   db.runs.insert((sculpture_id, number), Private(sculpture_id, Run { note, started_at: tx.now }))

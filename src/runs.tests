@@ -1,10 +1,13 @@
+import calls { Seen }
 import tasks
 import test_tabs { css }
 import server/scenarios { wait }
 import ./account { joined }
-import ./crew { new_helper }
+import ./crew { code_of, new_helper }
 import ./main { play }
 import ./parts { add_heron }
+import ./reports { report }
+import ./sculptures
 
 with scenarios
 
@@ -74,5 +77,26 @@ test "a run can't be skipped, or ended before it starts, and ending it again cha
     ann.send(Server.runs.end(id, 1))
     ann.send(Server.runs.start(id, 2, ""))
     expect ann.send(Server.runs.one(id, 1)).summary == ended
+  })
+}
+
+test "a sculptor keeps up to 2,000 runs, which still take reports and don't count against a helper" {
+  set_time_limit(5m)
+  play(() => {
+    ann = joined("ann")
+    (older, newer) = (add_heron(ann), add_heron(ann))
+    for number in 1..=1_999 { ann.send(Server.runs.start(older, number, "")) }
+    ann.send(Server.runs.start(newer, 1, ""))
+    expect ann.send(Server.runs.start(newer, 2, "")) fails e
+      and e.message == "You can keep up to 2000 runs in all. Delete a sculpture to make room."
+    expect ann.send(Server.sculptures.one(newer)).run_in_progress == 1
+
+    bo = new_helper("bo", ann, older)
+    _ = bo.send(Server.crew.join(code_of(ann, newer)))
+    report(bo, newer, 1, :click, [5])
+    bo.send(Server.runs.start(add_heron(bo), 1, ""))
+
+    ann.send(Server.sculptures.delete(Seen.of(ann.send(Server.sculptures.one(older)))))
+    ann.send(Server.runs.start(newer, 2, ""))
   })
 }

@@ -5,6 +5,9 @@ import server/private_rows { Private }
 import ./access
 import ./state { Sculpture, State }
 
+// Anyone can join, so one account mustn't be able to fill the server with examples.
+const max_sculptures = 200
+
 pub type Title = state.Title
 pub type CrewRole = state.CrewRole
 
@@ -45,6 +48,10 @@ fn summary(db: State, viewer: access.Viewer) -> Summary {
 
 // Makes the user the sculptor of a new sculpture, and returns its id.
 export mutation add(user: User, edit db: State, edit tx: Tx, title: Title) -> Text {
+  if access.own_sculptures(db, user).size >= max_sculptures {
+    fail calls.invalid("You can keep up to {max_sculptures} sculptures. Delete one to make room.")
+  }
+
   id = tx.new_id()
   db.sculptures.insert(id, Private(id, Sculpture { title }))
   db.crew.insert((id, user.id), :sculptor)

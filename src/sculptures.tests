@@ -72,3 +72,17 @@ test "a sculpture isn't deleted by a helper, or from a screen that hasn't seen i
     expect ann.send(deleting) fails e and e.code == "changed_elsewhere"
   })
 }
+
+test "a sculptor keeps up to 200 sculptures, besides those that they help with" {
+  set_time_limit(2m)
+  play(() => {
+    (_, bo, _) = first_run()
+    for _ in 0..200 { _ = bo.send(Server.sculptures.add("Study")) }
+    expect bo.send(Server.sculptures.add("Whale")) fails e
+      and e.message == "You can keep up to 200 sculptures. Delete one to make room."
+
+    bo.send(Server.sculptures.delete(Seen.of(bo.send(Server.sculptures.mine())[0])))
+    _ = bo.send(Server.sculptures.add("Whale"))
+    expect bo.send(Server.sculptures.mine()).size == 201
+  })
+}
