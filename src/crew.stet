@@ -48,6 +48,9 @@ export mutation join(user: User, edit db: State, code: Text) -> Text {
 }
 
 export mutation leave(user: User, edit db: State, sculpture_id: Text) {
+  claim succeeds == ((old db).crew.row((sculpture_id, user.id)) == :helper)
+  claim if succeeds { only_loses_place(old db, db, sculpture_id, user.id) }
+
   helper = access.helper_for(db, user, sculpture_id)
   db.crew.remove((sculpture_id, helper.id))
 }
@@ -60,6 +63,10 @@ export mutation remove(
   sculpture_id: Text,
   helper_id: Text,
 ) {
+  spec is_sculptor = (old db).crew.row((sculpture_id, user.id)) == :sculptor
+  claim succeeds == (is_sculptor and (old db).crew.row((sculpture_id, helper_id)) == :helper)
+  claim if succeeds { only_loses_place(old db, db, sculpture_id, helper_id) }
+
   _ = access.sculptor_for(db, user, sculpture_id, :manage_crew)
   if db.crew.get((sculpture_id, helper_id)) != :helper {
     fail calls.not_found("They aren't a helper on this sculpture.")
@@ -72,4 +79,11 @@ export mutation remove(
 export mutation renew_code(user: User, edit db: State, edit tx: Tx, sculpture_id: Text) {
   _ = access.sculptor_for(db, user, sculpture_id, :manage_crew)
   db.renew_code(edit tx, sculpture_id)
+}
+
+// They're off the crew, everyone else stays on it, and no report goes with them.
+spec fn only_loses_place(before: State, after: State, sculpture_id: Text, helper_id: Text) -> Bool {
+  after.crew.row((sculpture_id, helper_id)) is none
+    and after.crew.differs_only_at(before.crew, (sculpture_id, helper_id))
+    and identical(after.reports, before.reports)
 }
