@@ -6,6 +6,13 @@
 - **How late is too late?** There's no deadline. A run takes reports after it has ended, and marks them as late.
 - **Is a cycle always a whole number of turns?** Gears often make it a fraction, so 7.5 and 10/3 are allowed, and are kept exactly. The counter shows only whole turns.
 - **Is the first-ranked part always the culprit?** We rank just as the brief says, but name a suspect by which bunch is the least likely to be luck. The two nearly always agree. One stray noise can lift a 6-turn part above a guilty 12-turn one, and the page then says why they differ.
+- **Should the verdict name other explanations too?** "Likely" means that a bunch isn't luck, but a related part may have made it. Five clicks of a 12.1-turn part are usually put on a 12-turn one. Faults on both an 8 and a 12 are put on an innocent 4 in a quarter of runs, and an unlisted 12 is put on a 6. We name one answer, where we could list each that fits.
+- **Should a fractional cycle's forecast give a range?** We give single turns. After five clicks of a 12.1-turn part, half of the forecasts have one that's a turn late. It could say "65 or 66".
+- **Should a second suspect's dial shade the bunch that it's blamed for?** We shade the busiest, which is what's ranked, though that may be the first suspect's echo.
+- **Are four suspects enough?** A fifth fault isn't mentioned until a run has fewer.
+- **Does the counter roll over?** We suppose not. A forecast can go past 999,999, and a shorter counter that wraps during a run would shift every dial.
+- **Should the code change when a helper leaves?** It doesn't, so one who leaves just before being removed can come back, until the sculptor presses "Change the code". Changing it would also stop the links that others have been sent.
+- **How much may one account save?** We chose the limits below on sculptures and runs, and have none on reports. Many accounts, or one that reports for days on end, can still fill a small server, and an admin can't delete what they saved. Joining by invitation would keep strangers from that.
 
 ## Rules that always hold
 Who may see and do what:

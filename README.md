@@ -21,23 +21,24 @@ These are proved of the server's calls, from the saved rows to the reply:
 - **Dials.** A run's dials have all the noises that were reported for it, or all of the chosen kind, and no others. Each is on every dial once, at its exact remainder. Each of that run's parts has exactly one dial, or each of today's if they're asked for. Starting or ending a run leaves each of that sculpture's runs with the reports and parts that it had.
 - **Ranking.** A dial's bunch is its busiest stretch that's one crank turn wide. No dial is listed below one with a lower score, which is the bunch's share of the noises less an even spread's share, as an exact fraction. If a part's cycle is over a turn and its bunch has every noise, it outranks any part with a shorter cycle.
 - **Suspects.** A suspect names just the listed parts that have its cycle, which is over a turn. Its noises are the run's own, lie in its bunch, and came at three or more turns. No cycle is blamed twice, and no noise is held against two suspects. Whether to name anyone, whom, for which bunch and how confidently rests on odds that are only tested.
+- **Leaving.** A helper who leaves or is removed is off the crew, nobody else is, and every report stays.
 - **The list of runs** gives each run the same count and suspects as its own screen.
 - **Privacy.** Someone who isn't on a sculpture's crew, even an admin, gets one fixed refusal from each call that names it, and doesn't find it in their list. That covers the calls in src/privacy.stet, where a new one has to be added by hand. Only the crew gets the Viewer that opens its private rows, which are its title, parts, code, runs and reports. The table of who is on each crew isn't private.
 - **The crew's code.** The list of the crew has it only for the sculptor. Joining takes a code with the same fingerprint as the saved one. Making codes and fingerprints is only tested, and so is that no other reply gives a code away.
 
-Two functions that the page calls are proved too. A rank is one more than the number of dials with a higher score, so ties share one. A forecast is the next three turns that fall in the suspect's bunch, with none skipped.
+Two functions that the page calls are proved too. A rank is one more than the number of dials with a higher score, so ties share one. A forecast is the next three turns that fall in the suspect's bunch, with none skipped. The turn that the server gives it to go on from is the run's highest reading, whichever kind is shown.
 
 Two rules are checked on every change, but not proved: the code changes when a helper is removed, and only staff can set someone else's name.
 
 The rest is only tested:
-- All of the page, including which run it names and the percentages that it shows.
-- Reading and writing a cycle such as 40/12, that a part is saved as it was entered, and the limits on parts.
+- All of the page, including which run it names, the percentages that it shows, and keeping unsaved readings on the device.
+- Reading and writing a cycle such as 40/12, that a part is saved as it was entered, and the limits on parts, sculptures and runs.
 - That the other valid calls, such as listing the runs or joining with the right code, aren't refused.
 - Accounts, races, lost replies, crashes and restarts. Generated actions compare the server with a plain notebook of runs, and two searches look for a request that breaks a rule. They can't follow a mailed link, so links have a test of their own.
 
 The proofs take the word of Stet's store, and of its sign-in for who is calling. They say nothing of a call that panics, or of how long one takes.
 
-The odds suppose that stray noises fall at random. A part that isn't listed can get the blame put on one whose cycle is related to its own.
+The odds suppose that stray noises fall at random, and that a misread counter is one turn out. They say that a bunch isn't luck, and not that no other part made it. So a faulty part, listed or not, can get the blame put on one whose cycle is related to its own.
 
 ## The code
 - share/ has the arithmetic: cycles, noises, dials and suspects, in that order. Their lemmas are in share/proofs/.
