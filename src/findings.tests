@@ -1,9 +1,11 @@
 import test_tabs { BrowserTab, css }
-import server/scenarios { becomes_true, wait }
+import server/scenarios { TestClient, becomes_true, wait }
+import ./account { joined }
 import ./main { play }
-import ./parts { add_part, set_cycle }
+import ./parts { CycleText, PartName, add_part, set_cycle }
 import ./reports { first_run, report }
 import ./runs
+import ./sculptures
 
 with scenarios, test_tabs
 
@@ -202,5 +204,52 @@ test "a fractional dial is labeled in turns, and its bar and ring show an even s
 
     // Each position would get 8/15 of a bead, which is 5.1 in from the pile's edge at 71.75.
     expect tab.attribute(css("{eye} circle.even"), "r") == "66.7"
+  })
+}
+
+// ## Parts whose cycles are related
+
+// Returns Ann, and the id of her sculpture, whose first run is in progress. A part that takes 12
+// turns is called "Wheel 12".
+fn run_with(lengths: [CycleText]) -> (TestClient, Text) {
+  ann = joined("ann")
+  id = ann.send(Server.sculptures.add("Orrery"))
+  for length in lengths {
+    add_part(ann, id, PartName.of("Wheel {length}") else never, length)
+  }
+
+  ann.send(Server.runs.start(id, 1, ""))
+  (copy ann, copy id)
+}
+
+// The verdict, without its figures and forecasts.
+fn named(tab: BrowserTab) -> List<Text> { tab.texts(css(".verdict :is(small, h2, h3, li)")) }
+
+test "a part of nearly the same cycle is offered too, until a noise rules it out" {
+  play(() => {
+    (ann, id) = run_with(["6", "12", "12.1"])
+    report(ann, id, 1, :click, [5, 17, 29, 41, 53])
+    tab = ann.open_tab("/sculptures/{id}/runs/1")
+    expect named(tab) == ["A likely culprit", "Wheel 12", "Could also be", "Wheel 12.1"]
+
+    report(ann, id, 1, :click, [65, 77, 89, 101, 113])
+    expect becomes_true(2s, () => tab.is_visible("10 noises from 10 reports"))
+    expect named(tab) == ["A likely culprit", "Wheel 12", "Could also be", "Wheel 12.1"]
+
+    report(ann, id, 1, :click, [125])
+    expect becomes_true(2s, () => named(tab) == ["A likely culprit", "Wheel 12"])
+  })
+}
+
+test "two slower parts are offered together, until a noise is in neither's bunch" {
+  play(() => {
+    (ann, id) = run_with(["4", "8", "12"])
+    report(ann, id, 1, :click, [1, 5, 9, 17, 25, 29, 33, 41, 49, 53, 57])
+    tab = ann.open_tab("/sculptures/{id}/runs/1")
+    expect named(tab)
+      == ["A likely culprit", "Wheel 4", "Could also be", "Wheel 8 and Wheel 12 together"]
+
+    report(ann, id, 1, :click, [13])
+    expect becomes_true(2s, () => named(tab) == ["A likely culprit", "Wheel 4"])
   })
 }
