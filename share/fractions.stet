@@ -11,3 +11,7 @@ pub spec fn Fraction.minus(self, other: Fraction) -> Fraction {
 pub spec fn Fraction.exceeds(self, other: Fraction) -> Bool {
   @above * other.below > other.above * @below
 }
+
+pub spec fn Fraction.is_multiple_of(self, other: Fraction) -> Bool {
+  (@above * other.below).floor_mod(other.above * @below) == 0
+}

@@ -44,7 +44,7 @@ pub spec fn Suspect.has_evidence_in(self, heard: [Noise]) -> Bool {
     and every noise in @noises { heard.has(noise) and @is_due_at(noise.turn) }
 }
 
-spec fn has_three_turns(noises: [Noise]) -> Bool {
+pub spec fn has_three_turns(noises: [Noise]) -> Bool {
   any a in noises {
     any b in noises {
       any c in noises { a.turn != b.turn and a.turn != c.turn and b.turn != c.turn }
@@ -55,7 +55,7 @@ spec fn has_three_turns(noises: [Noise]) -> Bool {
 // Whether that turn falls in its bunch.
 pub spec fn Suspect.is_due_at(self, turn: Int) -> Bool { is_due(@cycle, @bunch_start, turn) }
 
-spec fn is_due(cycle: Cycle, bunch_start: Int, turn: Int) -> Bool {
+pub spec fn is_due(cycle: Cycle, bunch_start: Int, turn: Int) -> Bool {
   (turn * cycle.steps_per_turn - bunch_start).floor_mod(cycle.steps) < cycle.steps_per_turn
 }
 

@@ -1,5 +1,6 @@
 // Says in words what the dials show.
 import locale
+import ../../share/alternatives
 import ../../share/noises { Noise, NoiseKind }
 import ../../share/suspects { Suspect }
 import ../../src/findings { Findings }
@@ -68,7 +69,20 @@ view SuspectNote(suspect: Suspect, found: Findings, is_first: Bool, is_running: 
         </strong> "."
       </p>
     }
+    <CouldAlsoBe suspect={suspect} found={found}/>
   </div>
+}
+
+view CouldAlsoBe(suspect: Suspect, found: Findings) {
+  live others = alternatives.to(suspect, found.ranking, found.noises, found.suspects)
+
+  if not @others.parts.is_empty() or not @others.pairs.is_empty() {
+    <h3>"Could also be"</h3>
+    <ul>
+      for name in @others.parts { <li>{name}</li> }
+      for i, (first, second) in @others.pairs key i { <li>"{first} and {second} together"</li> }
+    </ul>
+  }
 }
 
 pub fn names_of(suspect: Suspect) -> Text { locale.list(suspect.names, :disjunction) }
