@@ -6,7 +6,6 @@
 - **How late is too late?** There's no deadline. A run takes reports after it has ended, and marks them as late.
 - **Is a cycle always a whole number of turns?** Gears often make it a fraction, so 7.5 and 10/3 are allowed, and are kept exactly. The counter shows only whole turns.
 - **Is the first-ranked part always the culprit?** We rank just as the brief says, but name a suspect by which bunch is the least likely to be luck. The two nearly always agree. One stray noise can lift a 6-turn part above a guilty 12-turn one, and the page then says why they differ.
-- **Should the verdict name other explanations too?** "Likely" means that a bunch isn't luck, but a related part may have made it. Five clicks of a 12.1-turn part are usually put on a 12-turn one. Faults on both an 8 and a 12 are put on an innocent 4 in a quarter of runs, and an unlisted 12 is put on a 6. We name one answer, where we could list each that fits.
 - **Should a fractional cycle's forecast give a range?** We give single turns. After five clicks of a 12.1-turn part, half of the forecasts have one that's a turn late. It could say "65 or 66".
 - **Should a second suspect's dial shade the bunch that it's blamed for?** We shade the busiest, which is what's ranked, though that may be the first suspect's echo.
 - **Are four suspects enough?** A fifth fault isn't mentioned until a run has fewer.
@@ -33,6 +32,7 @@ Runs and dials:
 - A noise's place on a dial is the exact remainder of its turn, divided by the part's cycle.
 - A dial shows one run. Noises are never pooled across runs.
 - Parts are ranked by how far the bunching on their dials exceeds an even spread.
+- "Could also be" lists just the parts and pairs that fit its rule, which is below.
 
 ## Other rules
 - A sculpture has up to 50 parts, and no two have the same name, whatever their case.
@@ -48,5 +48,8 @@ Runs and dials:
 - Once a suspect is named, the other noises are searched for another, up to four in all, among the twelve strongest bunches. Parts with the same cycle are named together, and one whose cycle is a turn or less is never named.
 - A later suspect's odds allow for the turns that earlier bunches have taken, and for their noises having been read a turn early or late. So a second fault on a part that's geared to the first needs a longer run to show.
 - A suspect's bunch is found among the noises that are still unexplained, counting each turn once. So it may not be the stretch that's shaded on its dial.
+- Under each suspect on a run's screen, "Could also be" lists these, in ranking order. It only considers parts that aren't suspects, whose cycle is over a turn, and whose bunch has noises at three or more turns. If none fits, it says nothing.
+  - Each part whose cycle is less than a turn from the suspect's, if its bunch holds all of the suspect's noises.
+  - Then each pair whose cycles are both whole multiples of the suspect's, if their bunches hold all of those noises between them, and neither does alone. Pairs go by their higher-ranked part, and then by the other.
 - A forecast gives the next three turns in the suspect's bunch, after the run's highest reading of either kind. For a fractional cycle it can be a turn late, until the bunch's earliest point has been heard.
 - A reading stays on the device until it's saved or discarded, even through a sign-out. One that couldn't be saved, as in an outage, is listed under the form of each of that sculpture's runs, to be resent to its own.

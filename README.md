@@ -26,7 +26,7 @@ These are proved of the server's calls, from the saved rows to the reply:
 - **Privacy.** Someone who isn't on a sculpture's crew, even an admin, gets one fixed refusal from each call that names it, and doesn't find it in their list. That covers the calls in src/privacy.stet, where a new one has to be added by hand. Only the crew gets the Viewer that opens its private rows, which are its title, parts, code, runs and reports. The table of who is on each crew isn't private.
 - **The crew's code.** The list of the crew has it only for the sculptor. Joining takes a code with the same fingerprint as the saved one. Making codes and fingerprints is only tested, and so is that no other reply gives a code away.
 
-Two functions that the page calls are proved too. A rank is one more than the number of dials with a higher score, so ties share one. A forecast is the next three turns that fall in the suspect's bunch, with none skipped. The turn that the server gives it to go on from is the run's highest reading, whichever kind is shown.
+Some functions that the page calls are proved too. "Could also be" lists just the parts and pairs that fit its rule in NOTES.md, in ranking order. A rank is one more than the number of dials with a higher score, so ties share one. A forecast is the next three turns that fall in the suspect's bunch, with none skipped. The turn that the server gives it to go on from is the run's highest reading, whichever kind is shown.
 
 Two rules are checked on every change, but not proved: the code changes when a helper is removed, and only staff can set someone else's name.
 
@@ -40,8 +40,14 @@ The proofs take the word of Stet's store, and of its sign-in for who is calling.
 
 The odds suppose that stray noises fall at random, and that a misread counter is one turn out. They say that a bunch isn't luck, and not that no other part made it. So a faulty part, listed or not, can get the blame put on one whose cycle is related to its own.
 
+"Could also be" covers the two commonest ways in which that happens: a part whose cycle is less than a turn from the suspect's, and two whose cycles are whole multiples of it. It has limits, so an empty list doesn't show that the suspect is guilty.
+- It can't offer a part that isn't listed, three parts together, or a part that's related in any other way. An unlisted 12 is still put on a 6.
+- It allows for no mistakes. One stray or misread noise in the suspect's bunch can take the real culprit off the list.
+- It only looks at each part's busiest bunch, which needs noises at three turns. So it misses a part that has sounded just twice, or whose busiest bunch is an echo of another fault.
+- It gives no odds, and doesn't change who is named, how confidently, or the ranking. The forecast and the list of runs are for the named suspects alone.
+
 ## The code
-- share/ has the arithmetic: cycles, noises, dials and suspects, in that order. Their lemmas are in share/proofs/.
+- share/ has the arithmetic: cycles, noises, dials, suspects and their alternatives, in that order. Their lemmas are in share/proofs/.
 - src/ is the server. Start at state.stet for the data, rules.stet for its rules, and access.stet for who may do what. on_record.stet and privacy.stet are only for proofs.
 - site/ is the page, which starts in site/src/app.stet.
 

@@ -14,9 +14,65 @@ pub fn to(suspect: Suspect, ranking: [Dial], heard: [Noise], named: [Suspect]) -
   // It lists just those that fit, in ranking order.
   spec considered = ranking.filter(dial => is_considered(dial, heard, named))
   claim result.parts == considered.filter(dial => fits_alone(dial, suspect)).map(dial => dial.name)
-  claim result.pairs == fitting_pairs(considered, suspect)
+  claim result.pairs
+    == covering_pairs(considered.filter(dial => may_be_paired(dial, suspect)), suspect)
 
-  Alternatives { parts: [], pairs: [] }
+  candidates = ranking.filter(dial => is_candidate(dial, heard, named))
+  near = candidates.filter(dial => could_replace(dial, suspect))
+  slower = candidates.filter(dial => could_share(dial, suspect))
+  Alternatives { parts: near.map(dial => copy dial.name), pairs: pairs_among(slower, suspect) }
+}
+
+fn is_candidate(dial: Dial, heard: [Noise], named: [Suspect]) -> Bool {
+  claim result == is_considered(dial, heard, named)
+
+  if dial.cycle.is_too_fast() or suspects.include(named, dial) { return false }
+  are_at_three_turns(heard.filter(noise => holds(dial, noise)))
+}
+
+// A click and a scrape may share a turn, so counting the noises wouldn't do.
+fn are_at_three_turns(noises: [Noise]) -> Bool {
+  claim result == has_three_turns(noises)
+
+  first = noises.first() else return false
+  second = noises.first_where(noise => noise.turn != first.turn) else return false
+  noises.any(noise => noise.turn != first.turn and noise.turn != second.turn)
+}
+
+fn could_replace(dial: Dial, suspect: Suspect) -> Bool {
+  claim result == fits_alone(dial, suspect)
+
+  dial.cycle.is_near(suspect.cycle) and suspect.noises.all(noise => holds(dial, noise))
+}
+
+fn could_share(dial: Dial, suspect: Suspect) -> Bool {
+  claim result == may_be_paired(dial, suspect)
+
+  suspect.cycle.divides(dial.cycle) and not suspect.noises.all(noise => holds(dial, noise))
+}
+
+fn pairs_among(dials: [Dial], suspect: Suspect) -> List<(Text, Text)> {
+  claim result == covering_pairs(dials, suspect)
+
+  var pairs = List<(Text, Text)>()
+  for at, first in dials {
+    invariant pairs
+      == range_list(0, at).flat_map(i => pairs_led_by(dials[i], dials[i + 1..], suspect))
+
+    partners = dials[at + 1..].filter(
+      second => suspect.noises.all(noise => holds(first, noise) or holds(second, noise))
+    )
+    pairs += partners.map(second => (copy first.name, copy second.name))
+  }
+
+  pairs
+}
+
+fn holds(dial: Dial, noise: Noise) -> Bool {
+  claim result == is_in_bunch_of(dial, noise)
+
+  proof suspects.position_decides(dial.cycle, dial.bunch_start, noise.turn)
+  dial.is_in_bunch(dial.cycle.position_of(noise.turn))
 }
 
 // ## The rule
@@ -29,29 +85,30 @@ spec fn is_considered(dial: Dial, heard: [Noise], named: [Suspect]) -> Bool {
 }
 
 spec fn fits_alone(dial: Dial, suspect: Suspect) -> Bool {
-  (own, suspects) = (turns_in(dial.cycle), turns_in(suspect.cycle))
-  one_turn().exceeds(own.minus(suspects))
-    and one_turn().exceeds(suspects.minus(own))
+  (own, blamed) = (turns_in(dial.cycle), turns_in(suspect.cycle))
+  one_turn().exceeds(own.minus(blamed))
+    and one_turn().exceeds(blamed.minus(own))
     and has_all_in_bunch(dial, suspect)
 }
 
-spec fn fit_together(first: Dial, second: Dial, suspect: Suspect) -> Bool {
-  turns_in(first.cycle).is_multiple_of(turns_in(suspect.cycle))
-    and turns_in(second.cycle).is_multiple_of(turns_in(suspect.cycle))
-    and not has_all_in_bunch(first, suspect)
-    and not has_all_in_bunch(second, suspect)
-    and every noise in suspect.noises {
-      is_in_bunch_of(first, noise) or is_in_bunch_of(second, noise)
-    }
+spec fn may_be_paired(dial: Dial, suspect: Suspect) -> Bool {
+  turns_in(dial.cycle).is_multiple_of(turns_in(suspect.cycle))
+    and not has_all_in_bunch(dial, suspect)
+}
+
+spec fn cover(first: Dial, second: Dial, suspect: Suspect) -> Bool {
+  every noise in suspect.noises {
+    is_in_bunch_of(first, noise) or is_in_bunch_of(second, noise)
+  }
 }
 
 // Each part is tried with each one that's ranked below it.
-spec fn fitting_pairs(dials: [Dial], suspect: Suspect) -> List<(Text, Text)> {
-  range_list(0, dials.size).flat_map(i => {
-    dials[i + 1..]
-      .filter(second => fit_together(dials[i], second, suspect))
-      .map(second => (dials[i].name, second.name))
-  })
+spec fn covering_pairs(dials: [Dial], suspect: Suspect) -> List<(Text, Text)> {
+  range_list(0, dials.size).flat_map(i => pairs_led_by(dials[i], dials[i + 1..], suspect))
+}
+
+spec fn pairs_led_by(first: Dial, below: [Dial], suspect: Suspect) -> List<(Text, Text)> {
+  below.filter(second => cover(first, second, suspect)).map(second => (first.name, second.name))
 }
 
 spec fn has_all_in_bunch(dial: Dial, suspect: Suspect) -> Bool {

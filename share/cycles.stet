@@ -31,6 +31,12 @@ pub fn Cycle.divides(self, other: Cycle) -> Bool {
   (other.steps * @steps_per_turn) % (@steps * other.steps_per_turn) == 0
 }
 
+// Whether the two cycles differ by less than a turn.
+pub fn Cycle.is_near(self, other: Cycle) -> Bool {
+  difference = @steps * other.steps_per_turn - other.steps * @steps_per_turn
+  difference.abs() < @steps_per_turn * other.steps_per_turn
+}
+
 // How many of the dial's positions go by in one turn of the crank.
 pub fn Cycle.stretch(self) -> StepsPerTurn { min(@steps_per_turn, @steps) }
 

@@ -2,7 +2,7 @@
 part of suspects
 
 // Whole laps make no difference to whether a turn is in a bunch.
-proof fn position_decides(cycle: Cycle, start: Int, turn: Turn) {
+pub proof fn position_decides(cycle: Cycle, start: Int, turn: Turn) {
   claim is_due(cycle, start, turn)
     == ((cycle.position_of(turn) - start).floor_mod(cycle.steps) < cycle.steps_per_turn)
 

@@ -5,3 +5,6 @@
 h2, p { margin: 0 }
 small { color: var(--primary-text); font-weight: 600 }
 .has-suspect h2 { font-family: var(--font-heading); font-size: 2rem; line-height: 1.15 }
+
+h3 { margin: 0.35rem 0 0; font: inherit; font-weight: 600 }
+ul { margin: 0; padding-inline-start: 1.25rem }
