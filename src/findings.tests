@@ -253,3 +253,26 @@ test "two slower parts are offered together, until a noise is in neither's bunch
     expect becomes_true(2s, () => named(tab) == ["A likely culprit", "Wheel 4"])
   })
 }
+
+// ## Forecasts
+
+fn forecast(tab: BrowserTab) -> List<Text> { tab.texts(css(".verdict strong")) }
+
+test "a fractional cycle's forecast gives both turns of a lap, until a noise settles it" {
+  play(() => {
+    (ann, id) = run_with(["7", "12.1"])
+    report(ann, id, 1, :click, [5, 17, 29, 41, 53])
+    tab = ann.open_tab("/sculptures/{id}/runs/1")
+    expect forecast(tab) == ["65 or 66, 77 or 78, and 89 or 90"]
+    report(ann, id, 1, :click, [66])
+    expect becomes_true(2s, () => forecast(tab) == ["78, 90, and 102"])
+  })
+}
+
+test "a lap that only one turn fits has just that turn in the forecast" {
+  play(() => {
+    (ann, id) = run_with(["7", "12.1"])
+    report(ann, id, 1, :click, [5, 17, 29, 41, 53, 65, 77, 89])
+    expect forecast(ann.open_tab("/sculptures/{id}/runs/1")) == ["101 or 102, 113 or 114, and 126"]
+  })
+}
