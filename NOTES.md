@@ -6,7 +6,6 @@
 - **How late is too late?** There's no deadline. A run takes reports after it has ended, and marks them as late.
 - **Is a cycle always a whole number of turns?** Gears often make it a fraction, so 7.5 and 10/3 are allowed, and are kept exactly. The counter shows only whole turns.
 - **Is the first-ranked part always the culprit?** We rank just as the brief says, but name a suspect by which bunch is the least likely to be luck. The two nearly always agree. One stray noise can lift a 6-turn part above a guilty 12-turn one, and the page then says why they differ.
-- **Should a fractional cycle's forecast give a range?** We give single turns. After five clicks of a 12.1-turn part, half of the forecasts have one that's a turn late. It could say "65 or 66".
 - **Should a second suspect's dial shade the bunch that it's blamed for?** We shade the busiest, which is what's ranked, though that may be the first suspect's echo.
 - **Are four suspects enough?** A fifth fault isn't mentioned until a run has fewer.
 - **Does the counter roll over?** We suppose not. A forecast can go past 999,999, and a shorter counter that wraps during a run would shift every dial.
@@ -33,6 +32,7 @@ Runs and dials:
 - A dial shows one run. Noises are never pooled across runs.
 - Parts are ranked by how far the bunching on their dials exceeds an even spread.
 - "Could also be" lists just the parts and pairs that fit its rule, which is below.
+- If a suspect's part sounds at one point of its cycle, and all of the suspect's noises are exact readings of that, its forecast skips no turn at which it will sound.
 
 ## Other rules
 - A sculpture has up to 50 parts, and no two have the same name, whatever their case.
@@ -51,5 +51,5 @@ Runs and dials:
 - Under each suspect on a run's screen, "Could also be" lists these, in ranking order. It only considers parts that aren't suspects, whose cycle is over a turn, and whose bunch has noises at three or more turns. If none fits, it says nothing.
   - Each part whose cycle is less than a turn from the suspect's, if its bunch holds all of the suspect's noises.
   - Then each pair whose cycles are both whole multiples of the suspect's, if their bunches hold all of those noises between them, and neither does alone. Pairs go by their higher-ranked part, and then by the other.
-- A forecast gives the next three turns in the suspect's bunch, after the run's highest reading of either kind. For a fractional cycle it can be a turn late, until the bunch's earliest point has been heard.
+- A forecast covers the suspect's next three laps. For each, it gives every turn that would fit in one stretch, a turn wide, with all of the suspect's noises, as in "65 or 66". It only gives turns after the run's highest reading of either kind, and a lap that has one of those left counts as the first.
 - A reading stays on the device until it's saved or discarded, even through a sign-out. One that couldn't be saved, as in an outage, is listed under the form of each of that sculpture's runs, to be resent to its own.

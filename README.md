@@ -26,7 +26,10 @@ These are proved of the server's calls, from the saved rows to the reply:
 - **Privacy.** Someone who isn't on a sculpture's crew, even an admin, gets one fixed refusal from each call that names it, and doesn't find it in their list. That covers the calls in src/privacy.stet, where a new one has to be added by hand. Only the crew gets the Viewer that opens its private rows, which are its title, parts, code, runs and reports. The table of who is on each crew isn't private.
 - **The crew's code.** The list of the crew has it only for the sculptor. Joining takes a code with the same fingerprint as the saved one. Making codes and fingerprints is only tested, and so is that no other reply gives a code away.
 
-Some functions that the page calls are proved too. "Could also be" lists just the parts and pairs that fit its rule in NOTES.md, in ranking order. A rank is one more than the number of dials with a higher score, so ties share one. A forecast is the next three turns that fall in the suspect's bunch, with none skipped. The turn that the server gives it to go on from is the run's highest reading, whichever kind is shown.
+These are proved of functions that the page calls:
+- **Ranks.** A rank is one more than the number of dials with a higher score, so ties share one.
+- **"Could also be"** lists just the parts and pairs that fit its rule in NOTES.md, in ranking order.
+- **Forecasts.** A forecast has the suspect's next three laps, with just the turns that fit in one stretch, a turn wide, with all of its noises. A whole cycle has one turn a lap. If the named part sounds at one point of its cycle, and all of the suspect's noises are exact readings of that, no turn at which it will sound is skipped. The turn that the server gives it to go on from is the run's highest reading, whichever kind is shown.
 
 Two rules are checked on every change, but not proved: the code changes when a helper is removed, and only staff can set someone else's name.
 
@@ -47,7 +50,7 @@ The odds suppose that stray noises fall at random, and that a misread counter is
 - It gives no odds, and doesn't change who is named, how confidently, or the ranking. The forecast and the list of runs are for the named suspects alone.
 
 ## The code
-- share/ has the arithmetic: cycles, noises, dials, suspects and their alternatives, in that order. Their lemmas are in share/proofs/.
+- share/ has the arithmetic: cycles, noises, dials, suspects, alternatives and forecasts, in that order. Their lemmas are in share/proofs/.
 - src/ is the server. Start at state.stet for the data, rules.stet for its rules, and access.stet for who may do what. on_record.stet and privacy.stet are only for proofs.
 - site/ is the page, which starts in site/src/app.stet.
 

@@ -276,37 +276,3 @@ pub fn Suspect.explains(self, noise: Noise) -> Bool {
   proof position_decides(@cycle, @bunch_start, noise.turn)
   @cycle.is_within_a_turn(@bunch_start, @cycle.position_of(noise.turn))
 }
-
-// Returns the next three turns at which this suspect should be heard, so that the crew can test it.
-pub fn Suspect.turns_after(self, turn: Int) -> List<Int> {
-  claim result.size == 3 and every next in result { next > turn and @is_due_at(next) }
-
-  // They're in order, and none is skipped.
-  claim if @cycle.steps_per_turn < @cycle.steps { result[0] < result[1] < result[2] }
-  claim every other in turn + 1..result[2] {
-    if @is_due_at(other) { result.has(other) }
-  }
-
-  Cycle { steps, steps_per_turn } = @cycle
-  next_lap = (turn * steps_per_turn - @bunch_start).floor_div(steps) + 1
-  proof laps_give_due_turns(self, turn, next_lap)
-  List.filled_by(3, i => ((next_lap + i) * steps + @bunch_start).ceil_div(steps_per_turn))
-}
-
-// The whole turns that are done when a part passes `point`, which is in steps, on that lap.
-spec fn reading(cycle: Cycle, point: Int, lap: Int) -> Int {
-  (point + lap * cycle.steps).floor_div(cycle.steps_per_turn)
-}
-
-// If the part sounds at one point of its cycle, and the suspect's noises are exact readings of
-// that, then the crew is told of every turn at which it will sound, as far as the forecast goes.
-pub proof fn skips_no_sound(suspect: Suspect, turn: Turn, point: Int, lap: Int) {
-  require suspect.has_evidence_in(suspect.noises)
-  require every noise in suspect.noises {
-    any heard_on: Int { noise.turn == reading(suspect.cycle, point, heard_on) }
-  }
-
-  spec sound = reading(suspect.cycle, point, lap)
-  spec forecast = suspect.turns_after(turn)
-  claim if turn < sound <= forecast[2] { forecast.has(sound) }
-}

@@ -1,6 +1,7 @@
 import random
 import ./cycles { Turn, cycle }
 import ./dials { clicks, ranking }
+import ./forecasts
 import ./noises { counted_once }
 
 // Each suspect is named for its cycle.
@@ -144,13 +145,6 @@ test "the chance of 3 or more sixes in 5 throws is 276 in 7,776" {
   expect log_chance_of_at_least(3, 5, 1.0 / 6.0).exp().is_near(276.0 / 7776.0, 1e-12)
 }
 
-test "a suspect says when to listen next" {
-  heard = clicks([2, 9, 17, 24, 32, 39])
-  eye = copy find(ranking(["7.5"], heard), heard)[0]
-  expect eye.turns_after(39) == [47, 54, 62] and eye.turns_after(38) == [39, 47, 54]
-  expect eye.turns_after(0) == [2, 9, 17]
-}
-
 type Small = Int where 1 <= it <= 40
 
 test "a part that clicks on each of its cycles is named, and its next clicks are foretold" (
@@ -167,7 +161,8 @@ test "a part that clicks on each of its cycles is named, and its next clicks are
   found = find(ranking(["{other}", guilty], heard), heard)
   expect found.size == 1 and found[0].names.has(guilty) and found[0].confidence == :likely
   expect found[0].noises == heard
-  expect found[0].turns_after(readings[39]) == readings[40..].map(turn => Int(turn))
+  expect forecasts.after(readings[39], found[0])
+    == readings[40..].map(turn => List.filled(1, Int(turn)))
 }
 
 type Misread = Int where 0 <= it <= 4
@@ -181,10 +176,4 @@ test "each of up to four parts that click on every lap is named" (faults: [(Smal
   }
 
   expect blamed(["7", "11", "23", "61"], counted_once(heard)).sorted() == guilty.sorted()
-}
-
-test "until the edge of a fractional cycle's bunch has been heard, a forecast can be a turn late" {
-  // It goes on to click at 63 7/8, 65 31/32 and 68 1/16.
-  heard = clicks(List.filled_by(30, lap => Turn((34 + lap * 67) / 32)))
-  expect find(ranking(["67/32"], heard), heard)[0].turns_after(61) == [63, 66, 68]
 }

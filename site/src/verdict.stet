@@ -1,6 +1,7 @@
 // Says in words what the dials show.
 import locale
 import ../../share/alternatives
+import ../../share/forecasts
 import ../../share/noises { Noise, NoiseKind }
 import ../../share/suspects { Suspect }
 import ../../src/findings { Findings }
@@ -62,12 +63,7 @@ view SuspectNote(suspect: Suspect, found: Findings, is_first: Bool, is_running: 
       <p>"{leader} ranks higher, but its bunch is easier to put down to luck."</p>
     }
     if is_running {
-      <p>
-        "It should sound again at turns "
-        <strong>
-          {locale.list(suspect.turns_after(found.last_turn).map(turn => "{turn}"))}
-        </strong> "."
-      </p>
+      <p>"It should sound again at turns " <strong>{forecast(suspect, found)}</strong> "."</p>
     }
     <CouldAlsoBe suspect={suspect} found={found}/>
   </div>
@@ -86,6 +82,12 @@ view CouldAlsoBe(suspect: Suspect, found: Findings) {
 }
 
 pub fn names_of(suspect: Suspect) -> Text { locale.list(suspect.names, :disjunction) }
+
+// Gives words such as "101 or 102, 113 or 114, and 126".
+fn forecast(suspect: Suspect, found: Findings) -> Text {
+  laps = forecasts.after(found.last_turn, suspect)
+  locale.list(laps.map(turns => locale.list(turns.map(turn => "{turn}"), :disjunction)))
+}
 
 // Gives words such as "7 clicks and 1 scrape".
 fn tally(noises: [Noise]) -> Text {
