@@ -276,3 +276,36 @@ test "a lap that only one turn fits has just that turn in the forecast" {
     expect forecast(ann.open_tab("/sculptures/{id}/runs/1")) == ["101 or 102, 113 or 114, and 126"]
   })
 }
+
+// ## Shading
+
+test "a second suspect's dial shades the bunch that it's blamed for, and not the first's echo" {
+  set_time_limit(2m)
+  play(() => {
+    (ann, id) = run_with(["6", "24"])
+    report(ann, id, 1, :click, List.filled_by(40, lap => Turn(1 + lap * 6)))
+    report(ann, id, 1, :scrape, [10, 34, 58, 82, 130, 154, 178, 202, 226])
+    tab = ann.open_tab("/sculptures/{id}/runs/1")
+    expect named(tab) == ["A likely culprit", "Wheel 6", "Another likely culprit", "Wheel 24"]
+    expect of_dials(tab, "h3") == ["Wheel 6", "Wheel 24"] and of_dials(tab, ".rank") == ["1", "2"]
+    expect of_dials(tab, ".score strong")[1] == "+16.2"
+    expect of_dials(tab, ".score small")[2] == "Bunch: 10 of 49, or 20.4%"
+
+    // The slices are from 30° to 90° for 1 of 6, and from 142.5° to 157.5° for 10 of 24.
+    for (place, name, remainder, slice) in [
+      (1, "Wheel 6", "1", "M0 0 L37.0 -64.1 A74 74 0 0 1 74.0 -0.0Z"),
+      (2, "Wheel 24", "10", "M0 0 L45.0 58.7 A74 74 0 0 1 28.3 68.4Z"),
+    ] {
+      expect tab.attribute(css(".dial:nth-child({place}) .bunch"), "d") == slice
+      tab.click(css(".dial button", text: name))
+      expect tab.attribute(css("dialog .bunch"), "d") == slice
+      expect tab.texts(css("dialog .in-bunch")) == [remainder]
+      tab.click("Close")
+    }
+
+    expect tab.count(css(".dial:nth-child(1) .blamed")) == 0
+    expect of_dials(tab, ".blamed") == [
+      "It's blamed for the shaded bunch. Its rank and figures come from its busiest, which starts at remainder 1.",
+    ]
+  })
+}
