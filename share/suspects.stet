@@ -270,6 +270,20 @@ pub fn include(suspects: [Suspect], dial: Dial) -> Bool {
   suspects.any(suspect => suspect.cycle == dial.cycle)
 }
 
+// Gives where the stretch that's shaded on that dial begins.
+pub fn shading_start(suspects: [Suspect], dial: Dial) -> Int {
+  // A suspect's dial shades the bunch that it's blamed for, and any other shades its busiest.
+  claim if are_apart(suspects) {
+    every suspect in suspects {
+      if suspect.cycle == dial.cycle { result == suspect.bunch_start }
+    }
+  }
+
+  claim if every suspect in suspects { suspect.cycle != dial.cycle } { result == dial.bunch_start }
+
+  dial.bunch_start
+}
+
 pub fn Suspect.explains(self, noise: Noise) -> Bool {
   claim result == @is_due_at(noise.turn)
 

@@ -8,6 +8,7 @@ import ./verdict { names_of }
 
 pub view DialCard(dial: Dial, found: Findings, on.open) {
   live is_suspect = suspects.include(found.suspects, dial)
+  live shading_start = suspects.shading_start(found.suspects, dial)
   live tallest = found.ranking
       .filter(other => not other.cycle.is_too_fast())
       .map(other => other.bunch_size)
@@ -26,7 +27,13 @@ pub view DialCard(dial: Dial, found: Findings, on.open) {
         if @is_suspect { <span class="sr-only">"Suspect"</span> }
       </div>
     </div>
-    <DialFace dial={dial} noises={found.noises} tallest={@tallest} is_suspect={@is_suspect}/>
+    <DialFace
+      dial={dial}
+      noises={found.noises}
+      tallest={@tallest}
+      shading_start={@shading_start}
+      is_suspect={@is_suspect}
+    />
     if dial.cycle.is_too_fast() {
       <small class="muted">"It comes round too fast for the counter to tell."</small>
     } else if not found.noises.is_empty() {

@@ -2,11 +2,18 @@
 import icons { Icon }
 import extra/data_table
 import widgets/dialog
+import ../../share/cycles { Cycle }
 import ../../share/dials { Dial }
 import ../../share/noises { Noise }
 import ./dial_face { DialFace, Pile, piles_on }
 
-pub view DialDetails(dial: Dial, noises: List<Noise>, is_suspect: Bool, on.close) {
+pub view DialDetails(
+  dial: Dial,
+  noises: List<Noise>,
+  shading_start: Int,
+  is_suspect: Bool,
+  on.close,
+) {
   <dialog.Dialog class="details" aria-label="The dial of {dial.name}" on.close={on.close()}>
     <div class="row">
       <hgroup>
@@ -18,13 +25,19 @@ pub view DialDetails(dial: Dial, noises: List<Noise>, is_suspect: Bool, on.close
       </button>
     </div>
     <div class="halves">
-      <DialFace dial={dial} noises={noises} tallest={dial.bunch_size} is_suspect={is_suspect}/>
-      <Remainders dial={dial} piles={piles_on(dial, noises)}/>
+      <DialFace
+        dial={dial}
+        noises={noises}
+        tallest={dial.bunch_size}
+        shading_start={shading_start}
+        is_suspect={is_suspect}
+      />
+      <Remainders cycle={dial.cycle} piles={piles_on(dial, noises)} shading_start={shading_start}/>
     </div>
   </dialog.Dialog>
 }
 
-view Remainders(dial: Dial, piles: List<Pile>) {
+view Remainders(cycle: Cycle, piles: List<Pile>, shading_start: Int) {
   live columns = [
     data_table.column("position", "Remainder", width: 120),
     data_table.column("turns", "Heard at turns", cell_class: "wrap", has_data: false),
@@ -40,8 +53,8 @@ view Remainders(dial: Dial, piles: List<Pile>) {
   >
     view cell(pile, field) {
       if field == "position" {
-        <span class.in-bunch={dial.is_in_bunch(pile.position)}>
-          {dial.cycle.in_turns(pile.position)}
+        <span class.in-bunch={cycle.is_within_a_turn(shading_start, pile.position)}>
+          {cycle.in_turns(pile.position)}
         </span>
       } else {
         <span class="turns">

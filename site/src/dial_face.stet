@@ -24,7 +24,13 @@ pub fn piles_on(dial: Dial, noises: [Noise]) -> List<Pile> {
 }
 
 // `tallest` is the most beads that a pile may have. Dials that share it are drawn to one scale.
-pub view DialFace(dial: Dial, noises: List<Noise>, tallest: Int, is_suspect: Bool) {
+pub view DialFace(
+  dial: Dial,
+  noises: List<Noise>,
+  tallest: Int,
+  shading_start: Int,
+  is_suspect: Bool,
+) {
   live spacing = (deepest_pile / F64(max(tallest - 1, 1))).clamp(0.0, 9.5)
   live even_depth = @spacing * F64(noises.size) / F64(dial.cycle.steps)
 
@@ -37,7 +43,7 @@ pub view DialFace(dial: Dial, noises: List<Noise>, tallest: Int, is_suspect: Boo
   >
     <Wheel cycle={dial.cycle}/>
     if dial.bunch_size > 1 and not dial.cycle.is_too_fast() {
-      <path class="bunch" d={wedge(dial)}/>
+      <path class="bunch" d={wedge(dial.cycle, shading_start)}/>
     }
     if not noises.is_empty() {
       <circle
@@ -115,10 +121,10 @@ fn teeth(cycle: Cycle) -> Text {
   "M{corners.join(" L")}Z"
 }
 
-// The slice of the wheel that holds the bunch.
-fn wedge(dial: Dial) -> Text {
-  start = degrees(dial.cycle, F64(dial.bunch_start) - 0.5)
-  width = degrees(dial.cycle, F64(dial.cycle.stretch()))
+// The slice of the wheel that holds a bunch.
+fn wedge(cycle: Cycle, bunch_start: Int) -> Text {
+  start = degrees(cycle, F64(bunch_start) - 0.5)
+  width = degrees(cycle, F64(cycle.stretch()))
   large_arc = if width > 180.0 { 1 } else { 0 }
   "M0 0 L{coordinates(start, rim)} A{rim} {rim} 0 {large_arc} 1 {coordinates(start + width, rim)}Z"
 }

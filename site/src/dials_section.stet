@@ -50,6 +50,7 @@ pub view DialsSection(found: Findings, log: List<LoggedNoise>, edit filter: Nois
       <DialDetails
         dial={dial}
         noises={found.noises}
+        shading_start={suspects.shading_start(found.suspects, dial)}
         is_suspect={suspects.include(found.suspects, dial)}
         on.close={@open_name = none}
       />

@@ -28,7 +28,13 @@ view SampleDial(name: Str, turns: Steps, is_culprit: Bool) {
   live dial = dials.wrap(name, Cycle { steps: turns }, @clicks)
 
   <figure>
-    <DialFace dial={@dial} noises={@clicks} tallest={@clicks.size} is_suspect={is_culprit}/>
+    <DialFace
+      dial={@dial}
+      noises={@clicks}
+      tallest={@clicks.size}
+      shading_start={@dial.bunch_start}
+      is_suspect={is_culprit}
+    />
     <figcaption class="muted">{name}</figcaption>
   </figure>
 }
