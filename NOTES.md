@@ -6,7 +6,6 @@
 - **How late is too late?** There's no deadline. A run takes reports after it has ended, and marks them as late.
 - **Is a cycle always a whole number of turns?** Gears often make it a fraction, so 7.5 and 10/3 are allowed, and are kept exactly. The counter shows only whole turns.
 - **Is the first-ranked part always the culprit?** We rank just as the brief says, but name a suspect by which bunch is the least likely to be luck. The two nearly always agree. One stray noise can lift a 6-turn part above a guilty 12-turn one, and the page then says why they differ.
-- **Should a second suspect's dial shade the bunch that it's blamed for?** We shade the busiest, which is what's ranked, though that may be the first suspect's echo.
 - **Are four suspects enough?** A fifth fault isn't mentioned until a run has fewer.
 - **Does the counter roll over?** We suppose not. A forecast can go past 999,999, and a shorter counter that wraps during a run would shift every dial.
 - **Should the code change when a helper leaves?** It doesn't, so one who leaves just before being removed can come back, until the sculptor presses "Change the code". Changing it would also stop the links that others have been sent.
@@ -47,7 +46,7 @@ Runs and dials:
 - A part is only named if its bunch has noises at three or more turns. It's "likely" if random noises would bunch so much, on any dial, in at most 1 run in 100, and "possible" for 1 in 10.
 - Once a suspect is named, the other noises are searched for another, up to four in all, among the twelve strongest bunches. Parts with the same cycle are named together, and one whose cycle is a turn or less is never named.
 - A later suspect's odds allow for the turns that earlier bunches have taken, and for their noises having been read a turn early or late. So a second fault on a part that's geared to the first needs a longer run to show.
-- A suspect's bunch is found among the noises that are still unexplained, counting each turn once. So it may not be the stretch that's shaded on its dial.
+- A suspect's bunch is found among the noises that are still unexplained, counting each turn once. Its dial shades that bunch, and marks its remainders. Its rank and figures come from its busiest bunch, and its card says so where the two differ.
 - Under each suspect on a run's screen, "Could also be" lists these, in ranking order. It only considers parts that aren't suspects, whose cycle is over a turn, and whose bunch has noises at three or more turns. If none fits, it says nothing.
   - Each part whose cycle is less than a turn from the suspect's, if its bunch holds all of the suspect's noises.
   - Then each pair whose cycles are both whole multiples of the suspect's, if their bunches hold all of those noises between them, and neither does alone. Pairs go by their higher-ranked part, and then by the other.

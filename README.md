@@ -28,6 +28,7 @@ These are proved of the server's calls, from the saved rows to the reply:
 
 These are proved of functions that the page calls:
 - **Ranks.** A rank is one more than the number of dials with a higher score, so ties share one.
+- **Shading.** The stretch to shade on a suspect's dial is the bunch that it's blamed for, and on any other it's the busiest. Drawing it is only tested.
 - **"Could also be"** lists just the parts and pairs that fit its rule in NOTES.md, in ranking order.
 - **Forecasts.** A forecast has the suspect's next three laps, with just the turns that fit in one stretch, a turn wide, with all of its noises. A whole cycle has one turn a lap. If the named part sounds at one point of its cycle, and all of the suspect's noises are exact readings of that, no turn at which it will sound is skipped. The turn that the server gives it to go on from is the run's highest reading, whichever kind is shown.
 

@@ -281,7 +281,7 @@ pub fn shading_start(suspects: [Suspect], dial: Dial) -> Int {
 
   claim if every suspect in suspects { suspect.cycle != dial.cycle } { result == dial.bunch_start }
 
-  dial.bunch_start
+  suspects.first_where(suspect => suspect.cycle == dial.cycle)?.bunch_start else dial.bunch_start
 }
 
 pub fn Suspect.explains(self, noise: Noise) -> Bool {

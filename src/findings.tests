@@ -309,3 +309,16 @@ test "a second suspect's dial shades the bunch that it's blamed for, and not the
     ]
   })
 }
+
+test "a first suspect's dial shades its own bunch too, if clicks and scrapes make another busier" {
+  play(() => {
+    (ann, id) = run_with(["7.5"])
+    report(ann, id, 1, :click, [2, 9, 17, 24, 32, 39, 47, 5, 12, 20, 27])
+    report(ann, id, 1, :scrape, [5, 12, 20, 27])
+    tab = ann.open_tab("/sculptures/{id}/runs/1")
+    expect of_dials(tab, ".score small")[0] == "Bunch: 8 of 15, or 53.3%"
+    expect of_dials(tab, ".blamed")[0].ends_with("which starts at remainder 4.5.")
+    tab.click("Wheel 7.5")
+    expect tab.texts(css("dialog .in-bunch")) == ["1.5", "2"]
+  })
+}

@@ -13,7 +13,7 @@ h3, p { margin: 0 }
 h3 button { position: static; font: inherit; text-align: start }
 h3 button::after { content: ""; position: absolute; inset: 0 }
 
-.echo { display: block; margin-block-start: 0.35rem; font-style: italic }
+.echo, .blamed { display: block; margin-block-start: 0.35rem; font-style: italic }
 .score { display: grid; align-content: start }
 .score strong { font-size: 1.15rem; font-variant-numeric: tabular-nums }
 .bar { display: flex; height: 0.4rem; margin-block: 0.25rem 0.4rem; overflow: hidden; border-radius: 1rem; background: var(--muted); color: var(--muted-foreground) }
@@ -23,5 +23,5 @@ h3 button::after { content: ""; position: absolute; inset: 0 }
 
 @media (max-width: 30rem) {
   .dial { padding: 0.625rem }
-  .score p, .score small, .echo { font-size: 0.75rem }
+  .score p, .score small, .echo, .blamed { font-size: 0.75rem }
 }

@@ -39,6 +39,11 @@ pub view DialCard(dial: Dial, found: Findings, on.open) {
     } else if not found.noises.is_empty() {
       <div>
         <Score dial={dial}/>
+        if @shading_start != dial.bunch_start {
+          <small class="blamed">
+            "It's blamed for the shaded bunch. Its rank and figures come from its busiest, which starts at remainder {dial.cycle.in_turns(dial.bunch_start)}."
+          </small>
+        }
         if not @is_suspect and @echoed is some(suspect) {
           <small class="echo">
             "It echoes {names_of(suspect)}, whose cycle is a multiple of its own."
