@@ -102,3 +102,24 @@ test "a part can't be renamed to another's name, but can change the case of its 
     expect ann.send(Server.parts.list(id))[0].details.name == expected
   })
 }
+
+test "a name that differs from another's only in its spacing is refused" with test_tabs {
+  play(() => {
+    ann = joined("ann")
+    id = add_heron(ann)
+    add_part(ann, id, "Wing wheel", "9")
+    tab = ann.open_tab("/sculptures/{id}")
+    name = each("wing  wheel", "Wing\u{a0}wheel")
+    add_by_form(tab, name, "9")
+    expect tab.is_visible("Another part has that name.")
+    add_by_form(tab, "Wingwheel", "9")
+    expect not tab.is_visible("Another part has that name.")
+
+    tab.click("Edit Beak")
+    tab.type("Its name", name)
+    tab.click("Save")
+    expect tab.is_visible("Another part has that name.")
+    expect ann.send(Server.parts.list(id)).map(part => Text(part.details.name))
+      == ["Beak", "Neck", "Wing", "Wing wheel", "Wingwheel"]
+  })
+}
