@@ -1,3 +1,4 @@
+import sim
 import test_tabs { BrowserTab, css }
 import server/scenarios { TestClient }
 import ./account { joined }
@@ -122,4 +123,43 @@ test "a name that differs from another's only in its spacing is refused" with te
     expect ann.send(Server.parts.list(id)).map(part => Text(part.details.name))
       == ["Beak", "Neck", "Wing", "Wing wheel", "Wingwheel"]
   })
+}
+
+type Word = wing | wheel
+
+// These are all of Unicode's white space.
+const spaces: [Char] = [
+  '\t', '\n', '\u{b}', '\u{c}', '\r', ' ', '\u{85}', '\u{a0}', '\u{1680}', '\u{2000}', '\u{2001}',
+  '\u{2002}', '\u{2003}', '\u{2004}', '\u{2005}', '\u{2006}', '\u{2007}', '\u{2008}', '\u{2009}',
+  '\u{200a}', '\u{2028}', '\u{2029}', '\u{202f}', '\u{205f}', '\u{3000}',
+]
+
+// Types the words in either case, with any runs of white space between and around them.
+fn typed(words: [Word]) -> PartName {
+  var name = ""
+  for i in 0..=words.size {
+    for _ in 0..Sim.below(3) + if 0 < i < words.size { 1 } else { 0 } {
+      name.push_char(spaces[Sim.below(spaces.size)])
+    }
+
+    word = words.get(i) else break
+    name.add(if Sim.below(2) == 0 { Text(word.name) } else { unicode.upper(word.name) })
+  }
+
+  PartName.of(name) else never
+}
+
+fn wheel(id: Str, name: PartName) -> Part { Part { id, name, cycle: cycles.Cycle { steps: 9 } } }
+
+type Words = List<Word> where 1 <= it.size <= 3
+
+test "two names clash just if they have the same words" (saved: Words, entered: Words) {
+  sculpture = Sculpture { title: "Heron", parts: [wheel("a", typed(saved)), wheel("b", "Beak")] }
+  (id, details) = (each("b", "new"), PartDetails { name: typed(entered), cycle: "9" })
+  if saved == entered {
+    expect checked_part(sculpture, id, details) fails e
+      and e.message == "Another part has that name."
+  } else {
+    expect checked_part(sculpture, id, details).name == details.name
+  }
 }
