@@ -34,7 +34,7 @@ Runs and dials:
 - If a suspect's part sounds at one point of its cycle, and all of the suspect's noises are exact readings of that, its forecast skips no turn at which it will sound.
 
 ## Other rules
-- A sculpture has up to 50 parts, and no two have the same name, whatever their case.
+- A sculpture has up to 50 parts. A part can't be given another's name, whatever its case, and any run of white space counts as one space. Parts that were saved with such a clash can keep their names, and have their cycles changed.
 - A sculptor keeps up to 200 sculptures, and up to 2,000 runs among them. Deleting a sculpture makes room.
 - A cycle is at most 100,000 turns, and no finer than a thousandth of a turn. A finer one is refused, and never rounded.
 - A helper's reports stay when they leave or are removed. Leaving doesn't change the code, and a code doesn't expire.

@@ -79,13 +79,18 @@ fn find_part(sculpture: Sculpture, id: Str) -> Int {
     else fail calls.not_found("That part has been removed.")
 }
 
-// A culprit is known by its name, so no other part may have the same one.
+// A culprit is known by its name, so a part can't be given another's. It may keep the name that it
+// has, since some were saved when spacing still told two names apart.
 fn checked_part(sculpture: Sculpture, id: Str, details: PartDetails) -> Part {
-  name_key = unicode.name_key(details.name)
-  if sculpture.parts.any(other => other.id != id and unicode.name_key(other.name) == name_key) {
+  key = name_key(details.name)
+  is_kept = sculpture.parts.any(part => part.id == id and part.name == details.name)
+  if not is_kept and sculpture.parts.any(other => other.id != id and name_key(other.name) == key) {
     fail calls.invalid("Another part has that name.", field: "name")
   }
 
   cycle = cycles.parse(details.cycle) else panic("a CycleText is a cycle")
   Part { id, name: details.name, cycle }
 }
+
+// The page draws any run of white space as one space.
+fn name_key(name: Str) -> Text { unicode.name_key(unicode.words(name).join(" ")) }

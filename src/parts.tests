@@ -163,3 +163,16 @@ test "two names clash just if they have the same words" (saved: Words, entered: 
     expect checked_part(sculpture, id, details).name == details.name
   }
 }
+
+test "parts that already clash can have their cycles changed, but can't take each other's names" {
+  parts = [wheel("a", "Wing wheel"), wheel("b", "Wing  wheel")]
+  sculpture = Sculpture { title: "Heron", parts }
+  (own, other) = each((0, 1), (1, 0))
+  changed =
+    checked_part(sculpture, parts[own].id, PartDetails { name: parts[own].name, cycle: "7" })
+  expect changed == Part { ..parts[own], cycle: cycles.Cycle { steps: 7 } }
+
+  renamed = PartDetails { name: parts[other].name, cycle: "9" }
+  expect checked_part(sculpture, parts[own].id, renamed) fails e
+    and e.message == "Another part has that name."
+}
