@@ -176,3 +176,28 @@ test "parts that already clash can have their cycles changed, but can't take eac
   expect checked_part(sculpture, parts[own].id, renamed) fails e
     and e.message == "Another part has that name."
 }
+
+const limits_message =
+  "A cycle can be at most 100,000 turns, with a denominator of at most 1,000 in lowest terms."
+
+test "a cycle that's too long or too fine is told the limits" with test_tabs {
+  set_time_limit(2m)
+  play(() => {
+    ann = joined("ann")
+    tab = ann.open_tab("/sculptures/{add_heron(ann)}")
+    for (refused, accepted) in [
+      ("3.3333", "3.333"), ("100001", "100000"), ("3127/1081", "2002/2000"),
+    ] {
+      add_by_form(tab, "Wheel {accepted}", refused)
+      expect tab.texts(css(".field-error")) == [limits_message]
+      add_by_form(tab, "Wheel {accepted}", accepted)
+      expect tab.count(css(".field-error")) == 0
+    }
+
+    expect cells(tab)[6..].chunks(2).map(row => copy row[1]) == ["3.333", "100000", "1.001"]
+    tab.click("Edit Beak")
+    tab.type("Its turns per cycle", "3.3333")
+    tab.click("Save")
+    expect tab.texts(css("dialog .field-error")) == [limits_message]
+  })
+}
