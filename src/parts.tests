@@ -1,3 +1,4 @@
+import json
 import sim
 import test_tabs { BrowserTab, css }
 import server/scenarios { TestClient }
@@ -200,4 +201,50 @@ test "a cycle that's too long or too fine is told the limits" with test_tabs {
     tab.click("Save")
     expect tab.texts(css("dialog .field-error")) == [limits_message]
   })
+}
+
+// Gives the cycle as it would be listed, or else the words that refuse it.
+fn answer_to(cycle: Str) -> Text {
+  text = json.decode<CycleText>(json.encode(cycle)) catch error { return "{error}" }
+  listed(checked_part(Sculpture { title: "Heron" }, "", PartDetails {
+    name: "Wing",
+    cycle: text,
+  })).details.cycle
+}
+
+fn expect_right_answer(written: Str, above: i128, below: i128) {
+  answer = answer_to(written)
+  for denominator in 1..=1_000 {
+    if above <= 100_000 * below and above * denominator % below == 0 {
+      expect answer == answer_to("{above * denominator / below}/{denominator}")
+      expect cycles.parse(answer) is some(cycle)
+        and cycle.steps * below == above * cycle.steps_per_turn
+      return
+    }
+  }
+
+  expect answer.contains(limits_message)
+}
+
+type Factor = Int where 1 <= it <= 999_999_999
+type Places = Int where 0 <= it <= 18
+
+test "any number of turns is accepted or told the limits, however it's written" (
+  above: Factor,
+  below: Factor,
+  common: Factor,
+  places: Places,
+  zeros: Places,
+) {
+  expect_right_answer("{above * common}/{below * common}", above, below)
+  expect_right_answer("{common} {above}/{below}", common * below + above, below)
+  expect_right_answer("{above}{"0".repeat(zeros)}", i128(above) * 10.pow(zeros), 1)
+
+  digits = "{above}".pad_start(places + 1, '0')
+  point = digits.size - places
+  expect_right_answer(
+    "{digits[..point]}.{digits[point..]}{"0".repeat(zeros)}",
+    above,
+    10.pow(places),
+  )
 }
