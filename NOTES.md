@@ -4,7 +4,6 @@
 - **Who is "the sculptor"?** We took it to be whoever adds a sculpture. So one person can be the sculptor of one piece and a helper on another, and the site's admin has no say in either.
 - **Are a click and a scrape at one turn the same noise?** We count them as two, since they may come from two parts.
 - **How late is too late?** There's no deadline. A run takes reports after it has ended, and marks them as late.
-- **Is a cycle always a whole number of turns?** Gears often make it a fraction, so 7.5 and 10/3 are allowed, and are kept exactly. The counter shows only whole turns.
 - **Is the first-ranked part always the culprit?** We rank just as the brief says, but name a suspect by which bunch is the least likely to be luck. The two nearly always agree. One stray noise can lift a 6-turn part above a guilty 12-turn one, and the page then says why they differ.
 - **Are four suspects enough?** A fifth fault isn't mentioned until a run has fewer.
 - **Does the counter roll over?** We suppose not. A forecast can go past 999,999, and a shorter counter that wraps during a run would shift every dial.
@@ -36,7 +35,7 @@ Runs and dials:
 ## Other rules
 - A sculpture has up to 50 parts. A part can't be given another's name, whatever its case, and any run of white space counts as one space. Parts that were saved with such a clash can keep their names, and have their cycles changed.
 - A sculptor keeps up to 200 sculptures, and up to 2,000 runs among them. Deleting a sculpture makes room.
-- A cycle is at most 100,000 turns, and no finer than a thousandth of a turn. A finer one is refused, and never rounded.
+- A cycle may be a fraction, such as 7.5 or 10/3, and is kept exactly. It's at most 100,000 turns, with a denominator of at most 1,000 in lowest terms. Any other is refused in words that give those limits, and never rounded. So is a fraction with a number of 2^63 or more in it, which is too long to reduce.
 - A helper's reports stay when they leave or are removed. Leaving doesn't change the code, and a code doesn't expire.
 - A reading is a whole number from 0 to 999,999. The counter needn't start a run at 0, but it mustn't be reset during one.
 - A report goes to the run whose screen it was typed on. That screen never moves to a newer run by itself, but it says that one has started.

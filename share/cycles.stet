@@ -53,36 +53,47 @@ pub fn Cycle.is_within_a_turn(self, start: Int, position: Int) -> Bool {
 
 // ## Reading and writing
 
+// The digits of `whole + above / below`, which may be too many for an Int.
+data Written { whole: Text, above: Text = "0", below: Text = "1" }
+
+// Whether this is a positive number in a form that `parse` reads, even one beyond the limits.
+pub fn is_number(text: Str) -> Bool { split_number(text) is not none }
+
 // Reads "12", "7.5", "40/12" or "3 1/3", and gives the cycle in its lowest terms.
 pub fn parse(text: Str) -> Cycle? {
-  (numerator, denominator) = try parse_fraction(text.trim())
-  if numerator <= 0 or denominator <= 0 or numerator > max_cycle * denominator { return none }
-  divisor = greatest_common_divisor(numerator, denominator)
-  Cycle {
-    steps: try Steps.of(numerator / divisor),
-    steps_per_turn: try StepsPerTurn.of(denominator / divisor),
-  }
+  written = try split_number(text)
+  whole = try written.whole.parse_digits(10)
+  (above, below) = (try written.above.parse_digits(10), try written.below.parse_digits(10))
+  divisor = greatest_common_divisor(above, below)
+  steps_per_turn = try StepsPerTurn.of(below / divisor)
+  steps = i128(whole) * steps_per_turn + above / divisor
+  if steps > max_cycle * steps_per_turn { return none }
+  Cycle { steps: Steps(steps), steps_per_turn }
 }
 
-fn parse_fraction(text: Str) -> (Int, Int)? {
-  (above, some(below)) = text.cut('/') else return parse_decimal(text)
-  denominator = try parse_whole(below.trim())
-  (first, rest) = above.trim().cut(' ')
-  leading = try parse_whole(first)
-  second = rest else return (leading, denominator)
-  (leading * denominator + try parse_whole(second.trim()), denominator)
+fn split_number(text: Str) -> Written? {
+  written = split_fraction(text.trim()) else split_decimal(text.trim())
+  Written { whole, above, below } = written
+  are_digits = [whole, above, below].all(
+    part => not part.is_empty() and part.bytes.all(byte => byte is '0'..='9')
+  )
+  if are_digits and not is_zero(whole + above) and not is_zero(below) { written } else { none }
 }
 
-fn parse_decimal(text: Str) -> (Int, Int)? {
-  (whole, some(decimals)) = text.cut('.') else return (try parse_whole(text), 1)
-  digits = try parse_whole("{whole}{decimals}")
-  (digits, 10.pow(decimals.size))
+fn split_fraction(text: Str) -> Written? {
+  (before, some(below)) = text.cut('/') else return none
+  (whole, some(above)) = before.trim().cut(' ')
+    else return Written { whole: "0", above: before.trim(), below: below.trim() }
+  Written { whole, above: above.trim(), below: below.trim() }
 }
 
-// Nine digits are enough for any cycle, and keep the products above from overflowing.
-fn parse_whole(text: Str) -> Int? {
-  if text.size <= 9 { text.parse_digits(10) } else { none }
+fn split_decimal(text: Str) -> Written {
+  (whole, some(padded)) = text.cut('.') else return Written { whole: text }
+  decimals = padded[..(padded.bytes.find_last_where(byte => byte != '0') else -1) + 1]
+  Written { whole: "0{whole}", above: "0{decimals}", below: "1{"0".repeat(decimals.size)}" }
 }
+
+fn is_zero(digits: Str) -> Bool { digits.bytes.all(digit => digit == '0') }
 
 fn greatest_common_divisor(a: Int, b: Int) -> Int {
   var divisor = a, rest = b

@@ -34,6 +34,22 @@ test "anything else is refused, and never rounded" {
   ) is none
 }
 
+test "a cycle within the limits may be written with many digits" {
+  expect parse(
+    each("7.500000000000000000000000", "0000000000000000000007.5", "7500000000/1000000000")
+  ) == Cycle { steps: 15, steps_per_turn: 2 }
+  expect parse("1.001953125") == Cycle { steps: 513, steps_per_turn: 512 }
+}
+
+test "a number beyond the limits is still a number, and nothing else that's refused is" {
+  expect is_number(
+    each("100001", "3.3333", "3127/1081", "99999999999999999999", "3.33333333333333333333")
+  )
+  expect not is_number(
+    each("", ".", "0", "0.0", "0/4", "4/0", "-3", "1e3", "1.2.3", "1/2/3", "7,5", "1.é0")
+  )
+}
+
 test "a cycle is written exactly" {
   expect ["12", "15/2", "40/12", "2/3", "1.005"].map(text => cycle(text).length())
     == ["12", "7.5", "3 1/3", "2/3", "1.005"]

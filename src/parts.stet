@@ -12,8 +12,12 @@ const max_parts = 50
 
 pub type PartName = state.PartName
 
-pub type CycleText = Text
-  where cycles.parse(it) is not none, "Enter a number of turns, such as 12, 7.5 or 40/12."
+pub type NumberText = Text
+  where cycles.is_number(it), "Enter a number of turns, such as 12, 7.5 or 40/12."
+
+pub type CycleText = NumberText
+  where cycles.parse(it) is not none,
+    "A cycle can be at most 100,000 turns, with a denominator of at most 1,000 in lowest terms."
 
 pub data PartDetails { name: PartName, cycle: CycleText }
 
