@@ -50,4 +50,4 @@ Runs and dials:
   - Each part whose cycle is less than a turn from the suspect's, if its bunch holds all of the suspect's noises.
   - Then each pair whose cycles are both whole multiples of the suspect's, if their bunches hold all of those noises between them, and neither does alone. Pairs go by their higher-ranked part, and then by the other.
 - A forecast covers the suspect's next three laps. For each, it gives every turn that would fit in one stretch, a turn wide, with all of the suspect's noises, as in "65 or 66". It only gives turns after the run's highest reading of either kind, and a lap that has one of those left counts as the first.
-- A reading stays on the device until it's saved or discarded, even through a sign-out. One that couldn't be saved, as in an outage, is listed under the form of each of that sculpture's runs, to be resent to its own.
+- A reading stays on the device until it's saved or discarded, even through a sign-out, and is only offered to the account that typed it. One that couldn't be saved, as in an outage, is listed under the form of each of that sculpture's runs, to be resent to its own.

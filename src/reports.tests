@@ -3,7 +3,7 @@ import test_tabs { BrowserTab, css }
 import server/scenarios { TestClient, becomes_true, kill, start, wait }
 import ../share/cycles { Turn }
 import ../share/noises { NoiseKind }
-import ./account { joined }
+import ./account { joined, sign_in_by_form }
 import ./crew { member_id, new_helper }
 import ./findings
 import ./main { play }
@@ -258,6 +258,41 @@ test "an unsaved reading isn't offered on another sculpture, and can be discarde
     tab.reload()
     expect not tab.screen().contains("Resend") and turns_in(bo, id, 1).is_empty()
   })
+}
+
+test "an unsaved reading outlasts a sign-out, and is only offered to whoever typed it"
+    with test_tabs {
+  set_time_limit(2m)
+  play(() => {
+    (ann, bo, id) = first_run()
+    _ = new_helper("cy", ann, id)
+    address: Text = "/sculptures/{id}/runs/1"
+    tab = bo.open_tab(address)
+    tab.set_network(:offline)
+    report_by_form(tab, "17", "Click")
+    wait(40s)
+    tab.set_network(:ok)
+    wait(20s)
+    expect tab.is_visible("Resend the click at turn 17")
+
+    hand_over(tab, "cy", address)
+    expect tab.is_visible("Heard something?") and not tab.screen().contains("Resend")
+    expect turns_in(ann, id, 1).is_empty()
+
+    hand_over(tab, "bo", address)
+    tab.click("Resend the click at turn 17")
+    expect log_rows(tab) == ["17 Click bo"] and tab.is_visible("1 noise from 1 report")
+    expect not tab.screen().contains("Resend")
+  })
+}
+
+// Signs out of a shared browser, and opens that address as someone else.
+fn hand_over(tab: BrowserTab, name: Str, address: Str) {
+  tab.click("Sign out")
+  sign_in_by_form(tab, name, "a-password")
+  tab.visit(address)
+  wait(5s)  // What the device has kept can come a moment after the page.
+  expect tab.has_text(css(".account .wide-only"), name)
 }
 
 test "a reading is sent even if the device has no room to keep it" with test_tabs {
