@@ -1,19 +1,12 @@
 # Notes
 
 ## Open questions
-- **Who is "the sculptor"?** We took it to be whoever adds a sculpture. So one person can be the sculptor of one piece and a helper on another, and the site's admin has no say in either.
-- **Are a click and a scrape at one turn the same noise?** We count them as two, since they may come from two parts.
-- **How late is too late?** There's no deadline. A run takes reports after it has ended, and marks them as late.
-- **Is the first-ranked part always the culprit?** We rank just as the brief says, but name a suspect by which bunch is the least likely to be luck. The two nearly always agree. One stray noise can lift a 6-turn part above a guilty 12-turn one, and the page then says why they differ.
-- **Are four suspects enough?** A fifth fault isn't mentioned until a run has fewer.
-- **Does the counter roll over?** We suppose not. A forecast can go past 999,999, and a shorter counter that wraps during a run would shift every dial.
-- **Should the code change when a helper leaves?** It doesn't, so one who leaves just before being removed can come back, until the sculptor presses "Change the code". Changing it would also stop the links that others have been sent.
-- **How much may one account save?** We chose the limits below on sculptures and runs, and have none on reports. Many accounts, or one that reports for days on end, can still fill a small server, and an admin can't delete what they saved. Joining by invitation would keep strangers from that.
+There are none.
 
 ## Rules that always hold
 Who may see and do what:
 - Only a sculpture's crew, which is its sculptor and its helpers, can see anything of it. Staff and admins look after accounts, and see no more of sculptures than anyone else.
-- Whoever adds a sculpture is its only sculptor, for as long as it exists.
+- Whoever adds a sculpture is its only sculptor, for as long as it exists. So one person can be the sculptor of one piece and a helper on another, and an admin has no say in either.
 - Only the sculptor renames or deletes a sculpture, or changes its parts.
 - Only the sculptor sees or changes the crew's code. A helper joins by entering it, and nobody is put on a crew by someone else.
 - A helper may leave, and the sculptor may remove one. Someone who was removed can't come back with the code that they had.
@@ -25,7 +18,7 @@ Runs and dials:
 - Runs are numbered in order, and only the newest can be in progress.
 - A run that has ended never changes, and keeps the parts that it ended with.
 - A report stays with the run that it was made for, however late it comes.
-- The same noise reported at the same turn of a run counts once, however many people report it.
+- The same noise reported at the same turn of a run counts once, however many people report it. A click and a scrape at one turn are two noises.
 - A noise's place on a dial is the exact remainder of its turn, divided by the part's cycle.
 - A dial shows one run. Noises are never pooled across runs.
 - Parts are ranked by how far the bunching on their dials exceeds an even spread.
@@ -33,17 +26,19 @@ Runs and dials:
 - If a suspect's part sounds at one point of its cycle, and all of the suspect's noises are exact readings of that, its forecast skips no turn at which it will sound.
 
 ## Other rules
+- Anyone can create an account, with no invitation.
 - A sculpture has up to 50 parts. A part can't be given another's name, whatever its case, and any run of white space counts as one space. Parts that were saved with such a clash can keep their names, and have their cycles changed.
-- A sculptor keeps up to 200 sculptures, and up to 2,000 runs among them. Deleting a sculpture makes room.
+- A sculptor keeps up to 200 sculptures, and up to 2,000 runs among them. Deleting a sculpture makes room. There's no limit on reports or accounts, and an admin can't delete what an account has saved.
 - A cycle may be a fraction, such as 7.5 or 10/3, and is kept exactly. It's at most 100,000 turns, with a denominator of at most 1,000 in lowest terms. Any other is refused in words that give those limits, and never rounded. So is a fraction with a number of 2^63 or more in it, which is too long to reduce.
-- A helper's reports stay when they leave or are removed. Leaving doesn't change the code, and a code doesn't expire.
-- A reading is a whole number from 0 to 999,999. The counter needn't start a run at 0, but it mustn't be reset during one.
+- A helper's reports stay when they leave or are removed. Leaving doesn't change the code, and a code doesn't expire. So one who leaves just before being removed can come back, until the sculptor presses "Change the code".
+- A reading is a whole number from 0 to 999,999. The counter needn't start a run at 0, but it mustn't be reset or roll over during one. A forecast doesn't roll over either, so it can go past 999,999.
 - A report goes to the run whose screen it was typed on. That screen never moves to a newer run by itself, but it says that one has started.
 - Starting a run ends the one in progress. Until it ends, a run follows any change to the parts.
-- A noise is marked late only if nobody reported it before the run ended. It counts like any other.
+- A run takes reports after it has ended, with no deadline. A noise is marked late only if nobody reported it before the run ended. It counts like any other.
 - A dial's bunch is its busiest stretch that's one crank turn wide. Its score is the bunch's share of the noises, less the share that an even spread would put there. Parts that tie share a rank.
+- The suspect is the part whose bunch is the least likely to be luck. That's nearly always the first-ranked part, and the page says why when it isn't.
 - A part is only named if its bunch has noises at three or more turns. It's "likely" if random noises would bunch so much, on any dial, in at most 1 run in 100, and "possible" for 1 in 10.
-- Once a suspect is named, the other noises are searched for another, up to four in all, among the twelve strongest bunches. Parts with the same cycle are named together, and one whose cycle is a turn or less is never named.
+- Once a suspect is named, the other noises are searched for another, up to four in all, among the twelve strongest bunches. A fifth fault isn't mentioned. Parts with the same cycle are named together, and one whose cycle is a turn or less is never named.
 - A later suspect's odds allow for the turns that earlier bunches have taken, and for their noises having been read a turn early or late. So a second fault on a part that's geared to the first needs a longer run to show.
 - A suspect's bunch is found among the noises that are still unexplained, counting each turn once. Its dial shades that bunch, and marks its remainders. Its rank and figures come from its busiest bunch, and its card says so where the two differ.
 - Under each suspect on a run's screen, "Could also be" lists these, in ranking order. It only considers parts that aren't suspects, whose cycle is over a turn, and whose bunch has noises at three or more turns. If none fits, it says nothing.

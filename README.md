@@ -6,7 +6,7 @@ A web app that finds the noisy part of a hand-cranked sculpture. The sculptor li
     stet test           # add --scripts to try the built server too. Page tests need Chromium
     stet prove
 
-Create an account, with the code that `stet run` prints in place of mailing it, and press **Try an example**. No settings are needed, since anyone can add a sculpture and be its sculptor. Staff and admins only look after accounts, and any admin can demote or disable another. NOTES.md has the rules, and our questions about the brief.
+Create an account, with the code that `stet run` prints in place of mailing it, and press **Try an example**. No settings are needed, since anyone can add a sculpture and be its sculptor. Staff and admins only look after accounts, and any admin can demote or disable another. NOTES.md has the rules.
 
 ## What's proved and what's tested
 These are proved of every mutation, and checked again as each change is saved:
@@ -35,8 +35,8 @@ These are proved of functions that the page calls:
 Two rules are checked on every change, but not proved: the code changes when a helper is removed, and only staff can set someone else's name.
 
 The rest is only tested:
-- All of the page, including which run it names, the percentages that it shows, and keeping unsaved readings on the device.
-- Reading and writing a cycle such as 40/12, that a part is saved as it was entered, and the limits on parts, sculptures and runs.
+- All of the page, including which run it names, the percentages that it shows, and keeping unsaved readings on the device for the account that typed them.
+- Reading and writing a cycle such as 40/12, comparing parts' names, that a part is saved as it was entered, and the limits on parts, sculptures and runs.
 - That the other valid calls, such as listing the runs or joining with the right code, aren't refused.
 - Accounts, races, lost replies, crashes and restarts. Generated actions compare the server with a plain notebook of runs, and two searches look for a request that breaks a rule. They can't follow a mailed link, so links have a test of their own.
 
@@ -59,6 +59,8 @@ The page uses Stet's look, data tables, dialogs, menus, tabs, toasts, tooltips a
 
 ## Putting it online
 Stet's pages are experimental, and `stet doc KNOWN.pages` lists their known bugs.
+
+**Strangers can fill a public server.** Anyone who can reach it can create accounts, there's no limit on accounts or reports, and an admin can't delete what they save. Once it's full, no crew can report. To make joining need an invitation, set `anyone_may_join` to false in share/joining.stet before you make the release. Staff and admins then invite people at /people, which takes the admin and mail settings below. Accounts that already exist still work, unless they're disabled there.
 
 For a hosting service, run `stet release --verify --target x86_64-linux-gnu` and then `stet deploy docker`, which adds a Dockerfile and out/backup. Ship everything in out/, and give it these settings. `stet doc DEPLOY BACKUPS` has the rest.
 - HOST=0.0.0.0 serves other machines, and PORT is 8080 by default. HOSTS lists the names that people call it by, separated by commas, such as notes.example.com or a router's nas.lan or nas.fritz.box. The server refuses any other, apart from an address or a local name such as localhost.
