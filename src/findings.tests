@@ -254,6 +254,16 @@ test "two slower parts are offered together, until a noise is in neither's bunch
   })
 }
 
+test "a run that has ended still offers its near parts, and then its pairs" {
+  play(() => {
+    (ann, id) = run_with(["12", "8", "4.05", "4"])
+    report(ann, id, 1, :click, [1, 5, 9, 17, 25, 29, 33, 41, 49, 53, 57])
+    ann.send(Server.runs.end(id, 1))
+    expect named(ann.open_tab("/sculptures/{id}/runs/1"))[1..]
+      == ["Wheel 4", "Could also be", "Wheel 4.05", "Wheel 8 and Wheel 12 together"]
+  })
+}
+
 // ## Forecasts
 
 fn forecast(tab: BrowserTab) -> List<Text> { tab.texts(css(".verdict strong")) }
