@@ -44,8 +44,8 @@ The proofs take the word of Stet's store, and of its sign-in for who is calling.
 
 The odds suppose that stray noises fall at random, and that a misread counter is one turn out. They say that a bunch isn't luck, and not that no other part made it. So a faulty part, listed or not, can get the blame put on one whose cycle is related to its own.
 
-"Could also be" covers the two commonest ways in which that happens: a part whose cycle is less than a turn from the suspect's, and two whose cycles are whole multiples of it. It has limits, so an empty list doesn't show that the suspect is guilty.
-- It can't offer a part that isn't listed, three parts together, or a part that's related in any other way. An unlisted 12 is still put on a 6.
+"Could also be" covers two of the ways in which that happens: a part whose cycle is less than a turn from the suspect's, and two whose cycles are whole multiples of it. It has limits, so an empty list doesn't show that the suspect is guilty.
+- It can't offer a part that isn't listed, three parts together, or a part that's related in any other way. The noises of an unlisted 12 can still be put on a 6.
 - It allows for no mistakes. One stray or misread noise in the suspect's bunch can take the real culprit off the list.
 - It only looks at each part's busiest bunch, which needs noises at three turns. So it misses a part that has sounded just twice, or whose busiest bunch is an echo of another fault.
 - It gives no odds, and doesn't change who is named, how confidently, or the ranking. The forecast and the list of runs are for the named suspects alone.
