@@ -10,20 +10,21 @@ Who may see and do what:
 - Only the sculptor renames or deletes a sculpture, or changes its parts.
 - Only the sculptor sees or changes the crew's code. A helper joins by entering it, and nobody is put on a crew by someone else.
 - A helper may leave, and the sculptor may remove one. Someone who was removed can't come back with the code that they had.
-- Only the sculptor starts or ends a run.
+- Only the sculptor starts or ends a run, or sets its allowance, which is how many turns late a reading may be.
 - Anyone on the crew can report a noise, but only in their own name.
 - Only its reporter or the sculptor can remove a report.
 
 Runs and dials:
 - Runs are numbered in order, and only the newest can be in progress.
-- A run that has ended never changes, and keeps the parts that it ended with.
+- A run that has ended never changes, and keeps the parts and the allowance that it ended with, also for late reports.
 - A report stays with the run that it was made for, however late it comes.
 - The same noise reported at the same turn of a run counts once, however many people report it. A click and a scrape at one turn are two noises.
 - A noise's place on a dial is the exact remainder of its turn, divided by the part's cycle.
+- An allowance never adds, drops or moves a noise. With 0, every dial, suspect and forecast is what it would be if there were no allowances.
 - A dial shows one run. Noises are never pooled across runs.
 - Parts are ranked by how far the bunching on their dials exceeds an even spread.
 - "Could also be" lists just the parts and pairs that fit its rule, which is below.
-- If a suspect's part sounds at one point of its cycle, and all of the suspect's noises are exact readings of that, its forecast skips no turn at which it will sound.
+- If a suspect's part sounds at one point of its cycle, and all of the suspect's noises are readings of that, none early and none later than the allowance, its forecast skips no turn at which it will sound.
 
 ## Other rules
 - Anyone can create an account, with no invitation.
@@ -35,14 +36,19 @@ Runs and dials:
 - A report goes to the run whose screen it was typed on. That screen never moves to a newer run by itself, but it says that one has started.
 - Starting a run ends the one in progress. Until it ends, a run follows any change to the parts.
 - A run takes reports after it has ended, with no deadline. A noise is marked late only if nobody reported it before the run ended. It counts like any other.
-- A dial's bunch is its busiest stretch that's one crank turn wide. Its score is the bunch's share of the noises, less the share that an even spread would put there. Parts that tie share a rank.
+- An allowance is 0, 1 or 2, and anything else is refused. The form that starts a run offers the previous run's, or 0 for the first. A run that was saved without one has 0. The sculptor can change it while the run is in progress, and everyone's screens follow. A run's screen and its card show one that isn't 0.
+- Anyone on the crew can try another allowance on any run, together with the choice of noises and of today's parts. The screen says that it's a trial, and gives the run's own. Nothing is saved, and no other screen changes. The trial is in the address, and ends if the run's own allowance becomes the one that's being tried.
+- If there are parts, and noises of the kind that's shown, but no suspect, the verdict suggests a larger allowance, unless the one that's shown is 2.
+- A stretch of a dial is one turn wider than the allowance, and a dial's bunch is its busiest stretch. Its score is the bunch's share of the noises, less the share that an even spread would put there. Parts that tie share a rank.
+- A part whose cycle is no longer than a stretch is too fast to tell. It scores 0, and is never named or offered.
+- Noises that are close together may be one sound. So in deciding whom to name, and how confidently, the app goes up through the turns of the unexplained noises, and skips each that's within the allowance of the last one kept.
 - The suspect is the part whose bunch is the least likely to be luck. That's nearly always the first-ranked part, and the page says why when it isn't.
-- A part is only named if its bunch has noises at three or more turns. It's "likely" if random noises would bunch so much, on any dial, in at most 1 run in 100, and "possible" for 1 in 10.
-- Once a suspect is named, the other noises are searched for another, up to four in all, among the twelve strongest bunches. A fifth fault isn't mentioned. Parts with the same cycle are named together, and one whose cycle is a turn or less is never named.
-- A later suspect's odds allow for the turns that earlier bunches have taken, and for their noises having been read a turn early or late. So a second fault on a part that's geared to the first needs a longer run to show.
-- A suspect's bunch is found among the noises that are still unexplained, counting each turn once. Its dial shades that bunch, and marks its remainders. Its rank and figures come from its busiest bunch, and its card says so where the two differ.
-- Under each suspect on a run's screen, "Could also be" lists these, in ranking order. It only considers parts that aren't suspects, whose cycle is over a turn, and whose bunch has noises at three or more turns. If none fits, it says nothing.
+- A part is only named if its bunch has three or more kept turns. It's "likely" if random noises would bunch so much, on any dial, in at most 1 run in 100, and "possible" for 1 in 10.
+- Once a suspect is named, the other noises are searched for another, up to four in all, among the twelve strongest bunches. A fifth fault isn't mentioned. Parts with the same cycle are named together.
+- A later suspect's odds allow for the turns that earlier bunches have taken, and for their noises having been read a turn outside those bunches. So a second fault on a part that's geared to the first needs a longer run to show.
+- A suspect's bunch is found among the kept turns, and it's blamed for every unexplained noise in that bunch, kept or not. Its dial shades that bunch, and marks its remainders. Its rank and figures come from its busiest bunch, and its card says so where the two differ.
+- Under each suspect on a run's screen, "Could also be" lists these, in ranking order. It only considers parts that aren't suspects, that aren't too fast to tell, and whose bunch has noises at three turns that are more than the allowance apart. If none fits, it says nothing.
   - Each part whose cycle is less than a turn from the suspect's, if its bunch holds all of the suspect's noises.
   - Then each pair whose cycles are both whole multiples of the suspect's, if their bunches hold all of those noises between them, and neither does alone. Pairs go by their higher-ranked part, and then by the other.
-- A forecast covers the suspect's next three laps. For each, it gives every turn that would fit in one stretch, a turn wide, with all of the suspect's noises, as in "65 or 66". It only gives turns after the run's highest reading of either kind, and a lap that has one of those left counts as the first.
+- A forecast covers the suspect's next three laps. For each, it gives every turn that comes first in some stretch that holds all of the suspect's noises, which is when the part could sound, and not when it might be read. It writes "65 or 66", and three or more in a row as "75 to 77". On a short dial the noises may fit either way round, so a lap can have a gap, as in "75 or 77". It only gives turns after the run's highest reading of either kind, and a lap that has one of those left counts as the first.
 - A reading stays on the device until it's saved or discarded, even through a sign-out, and is only offered to the account that typed it. One that couldn't be saved, as in an outage, is listed under the form of each of that sculpture's runs, to be resent to its own.
