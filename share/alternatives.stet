@@ -26,7 +26,7 @@ pub fn to(suspect: Suspect, ranking: [Dial], heard: [Noise], named: [Suspect]) -
 fn is_candidate(dial: Dial, heard: [Noise], named: [Suspect]) -> Bool {
   claim result == is_considered(dial, heard, named)
 
-  if dial.cycle.is_too_fast() or suspects.include(named, dial) { return false }
+  if dial.is_too_fast() or suspects.include(named, dial) { return false }
   are_at_three_turns(heard.filter(noise => holds(dial, noise)))
 }
 

@@ -5,6 +5,11 @@
 // A reading of the turn counter.
 pub type Turn = Int where 0 <= it <= 999_999, "Enter the counter's reading, from 0 to 999999."
 
+pub const max_allowance = 2
+
+// How many turns late a reading may be.
+pub type Allowance = Int where 0 <= it <= max_allowance, "Choose an allowance of 0, 1 or 2 turns."
+
 const max_cycle = 100_000
 const max_steps_per_turn = 1_000
 
@@ -23,8 +28,12 @@ pub fn Cycle.position_of(self, turn: Turn) -> Int {
   turn * @steps_per_turn % @steps
 }
 
-// A counter of whole turns can't tell one moment of such a cycle from another.
-pub fn Cycle.is_too_fast(self) -> Bool { @steps <= @steps_per_turn }
+// The steps that one sound's readings can spread over. A counter of whole turns makes that one turn
+// more than the allowance.
+pub fn Cycle.spread(self, allowance: Allowance) -> Int { (allowance + 1) * @steps_per_turn }
+
+// The readings can't tell one moment of such a cycle from another.
+pub fn Cycle.is_too_fast(self, allowance: Allowance) -> Bool { @steps <= @spread(allowance) }
 
 // Whether this comes round a whole number of times in one of `other`.
 pub fn Cycle.divides(self, other: Cycle) -> Bool {
@@ -37,18 +46,20 @@ pub fn Cycle.is_near(self, other: Cycle) -> Bool {
   difference.abs() < @steps_per_turn * other.steps_per_turn
 }
 
-// How many of the dial's positions go by in one turn of the crank.
-pub fn Cycle.stretch(self) -> StepsPerTurn { min(@steps_per_turn, @steps) }
+// How many of the dial's positions a bunch covers.
+pub fn Cycle.stretch(self, allowance: Allowance) -> Steps { Steps(min(@spread(allowance), @steps)) }
 
-// Whether `position` is less than one turn on from `start`, going past the top if need be.
-pub fn Cycle.is_within_a_turn(self, start: Int, position: Int) -> Bool {
+// Whether `position` is in the stretch that begins at `start`, going past the top if need be.
+pub fn Cycle.is_in_stretch(self, allowance: Allowance, start: Int, position: Int) -> Bool {
   claim if 0 <= position < @steps {
-    result == any step in 0..@steps_per_turn { (start + step).floor_mod(@steps) == position }
+    result == any step in 0..(allowance + 1) * @steps_per_turn {
+      (start + step).floor_mod(@steps) == position
+    }
   }
 
   spec ahead = (position - start).floor_mod(@steps)
   prove if 0 <= position < @steps { (start + ahead).floor_mod(@steps) == position }
-  (position - start).floor_mod(@steps) < @steps_per_turn
+  (position - start).floor_mod(@steps) < @spread(allowance)
 }
 
 // ## Reading and writing

@@ -8,7 +8,7 @@ import ./suspects { Suspect, is_due }
 
 // For each of the next three laps, gives the turns after `turn` that fit with the suspect's noises.
 pub fn after(turn: Turn, suspect: Suspect) -> List<List<Int>> {
-  require not suspect.cycle.is_too_fast()
+  require not suspect.cycle.is_too_fast(0)
 
   // The laps are in order. Each has one turn or two, and a whole cycle's has one.
   claim result.size == 3 and ends_in_order(result)
@@ -77,7 +77,7 @@ fn outermost_starts(suspect: Suspect) -> (Int, Int) {
 fn holds_all(cycle: Cycle, start: Int, positions: Set<Int>) -> Bool {
   claim result == are_within_a_turn(cycle, start, positions)
 
-  positions.all(position => cycle.is_within_a_turn(start, position))
+  positions.all(position => cycle.is_in_stretch(0, start, position))
 }
 
 // ## What a forecast has to be

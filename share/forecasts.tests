@@ -3,7 +3,7 @@ import ./dials { clicks, ranking }
 
 // Gives a suspect that's blamed for a click at each of those turns.
 fn blamed_for(length: Str, turns: [Turn]) -> Suspect {
-  dial = dials.wrap(length, cycle(length), clicks(turns))
+  dial = dials.wrap(length, cycle(length), 0, clicks(turns))
   expect dial.bunch_size == turns.size
   (names, noises) = ([dial.name], clicks(turns))
   Suspect { names, cycle: dial.cycle, bunch_start: dial.bunch_start, noises, confidence: :likely }

@@ -129,8 +129,8 @@ fn best_suspect(ranking: [Dial], noises: [Noise]) -> Suspect? {
   // A click and a scrape at one turn meet on every dial, which is no evidence against any.
   moments = one_for_each_turn(noises)
   candidates = ranking
-    .map(dial => dials.wrap(dial.name, dial.cycle, moments))
-    .filter(dial => dial.bunch_size >= min_turns_in_bunch and not dial.cycle.is_too_fast())
+    .map(dial => dials.wrap(dial.name, dial.cycle, 0, moments))
+    .filter(dial => dial.bunch_size >= min_turns_in_bunch and not dial.is_too_fast())
   best = try candidates.min_by(dial => log_luck(dial, dial.even_share()))
 
   confidence = try confidence_in(best, best.even_share(), ranking.size)
@@ -187,7 +187,7 @@ fn Suspect.confidence_beside(
   if set_aside.is_empty() { return @confidence }
 
   moments = one_for_each_turn(unexplained)
-  dial = dials.wrap("", @cycle, moments)
+  dial = dials.wrap("", @cycle, 0, moments)
   chance = chance_in_bunch(dial, moments.map(noise => noise.turn).sorted(), set_aside)
   confidence_in(dial, max(chance, dial.even_share()), part_count)
 }
@@ -228,7 +228,7 @@ fn standing_of(turn: Turn, set_aside: [Suspect]) -> Standing {
 
 fn Suspect.would_be_read_at(self, turn: Turn, turns_late: Int) -> Bool {
   start = @bunch_start + turns_late * @cycle.steps_per_turn
-  @cycle.is_within_a_turn(start, @cycle.position_of(turn))
+  @cycle.is_in_stretch(0, start, @cycle.position_of(turn))
 }
 
 fn confidence_in(dial: Dial, chance: F64, part_count: Int) -> Confidence? {
@@ -288,5 +288,5 @@ pub fn Suspect.explains(self, noise: Noise) -> Bool {
   claim result == @is_due_at(noise.turn)
 
   proof position_decides(@cycle, @bunch_start, noise.turn)
-  @cycle.is_within_a_turn(@bunch_start, @cycle.position_of(noise.turn))
+  @cycle.is_in_stretch(0, @bunch_start, @cycle.position_of(noise.turn))
 }

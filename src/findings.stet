@@ -117,7 +117,7 @@ fn examine(parts: [Part], reports: [Noise], last_turn: Turn) -> Findings {
   claim result.has_suspects_among(parts)
 
   counted = counted_once(reports)
-  wrapped = parts.map(part => dials.wrap(part.name, part.cycle, counted))
+  wrapped = parts.map(part => dials.wrap(part.name, part.cycle, 0, counted))
   ranking = dials.ranked(wrapped)
 
   // Ranking only reorders the parts' dials.

@@ -2,25 +2,25 @@
 part of dials
 
 // A stretch holds what's between its ends, and what's past the top of the dial.
-proof fn held_by_counting(cycle: Cycle, positions: [Int], start: Int) {
+proof fn held_by_counting(cycle: Cycle, allowance: Allowance, positions: [Int], start: Int) {
   require 0 <= start < cycle.steps and every position in positions { 0 <= position < cycle.steps }
 
-  spec end = start + cycle.stretch()
-  claim held(cycle, positions, start)
+  spec end = start + cycle.stretch(allowance)
+  claim held(cycle, allowance, positions, start)
     == positions.count(position => position < end)
       - positions.count(position => position < start)
       + positions.count(position => position < end - cycle.steps)
 
   if positions.size > 0 {
-    held_by_counting(cycle, positions[..positions.size - 1], start)
+    held_by_counting(cycle, allowance, positions[..positions.size - 1], start)
   }
 }
 
 // A stretch loses nothing by sliding on to the next noise.
-proof fn slides_to_a_noise(cycle: Cycle, positions: [Int], start: Int) {
+proof fn slides_to_a_noise(cycle: Cycle, allowance: Allowance, positions: [Int], start: Int) {
   require 0 <= start < cycle.steps and every position in positions { 0 <= position < cycle.steps }
   claim positions.is_empty() or any next in positions {
-    held(cycle, positions, start) <= held(cycle, positions, next)
+    held(cycle, allowance, positions, start) <= held(cycle, allowance, positions, next)
   }
 
   if positions.min_by(position => (position - start).floor_mod(cycle.steps)) is some(next) {
@@ -28,7 +28,7 @@ proof fn slides_to_a_noise(cycle: Cycle, positions: [Int], start: Int) {
       (position - next).floor_mod(cycle.steps) <= (position - start).floor_mod(cycle.steps)
     }
 
-    prove held(cycle, positions, start) <= held(cycle, positions, next)
+    prove held(cycle, allowance, positions, start) <= held(cycle, allowance, positions, next)
   }
 }
 

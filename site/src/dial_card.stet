@@ -10,7 +10,7 @@ pub view DialCard(dial: Dial, found: Findings, on.open) {
   live is_suspect = suspects.include(found.suspects, dial)
   live shading_start = suspects.shading_start(found.suspects, dial)
   live tallest = found.ranking
-      .filter(other => not other.cycle.is_too_fast())
+      .filter(other => not other.is_too_fast())
       .map(other => other.bunch_size)
       .max()
     else 0
@@ -34,7 +34,7 @@ pub view DialCard(dial: Dial, found: Findings, on.open) {
       shading_start={@shading_start}
       is_suspect={@is_suspect}
     />
-    if dial.cycle.is_too_fast() {
+    if dial.is_too_fast() {
       <small class="muted">"It comes round too fast for the counter to tell."</small>
     } else if not found.noises.is_empty() {
       <div>

@@ -2,7 +2,7 @@
 import icons { Icon }
 import extra/data_table
 import widgets/dialog
-import ../../share/cycles { Cycle }
+import ../../share/cycles { Allowance, Cycle }
 import ../../share/dials { Dial }
 import ../../share/noises { Noise }
 import ./dial_face { DialFace, Pile, piles_on }
@@ -32,12 +32,17 @@ pub view DialDetails(
         shading_start={shading_start}
         is_suspect={is_suspect}
       />
-      <Remainders cycle={dial.cycle} piles={piles_on(dial, noises)} shading_start={shading_start}/>
+      <Remainders
+        cycle={dial.cycle}
+        allowance={dial.allowance}
+        piles={piles_on(dial, noises)}
+        shading_start={shading_start}
+      />
     </div>
   </dialog.Dialog>
 }
 
-view Remainders(cycle: Cycle, piles: List<Pile>, shading_start: Int) {
+view Remainders(cycle: Cycle, allowance: Allowance, piles: List<Pile>, shading_start: Int) {
   live columns = [
     data_table.column("position", "Remainder", width: 120),
     data_table.column("turns", "Heard at turns", cell_class: "wrap", has_data: false),
@@ -53,7 +58,7 @@ view Remainders(cycle: Cycle, piles: List<Pile>, shading_start: Int) {
   >
     view cell(pile, field) {
       if field == "position" {
-        <span class.in-bunch={cycle.is_within_a_turn(shading_start, pile.position)}>
+        <span class.in-bunch={cycle.is_in_stretch(allowance, shading_start, pile.position)}>
           {cycle.in_turns(pile.position)}
         </span>
       } else {

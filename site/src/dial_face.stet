@@ -1,7 +1,7 @@
 // Draws a dial as a toothed wheel, with 0 at the top. Each noise is a bead at the rim, and those in
 // one place pile up toward the hub, so that a bunch points like a clock's hand.
 import fields
-import ../../share/cycles { Cycle }
+import ../../share/cycles { Allowance, Cycle }
 import ../../share/dials { Dial }
 import ../../share/noises { Noise, NoiseKind }
 
@@ -42,8 +42,8 @@ pub view DialFace(
     aria-label="The dial of {dial.name}, with {dial.bunch_size} of {noises.size} noises together"
   >
     <Wheel cycle={dial.cycle}/>
-    if dial.bunch_size > 1 and not dial.cycle.is_too_fast() {
-      <path class="bunch" d={wedge(dial.cycle, shading_start)}/>
+    if dial.bunch_size > 1 and not dial.is_too_fast() {
+      <path class="bunch" d={wedge(dial.cycle, dial.allowance, shading_start)}/>
     }
     if not noises.is_empty() {
       <circle
@@ -122,9 +122,9 @@ fn teeth(cycle: Cycle) -> Text {
 }
 
 // The slice of the wheel that holds a bunch.
-fn wedge(cycle: Cycle, bunch_start: Int) -> Text {
+fn wedge(cycle: Cycle, allowance: Allowance, bunch_start: Int) -> Text {
   start = degrees(cycle, F64(bunch_start) - 0.5)
-  width = degrees(cycle, F64(cycle.stretch()))
+  width = degrees(cycle, F64(cycle.stretch(allowance)))
   large_arc = if width > 180.0 { 1 } else { 0 }
   "M0 0 L{coordinates(start, rim)} A{rim} {rim} 0 {large_arc} 1 {coordinates(start + width, rim)}Z"
 }

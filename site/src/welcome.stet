@@ -25,7 +25,7 @@ pub view Welcome() {
 
 view SampleDial(name: Str, turns: Steps, is_culprit: Bool) {
   live clicks = click_turns.map(turn => Noise { turn, kind: :click })
-  live dial = dials.wrap(name, Cycle { steps: turns }, @clicks)
+  live dial = dials.wrap(name, Cycle { steps: turns }, 0, @clicks)
 
   <figure>
     <DialFace
