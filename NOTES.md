@@ -45,7 +45,7 @@ Runs and dials:
 - The suspect is the part whose bunch is the least likely to be luck. That's nearly always the first-ranked part, and the page says why when it isn't.
 - A part is only named if its bunch has three or more kept turns. It's "likely" if random noises would bunch so much, on any dial, in at most 1 run in 100, and "possible" for 1 in 10.
 - Once a suspect is named, the other noises are searched for another, up to four in all, among the twelve strongest bunches. A fifth fault isn't mentioned. Parts with the same cycle are named together.
-- A later suspect's odds allow for the turns that earlier bunches have taken, and for their noises having been read a turn outside those bunches. So a second fault on a part that's geared to the first needs a longer run to show.
+- A later suspect's odds allow for the turns that earlier bunches have taken, for their noises having been read a turn outside those bunches, and for the skipping, which favors some of the turns just after one. So a second fault on a part that's geared to the first needs a longer run to show.
 - A suspect's bunch is found among the kept turns, and it's blamed for every unexplained noise in that bunch, kept or not. Its dial shades that bunch, and marks its remainders. Its rank and figures come from its busiest bunch, and its card says so where the two differ.
 - Under each suspect on a run's screen, "Could also be" lists these, in ranking order. It only considers parts that aren't suspects, that aren't too fast to tell, and whose bunch has noises at three turns that are more than the allowance apart. If none fits, it says nothing.
   - Each part whose cycle is less than a turn from the suspect's, if its bunch holds all of the suspect's noises.

@@ -32,7 +32,7 @@ fn is_candidate(dial: Dial, heard: [Noise], named: [Suspect]) -> Bool {
 
 // A click and a scrape may share a turn, so counting the noises wouldn't do.
 fn are_at_three_turns(noises: [Noise]) -> Bool {
-  claim result == has_three_turns(noises)
+  claim result == has_three_turns(noises, 0)
 
   first = noises.first() else return false
   second = noises.first_where(noise => noise.turn != first.turn) else return false
@@ -71,7 +71,7 @@ fn pairs_among(dials: [Dial], suspect: Suspect) -> List<(Text, Text)> {
 fn holds(dial: Dial, noise: Noise) -> Bool {
   claim result == is_in_bunch_of(dial, noise)
 
-  proof suspects.position_decides(dial.cycle, dial.bunch_start, noise.turn)
+  proof suspects.position_decides(dial.cycle, dial.allowance, dial.bunch_start, noise.turn)
   dial.is_in_bunch(dial.cycle.position_of(noise.turn))
 }
 
@@ -80,7 +80,7 @@ fn holds(dial: Dial, noise: Noise) -> Bool {
 
 spec fn is_considered(dial: Dial, heard: [Noise], named: [Suspect]) -> Bool {
   turns_in(dial.cycle).exceeds(one_turn())
-    and has_three_turns(heard.filter(noise => is_in_bunch_of(dial, noise)))
+    and has_three_turns(heard.filter(noise => is_in_bunch_of(dial, noise)), 0)
     and every suspect in named { suspect.cycle != dial.cycle }
 }
 
@@ -116,7 +116,7 @@ spec fn has_all_in_bunch(dial: Dial, suspect: Suspect) -> Bool {
 }
 
 spec fn is_in_bunch_of(dial: Dial, noise: Noise) -> Bool {
-  is_due(dial.cycle, dial.bunch_start, noise.turn)
+  is_due(dial.cycle, dial.allowance, dial.bunch_start, noise.turn)
 }
 
 spec fn turns_in(cycle: Cycle) -> Fraction {

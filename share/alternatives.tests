@@ -4,7 +4,7 @@ import ./dials { clicks, ranking }
 // Gives what each suspect could also be. Each part is named for its cycle.
 fn offered(lengths: [Str], heard: [Noise]) -> List<Text> {
   dials = ranking(lengths, heard)
-  named = suspects.find(dials, heard)
+  named = suspects.find(dials, heard, 0)
   named.map(suspect => {
     Alternatives { parts, pairs } = to(suspect, dials, heard, named)
     others = parts + pairs.map(((first, second)) => "{first} and {second}")

@@ -90,11 +90,11 @@ spec fn ends_in_order(forecast: [List<Int>]) -> Bool {
 
 // Whether the stretch that's a turn wide, from `start`, holds all of the suspect's noises.
 spec fn fits(suspect: Suspect, start: Int) -> Bool {
-  every noise in suspect.noises { is_due(suspect.cycle, start, noise.turn) }
+  every noise in suspect.noises { is_due(suspect.cycle, 0, start, noise.turn) }
 }
 
 spec fn could_sound_at(suspect: Suspect, turn: Int) -> Bool {
-  any start: Int { fits(suspect, start) and is_due(suspect.cycle, start, turn) }
+  any start: Int { fits(suspect, start) and is_due(suspect.cycle, 0, start, turn) }
 }
 
 // The one whole turn that falls in that stretch on that lap of the dial.

@@ -6,7 +6,7 @@ fn blamed_for(length: Str, turns: [Turn]) -> Suspect {
   dial = dials.wrap(length, cycle(length), 0, clicks(turns))
   expect dial.bunch_size == turns.size
   (names, noises) = ([dial.name], clicks(turns))
-  Suspect { names, cycle: dial.cycle, bunch_start: dial.bunch_start, noises, confidence: :likely }
+  Suspect { names, cycle: dial.cycle, allowance: 0, bunch_start: dial.bunch_start, noises, confidence: :likely }
 }
 
 fn in_words(forecast: [List<Int>]) -> Text {
@@ -15,7 +15,7 @@ fn in_words(forecast: [List<Int>]) -> Text {
 
 test "a suspect says when to listen next" {
   heard = clicks([2, 9, 17, 24, 32, 39])
-  eye = copy suspects.find(ranking(["7.5"], heard), heard)[0]
+  eye = copy suspects.find(ranking(["7.5"], heard), heard, 0)[0]
   expect in_words(after(39, eye)) == "47, 54, 62" and in_words(after(38, eye)) == "39, 47, 54"
   expect in_words(after(0, eye)) == "2, 9, 17"
 }

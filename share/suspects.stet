@@ -2,7 +2,7 @@
 // random, so a part is only a suspect if luck would seldom make such a bunch.
 part proofs/suspects
 
-import ./cycles { Cycle, Turn }
+import ./cycles { Allowance, Cycle, Turn }
 import ./dials { Dial }
 import ./noises { Noise }
 
@@ -23,6 +23,7 @@ const max_bunches = 3 * max_suspects
 pub data Suspect {
   names: List<Text>,
   cycle: Cycle,
+  allowance: Allowance,
   bunch_start: Int,
   noises: List<Noise>,
   confidence: Confidence,
@@ -35,28 +36,31 @@ pub spec fn Suspect.is_listed_in(self, ranking: [Dial]) -> Bool {
   }
 }
 
-// Its noises were heard, lie in its bunch, and came at three or more turns. That bunch is less
-// than the whole dial.
+// Its noises were heard, lie in its bunch, and came at three turns that are more than the
+// allowance apart. That bunch is less than the whole dial.
 pub spec fn Suspect.has_evidence_in(self, heard: [Noise]) -> Bool {
-  @cycle.steps_per_turn < @cycle.steps
+  (@allowance + 1) * @cycle.steps_per_turn < @cycle.steps
     and 0 <= @bunch_start < @cycle.steps
-    and has_three_turns(@noises)
+    and has_three_turns(@noises, @allowance)
     and every noise in @noises { heard.has(noise) and @is_due_at(noise.turn) }
 }
 
-pub spec fn has_three_turns(noises: [Noise]) -> Bool {
+pub spec fn has_three_turns(noises: [Noise], allowance: Allowance) -> Bool {
   any a in noises {
     any b in noises {
-      any c in noises { a.turn != b.turn and a.turn != c.turn and b.turn != c.turn }
+      any c in noises { a.turn + allowance < b.turn and b.turn + allowance < c.turn }
     }
   }
 }
 
 // Whether that turn falls in its bunch.
-pub spec fn Suspect.is_due_at(self, turn: Int) -> Bool { is_due(@cycle, @bunch_start, turn) }
+pub spec fn Suspect.is_due_at(self, turn: Int) -> Bool {
+  is_due(@cycle, @allowance, @bunch_start, turn)
+}
 
-pub spec fn is_due(cycle: Cycle, bunch_start: Int, turn: Int) -> Bool {
-  (turn * cycle.steps_per_turn - bunch_start).floor_mod(cycle.steps) < cycle.steps_per_turn
+pub spec fn is_due(cycle: Cycle, allowance: Allowance, bunch_start: Int, turn: Int) -> Bool {
+  (turn * cycle.steps_per_turn - bunch_start).floor_mod(cycle.steps)
+    < (allowance + 1) * cycle.steps_per_turn
 }
 
 pub spec fn Suspect.has_all_due_in(self, heard: [Noise]) -> Bool {
@@ -75,9 +79,11 @@ pub spec fn are_apart(suspects: [Suspect]) -> Bool {
 
 // Finds the best suspect, sets its noises aside, and looks again. That uncovers a second fault, and
 // clears a part that only bunches because its cycle divides the culprit's.
-pub fn find(ranking: [Dial], noises: [Noise]) -> List<Suspect> {
+pub fn find(ranking: [Dial], noises: [Noise], allowance: Allowance) -> List<Suspect> {
   claim every suspect in result {
-    suspect.is_listed_in(ranking) and suspect.has_evidence_in(noises)
+    suspect.allowance == allowance
+      and suspect.is_listed_in(ranking)
+      and suspect.has_evidence_in(noises)
   }
 
   claim are_apart(result) and result.size <= 4
@@ -90,7 +96,8 @@ pub fn find(ranking: [Dial], noises: [Noise]) -> List<Suspect> {
   for _ in 0..max_bunches {
     invariant every noise in unexplained { noises.has(noise) }
     invariant every earlier in suspects {
-      earlier.is_listed_in(ranking)
+      earlier.allowance == allowance
+        and earlier.is_listed_in(ranking)
         and earlier.has_evidence_in(noises)
         and every noise in unexplained { not earlier.is_due_at(noise.turn) }
     }
@@ -103,9 +110,9 @@ pub fn find(ranking: [Dial], noises: [Noise]) -> List<Suspect> {
     }
 
     if suspects.size == max_suspects { break }
-    suspect = best_suspect(ranking, unexplained) else break
+    suspect = best_suspect(ranking, unexplained, allowance) else break
 
-    // A part bunches twice if the counter was often read a turn late.
+    // A part bunches twice if the counter was often read later than the allowance.
     is_new = not suspects.any(earlier => earlier.cycle == suspect.cycle)
     if is_new
         and suspect.confidence_beside(set_aside, unexplained, ranking.size) is some(confidence) {
@@ -119,17 +126,17 @@ pub fn find(ranking: [Dial], noises: [Noise]) -> List<Suspect> {
   suspects
 }
 
-fn best_suspect(ranking: [Dial], noises: [Noise]) -> Suspect? {
+fn best_suspect(ranking: [Dial], noises: [Noise], allowance: Allowance) -> Suspect? {
   claim if result is some(suspect) {
-    suspect.is_listed_in(ranking)
+    suspect.allowance == allowance
+      and suspect.is_listed_in(ranking)
       and suspect.has_evidence_in(noises)
       and suspect.has_all_due_in(noises)
   }
 
-  // A click and a scrape at one turn meet on every dial, which is no evidence against any.
-  moments = one_for_each_turn(noises)
+  moments = one_for_each_sound(noises, allowance)
   candidates = ranking
-    .map(dial => dials.wrap(dial.name, dial.cycle, 0, moments))
+    .map(dial => dials.wrap(dial.name, dial.cycle, allowance, moments))
     .filter(dial => dial.bunch_size >= min_turns_in_bunch and not dial.is_too_fast())
   best = try candidates.min_by(dial => log_luck(dial, dial.even_share()))
 
@@ -140,37 +147,50 @@ fn best_suspect(ranking: [Dial], noises: [Noise]) -> Suspect? {
 }
 
 fn accuse(best: Dial, ranking: [Dial], noises: [Noise], confidence: Confidence) -> Suspect {
-  claim result.cycle == best.cycle and result.bunch_start == best.bunch_start
+  claim result.cycle == best.cycle and result.allowance == best.allowance
+  claim result.bunch_start == best.bunch_start
   claim if any dial in ranking { dial.cycle == best.cycle } { result.is_listed_in(ranking) }
   claim result.has_all_due_in(noises)
 
   prove every noise in noises {
     best.is_in_bunch(best.cycle.position_of(noise.turn))
-      == is_due(best.cycle, best.bunch_start, noise.turn)
+      == is_due(best.cycle, best.allowance, best.bunch_start, noise.turn)
   } by {
-    position_decides(best.cycle, best.bunch_start, noise.turn)
+    position_decides(best.cycle, best.allowance, best.bunch_start, noise.turn)
   }
 
   Suspect {
     names: ranking.filter(dial => dial.cycle == best.cycle).map(dial => copy dial.name),
     cycle: best.cycle,
+    allowance: best.allowance,
     bunch_start: best.bunch_start,
     noises: noises.filter(noise => best.is_in_bunch(best.cycle.position_of(noise.turn))),
     confidence,
   }
 }
 
-fn one_for_each_turn(noises: [Noise]) -> List<Noise> {
-  claim has_no_turn_twice(result) and every noise in result { noises.has(noise) }
+// Noises within the allowance of each other may be one sound that two helpers heard, and a click
+// and a scrape may share a turn. Those meet on every dial, which is no evidence against any.
+fn one_for_each_sound(noises: [Noise], allowance: Allowance) -> List<Noise> {
+  claim are_spaced(result, allowance) and every noise in result { noises.has(noise) }
 
-  var by_turn = Map<Int, Noise>()
-  for noise in noises { by_turn[noise.turn] = noise }
-  by_turn.values()
+  // A noise is only skipped if it came within the allowance after one that's kept.
+  claim every noise in noises {
+    any earlier in result { earlier.turn <= noise.turn <= earlier.turn + allowance }
+  }
+
+  var kept = List<Noise>()
+  for noise in noises.sorted_by(noise => noise.turn) {
+    if kept.last() is some(last) and noise.turn <= last.turn + allowance { continue }
+    kept.push(noise)
+  }
+
+  kept
 }
 
-spec fn has_no_turn_twice(noises: [Noise]) -> Bool {
+spec fn are_spaced(noises: [Noise], allowance: Allowance) -> Bool {
   every i in 0..noises.size {
-    every j in 0..i { noises[i].turn != noises[j].turn }
+    every j in 0..i { noises[j].turn + allowance < noises[i].turn }
   }
 }
 
@@ -186,9 +206,9 @@ fn Suspect.confidence_beside(
 ) -> Confidence? {
   if set_aside.is_empty() { return @confidence }
 
-  moments = one_for_each_turn(unexplained)
-  dial = dials.wrap("", @cycle, 0, moments)
-  chance = chance_in_bunch(dial, moments.map(noise => noise.turn).sorted(), set_aside)
+  moments = one_for_each_sound(unexplained, @allowance)
+  dial = dials.wrap("", @cycle, @allowance, moments)
+  chance = chance_in_bunch(dial, moments.map(noise => noise.turn), set_aside)
   confidence_in(dial, max(chance, dial.even_share()), part_count)
 }
 
@@ -202,12 +222,12 @@ data TurnCount { all: Int = 0, in_bunch: Int = 0 }
 fn chance_in_bunch(dial: Dial, sorted: [Turn], set_aside: [Suspect]) -> F64 {
   var counts = Map<Standing, TurnCount>()
   for turn in sorted[0]..=min(sorted[sorted.size - 1], sorted[0] + max_turns_counted) {
-    edit count = counts.get_or_insert(standing_of(turn, set_aside), TurnCount {})
+    edit count = counts.get_or_insert(standing_of(turn, set_aside, dial.allowance), TurnCount {})
     count.all += 1
     if dial.is_in_bunch(dial.cycle.position_of(turn)) { count.in_bunch += 1 }
   }
 
-  expected = sorted.sum(turn => match counts.get(standing_of(turn, set_aside)) {
+  expected = sorted.sum(turn => match counts.get(standing_of(turn, set_aside, dial.allowance)) {
     some(count) => F64(count.in_bunch) / F64(count.all)
     none => dial.even_share()  // It's beyond the turns that were counted.
   })
@@ -216,19 +236,24 @@ fn chance_in_bunch(dial: Dial, sorted: [Turn], set_aside: [Suspect]) -> F64 {
 }
 
 // Where a turn lies among the bunches that were set aside. A noise that's next to one may belong to
-// it, and have been misread.
-type Standing = explained | just_after(bunch: Int) | just_before(bunch: Int) | elsewhere
+// it, and have been misread. And the first turn after a bunch is seldom skipped, so the next few
+// often are, which makes even random noises lean to some of those turns.
+type Standing = explained | just_after(bunch: Int, turns: Int) | just_before(bunch: Int) | elsewhere
 
-fn standing_of(turn: Turn, set_aside: [Suspect]) -> Standing {
+fn standing_of(turn: Turn, set_aside: [Suspect], allowance: Allowance) -> Standing {
   if set_aside.any(it => it.would_be_read_at(turn, 0)) { return :explained }
-  if set_aside.find_where(it => it.would_be_read_at(turn, 1)) is some(i) { return :just_after(i) }
+  for turns in 1..=allowance + 1 {
+    bunch = set_aside.find_where(it => it.would_be_read_at(turn, turns)) else continue
+    return :just_after(bunch, turns)
+  }
+
   if set_aside.find_where(it => it.would_be_read_at(turn, -1)) is some(i) { return :just_before(i) }
   :elsewhere
 }
 
 fn Suspect.would_be_read_at(self, turn: Turn, turns_late: Int) -> Bool {
   start = @bunch_start + turns_late * @cycle.steps_per_turn
-  @cycle.is_in_stretch(0, start, @cycle.position_of(turn))
+  @cycle.is_in_stretch(@allowance, start, @cycle.position_of(turn))
 }
 
 fn confidence_in(dial: Dial, chance: F64, part_count: Int) -> Confidence? {
@@ -287,6 +312,6 @@ pub fn shading_start(suspects: [Suspect], dial: Dial) -> Int {
 pub fn Suspect.explains(self, noise: Noise) -> Bool {
   claim result == @is_due_at(noise.turn)
 
-  proof position_decides(@cycle, @bunch_start, noise.turn)
-  @cycle.is_in_stretch(0, @bunch_start, @cycle.position_of(noise.turn))
+  proof position_decides(@cycle, @allowance, @bunch_start, noise.turn)
+  @cycle.is_in_stretch(@allowance, @bunch_start, @cycle.position_of(noise.turn))
 }

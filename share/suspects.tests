@@ -5,8 +5,8 @@ import ./forecasts
 import ./noises { counted_once }
 
 // Each suspect is named for its cycle.
-fn blamed(lengths: [Str], heard: [Noise]) -> List<Text> {
-  find(ranking(lengths, heard), heard)
+fn blamed(lengths: [Str], heard: [Noise], allowance: Allowance = 0) -> List<Text> {
+  find(ranking(lengths, heard, allowance), heard, allowance)
     .map(suspect => "{suspect.confidence.name} {suspect.names.join(" or ")}")
 }
 
@@ -83,10 +83,11 @@ test "a long run still tells a culprit from its echo" {
 }
 
 test "random noises seldom get a part blamed" {
+  allowance = Allowance(each(0..=2))
   var rng = random.new(1), possible = 0, likely = 0
   for _ in 0..500 {
     heard = clicks(List.filled_by(15, _ => Turn(rng.below(600))))
-    names = blamed(["3", "7.5", "8", "12", "19", "45"], heard)
+    names = blamed(["3", "7.5", "8", "12", "19", "45"], heard, allowance)
     if not names.is_empty() { possible += 1 }
     if names.any(name => name.starts_with("likely")) { likely += 1 }
   }
@@ -158,7 +159,7 @@ test "a part that clicks on each of its cycles is named, and its next clicks are
   steps = 2 * steps_per_turn + extra_steps
   readings = List.filled_by(43, lap => Turn((first_step + lap * steps) / steps_per_turn))
   (guilty, heard) = ("{steps}/{steps_per_turn}", clicks(readings[..40]))
-  found = find(ranking(["{other}", guilty], heard), heard)
+  found = find(ranking(["{other}", guilty], heard), heard, 0)
   expect found.size == 1 and found[0].names.has(guilty) and found[0].confidence == :likely
   expect found[0].noises == heard
   expect forecasts.after(readings[39], found[0])
@@ -176,4 +177,102 @@ test "each of up to four parts that click on every lap is named" (faults: [(Smal
   }
 
   expect blamed(["7", "11", "23", "61"], counted_once(heard)).sorted() == guilty.sorted()
+}
+
+// ## With an allowance
+
+test "a wider bunch gathers readings that are up to two turns late" {
+  heard = clicks([5, 18, 31, 42, 53, 67, 78, 89, 103])
+  expect blamed(["7", "12", "19"], heard, allowance: 0).is_empty()
+  expect blamed(["7", "12", "19"], heard, allowance: 1) == ["possible 12"]
+  expect blamed(["7", "12", "19"], heard, allowance: 2) == ["likely 12"]
+}
+
+test "a turn is skipped if it's close to the last one kept, and not to the last one heard" {
+  heard = clicks([23, 17, 19, 18, 21, 20, 999_999, 0]) + [Noise { turn: 17, kind: :scrape }]
+  kept = [0, 1, 2].map(allowance => {
+    one_for_each_sound(heard, Allowance(allowance)).map(noise => "{noise.turn}").join(" ")
+  })
+
+  expect kept == ["0 17 18 19 20 21 23 999999", "0 17 19 21 23 999999", "0 17 20 23 999999"]
+}
+
+test "close noises are no extra evidence, but a suspect is blamed for them all" {
+  twice = clicks([17, 18, 19, 62, 63, 64])
+  expect blamed(["7", "45"], twice, allowance: 2).is_empty()
+
+  heard = twice + clicks([107])
+  found = find(ranking(["7", "45"], heard, 2), heard, 2)
+  expect found.size == 1 and found[0].confidence == :possible and found[0].noises == heard
+}
+
+test "a part that's too fast for the allowance isn't named" {
+  heard = clicks(List.filled_by(20, lap => Turn(1 + lap * 3)))
+  expect blamed(["3", "7"], heard, allowance: 1) == ["likely 3"]
+  expect blamed(["3", "7"], heard, allowance: 2).is_empty()
+}
+
+test "a noise that was skipped for the first suspect's can be kept for the second" {
+  // Each of the 45's clicks comes two turns after one of the 15's, whose bunch is 3, 4 and 5.
+  first = List.filled_by(30, lap => Turn(lap * 15 + if lap % 3 == 0 { 5 } else { 3 }))
+  heard = clicks(first + List.filled_by(10, lap => Turn(lap * 45 + 7)))
+  expect blamed(["15", "45"], heard, allowance: 2) == ["likely 15", "likely 45"]
+}
+
+// Each sound is read by that many helpers, who are each up to the allowance late.
+fn read_late(
+  edit rng: random.Rng,
+  sounds: [Noise],
+  helpers: Int,
+  allowance: Allowance,
+) -> List<Noise> {
+  var turns = List<Turn>()
+  for sound in sounds {
+    for _ in 0..helpers { turns.push(Turn(sound.turn + rng.below(allowance + 1))) }
+  }
+
+  counted_once(clicks(turns))
+}
+
+test "random sounds that three helpers read late seldom get a part blamed" {
+  set_time_limit(2m)
+  (allowance, count) = (Allowance(each(1, 2)), each(4, 15, 100))
+  var rng = random.new(1), possible = 0, likely = 0
+  for _ in 0..500 {
+    sounds = clicks(List.filled_by(count, _ => Turn(rng.below(600))))
+    heard = read_late(edit rng, sounds, 3, allowance)
+    names = blamed(["3", "7.5", "8", "12", "19", "45"], heard, allowance)
+    if not names.is_empty() { possible += 1 }
+    if names.any(name => name.starts_with("likely")) { likely += 1 }
+  }
+
+  expect possible <= 50 and likely <= 5
+}
+
+test "one fault that's read late seldom gets a second part blamed" {
+  set_time_limit(2m)
+  parts = gear_trains[each(0..gear_trains.size)].words().list()
+  (allowance, helpers, strays) = (Allowance(each(1, 2)), each(1, 3), each(0, 30, 150))
+  var rng = random.new(1), possible = 0, likely = 0
+  for _ in 0..300 {
+    culprit = parts[rng.below(parts.size)]
+    sounds = crank(edit rng, culprit, 0, strays)
+    names = blamed(parts, read_late(edit rng, sounds, helpers, allowance), allowance)
+    if names.size < 2 { continue }
+    possible += 1
+    if names[1..].any(name => name.starts_with("likely")) { likely += 1 }
+  }
+
+  expect possible <= 30 and likely <= 3
+}
+
+test "a fault that's read up to two turns late is named in 120 turns" {
+  var rng = random.new(1), named = 0
+  for _ in 0..200 {
+    first = rng.below(12)
+    heard = read_late(edit rng, clicks(List.filled_by(10, lap => Turn(first + lap * 12))), 1, 2)
+    if blamed(["7", "12", "19"], heard, allowance: 2) == ["likely 12"] { named += 1 }
+  }
+
+  expect named == 200
 }

@@ -124,7 +124,7 @@ fn examine(parts: [Part], reports: [Noise], last_turn: Turn) -> Findings {
   prove wrapped.map(dial => (dial.name, dial.cycle)) == parts.map(part => (part.name, part.cycle))
   proof permutation_map(ranking, wrapped, dial => (dial.name, dial.cycle))
 
-  Findings { suspects: suspects.find(ranking, counted), noises: counted, ranking, last_turn }
+  Findings { suspects: suspects.find(ranking, counted, 0), noises: counted, ranking, last_turn }
 }
 
 // ## What the findings have to be

@@ -49,10 +49,10 @@ proof fn positions_decide(suspect: Suspect, positions: Set<Int>, start: Int) {
 
   prove every noise in suspect.noises { positions.has(cycle.position_of(noise.turn)) }
   prove every noise in suspect.noises {
-    is_due(cycle, start, noise.turn)
+    is_due(cycle, 0, start, noise.turn)
       == ((cycle.position_of(noise.turn) - start).floor_mod(cycle.steps) < cycle.steps_per_turn)
   } by {
-    suspects.position_decides(cycle, start, noise.turn)
+    suspects.position_decides(cycle, 0, start, noise.turn)
   }
 }
 
@@ -77,7 +77,7 @@ proof fn one_lap_has_every_stretch(suspect: Suspect, heard_at: Turn, earliest: I
   } by {
     if fits(suspect, start) {
       laps = lap_of(cycle, start, heard_at)
-      prove is_due(cycle, start, heard_at)
+      prove is_due(cycle, 0, start, heard_at)
       prove end - cycle.steps_per_turn < shifted(cycle, start, laps) <= end
       shifting_still_fits(suspect, start, laps)
       prove earliest <= shifted(cycle, start, laps) <= latest
@@ -91,7 +91,7 @@ proof fn shifting_still_fits(suspect: Suspect, start: Int, laps: Int) {
 
   cycle = suspect.cycle
   prove every noise in suspect.noises {
-    is_due(cycle, shifted(cycle, start, laps), noise.turn)
+    is_due(cycle, 0, shifted(cycle, start, laps), noise.turn)
   } by {
     suspects.laps_drop_out(noise.turn * cycle.steps_per_turn - start, -laps, cycle.steps)
   }
@@ -195,7 +195,7 @@ proof fn stretch_between_is_foretold(
 }
 
 proof fn lap_is_due(cycle: Cycle, start: Int, lap: Int) {
-  claim is_due(cycle, start, turn_of(cycle, start, lap))
+  claim is_due(cycle, 0, start, turn_of(cycle, start, lap))
 
   offset = turn_of(cycle, start, lap) * cycle.steps_per_turn - start - lap * cycle.steps
   prove 0 <= offset < cycle.steps_per_turn
@@ -229,7 +229,7 @@ proof fn readings_fit(suspect: Suspect, point: Int) {
 
   claim fits(suspect, start)
 
-  prove every lap: Int { is_due(cycle, start, reading(cycle, point, lap)) } by {
+  prove every lap: Int { is_due(cycle, 0, start, reading(cycle, point, lap)) } by {
     prove reading(cycle, point, lap) == turn_of(cycle, start, lap)
     lap_is_due(cycle, start, lap)
   }

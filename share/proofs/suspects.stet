@@ -2,9 +2,10 @@
 part of suspects
 
 // Whole laps make no difference to whether a turn is in a bunch.
-pub proof fn position_decides(cycle: Cycle, start: Int, turn: Turn) {
-  claim is_due(cycle, start, turn)
-    == ((cycle.position_of(turn) - start).floor_mod(cycle.steps) < cycle.steps_per_turn)
+pub proof fn position_decides(cycle: Cycle, allowance: Allowance, start: Int, turn: Turn) {
+  claim is_due(cycle, allowance, start, turn)
+    == ((cycle.position_of(turn) - start).floor_mod(cycle.steps)
+      < (allowance + 1) * cycle.steps_per_turn)
 
   laps_drop_out(
     cycle.position_of(turn) - start,
@@ -19,25 +20,28 @@ pub proof fn laps_drop_out(offset: Int, laps: Int, steps: Int) {
 }
 
 proof fn bunch_has_three_turns(suspect: Suspect, dial: Dial, moments: [Noise]) {
-  require has_no_turn_twice(moments) and dial.has_busiest_bunch() and dial.bunch_size >= 3
+  require are_spaced(moments, dial.allowance) and dial.has_busiest_bunch() and dial.bunch_size >= 3
   require dial.positions == moments.map(noise => dial.cycle.position_of(noise.turn))
   require every noise in moments {
-    if is_due(dial.cycle, dial.bunch_start, noise.turn) { suspect.noises.has(noise) }
+    if is_due(dial.cycle, dial.allowance, dial.bunch_start, noise.turn) {
+      suspect.noises.has(noise)
+    }
   }
 
-  claim has_three_turns(suspect.noises)
+  claim has_three_turns(suspect.noises, dial.allowance)
 
-  (cycle, start) = (dial.cycle, dial.bunch_start)
+  (cycle, allowance, start) = (dial.cycle, dial.allowance, dial.bunch_start)
   prove every noise in moments {
-    is_due(cycle, start, noise.turn)
-      == ((cycle.position_of(noise.turn) - start).floor_mod(cycle.steps) < cycle.steps_per_turn)
+    is_due(cycle, allowance, start, noise.turn)
+      == ((cycle.position_of(noise.turn) - start).floor_mod(cycle.steps)
+        < (allowance + 1) * cycle.steps_per_turn)
   } by {
-    position_decides(cycle, start, noise.turn)
+    position_decides(cycle, allowance, start, noise.turn)
   }
 
-  due = moments.filter(noise => is_due(cycle, start, noise.turn))
+  due = moments.filter(noise => is_due(cycle, allowance, start, noise.turn))
   prove due.size == dial.bunch_size
-  prove has_no_turn_twice(due)
+  prove are_spaced(due, allowance)
   prove suspect.noises.has(due[0]) and suspect.noises.has(due[1]) and suspect.noises.has(due[2])
-  prove due[0].turn != due[1].turn and due[0].turn != due[2].turn and due[1].turn != due[2].turn
+  prove due[0].turn + allowance < due[1].turn and due[1].turn + allowance < due[2].turn
 }
