@@ -1,6 +1,6 @@
 // The other parts that could have made a suspect's noises. The odds say that a bunch isn't luck,
 // but the readings often can't say which of several related parts made it.
-import ./cycles { Cycle }
+import ./cycles { Allowance, Cycle }
 import ./dials { Dial }
 import ./fractions { Fraction }
 import ./noises { Noise }
@@ -27,16 +27,16 @@ fn is_candidate(dial: Dial, heard: [Noise], named: [Suspect]) -> Bool {
   claim result == is_considered(dial, heard, named)
 
   if dial.is_too_fast() or suspects.include(named, dial) { return false }
-  are_at_three_turns(heard.filter(noise => holds(dial, noise)))
+  are_at_three_turns(heard.filter(noise => holds(dial, noise)), dial.allowance)
 }
 
-// A click and a scrape may share a turn, so counting the noises wouldn't do.
-fn are_at_three_turns(noises: [Noise]) -> Bool {
-  claim result == has_three_turns(noises, 0)
+// Noises within the allowance of each other may be one sound, so counting them wouldn't do.
+fn are_at_three_turns(noises: [Noise], allowance: Allowance) -> Bool {
+  claim result == has_three_turns(noises, allowance)
 
-  first = noises.first() else return false
-  second = noises.first_where(noise => noise.turn != first.turn) else return false
-  noises.any(noise => noise.turn != first.turn and noise.turn != second.turn)
+  first = noises.min_by(noise => noise.turn) else return false
+  last = noises.max_by(noise => noise.turn) else return false
+  noises.any(noise => first.turn + allowance < noise.turn < last.turn - allowance)
 }
 
 fn could_replace(dial: Dial, suspect: Suspect) -> Bool {
@@ -79,8 +79,8 @@ fn holds(dial: Dial, noise: Noise) -> Bool {
 // The code doesn't use these, so one slip can't change both.
 
 spec fn is_considered(dial: Dial, heard: [Noise], named: [Suspect]) -> Bool {
-  turns_in(dial.cycle).exceeds(one_turn())
-    and has_three_turns(heard.filter(noise => is_in_bunch_of(dial, noise)), 0)
+  turns_in(dial.cycle).exceeds(Fraction { above: dial.allowance + 1, below: 1 })
+    and has_three_turns(heard.filter(noise => is_in_bunch_of(dial, noise)), dial.allowance)
     and every suspect in named { suspect.cycle != dial.cycle }
 }
 

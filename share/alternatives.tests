@@ -2,9 +2,9 @@ import ./cycles { Turn }
 import ./dials { clicks, ranking }
 
 // Gives what each suspect could also be. Each part is named for its cycle.
-fn offered(lengths: [Str], heard: [Noise]) -> List<Text> {
-  dials = ranking(lengths, heard)
-  named = suspects.find(dials, heard, 0)
+fn offered(lengths: [Str], heard: [Noise], allowance: Allowance = 0) -> List<Text> {
+  dials = ranking(lengths, heard, allowance)
+  named = suspects.find(dials, heard, allowance)
   named.map(suspect => {
     Alternatives { parts, pairs } = to(suspect, dials, heard, named)
     others = parts + pairs.map(((first, second)) => "{first} and {second}")
@@ -39,6 +39,25 @@ test "a bunch needs three turns, and a click and a scrape at one turn aren't two
 test "a later suspect has alternatives of its own" {
   heard = clicks(List.filled_by(12, lap => Turn(lap * 7)) + [5, 17, 29, 41, 53])
   expect offered(["7", "12", "12.1"], heard) == ["7: ", "12: 12.1"]
+}
+
+test "a wider bunch can hold all of the suspect's noises, but a near part is still under a turn away" {
+  heard = clicks(List.filled_by(11, lap => Turn(5 + lap * 12)))
+  expect offered(["6", "12", "12.1"], heard, allowance: 0) == ["12: "]
+  expect offered(["6", "12", "12.1"], heard, allowance: 1) == ["12: 12.1"]
+  expect offered(["44", "45"], clicks([17, 62, 107]), allowance: 2) == ["45: "]
+}
+
+test "a bunch's three turns have to be more than the allowance apart" {
+  // A 20 clicks from turn 1, and a 30 at 11 and 71, which a second helper read late.
+  heard = clicks([1, 21, 61, 81, 121, 11, 12, 71, 72])
+  expect offered(["10", "20", "30"], heard, allowance: 1) == ["10: "]
+  expect offered(["10", "20", "30"], heard + clicks([131]), allowance: 1) == ["10: 30 and 20"]
+}
+
+test "a part that's too fast for the allowance isn't offered, though its bunch has every noise" {
+  heard = clicks(List.filled_by(60, lap => Turn(lap * 7 / 2)))
+  expect offered(["3", "3.5"], heard, allowance: 2) == ["3.5: "]
 }
 
 type Small = Int where 1 <= it <= 40

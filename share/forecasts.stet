@@ -1,23 +1,22 @@
-// When a suspect should be heard next, so that the crew can test it. A counter shows whole turns,
-// so a few noises only place a fractional cycle's fault roughly, and either of two turns may be
+// When a suspect should be heard next, so that the crew can test it. A counter shows whole turns
+// and may be read late, so a few noises only place a fault roughly, and any of several turns may be
 // next.
 part proofs/forecasts
 
-import ./cycles { Cycle, Turn }
+import ./cycles { Allowance, Cycle, Turn }
 import ./suspects { Suspect, is_due }
 
-// For each of the next three laps, gives the turns after `turn` that fit with the suspect's noises.
+// For each of the next three laps, gives the turns after `turn` at which the part could really
+// sound. Each comes first in some stretch that holds all of the suspect's noises.
 pub fn after(turn: Turn, suspect: Suspect) -> List<List<Int>> {
-  require not suspect.cycle.is_too_fast(0)
+  require not suspect.cycle.is_too_fast(suspect.allowance)
 
-  // The laps are in order. Each has one turn or two, and a whole cycle's has one.
+  // The laps are in order. A whole cycle's are no wider than the allowance, and a fractional one's
+  // may be a turn wider. So with no allowance, a lap has one turn or two.
   claim result.size == 3 and ends_in_order(result)
-  claim every turns in result {
-    turns.size == 1 or (turns.size == 2 and turns[0] + 1 == turns[1])
-  }
-
+  claim every turns in result { rise_by_at_most(turns, suspect.allowance + 1) }
   claim if suspect.cycle.steps_per_turn == 1 {
-    every turns in result { turns.size == 1 }
+    every turns in result { rise_by_at_most(turns, suspect.allowance) }
   }
 
   claim every turns in result {
@@ -32,52 +31,50 @@ pub fn after(turn: Turn, suspect: Suspect) -> List<List<Int>> {
   }
 
   cycle = suspect.cycle
-  (earliest, latest) = outermost_starts(suspect)
+  starts = fitting_starts(suspect)
+  latest = starts.max() else panic("a suspect's noises are all in its bunch")
   next_lap = (turn * cycle.steps_per_turn - latest).floor_div(cycle.steps) + 1
-  forecast = List.filled_by(3, i => turns_on_lap(cycle, earliest, latest, next_lap + i, turn))
-  proof three_laps_suffice(forecast, suspect, turn, earliest, latest, next_lap)
+  forecast = List.filled_by(3, i => turns_on_lap(cycle, starts, next_lap + i, turn))
+  proof three_laps_suffice(forecast, suspect, turn, starts, latest, next_lap)
   forecast
 }
 
-fn turns_on_lap(cycle: Cycle, earliest: Int, latest: Int, lap: Int, gone_by: Turn) -> List<Int> {
-  claim result == turns_between(cycle, earliest, latest, lap, gone_by)
+fn turns_on_lap(cycle: Cycle, starts: [Int], lap: Int, gone_by: Turn) -> List<Int> {
+  claim lists_lap(result, cycle, starts, lap, gone_by)
 
-  first = (lap * cycle.steps + earliest).ceil_div(cycle.steps_per_turn)
-  last = (lap * cycle.steps + latest).ceil_div(cycle.steps_per_turn)
-  if gone_by < first < last { [first, last] } else { [last] }
+  turns = starts.map(start => (lap * cycle.steps + start).ceil_div(cycle.steps_per_turn))
+  Set.of(turns.filter(turn => turn > gone_by)).into_list().sorted()
 }
 
-// Of the stretches that hold all of its noises, gives where the earliest and the latest begin, in
-// steps since turn 0, on the lap of its last noise. Each is tried, since on a dial of under two
-// turns the noises may fit either way round.
-fn outermost_starts(suspect: Suspect) -> (Int, Int) {
-  claim are_outermost(suspect, result.0, result.1)
+// Gives where each stretch that holds all of its noises begins, in steps since turn 0, on the lap
+// of its last noise. Each is tried, since on a dial of under two stretches the noises may fit
+// either way round, and not in between.
+fn fitting_starts(suspect: Suspect) -> List<Int> {
+  claim are_all_that_fit(suspect, result)
 
-  cycle = suspect.cycle
+  Suspect { cycle, allowance, .. } = suspect
   last_heard = suspect.noises.map(noise => noise.turn).max() else panic("a suspect has noises")
   end = last_heard * cycle.steps_per_turn
   positions = Set.of(suspect.noises.map(noise => cycle.position_of(noise.turn)))
-  tried = List.filled_by(cycle.steps_per_turn, back => end - back)
-  starts = tried.filter(start => holds_all(cycle, start, positions))
-  (some(earliest), some(latest)) =
-    (starts.min(), starts.max()) else panic("a suspect's noises are all in its bunch")
+  tried = List.filled_by(cycle.spread(allowance), back => end - back)
+  starts = tried.filter(start => holds_all(cycle, allowance, start, positions))
 
   prove every start in tried { starts.has(start) == fits(suspect, start) } by {
     positions_decide(suspect, positions, start)
   }
 
-  prove every start in end - cycle.steps_per_turn + 1..=end { tried.has(start) } by {
+  prove every start in end - width(suspect) + 1..=end { tried.has(start) } by {
     prove tried[end - start] == start
   }
 
-  proof one_lap_has_every_stretch(suspect, last_heard, earliest, latest)
-  (earliest, latest)
+  proof one_lap_has_every_stretch(suspect, last_heard, starts)
+  starts
 }
 
-fn holds_all(cycle: Cycle, start: Int, positions: Set<Int>) -> Bool {
-  claim result == are_within_a_turn(cycle, start, positions)
+fn holds_all(cycle: Cycle, allowance: Allowance, start: Int, positions: Set<Int>) -> Bool {
+  claim result == are_in_stretch(cycle, allowance, start, positions)
 
-  positions.all(position => cycle.is_in_stretch(0, start, position))
+  positions.all(position => cycle.is_in_stretch(allowance, start, position))
 }
 
 // ## What a forecast has to be
@@ -88,16 +85,26 @@ spec fn ends_in_order(forecast: [List<Int>]) -> Bool {
   }
 }
 
-// Whether the stretch that's a turn wide, from `start`, holds all of the suspect's noises.
+// There's at least one turn, and each is later than the one before.
+spec fn rise_by_at_most(turns: [Int], limit: Int) -> Bool {
+  not turns.is_empty() and every i in 0..turns.size {
+    every j in 0..i { turns[j] < turns[i] <= turns[j] + limit }
+  }
+}
+
+// Whether the stretch that begins at `start` holds all of the suspect's noises.
 spec fn fits(suspect: Suspect, start: Int) -> Bool {
-  every noise in suspect.noises { is_due(suspect.cycle, 0, start, noise.turn) }
+  every noise in suspect.noises { is_due(suspect.cycle, suspect.allowance, start, noise.turn) }
 }
 
+// The turn that comes first in a stretch is the one that's due with no allowance.
 spec fn could_sound_at(suspect: Suspect, turn: Int) -> Bool {
-  any start: Int { fits(suspect, start) and is_due(suspect.cycle, 0, start, turn) }
+  any start: Int {
+    fits(suspect, start) and is_due(suspect.cycle, 0, start, turn)
+  }
 }
 
-// The one whole turn that falls in that stretch on that lap of the dial.
+// The first whole turn in that stretch, on that lap of the dial.
 spec fn turn_of(cycle: Cycle, start: Int, lap: Int) -> Int {
   (lap * cycle.steps + start).ceil_div(cycle.steps_per_turn)
 }
@@ -117,12 +124,17 @@ spec fn reading(cycle: Cycle, point: Int, lap: Int) -> Int {
   (point + lap * cycle.steps).floor_div(cycle.steps_per_turn)
 }
 
-// If the part sounds at one point of its cycle, and the suspect's noises are exact readings of
+// Whether the noise is a reading of that, which is neither early nor later than the allowance.
+spec fn is_read_in_time(suspect: Suspect, point: Int, lap: Int, heard_at: Turn) -> Bool {
+  0 <= heard_at - reading(suspect.cycle, point, lap) <= suspect.allowance
+}
+
+// If the part sounds at one point of its cycle, and the suspect's noises are all such readings of
 // that, then the crew is told of every turn at which it will sound, as far as the forecast goes.
 pub proof fn skips_no_sound(suspect: Suspect, turn: Turn, point: Int, lap: Int) {
   require suspect.has_evidence_in(suspect.noises) and 0 <= point < suspect.cycle.steps
   require every noise in suspect.noises {
-    any heard_on: Int { noise.turn == reading(suspect.cycle, point, heard_on) }
+    any heard_on: Int { is_read_in_time(suspect, point, heard_on, noise.turn) }
   }
 
   claim if after(turn, suspect) returns forecast {

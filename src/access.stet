@@ -3,6 +3,7 @@
 import calls
 import server/backend { User }
 import server/private_rows { Private, Reader }
+import ../share/cycles { Allowance }
 import ../share/noises { Noise }
 import ./crew_codes
 import ./on_record
@@ -34,6 +35,7 @@ pub table SculptorsJob | words: Str {
   manage_crew          | "remove a helper or change the code"
   start_run            | "start a run"
   end_run              | "end a run"
+  set_allowance        | "change a run's allowance"
   strike_noise         | "strike a noise"
   rename               | "rename a sculpture"
   delete               | "delete a sculpture"
@@ -120,6 +122,12 @@ pub fn run(db: State, viewer: Viewer, number: Int) -> Run {
 
 pub fn ending(db: State, viewer: Viewer, number: Int) -> Ending? {
   viewer.open(try db.endings.get(run_key(db, viewer, number)))
+}
+
+// A run that was saved before there were allowances has no row.
+pub fn allowance(db: State, viewer: Viewer, number: Int) -> Allowance {
+  stored = db.allowances.get(run_key(db, viewer, number)) else return 0
+  viewer.open(stored)
 }
 
 pub fn parts_of_run(db: State, viewer: Viewer, number: Int) -> List<Part> {

@@ -128,6 +128,7 @@ fn use_mailed_links(people: [TestClient]) {
 fn try_writes(person: TestClient, id: Str, part: ListedPart) {
   change = Edit.of(part.details, PartDetails { ..part.details, cycle: "8" })
   _ = person.post_call(Server.parts.update(id, part.id, change))
+  _ = person.post_call(Server.runs.set_allowance(id, 2, 2))
   _ = person.post_call(Server.runs.start(id, 3, ""))
 }
 
@@ -246,6 +247,7 @@ fn set_up_sculpture(name: Str, sculptor: TestClient) -> Text {
     sculptor.send(Server.runs.start(id, number, RunNote.of("Oiled by {name}") else never))
   }
 
+  sculptor.send(Server.runs.set_allowance(id, 2, 1))
   report(sculptor, id, 1, :click, [5, 14, 23])
   report(sculptor, id, 1, :scrape, [5])
   id

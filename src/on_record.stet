@@ -1,6 +1,7 @@
 // What the saved rows say, for claims to refer to. None of this is built into the server. It
 // doesn't use access.stet, so that one slip can't change both a function and its claim.
 import server/private_rows { Private }
+import ../share/cycles { Allowance }
 import ../share/noises { Noise }
 import ./state { Part, Report, ReportKey, State }
 
@@ -49,6 +50,11 @@ pub spec fn todays_parts(db: State, sculpture_id: Str) -> List<Part>? {
 pub spec fn parts_of_run(db: State, sculpture_id: Str, number: Int) -> List<Part>? {
   ending = db.endings.row((sculpture_id, number)) else return todays_parts(db, sculpture_id)
   inside(ending)?.parts
+}
+
+pub spec fn allowance(db: State, sculpture_id: Str, number: Int) -> Allowance? {
+  stored = db.allowances.row((sculpture_id, number)) else return 0
+  inside(stored)
 }
 
 // Whether the user is on the crew, and that run has started.

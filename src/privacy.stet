@@ -2,6 +2,7 @@
 // this code, and main.stet imports it so that it's proved.
 import calls { CallError, Edit, Seen }
 import server/backend { Tx, User }
+import ../share/cycles { Allowance }
 import ../share/noises { Noise, NoiseKind }
 import ./access
 import ./crew
@@ -27,7 +28,8 @@ pub type Call =
   | renew_code
   | list_runs
   | show_run(number: Int)
-  | start_run(number: Int, note: RunNote)
+  | start_run(number: Int, note: RunNote, allowance: Allowance)
+  | set_allowance(number: Int, allowance: Allowance)
   | end_run(number: Int)
   | list_reports(number: Int)
   | report(number: Int, noise: Noise)
@@ -58,7 +60,9 @@ pub fn send(user: User, edit db: State, edit tx: Tx, id: Text, call: Call) {
     :renew_code => crew.renew_code(user, edit db, edit tx, id)
     :list_runs => _ = runs.list(user, db, id)
     :show_run(number) => _ = runs.one(user, db, id, number)
-    :start_run(number, note) => runs.start(user, edit db, edit tx, id, number, note)
+    :start_run(number, note, allowance) =>
+      runs.start(user, edit db, edit tx, id, number, note, allowance)
+    :set_allowance(number, allowance) => runs.set_allowance(user, edit db, id, number, allowance)
     :end_run(number) => runs.end(user, edit db, edit tx, id, number)
     :list_reports(number) => _ = reports.list(user, db, id, number)
     :report(number, noise) => _ = reports.add(user, edit db, edit tx, id, number, noise)

@@ -69,6 +69,14 @@ pub fn runs_never_change(before: State, after: State) -> Bool {
     )
 }
 
+pub fn sculptor_sets_allowance_until_end(before: State, after: State, user_id: Str) -> Bool {
+  after.allowances.all_changes(before.allowances, ((id, number), _, allowance) => {
+    is_in_progress = after.runs.has((id, number)) and not after.endings.has((id, number))
+    is_deleted = allowance is none and not after.sculptures.has(id)
+    is_sculptor(before, after, id, user_id) and (is_in_progress or is_deleted)
+  })
+}
+
 pub fn crew_reports_as_themselves(before: State, after: State, user_id: Str) -> Bool {
   after.reports.all_changes(before.reports, ((id, number, reporter_id, _), _, report) => {
     report is none
@@ -91,12 +99,13 @@ pub fn reports_never_move(before: State, after: State) -> Bool {
 }
 
 pub fn deleting_leaves_nothing(before: State, after: State) -> Bool {
-  State { names: _, sculptures, crew, codes, runs, endings, reports } = after
+  State { names: _, sculptures, crew, codes, runs, endings, allowances, reports } = after
   sculptures.all_changes(before.sculptures, (id, _, sculpture) => {
     if sculpture is not none { return true }
     rows_left = crew.count_under(id)
       + runs.count_under(id)
       + endings.count_under(id)
+      + allowances.count_under(id)
       + reports.count_under(id)
     rows_left == 0 and not codes.has(id)
   })

@@ -3,6 +3,7 @@
 import server/private_rows { Private }
 import server/saved_state
 import ./roles { Role }
+import ../share/cycles { Allowance }
 import ../share/noises { Noise }
 import ./state { Ending, Report, Run, Sculpture }
 
@@ -12,6 +13,7 @@ fn studio() -> State {
   add_sculpture(edit db, "heron", "ann")
   for helper in ["bo", "cy"] { db.crew.insert(("heron", helper), :helper) }
   start_run(edit db, 1)
+  set_allowance(edit db, 1, 2)
   end_run(edit db, 1)
   start_run(edit db, 2)
   put_report(edit db, 1, "bo")
@@ -31,6 +33,10 @@ fn start_run(edit db: State, number: Int, at: Moment = Moment.epoch()) {
 
 fn end_run(edit db: State, number: Int, at: Moment = Moment.epoch()) {
   db.endings.put(("heron", number), Private("heron", Ending { at, parts: [] }))
+}
+
+fn set_allowance(edit db: State, number: Int, allowance: Allowance) {
+  db.allowances.put(("heron", number), Private("heron", allowance))
 }
 
 fn add_sculpture(edit db: State, id: Str, sculptor_id: Str) {
@@ -129,6 +135,14 @@ test "a run and its ending never change, and only go with their sculpture" {
   expect not is_allowed("ann", db => db.endings.remove(("heron", 1)))
 }
 
+test "only the sculptor sets a run's allowance, and only while it's in progress" {
+  expect is_allowed("ann", db => set_allowance(edit db, 2, 1))
+  expect not is_allowed(each("bo", "mal"), Role.admin.rank(), db => set_allowance(edit db, 2, 1))
+  expect not is_allowed("ann", db => set_allowance(edit db, 1, 1))
+  expect not is_allowed("ann", db => set_allowance(edit db, 3, 1))
+  expect not is_allowed("ann", db => db.allowances.remove(("heron", 1)))
+}
+
 test "only the crew can report, in their own names, and for a run that has started" {
   expect is_allowed("cy", db => put_report(edit db, each(1, 2), "cy"))
   expect not is_allowed("cy", db => put_report(edit db, 3, "cy"))
@@ -152,13 +166,14 @@ test "a report never moves to another run" {
 }
 
 test "nothing is left of a deleted sculpture" {
-  forgotten = each("nothing", "codes", "crew", "runs", "endings", "reports")
+  forgotten = each("nothing", "codes", "crew", "runs", "endings", "allowances", "reports")
   may_delete = is_allowed("ann", db => {
     db.sculptures.remove("heron")
     if forgotten != "codes" { db.codes.remove("heron") }
     if forgotten != "crew" { _ = db.crew.remove_range(:all) }
     if forgotten != "runs" { _ = db.runs.remove_range(:all) }
     if forgotten != "endings" { _ = db.endings.remove_range(:all) }
+    if forgotten != "allowances" { _ = db.allowances.remove_range(:all) }
     if forgotten != "reports" { _ = db.reports.remove_range(:all) }
   })
 

@@ -1,12 +1,12 @@
 import calls { Seen }
 import tasks
 import test_tabs { css }
-import server/scenarios { wait }
+import server/scenarios { Reply, wait }
 import ./account { joined }
 import ./crew { code_of, new_helper }
 import ./main { play }
 import ./parts { add_heron }
-import ./reports { report }
+import ./reports { first_run, report }
 import ./sculptures
 
 with scenarios
@@ -98,5 +98,48 @@ test "a sculptor keeps up to 2,000 runs, which still take reports and don't coun
 
     ann.send(Server.sculptures.delete(Seen.of(ann.send(Server.sculptures.one(older)))))
     ann.send(Server.runs.start(newer, 2, ""))
+  })
+}
+
+// ## Allowances
+
+fn expect_wrong_allowance(reply: Reply) {
+  expect reply.status() == 400 and reply.contains("Choose an allowance of 0, 1 or 2 turns.")
+}
+
+test "only the sculptor changes an allowance, to 0, 1 or 2, and only until its run ends" {
+  play(() => {
+    (ann, bo, id) = first_run()
+    ann.send(Server.runs.set_allowance(id, 1, 2))
+    expect bo.send(Server.runs.set_allowance(id, 1, 1)) fails e
+      and e.message == "Only the sculptor can change a run's allowance."
+    expect ann.send(Server.runs.set_allowance(id, 2, 1)) fails e and e.kind is :not_found
+    for allowance in ["3", "-1"] {
+      fields: Text = "\"sculpture_id\":\"{id}\",\"allowance\":{allowance}"
+      expect_wrong_allowance(ann.post("/_calls/runs/set_allowance", "\{{fields},\"number\":1}"))
+      expect_wrong_allowance(
+        ann.post("/_calls/runs/start", "\{{fields},\"number\":2,\"note\":\"\"}")
+      )
+    }
+
+    ann.send(Server.runs.start(id, 2, "", 1))
+    expect ann.send(Server.runs.set_allowance(id, 1, 1)) fails e
+      and e.message == "Run 1 has ended, so it keeps its allowance."
+    expect bo.send(Server.runs.list(id)).map(run => Int(run.allowance)) == [1, 2]
+  })
+}
+
+test "an allowance that's changed as its run ends is saved just if it's accepted" {
+  play(() => {
+    (ann, _, id) = first_run()
+    replies = simulate(only: [], () => tasks.map_index(3, i => match i {
+      0 => ann.post_call(Server.runs.set_allowance(id, 1, 2))
+      1 => ann.post_call(Server.runs.end(id, 1))
+      else => ann.post_call(Server.runs.start(id, 2, "", 1))
+    }))
+
+    expect replies[0].status() is 200 | 400 and replies[1..].all(reply => reply.status() == 200)
+    expect ann.send(Server.runs.list(id)).map(run => Int(run.allowance))
+      == [1, if replies[0].status() == 200 { 2 } else { 0 }]
   })
 }

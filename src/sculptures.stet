@@ -80,5 +80,6 @@ export mutation delete(user: User, edit db: State, seen: Seen<Summary>) {
   _ = db.crew.remove_range(:under(id))
   _ = db.runs.remove_range(:under(id))
   _ = db.endings.remove_range(:under(id))
+  _ = db.allowances.remove_range(:under(id))
   _ = db.reports.remove_range(:under(id))
 }

@@ -4,7 +4,7 @@ import server/members
 import server/private_rows { Private }
 import server/saved_state
 import server/store
-import ../share/cycles { Cycle }
+import ../share/cycles { Allowance, Cycle }
 import ../share/noises { Noise }
 import ./crew_codes
 import ./roles { Role }
@@ -70,6 +70,9 @@ pub type State {
   pub runs: store.Table<(Text, Int), Private<Run>> = store.Table(),
   pub endings: store.Table<(Text, Int), Private<Ending>> = store.Table(),
 
+  // Unlike the rest of a run, this can change until it ends. A run that has no row here has 0.
+  pub allowances: store.Table<(Text, Int), Private<Allowance>> = store.Table(),
+
   pub reports: store.Table<ReportKey, Private<Report>> = store.Table(),
 }
 
@@ -105,7 +108,16 @@ pub State is saved_state.Stored {
   // nothing is saved. `stet prove` shows that no mutation breaks one that has a `proved require`.
   fn rules(before: State, after: State, edit tx: saved_state.Tx) {
     // A new table won't compile until it's listed here. Give it a rule in rules.stet.
-    State { names: _, sculptures: _, crew: _, codes: _, runs: _, endings: _, reports: _ } = after
+    State {
+      names: _,
+      sculptures: _,
+      crew: _,
+      codes: _,
+      runs: _,
+      endings: _,
+      allowances: _,
+      reports: _,
+    } = after
 
     tx.guard_rule(
       "only staff can set someone else's name",
@@ -158,6 +170,12 @@ pub State is saved_state.Stored {
       rules.runs_never_change(before, after),
     )
     proved require kept_history
+
+    kept_allowances = tx.keeps_rule(
+      "only the sculptor sets a run's allowance, and only while it's in progress",
+      rules.sculptor_sets_allowance_until_end(before, after, tx.user_id),
+    )
+    proved require kept_allowances
 
     kept_reporters = tx.keeps_rule(
       "only the crew can report, in their own names, and for a run that has started",

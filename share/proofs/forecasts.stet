@@ -1,27 +1,35 @@
 // The lemmas that the claims in forecasts.stet rest on.
 part of forecasts
 
-spec fn turns_between(
-  cycle: Cycle,
-  earliest: Int,
-  latest: Int,
-  lap: Int,
-  gone_by: Turn,
-) -> List<Int> {
-  (first, last) = (turn_of(cycle, earliest, lap), turn_of(cycle, latest, lap))
-  if gone_by < first < last { [first, last] } else { [last] }
+spec fn width(suspect: Suspect) -> Int { (suspect.allowance + 1) * suspect.cycle.steps_per_turn }
+
+// It has the turn that each of those stretches gives on that lap, in order, unless that has gone
+// by.
+spec fn lists_lap(turns: [Int], cycle: Cycle, starts: [Int], lap: Int, gone_by: Turn) -> Bool {
+  are_in_order = every i in 0..turns.size {
+    every j in 0..i { turns[j] < turns[i] }
+  }
+
+  are_due = every next in turns {
+    next > gone_by and any start in starts { next == turn_of(cycle, start, lap) }
+  }
+
+  are_in_order and are_due and every start in starts {
+    turn_of(cycle, start, lap) <= gone_by or turns.has(turn_of(cycle, start, lap))
+  }
 }
 
-// Both stretches fit, and any other that does lies between them, give or take whole laps.
-spec fn are_outermost(suspect: Suspect, earliest: Int, latest: Int) -> Bool {
-  fits(suspect, earliest)
-    and fits(suspect, latest)
-    and earliest <= latest < earliest + suspect.cycle.steps_per_turn
-    and every start in 0..suspect.cycle.steps {
-      if fits(suspect, start) {
-        any laps: Int { earliest <= shifted(suspect.cycle, start, laps) <= latest }
-      }
+// These stretches fit and overlap, and any other that fits is one of them, give or take whole laps.
+spec fn are_all_that_fit(suspect: Suspect, starts: [Int]) -> Bool {
+  do_overlap = every start in starts {
+    fits(suspect, start) and every other in starts { other < start + width(suspect) }
+  }
+
+  do_overlap and every start in 0..suspect.cycle.steps {
+    if fits(suspect, start) {
+      any laps: Int { starts.has(shifted(suspect.cycle, start, laps)) }
     }
+  }
 }
 
 spec fn shifted(cycle: Cycle, start: Int, laps: Int) -> Int { laps * cycle.steps + start }
@@ -31,9 +39,14 @@ spec fn lap_of(cycle: Cycle, start: Int, turn: Int) -> Int {
   (turn * cycle.steps_per_turn - start).floor_div(cycle.steps)
 }
 
-spec fn are_within_a_turn(cycle: Cycle, start: Int, positions: Set<Int>) -> Bool {
+spec fn are_in_stretch(
+  cycle: Cycle,
+  allowance: Allowance,
+  start: Int,
+  positions: Set<Int>,
+) -> Bool {
   every position in positions {
-    (position - start).floor_mod(cycle.steps) < cycle.steps_per_turn
+    (position - start).floor_mod(cycle.steps) < (allowance + 1) * cycle.steps_per_turn
   }
 }
 
@@ -45,42 +58,41 @@ proof fn positions_decide(suspect: Suspect, positions: Set<Int>, start: Int) {
       == any noise in suspect.noises { cycle.position_of(noise.turn) == position }
   }
 
-  claim fits(suspect, start) == are_within_a_turn(cycle, start, positions)
+  claim fits(suspect, start) == are_in_stretch(cycle, suspect.allowance, start, positions)
 
   prove every noise in suspect.noises { positions.has(cycle.position_of(noise.turn)) }
   prove every noise in suspect.noises {
-    is_due(cycle, 0, start, noise.turn)
-      == ((cycle.position_of(noise.turn) - start).floor_mod(cycle.steps) < cycle.steps_per_turn)
+    is_due(cycle, suspect.allowance, start, noise.turn)
+      == ((cycle.position_of(noise.turn) - start).floor_mod(cycle.steps) < width(suspect))
   } by {
-    suspects.position_decides(cycle, 0, start, noise.turn)
+    suspects.position_decides(cycle, suspect.allowance, start, noise.turn)
   }
 }
 
-// A stretch that holds a noise begins less than a turn before it.
-proof fn one_lap_has_every_stretch(suspect: Suspect, heard_at: Turn, earliest: Int, latest: Int) {
+// A stretch that holds a noise begins less than its width before it.
+proof fn one_lap_has_every_stretch(suspect: Suspect, heard_at: Turn, starts: [Int]) {
   spec cycle = suspect.cycle
   spec end = heard_at * cycle.steps_per_turn
 
   require any noise in suspect.noises { noise.turn == heard_at }
-  require fits(suspect, earliest) and fits(suspect, latest)
-  require end - cycle.steps_per_turn < earliest <= latest <= end
-  require every start in end - cycle.steps_per_turn + 1..=end {
-    if fits(suspect, start) { earliest <= start <= latest }
+  require every start in starts { fits(suspect, start) and end - width(suspect) < start <= end }
+  require every start in end - width(suspect) + 1..=end {
+    if fits(suspect, start) { starts.has(start) }
   }
 
-  claim are_outermost(suspect, earliest, latest)
+  claim are_all_that_fit(suspect, starts)
 
   prove every start in 0..cycle.steps {
     if fits(suspect, start) {
-      any laps: Int { earliest <= shifted(cycle, start, laps) <= latest }
+      any laps: Int { starts.has(shifted(cycle, start, laps)) }
     }
   } by {
     if fits(suspect, start) {
       laps = lap_of(cycle, start, heard_at)
-      prove is_due(cycle, 0, start, heard_at)
-      prove end - cycle.steps_per_turn < shifted(cycle, start, laps) <= end
+      prove is_due(cycle, suspect.allowance, start, heard_at)
+      prove end - width(suspect) < shifted(cycle, start, laps) <= end
       shifting_still_fits(suspect, start, laps)
-      prove earliest <= shifted(cycle, start, laps) <= latest
+      prove starts.has(shifted(cycle, start, laps))
     }
   }
 }
@@ -91,7 +103,7 @@ proof fn shifting_still_fits(suspect: Suspect, start: Int, laps: Int) {
 
   cycle = suspect.cycle
   prove every noise in suspect.noises {
-    is_due(cycle, 0, shifted(cycle, start, laps), noise.turn)
+    is_due(cycle, suspect.allowance, shifted(cycle, start, laps), noise.turn)
   } by {
     suspects.laps_drop_out(noise.turn * cycle.steps_per_turn - start, -laps, cycle.steps)
   }
@@ -101,25 +113,25 @@ proof fn three_laps_suffice(
   forecast: [List<Int>],
   suspect: Suspect,
   turn: Turn,
-  earliest: Int,
+  starts: [Int],
   latest: Int,
   next_lap: Int,
 ) {
   spec cycle = suspect.cycle
 
-  require cycle.steps_per_turn < cycle.steps and are_outermost(suspect, earliest, latest)
+  require width(suspect) < cycle.steps and are_all_that_fit(suspect, starts)
+  require starts.has(latest) and every start in starts { start <= latest }
   require next_lap == lap_of(cycle, latest, turn) + 1 and forecast.size == 3
-  require every i in 0..3 {
-    forecast[i] == turns_between(cycle, earliest, latest, next_lap + i, turn)
-  }
+  require every i in 0..3 { lists_lap(forecast[i], cycle, starts, next_lap + i, turn) }
 
   claim ends_in_order(forecast)
   claim every turns in forecast {
     every next in turns { next > turn and could_sound_at(suspect, next) }
   }
 
-  claim every turns in forecast {
-    turns.size == 1 or (turns.size == 2 and turns[0] + 1 == turns[1])
+  claim every turns in forecast { rise_by_at_most(turns, suspect.allowance + 1) }
+  claim if cycle.steps_per_turn == 1 {
+    every turns in forecast { rise_by_at_most(turns, suspect.allowance) }
   }
 
   claim every start in 0..cycle.steps {
@@ -131,74 +143,107 @@ proof fn three_laps_suffice(
   laps_keep_order(cycle, latest, next_lap + 1, next_lap)
   laps_keep_order(cycle, latest, next_lap + 2, next_lap + 1)
   prove every i in 0..3 {
-    (forecast[i].size == 1 or (forecast[i].size == 2 and forecast[i][0] + 1 == forecast[i][1]))
-      and every next in forecast[i] { next > turn and could_sound_at(suspect, next) }
+    is_sound_lap(forecast[i], suspect, turn_of(cycle, latest, next_lap + i))
   } by {
-    lap_is_due(cycle, earliest, next_lap + i)
-    lap_is_due(cycle, latest, next_lap + i)
     turn_places_lap(cycle, latest, turn, next_lap + i)
-    starts_keep_order(cycle, earliest, latest, next_lap + i)
-    prove could_sound_at(suspect, turn_of(cycle, earliest, next_lap + i))
-    prove could_sound_at(suspect, turn_of(cycle, latest, next_lap + i))
+    listed_lap_is_sound(forecast[i], suspect, turn, starts, latest, next_lap + i)
   }
 
   prove every start in 0..cycle.steps {
     every laps: Int {
-      if earliest <= shifted(cycle, start, laps) <= latest {
+      if starts.has(shifted(cycle, start, laps)) {
         any lap: Int { foretells(forecast, turn, cycle, start, lap) }
       }
     }
   } by {
-    if earliest <= shifted(cycle, start, laps) <= latest {
-      stretch_between_is_foretold(forecast, cycle, turn, earliest, latest, next_lap, start, laps)
+    if starts.has(shifted(cycle, start, laps)) {
+      listed_stretch_is_foretold(forecast, cycle, turn, starts, latest, next_lap, start, laps)
     }
   }
 }
 
-proof fn stretch_between_is_foretold(
+spec fn is_sound_lap(turns: [Int], suspect: Suspect, last: Int) -> Bool {
+  rise_by_at_most(turns, suspect.allowance + 1)
+    and (suspect.cycle.steps_per_turn > 1 or rise_by_at_most(turns, suspect.allowance))
+    and turns[turns.size - 1] == last
+    and every next in turns { could_sound_at(suspect, next) }
+}
+
+proof fn listed_lap_is_sound(
+  turns: [Int],
+  suspect: Suspect,
+  turn: Turn,
+  starts: [Int],
+  latest: Int,
+  lap: Int,
+) {
+  spec cycle = suspect.cycle
+  spec last = turn_of(cycle, latest, lap)
+
+  require every start in starts {
+    fits(suspect, start) and start <= latest < start + width(suspect)
+  }
+
+  require starts.has(latest) and turn < last and lists_lap(turns, cycle, starts, lap, turn)
+
+  claim is_sound_lap(turns, suspect, last)
+
+  prove every start in starts {
+    spec own = turn_of(cycle, start, lap)
+    could_sound_at(suspect, own)
+      and own <= last <= own + suspect.allowance + 1
+      and (cycle.steps_per_turn > 1 or last <= own + suspect.allowance)
+  } by {
+    late_turn_is_due(cycle, 0, start, lap, turn_of(cycle, start, lap))
+    starts_keep_order(cycle, start, latest, lap, suspect.allowance + 1)
+  }
+}
+
+proof fn listed_stretch_is_foretold(
   forecast: [List<Int>],
   cycle: Cycle,
   turn: Turn,
-  earliest: Int,
+  starts: [Int],
   latest: Int,
   next_lap: Int,
   start: Int,
   laps: Int,
 ) {
-  spec between = shifted(cycle, start, laps)
+  spec listed = shifted(cycle, start, laps)
 
-  require earliest <= between <= latest < earliest + cycle.steps_per_turn
-  require cycle.steps_per_turn < cycle.steps
+  require starts.has(listed) and cycle.steps_per_turn < cycle.steps
+  require every other in starts { other <= latest < other + cycle.steps }
   require next_lap == lap_of(cycle, latest, turn) + 1 and forecast.size == 3
-  require every i in 0..3 {
-    forecast[i] == turns_between(cycle, earliest, latest, next_lap + i, turn)
-  }
+  require every i in 0..3 { lists_lap(forecast[i], cycle, starts, next_lap + i, turn) }
 
   claim foretells(forecast, turn, cycle, start, next_lap + laps)
 
   prove every i in -1..=3 {
     spec own = turn_of(cycle, start, next_lap + laps + i)
-    turn_of(cycle, earliest, next_lap + i) <= own <= turn_of(cycle, latest, next_lap + i)
-      and turn_of(cycle, latest, next_lap + i) <= turn_of(cycle, earliest, next_lap + i) + 1
-      and turn_of(cycle, earliest, next_lap + i) < turn_of(cycle, earliest, next_lap + i + 1)
+    own == turn_of(cycle, listed, next_lap + i)
+      and turn_of(cycle, latest, next_lap + i - 1) <= own <= turn_of(cycle, latest, next_lap + i)
   } by {
-    prove turn_of(cycle, start, next_lap + laps + i) == turn_of(cycle, between, next_lap + i)
-    starts_keep_order(cycle, earliest, between, next_lap + i)
-    starts_keep_order(cycle, between, latest, next_lap + i)
-    starts_keep_order(cycle, earliest, latest, next_lap + i)
-    laps_keep_order(cycle, earliest, next_lap + i + 1, next_lap + i)
+    prove turn_of(cycle, start, next_lap + laps + i) == turn_of(cycle, listed, next_lap + i)
+    starts_share_a_lap(cycle, listed, latest, next_lap + i)
+  }
+
+  prove every other in starts {
+    turn_of(cycle, other, next_lap + 2) <= turn_of(cycle, latest, next_lap + 2)
+  } by {
+    starts_share_a_lap(cycle, other, latest, next_lap + 2)
   }
 
   turn_places_lap(cycle, latest, turn, next_lap - 1)
   turn_places_lap(cycle, latest, turn, next_lap)
-  laps_keep_order(cycle, latest, next_lap + 1, next_lap)
+  turn_places_lap(cycle, latest, turn, next_lap + 1)
 }
 
-proof fn lap_is_due(cycle: Cycle, start: Int, lap: Int) {
-  claim is_due(cycle, 0, start, turn_of(cycle, start, lap))
+proof fn late_turn_is_due(cycle: Cycle, allowance: Allowance, start: Int, lap: Int, turn: Int) {
+  spec is_in_time = 0 <= turn - turn_of(cycle, start, lap) <= allowance
+  claim if is_in_time { is_due(cycle, allowance, start, turn) }
 
-  offset = turn_of(cycle, start, lap) * cycle.steps_per_turn - start - lap * cycle.steps
-  prove 0 <= offset < cycle.steps_per_turn
+  offset = turn * cycle.steps_per_turn - start - lap * cycle.steps
+  prove if is_in_time { 0 <= offset < (allowance + 1) * cycle.steps_per_turn }
   suspects.laps_drop_out(offset, lap, cycle.steps)
 }
 
@@ -206,11 +251,16 @@ proof fn turn_places_lap(cycle: Cycle, start: Int, turn: Int, lap: Int) {
   claim (turn < turn_of(cycle, start, lap)) == (lap_of(cycle, start, turn) < lap)
 }
 
-proof fn starts_keep_order(cycle: Cycle, earlier: Int, later: Int, lap: Int) {
-  require earlier <= later < earlier + cycle.steps_per_turn
+proof fn starts_keep_order(cycle: Cycle, earlier: Int, later: Int, lap: Int, turns: Int) {
+  require earlier <= later < earlier + turns * cycle.steps_per_turn
   claim turn_of(cycle, earlier, lap)
     <= turn_of(cycle, later, lap)
-    <= turn_of(cycle, earlier, lap) + 1
+    <= turn_of(cycle, earlier, lap) + turns
+}
+
+proof fn starts_share_a_lap(cycle: Cycle, earlier: Int, later: Int, lap: Int) {
+  require earlier <= later < earlier + cycle.steps
+  claim turn_of(cycle, later, lap - 1) <= turn_of(cycle, earlier, lap) <= turn_of(cycle, later, lap)
 }
 
 proof fn laps_keep_order(cycle: Cycle, start: Int, lap: Int, other: Int) {
@@ -218,20 +268,26 @@ proof fn laps_keep_order(cycle: Cycle, start: Int, lap: Int, other: Int) {
   claim (turn_of(cycle, start, other) < turn_of(cycle, start, lap)) == (other < lap)
 }
 
-// A part's readings are the turns in the stretch that ends at its point.
+// A part's readings are in the stretch whose first turn ends at its point.
 proof fn readings_fit(suspect: Suspect, point: Int) {
   spec cycle = suspect.cycle
   spec start = point - cycle.steps_per_turn + 1
 
   require every noise in suspect.noises {
-    any lap: Int { noise.turn == reading(cycle, point, lap) }
+    any lap: Int { is_read_in_time(suspect, point, lap, noise.turn) }
   }
 
   claim fits(suspect, start)
 
-  prove every lap: Int { is_due(cycle, 0, start, reading(cycle, point, lap)) } by {
+  prove every noise in suspect.noises {
+    every lap: Int {
+      if is_read_in_time(suspect, point, lap, noise.turn) {
+        is_due(cycle, suspect.allowance, start, noise.turn)
+      }
+    }
+  } by {
     prove reading(cycle, point, lap) == turn_of(cycle, start, lap)
-    lap_is_due(cycle, start, lap)
+    late_turn_is_due(cycle, suspect.allowance, start, lap, noise.turn)
   }
 }
 
@@ -246,7 +302,7 @@ proof fn foretold_readings_are_given(
 
   require 0 <= point < cycle.steps and cycle.steps_per_turn < cycle.steps and forecast.size == 3
   require every noise in suspect.noises {
-    any heard_on: Int { noise.turn == reading(cycle, point, heard_on) }
+    any heard_on: Int { is_read_in_time(suspect, point, heard_on, noise.turn) }
   }
 
   require every start in 0..cycle.steps {
