@@ -1,6 +1,6 @@
 // What one run's noises say about the parts.
 import server/backend { User }
-import ../share/cycles { Turn }
+import ../share/cycles { Allowance, Turn }
 import ../share/dials { Dial }
 import ../share/noises { Noise, NoiseKind, counted_once, has_no_repeats }
 import ../share/suspects { Suspect }
@@ -8,8 +8,9 @@ import ./access { Viewer }
 import ./on_record
 import ./state { Part, State }
 
-// A forecast goes on from `last_turn`.
+// `allowance` is the one that they were worked out with. A forecast goes on from `last_turn`.
 pub data Findings {
+  allowance: Allowance,
   noises: List<Noise>,
   ranking: List<Dial>,
   suspects: List<Suspect>,
@@ -17,7 +18,8 @@ pub data Findings {
 }
 
 // With `only`, the other kind of noise is left out. `with_todays_parts` tries a run that has ended
-// against the parts as they're listed now, in case one was missing or had the wrong cycle.
+// against the parts as they're listed now, in case one was missing or had the wrong cycle. `trial`
+// takes the place of the run's own allowance.
 export query of_run(
   user: User,
   db: State,
@@ -25,10 +27,17 @@ export query of_run(
   number: Int,
   only: NoiseKind? = none,
   with_todays_parts: Bool = false,
+  trial: Allowance? = none,
 ) -> Findings {
   claim succeeds == on_record.has_run_for(db, user.id, sculpture_id, number)
 
-  // The noises are all those that were reported for this run, and no others.
+  spec own_allowance = on_record.allowance(db, sculpture_id, number)
+  claim if succeeds {
+    if trial is none { own_allowance == result.allowance } else { trial == result.allowance }
+  }
+
+  // Whatever the allowance, the noises are all those that were reported for this run, and no
+  // others.
   claim if succeeds {
     every noise: Noise {
       result.noises.has(noise)
@@ -71,7 +80,8 @@ export query of_run(
     access.parts_of_run(db, viewer, number)
   }
 
-  examine(parts, chosen, heard.map(noise => noise.turn).max() else 0)
+  allowance = trial else access.allowance(db, viewer, number)
+  examine(parts, chosen, allowance, heard.map(noise => noise.turn).max() else 0)
 }
 
 pub data RunResult { number: Int, noise_count: Int, suspects: List<Suspect> }
@@ -110,21 +120,22 @@ fn reported(db: State, viewer: Viewer, number: Int) -> List<Noise> {
   access.reports(db, viewer, number).map(filed => filed.report.noise)
 }
 
-fn examine(parts: [Part], reports: [Noise], last_turn: Turn) -> Findings {
-  claim result.last_turn == last_turn
+fn examine(parts: [Part], reports: [Noise], allowance: Allowance, last_turn: Turn) -> Findings {
+  claim result.allowance == allowance and result.last_turn == last_turn
   claim every noise: Noise { result.noises.has(noise) == reports.has(noise) }
   claim result.has_dials_for(parts)
   claim result.has_suspects_among(parts)
 
   counted = counted_once(reports)
-  wrapped = parts.map(part => dials.wrap(part.name, part.cycle, 0, counted))
+  wrapped = parts.map(part => dials.wrap(part.name, part.cycle, allowance, counted))
   ranking = dials.ranked(wrapped)
 
   // Ranking only reorders the parts' dials.
   prove wrapped.map(dial => (dial.name, dial.cycle)) == parts.map(part => (part.name, part.cycle))
   proof permutation_map(ranking, wrapped, dial => (dial.name, dial.cycle))
 
-  Findings { suspects: suspects.find(ranking, counted, 0), noises: counted, ranking, last_turn }
+  named = suspects.find(ranking, counted, allowance)
+  Findings { allowance, suspects: named, noises: counted, ranking, last_turn }
 }
 
 // ## What the findings have to be
@@ -138,6 +149,7 @@ pub spec fn Findings.has_dials_for(self, parts: [Part]) -> Bool {
   // Each noise is on every dial just once, at its exact remainder.
   are_exact = has_no_repeats(@noises) and every dial in @ranking {
     dial.positions == @noises.map(noise => dial.cycle.position_of(noise.turn))
+      and dial.allowance == @allowance
       and dial.has_busiest_bunch()
   }
 
@@ -156,7 +168,10 @@ pub spec fn Findings.has_suspects_among(self, parts: [Part]) -> Bool {
     }
   }
 
-  have_evidence = every suspect in @suspects { suspect.has_evidence_in(@noises) }
+  have_evidence = every suspect in @suspects {
+    suspect.allowance == @allowance and suspect.has_evidence_in(@noises)
+  }
+
   first_misses_none = if @suspects.first() is some(first) { first.has_all_due_in(@noises) }
   are_listed and have_evidence and first_misses_none and suspects.are_apart(@suspects)
 }

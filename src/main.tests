@@ -1,10 +1,10 @@
 // Scenes run the real main on a simulated network, disk and clock.
 import calls { Seen }
 import server/scenarios { TestClient, kill, start }
-import ../share/cycles { Turn }
+import ../share/cycles { Allowance, Turn }
 import ../share/noises { Noise, NoiseKind }
 import ./account { joined }  // so that stet eval has it
-import ./findings
+import ./findings { Findings }
 import ./parts { CycleText, set_cycle }
 import ./reports { first_run }
 import ./runs
@@ -39,7 +39,9 @@ type Action =
   | report(Person, RunNumber, Sound)
   | take_back(Person, RunNumber, Sound)
   | strike_oldest(Person, RunNumber)
-  | start_next(Person)
+  | start_next(Person, Allowance)
+  | set_allowance(Person, RunNumber, Allowance)
+  | try_allowance(Person, RunNumber, Allowance)
   | end_newest(Person)
   | change_wing
   | crash
@@ -47,7 +49,13 @@ type Action =
 type Actions = List<Action> where it.size <= 24
 
 data Entry { person: Person, sound: Sound, is_late: Bool }
-data NotebookPage { wing: Int, has_ended: Bool = false, entries: List<Entry> = [] }
+
+data NotebookPage {
+  wing: Int,
+  allowance: Allowance = 0,
+  has_ended: Bool = false,
+  entries: List<Entry> = [],
+}
 
 fn Sound.noise(self) -> Noise { Noise { turn: @turn, kind: @kind } }
 
@@ -55,7 +63,8 @@ test "the server agrees with a notebook that has a page for each run" (actions: 
     with scenarios {
   set_time_limit(2m)
   opening: List<Action> = [
-    :report(:ann, 1, :early), :report(:bo, 1, :early), :start_next(:ann), :report(:bo, 2, :early),
+    :report(:ann, 1, :early), :report(:bo, 1, :early), :start_next(:ann, 1),
+    :report(:bo, 2, :early),
   ]
   play(() => {
     (ann, bo, id) = first_run()
@@ -93,13 +102,32 @@ test "the server agrees with a notebook that has a page for each run" (actions: 
             pages[number - 1].entries.retain(entry => entry.sound != sound)
           }
         }
-        :start_next(person) => {
-          reply = people[Int(person)].post_call(Server.runs.start(id, newest + 1, ""))
+        :start_next(person, allowance) => {
+          reply = people[Int(person)].post_call(Server.runs.start(id, newest + 1, "", allowance))
           expect reply.status() == sculptors_status(person)
           if person == :ann {
             pages[newest - 1].has_ended = true
-            pages.push(NotebookPage { wing })
+            pages.push(NotebookPage { wing, allowance })
           }
+        }
+        :set_allowance(person, number, allowance) => {
+          reply = people[Int(person)].post_call(Server.runs.set_allowance(id, number, allowance))
+          expect reply.status()
+            == if person == :bo {
+              403
+            } else if number > newest {
+              404
+            } else if pages[number - 1].has_ended {
+              400
+            } else {
+              200
+            }
+
+          if reply.status() == 200 { pages[number - 1].allowance = allowance }
+        }
+        :try_allowance(person, number, allowance) => if number <= newest {
+          tried = people[Int(person)].send(Server.findings.of_run(id, number, trial: allowance))
+          expect_dial(tried, NotebookPage { ..pages[number - 1], allowance })
         }
         :end_newest(person) => {
           reply = people[Int(person)].post_call(Server.runs.end(id, newest))
@@ -139,16 +167,28 @@ fn NotebookPage.sounds(self) -> List<Sound> {
 fn expect_page(bo: TestClient, id: Str, number: Int, page: NotebookPage) {
   (found, log) =
     (bo.send(Server.findings.of_run(id, number)), bo.send(Server.reports.list(id, number)))
-  expect found.noises.size == page.sounds().size and log.size == page.sounds().size
-  dial = found.ranking.first_where(it => it.name == "Wing") else panic("the wing has no dial")
+  expect_dial(found, page)
+  expect log.size == page.sounds().size
   for sound in page.sounds() {
-    at = found.noises.find(sound.noise()) else panic("a noise isn't on the dials")
-    expect dial.positions[at] == sound.turn % page.wing
-
     logged = log.first_where(it => it.heard.noise == sound.noise()) else panic("it isn't logged")
     entries = page.entries.filter(entry => entry.sound == sound)
     expect logged.heard.names.sorted() == entries.map(entry => Text(entry.person.name)).sorted()
     expect logged.is_late == entries.all(entry => entry.is_late)
     expect logged.is_mine == page.has(:bo, sound)
   }
+}
+
+fn expect_dial(found: Findings, page: NotebookPage) {
+  expect found.noises.size == page.sounds().size and found.allowance == page.allowance
+  dial = found.ranking.first_where(it => it.name == "Wing") else panic("the wing has no dial")
+  for sound in page.sounds() {
+    at = found.noises.find(sound.noise()) else panic("a noise isn't on the dials")
+    expect dial.positions[at] == sound.turn % page.wing
+  }
+
+  held = List.filled_by(page.wing, start => {
+    page.sounds().count(sound => (sound.turn - start).floor_mod(page.wing) <= page.allowance)
+  })
+
+  expect held.max() == dial.bunch_size
 }
