@@ -1,5 +1,6 @@
 import test_tabs { BrowserTab, css }
 import server/scenarios { TestClient, becomes_true, wait }
+import ../share/cycles { Allowance }
 import ./account { joined }
 import ./main { play }
 import ./parts { CycleText, PartName, add_part, set_cycle }
@@ -211,14 +212,14 @@ test "a fractional dial is labeled in turns, and its bar and ring show an even s
 
 // Returns Ann, and the id of her sculpture, whose first run is in progress. A part that takes 12
 // turns is called "Wheel 12".
-fn run_with(lengths: [CycleText]) -> (TestClient, Text) {
+fn run_with(lengths: [CycleText], allowance: Allowance = 0) -> (TestClient, Text) {
   ann = joined("ann")
   id = ann.send(Server.sculptures.add("Orrery"))
   for length in lengths {
     add_part(ann, id, PartName.of("Wheel {length}") else never, length)
   }
 
-  ann.send(Server.runs.start(id, 1, ""))
+  ann.send(Server.runs.start(id, 1, "", allowance))
   (copy ann, copy id)
 }
 
@@ -330,5 +331,101 @@ test "a first suspect's dial shades its own bunch too, if clicks and scrapes mak
     expect of_dials(tab, ".blamed")[0].ends_with("which starts at remainder 4.5.")
     tab.click("Wheel 7.5")
     expect tab.texts(css("dialog .in-bunch")) == ["1.5", "2"]
+  })
+}
+
+// ## Allowances
+
+// The first-ranked dial's name and figures.
+fn leader(tab: BrowserTab) -> Text {
+  tab.texts(css(".dial:first-child :is(h3, .score strong, .score small)")).join(". ")
+}
+
+fn marked_remainders(tab: BrowserTab, name: Str) -> List<Text> {
+  tab.click(css(".dial button", text: name))
+  marked = tab.texts(css("dialog .in-bunch"))
+  tab.click("Close")
+  marked
+}
+
+fn suggests_more(tab: BrowserTab) -> Bool { tab.screen().contains("try a larger allowance") }
+
+test "with an allowance, a forecast narrows as late readings come" {
+  play(() => {
+    (ann, id) = run_with(["7", "12"], allowance: 2)
+    report(ann, id, 1, :click, [5, 17, 29, 41, 53, 65])
+    tab = ann.open_tab("/sculptures/{id}/runs/1")
+    expect verdict(tab) == [
+      "A likely culprit",
+      "Wheel 12",
+      "It comes round every 12 turns, and 6 clicks came in the same 3-turn stretch of that cycle.",
+      "It should sound again at turns 75 to 77, 87 to 89, and 99 to 101. Its readings may be up to 2 turns later.",
+    ]
+
+    report(ann, id, 1, :click, [78])
+    expect becomes_true(2s, () => forecast(tab) == ["88 or 89, 100 or 101, and 112 or 113"])
+    report(ann, id, 1, :click, [91])
+    expect becomes_true(2s, () => forecast(tab) == ["101, 113, and 125"])
+  })
+}
+
+test "noises within the allowance are all logged and scored, but are no extra evidence" {
+  play(() => {
+    (ann, id) = run_with(["7", "45"], allowance: 2)
+    report(ann, id, 1, :click, [17, 18, 19, 62, 63, 64])
+    tab = ann.open_tab("/sculptures/{id}/runs/1")
+    expect tab.is_visible("6 noises from 6 reports")
+    expect leader(tab) == "Wheel 45. +93.3. Bunch: 6 of 6, or 100.0%. Even spread: 6.7%"
+    expect verdict(tab) == [
+      "Nothing stands out yet",
+      "Luck could explain every bunch so far, taking noises up to 2 turns apart for one sound. If more noises don't change that, a part may be missing, or its cycle may be wrong. A part whose cycle is 3 turns or less can't be named with this allowance.",
+    ]
+
+    report(ann, id, 1, :click, [107])
+    expect becomes_true(2s, () => named(tab) == ["A possible culprit", "Wheel 45"])
+    expect verdict(tab)[2].contains("and 7 clicks came") and forecast(tab) == ["152, 197, and 242"]
+  })
+}
+
+test "a larger allowance makes a short cycle too fast to tell" {
+  play(() => {
+    (ann, id) = run_with(["3", "7"], allowance: 1)
+    report(ann, id, 1, :click, List.filled_by(20, lap => Turn(1 + lap * 3)))
+    tab = ann.open_tab("/sculptures/{id}/runs/1")
+    expect named(tab) == ["A likely culprit", "Wheel 3"]
+      and leader(tab).starts_with("Wheel 3. +33.3.")
+
+    tab.click("Set the allowance to 2")
+    expect named(tab) == ["Nothing stands out yet"] and not suggests_more(tab)
+    expect leader(tab).starts_with("Wheel 7. +2.1.") and of_dials(tab, ".rank") == ["1", "2"]
+    expect tab.is_visible("It comes round too fast to tell with an allowance of 2 turns.")
+    expect tab.count(css(".dial:nth-child(2) .bunch")) == 0
+  })
+}
+
+test "an allowance widens a fractional cycle's bunch over the top of its dial" {
+  play(() => {
+    (ann, id) = run_with(["7.5", "11"], allowance: 1)
+    report(ann, id, 1, :click, [7, 16, 22, 31, 38, 45, 53, 60, 67])
+    tab = ann.open_tab("/sculptures/{id}/runs/1")
+    expect named(tab) == ["A likely culprit", "Wheel 7.5"] and forecast(tab) == ["75, 82, and 90"]
+    expect leader(tab) == "Wheel 7.5. +73.3. Bunch: 9 of 9, or 100.0%. Even spread: 26.7%"
+    expect marked_remainders(tab, "Wheel 7.5") == ["0", "0.5", "1", "7"]
+
+    // The slice is from 324° to 60°.
+    expect tab.attribute(css(".dial:first-child .bunch"), "d")
+      == "M0 0 L-43.5 -59.9 A74 74 0 0 1 64.1 -37.0Z"
+  })
+}
+
+test "an allowance can bring back a part of nearly the same cycle" {
+  play(() => {
+    (ann, id) = run_with(["6", "12", "12.1"])
+    report(ann, id, 1, :click, List.filled_by(11, lap => Turn(5 + lap * 12)))
+    tab = ann.open_tab("/sculptures/{id}/runs/1")
+    expect named(tab) == ["A likely culprit", "Wheel 12"]
+    tab.click("Set the allowance to 1")
+    expect named(tab) == ["A likely culprit", "Wheel 12", "Could also be", "Wheel 12.1"]
+    expect forecast(tab) == ["136 or 137, 148 or 149, and 160 or 161"]
   })
 }

@@ -1,7 +1,7 @@
 import calls { Seen }
 import tasks
 import test_tabs { css }
-import server/scenarios { Reply, wait }
+import server/scenarios { Reply, becomes_true, wait }
 import ./account { joined }
 import ./crew { code_of, new_helper }
 import ./main { play }
@@ -141,5 +141,33 @@ test "an allowance that's changed as its run ends is saved just if it's accepted
     expect replies[0].status() is 200 | 400 and replies[1..].all(reply => reply.status() == 200)
     expect ann.send(Server.runs.list(id)).map(run => Int(run.allowance))
       == [1, if replies[0].status() == 200 { 2 } else { 0 }]
+  })
+}
+
+test "the form offers the previous run's allowance, and one that isn't 0 is shown" with test_tabs {
+  play(() => {
+    ann = joined("ann")
+    id = add_heron(ann)
+    (tab, field) = (ann.open_tab("/sculptures/{id}"), "Allowance for late readings")
+    expect tab.value(field) == "0"
+    tab.type(field, "1")
+    tab.click("Start run 1")
+    expect tab.texts(css(".page-title .badge")) == ["In progress", "Allowance: 1 turn"]
+
+    tab.click("Heron")
+    expect tab.value(field) == "1"
+    ann.send(Server.runs.set_allowance(id, 1, 2))
+    expect becomes_true(2s, () => tab.value(field) == "2")
+    tab.click("Start run 2")
+    tab.click("End run")
+    tab.click("End it")
+    expect tab.value(field) == "2" and not tab.is_visible("Set the allowance to 1")
+    tab.type(field, "0")
+    tab.click("Start run 3")
+    expect tab.texts(css(".page-title .badge")) == ["In progress"]
+
+    tab.click("Heron")
+    expect tab.texts(css("#runs .badge"))
+      == ["In progress", "Ended", "Allowance: 2 turns", "Ended", "Allowance: 2 turns"]
   })
 }

@@ -3,6 +3,7 @@ import ../../share/cycles { Cycle }
 import ../../share/dials { Dial }
 import ../../share/suspects
 import ../../src/findings { Findings }
+import ./allowance { in_turns }
 import ./dial_face { DialFace }
 import ./verdict { names_of }
 
@@ -34,8 +35,12 @@ pub view DialCard(dial: Dial, found: Findings, on.open) {
       shading_start={@shading_start}
       is_suspect={@is_suspect}
     />
-    if dial.is_too_fast() {
+    if dial.cycle.is_too_fast(0) {
       <small class="muted">"It comes round too fast for the counter to tell."</small>
+    } else if dial.is_too_fast() {
+      <small class="muted">
+        "It comes round too fast to tell with an allowance of {in_turns(dial.allowance)}."
+      </small>
     } else if not found.noises.is_empty() {
       <div>
         <Score dial={dial}/>

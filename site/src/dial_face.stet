@@ -33,13 +33,18 @@ pub view DialFace(
 ) {
   live spacing = (deepest_pile / F64(max(tallest - 1, 1))).clamp(0.0, 9.5)
   live even_depth = @spacing * F64(noises.size) / F64(dial.cycle.steps)
+  live closeness: Text = if dial.allowance == 0 {
+    "together"
+  } else {
+    "in one {dial.allowance + 1}-turn stretch"
+  }
 
   <svg
     class="face"
     class.suspect={is_suspect}
     viewBox="-110 -100 220 200"
     role="img"
-    aria-label="The dial of {dial.name}, with {dial.bunch_size} of {noises.size} noises together"
+    aria-label="The dial of {dial.name}, with {dial.bunch_size} of {noises.size} noises {@closeness}"
   >
     <Wheel cycle={dial.cycle}/>
     if dial.bunch_size > 1 and not dial.is_too_fast() {

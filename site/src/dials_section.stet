@@ -42,6 +42,7 @@ pub view DialsSection(found: Findings, log: List<LoggedNoise>, edit filter: Nois
       <p class="row muted">
         for kind in NoiseKind.all { <KindLabel kind={kind}/> }
         <span>
+          if found.allowance > 0 { "A bunch is {found.allowance + 1} turns wide. " }
           "An even spread would only reach the dashed ring. Open a dial for its remainders."
         </span>
       </p>

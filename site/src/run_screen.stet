@@ -4,6 +4,7 @@ import ../../src/findings
 import ../../src/reports
 import ../../src/runs { RunSummary }
 import ../../src/sculptures { Summary }
+import ./allowance { AllowanceSetting }
 import ./dials_section { DialsSection, NoiseFilter }
 import ./layout { BackLink, Shell }
 import ./noise_log { NoiseLog }
@@ -28,6 +29,9 @@ view RunScreen(
   <div class="bench">
     <aside class="stack">
       <ReportForm sculpture_id={id} run={@run}/>
+      if @sculpture.my_role == :sculptor and @is_running {
+        <AllowanceSetting sculpture_id={id} run={@run.summary}/>
+      }
       if @sculpture.my_role == :sculptor and @run.newest == number and not @is_running {
         <StartRunForm sculpture_id={id} newest={@run.summary}/>
       }
@@ -48,7 +52,7 @@ view RunScreen(
 
 view RunHeader(sculpture: Summary, run: RunSummary) {
   fn end_run() {
-    detail = "It will keep the parts as they are now, and helpers can still send late reports."
+    detail = "It will keep the parts and its own allowance as they are now, and helpers can still send late reports."
     if await dialog.confirm("End run {run.number}?", detail, accept: "End it") {
       await Server.runs.end(sculpture.id, run.number)
     }

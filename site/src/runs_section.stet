@@ -5,6 +5,7 @@ import router
 import ../../src/findings { RunResult }
 import ../../src/runs { RunSummary }
 import ../../src/sculptures { Summary }
+import ./allowance { AllowanceField, in_turns }
 import ./layout { Field }
 import ./verdict { names_of }
 
@@ -30,6 +31,7 @@ pub view RunsSection(sculpture: Summary, all_runs: List<RunSummary>, results: Li
 pub view StartRunForm(sculpture_id: Str, newest: RunSummary?) {
   live next = (newest?.number else 0) + 1
 
+  // allow(unchecked-edit): the previous run's allowance is only a suggestion for the new one.
   <form
     key={sculpture_id}
     on.submit={
@@ -40,6 +42,7 @@ pub view StartRunForm(sculpture_id: Str, newest: RunSummary?) {
   >
     <div class="fields">
       <Field label="What's different this time? (optional)" name="note" autocomplete="off"/>
+      <AllowanceField offered={newest?.allowance else 0}/>
       <button class="primary">"Start run {@next}"</button>
     </div>
     if newest is some(run) and run.ended_at is none {
@@ -72,5 +75,8 @@ pub view RunStatus(run: RunSummary) {
     <span class="badge success">"In progress"</span>
   } else {
     <span class="badge">"Ended"</span>
+  }
+  if run.allowance > 0 {
+    <span class="badge">"Allowance: {in_turns(run.allowance)}"</span>
   }
 }

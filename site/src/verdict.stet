@@ -1,10 +1,12 @@
 // Says in words what the dials show.
 import locale
 import ../../share/alternatives
+import ../../share/cycles { Allowance, max_allowance }
 import ../../share/forecasts
 import ../../share/noises { Noise, NoiseKind }
 import ../../share/suspects { Suspect }
 import ../../src/findings { Findings }
+import ./allowance { in_turns }
 import ./dial_card { in_words }
 
 pub view Verdict(found: Findings, only: NoiseKind?, is_running: Bool) {
@@ -25,10 +27,7 @@ fn without_suspect(found: Findings, only: NoiseKind?, is_running: Bool) -> (Text
   }
 
   if not found.noises.is_empty() {
-    return (
-      "Nothing stands out yet",
-      "Luck could explain every bunch so far. If more noises don't change that, a part may be missing, or its cycle may be wrong.",
-    )
+    return ("Nothing stands out yet", why_nobody(found.allowance))
   }
 
   match only {
@@ -39,8 +38,31 @@ fn without_suspect(found: Findings, only: NoiseKind?, is_running: Bool) -> (Text
   }
 }
 
+fn why_nobody(allowance: Allowance) -> Text {
+  var advice: Text = "Luck could explain every bunch so far"
+  if allowance > 0 {
+    advice += ", taking noises up to {in_turns(allowance)} apart for one sound"
+  }
+
+  advice += ". If more noises don't change that, a part may be missing, or its cycle may be wrong."
+  if allowance > 0 {
+    advice += " A part whose cycle is {allowance + 1} turns or less can't be named with this allowance."
+  }
+
+  if allowance < max_allowance {
+    advice += " In case the counter was read late, try a larger allowance."
+  }
+
+  advice
+}
+
 view SuspectNote(suspect: Suspect, found: Findings, is_first: Bool, is_running: Bool) {
   live among: Text = if is_first { ", and" } else { ". Of the other noises," }
+  live place: Text = if suspect.allowance == 0 {
+    "at the same point"
+  } else {
+    "in the same {suspect.allowance + 1}-turn stretch"
+  }
 
   <div>
     <small>
@@ -52,7 +74,7 @@ view SuspectNote(suspect: Suspect, found: Findings, is_first: Bool, is_running: 
     </small>
     <h2>{names_of(suspect)}</h2>
     <p>
-      "It comes round every {in_words(suspect.cycle)}{@among} {tally(suspect.noises)} came at the same point of that cycle."
+      "It comes round every {in_words(suspect.cycle)}{@among} {tally(suspect.noises)} came {@place} of that cycle."
     </p>
     if suspect.names.size > 1 {
       <p>
@@ -63,7 +85,12 @@ view SuspectNote(suspect: Suspect, found: Findings, is_first: Bool, is_running: 
       <p>"{leader} ranks higher, but its bunch is easier to put down to luck."</p>
     }
     if is_running {
-      <p>"It should sound again at turns " <strong>{forecast(suspect, found)}</strong> "."</p>
+      <p>
+        "It should sound again at turns " <strong>{forecast(suspect, found)}</strong> "."
+        if suspect.allowance > 0 {
+          " Its readings may be up to {in_turns(suspect.allowance)} later."
+        }
+      </p>
     }
     <CouldAlsoBe suspect={suspect} found={found}/>
   </div>
@@ -86,7 +113,23 @@ pub fn names_of(suspect: Suspect) -> Text { locale.list(suspect.names, :disjunct
 // Gives words such as "101 or 102, 113 or 114, and 126".
 fn forecast(suspect: Suspect, found: Findings) -> Text {
   laps = forecasts.after(found.last_turn, suspect)
-  locale.list(laps.map(turns => locale.list(turns.map(turn => "{turn}"), :disjunction)))
+  locale.list(laps.map(turns => lap_in_words(turns)))
+}
+
+// A lap that has a gap is written without commas, since those separate the laps.
+fn lap_in_words(turns: [Int]) -> Text {
+  (first, last) = (turns[0], turns[turns.size - 1])
+  if turns.size >= 3 and last - first + 1 == turns.size { return "{first} to {last}" }
+  turns.map(turn => "{turn}").join(" or ")
+}
+
+test lap_in_words {
+  [75]             => "75"
+  [75, 76]         => "75 or 76"
+  [75, 77]         => "75 or 77"
+  [75, 76, 77]     => "75 to 77"
+  [75, 76, 78]     => "75 or 76 or 78"
+  [75, 76, 77, 78] => "75 to 78"
 }
 
 // Gives words such as "7 clicks and 1 scrape".

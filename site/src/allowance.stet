@@ -1,0 +1,49 @@
+// The controls for how many turns late a reading may be.
+import ../../share/cycles { Allowance, max_allowance }
+import ../../src/runs { RunSummary }
+
+const choices: List<Allowance> = List.filled_by(max_allowance + 1, turns => Allowance(turns))
+
+pub fn in_turns(count: Int) -> Text { count.with_noun("turn", "turns") }
+
+// For the form that starts a run.
+pub view AllowanceField(offered: Allowance) {
+  <div>
+    <label>
+      "Allowance for late readings"
+      <select name="allowance" value={offered}>
+        for choice in choices key choice { <option value={choice}>{in_turns(choice)}</option> }
+      </select>
+    </label>
+  </div>
+}
+
+// For the sculptor, while the run is in progress.
+pub view AllowanceSetting(sculpture_id: Str, run: RunSummary) {
+  <div>
+    <Choices
+      label="Set the allowance to"
+      selected={run.allowance}
+      on.select={await Server.runs.set_allowance(sculpture_id, run.number, value)}
+    />
+    <small class="muted">"That's how many turns late a reading may be, for the whole crew."</small>
+  </div>
+}
+
+view Choices(label: Str, selected: Allowance, on.select: Allowance) {
+  <div class="row">
+    {label}
+    <div class="segmented" role="group" aria-label={label}>
+      for choice in choices key choice {
+        <button
+          type="button"
+          aria-label="{label} {choice}"
+          aria-pressed={choice == selected}
+          on.click={await on.select(choice)}
+        >
+          {choice}
+        </button>
+      }
+    </div>
+  </div>
+}
