@@ -1,7 +1,8 @@
 import test_tabs { BrowserTab, css }
-import server/scenarios { TestClient, becomes_true, wait }
+import server/scenarios { TestClient, becomes_true, kill, start, wait }
 import ../share/cycles { Allowance }
 import ./account { joined }
+import ./crew { new_helper }
 import ./main { play }
 import ./parts { CycleText, PartName, add_part, set_cycle }
 import ./reports { first_run, report }
@@ -427,5 +428,110 @@ test "an allowance can bring back a part of nearly the same cycle" {
     tab.click("Set the allowance to 1")
     expect named(tab) == ["A likely culprit", "Wheel 12", "Could also be", "Wheel 12.1"]
     expect forecast(tab) == ["136 or 137, 148 or 149, and 160 or 161"]
+  })
+}
+
+// A 12 made these, and they were read up to two turns late.
+const late_clicks: List<Turn> = [5, 18, 31, 42, 53, 67, 78, 89, 103]
+
+fn trial_notice(tab: BrowserTab) -> List<Text> { tab.texts(css(".trial [role=status]")) }
+
+test "a helper tries other allowances on their own screen, until the sculptor sets one" {
+  set_time_limit(2m)
+  play(() => {
+    (ann, id) = run_with(["7", "12", "19"])
+    bo = new_helper("bo", ann, id)
+    report(bo, id, 1, :click, late_clicks)
+    address: Text = "/sculptures/{id}/runs/1"
+    (anns, bos, list) =
+      (ann.open_tab(address), bo.open_tab(address), bo.open_tab("/sculptures/{id}"))
+    expect named(bos) == ["Nothing stands out yet"] and suggests_more(bos)
+    expect trial_notice(bos).is_empty() and not bos.is_visible("Set the allowance to 1")
+
+    bos.click("Try an allowance of 1")
+    expect named(bos) == ["A possible culprit", "Wheel 12"] and not suggests_more(bos)
+    expect leader(bos).starts_with("Wheel 12. +50.0.")
+
+    bos.click("Try an allowance of 2")
+    expect named(bos) == ["A likely culprit", "Wheel 12"] and forecast(bos) == ["113, 125, and 137"]
+    expect leader(bos) == "Wheel 12. +75.0. Bunch: 9 of 9, or 100.0%. Even spread: 25.0%"
+    expect marked_remainders(bos, "Wheel 12") == ["5", "6", "7"]
+    expect trial_notice(bos)
+      == ["This is a trial of 2 turns, on your screen alone. The run's own allowance is 0 turns."]
+
+    wait(5s)
+    expect named(anns) == ["Nothing stands out yet"] and trial_notice(anns).is_empty()
+    expect list.count(css("#runs .suspect")) == 0
+
+    anns.click("Set the allowance to 2")
+    expect named(anns) == ["A likely culprit", "Wheel 12"]
+    expect becomes_true(2s, () => list.texts(css("#runs .suspect")) == ["Wheel 12 (likely)"])
+    expect becomes_true(2s, () => trial_notice(bos).is_empty() and bos.address() == address)
+
+    // Bo's trial is over, so his screen follows. Ann's own ends when she sets the allowance.
+    anns.click("Try an allowance of 0")
+    anns.click("Set the allowance to 1")
+    for tab in [copy anns, copy bos] {
+      expect becomes_true(2s, () => named(tab) == ["A possible culprit", "Wheel 12"])
+      expect trial_notice(tab).is_empty() and tab.is_visible("Allowance: 1 turn")
+    }
+  })
+}
+
+test "a run that has ended keeps its allowance, for a late report and after a restart" {
+  set_time_limit(2m)
+  play(() => {
+    (ann, id) = run_with(["7", "12", "19"], allowance: 2)
+    bo = new_helper("bo", ann, id)
+    report(bo, id, 1, :click, late_clicks[..8])
+    stale = ann.open_tab("/sculptures/{id}/runs/1", browser: "phone")
+    stale.set_network(:offline)
+
+    tab = ann.open_tab("/sculptures/{id}")
+    expect tab.value("Allowance for late readings") == "2"
+    tab.type("Allowance for late readings", "0")
+    tab.click("Start run 2")
+    stale.click("Set the allowance to 1")
+    stale.set_network(:ok)
+    expect becomes_true(
+      30s,
+      () => stale.screen().contains("Run 1 has ended, so it keeps its allowance."),
+    )
+
+    report(bo, id, 1, :click, [103])
+    kill()
+    start([])
+    expect ann.send(Server.runs.list(id)).map(run => Int(run.allowance)) == [0, 2]
+    tab.visit("/sculptures/{id}/runs/1")
+    expect tab.is_visible("Allowance: 2 turns") and named(tab) == ["A likely culprit", "Wheel 12"]
+    expect leader(tab).starts_with("Wheel 12. +75.0. Bunch: 9 of 9,")
+    tab.click("Try an allowance of 0")
+    expect named(tab) == ["Nothing stands out yet"]
+      and trial_notice(tab)[0].ends_with("is 2 turns.")
+  })
+}
+
+test "an allowance can be tried on an ended run, with one kind of noise and today's parts" {
+  play(() => {
+    (ann, id) = run_with(["7", "19"])
+    report(ann, id, 1, :click, late_clicks)
+    report(ann, id, 1, :scrape, [10])
+    ann.send(Server.runs.end(id, 1))
+    add_part(ann, id, "Wheel 12", "12")
+    tab = ann.open_tab("/sculptures/{id}/runs/1")
+    tab.click("Try an allowance of 1")
+    expect named(tab) == ["Nothing stands out yet"] and suggests_more(tab)
+
+    tab.click("Try an allowance of 2")
+    tab.click(css("[role=switch]"))
+    tab.click("Clicks (9)")
+    tab.reload()
+    expect named(tab) == ["A likely culprit", "Wheel 12"] and trial_notice(tab).size == 1
+    expect leader(tab).starts_with("Wheel 12. +75.0. Bunch: 9 of 9,")
+
+    tab.click("Try an allowance of 0")
+    expect trial_notice(tab).is_empty() and not tab.address().contains("trial")
+    tab.click("Orrery")
+    expect tab.count(css("#runs .suspect")) == 0 and tab.texts(css("#runs .badge")) == ["Ended"]
   })
 }

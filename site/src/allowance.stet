@@ -19,14 +19,36 @@ pub view AllowanceField(offered: Allowance) {
 }
 
 // For the sculptor, while the run is in progress.
-pub view AllowanceSetting(sculpture_id: Str, run: RunSummary) {
+pub view AllowanceSetting(sculpture_id: Str, run: RunSummary, on.set) {
   <div>
     <Choices
       label="Set the allowance to"
       selected={run.allowance}
-      on.select={await Server.runs.set_allowance(sculpture_id, run.number, value)}
+      on.select={
+        await Server.runs.set_allowance(sculpture_id, run.number, value)
+        await on.set()
+      }
     />
     <small class="muted">"That's how many turns late a reading may be, for the whole crew."</small>
+  </div>
+}
+
+// For anyone on the crew. `shown` is the allowance that the dials on the screen have.
+pub view AllowanceTrial(own: Allowance, shown: Allowance, edit trial: Allowance?) {
+  // A screen that no longer says that it's a trial has to follow the sculptor's next change.
+  task end_when_adopted {
+    run while @trial == own
+
+    @trial = none
+  }
+
+  <div class="stack trial">
+    <Choices label="Try an allowance of" selected={shown} on.select={@trial = value}/>
+    if shown != own {
+      <p class="alert warning" role="status">
+        "This is a trial of {in_turns(shown)}, on your screen alone. The run's own allowance is {in_turns(own)}."
+      </p>
+    }
   </div>
 }
 

@@ -1,10 +1,11 @@
 // One test run. Its number is in the address, so the screen never moves on to another by itself.
 import widgets/dialog
+import ../../share/cycles { Allowance }
 import ../../src/findings
 import ../../src/reports
 import ../../src/runs { RunSummary }
 import ../../src/sculptures { Summary }
-import ./allowance { AllowanceSetting }
+import ./allowance { AllowanceSetting, AllowanceTrial }
 import ./dials_section { DialsSection, NoiseFilter }
 import ./layout { BackLink, Shell }
 import ./noise_log { NoiseLog }
@@ -17,11 +18,12 @@ view RunScreen(
   number: Int,
   edit show: NoiseFilter = :both,
   edit todays_parts: Bool = false,
+  edit trial: Allowance? = none,
 ) at "/sculptures/{id}/runs/{number}" in Shell {
   live sculpture = await Server.sculptures.one(id)
   live run = await Server.runs.one(id, number)
   live log = await Server.reports.list(id, number)
-  live found = await Server.findings.of_run(id, number, @show.only, @todays_parts)
+  live found = await Server.findings.of_run(id, number, @show.only, @todays_parts, @trial)
   live is_running = @run.summary.ended_at is none
 
   <title>"Run {number} of {@sculpture.title}"</title>
@@ -30,7 +32,7 @@ view RunScreen(
     <aside class="stack">
       <ReportForm sculpture_id={id} run={@run}/>
       if @sculpture.my_role == :sculptor and @is_running {
-        <AllowanceSetting sculpture_id={id} run={@run.summary}/>
+        <AllowanceSetting sculpture_id={id} run={@run.summary} on.set={@trial = none}/>
       }
       if @sculpture.my_role == :sculptor and @run.newest == number and not @is_running {
         <StartRunForm sculpture_id={id} newest={@run.summary}/>
@@ -43,6 +45,7 @@ view RunScreen(
           "The parts have changed since this run. Try its noises on today's."
         </label>
       }
+      <AllowanceTrial own={@run.summary.allowance} shown={@found.allowance} trial={edit @trial}/>
       <Verdict found={@found} only={@show.only} is_running={@is_running}/>
       <DialsSection found={@found} log={@log} filter={edit @show}/>
       <NoiseLog sculpture={@sculpture} number={number} log={@log}/>
