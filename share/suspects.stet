@@ -175,17 +175,23 @@ fn one_for_each_sound(noises: [Noise], allowance: Allowance) -> List<Noise> {
   claim are_spaced(result, allowance) and every noise in result { noises.has(noise) }
 
   // A noise is only skipped if it came within the allowance after one that's kept.
-  claim every noise in noises {
-    any earlier in result { earlier.turn <= noise.turn <= earlier.turn + allowance }
-  }
+  claim every noise in noises { stands_for(result, noise, allowance) }
 
+  in_order = noises.sorted_by(noise => noise.turn)
   var kept = List<Noise>()
-  for noise in noises.sorted_by(noise => noise.turn) {
+  for at, noise in in_order {
+    invariant are_spaced(kept, allowance) and every earlier in kept { in_order[..at].has(earlier) }
+    invariant every i in 0..at { stands_for(kept, in_order[i], allowance) }
+
     if kept.last() is some(last) and noise.turn <= last.turn + allowance { continue }
     kept.push(noise)
   }
 
   kept
+}
+
+spec fn stands_for(kept: [Noise], noise: Noise, allowance: Allowance) -> Bool {
+  any earlier in kept { earlier.turn <= noise.turn <= earlier.turn + allowance }
 }
 
 spec fn are_spaced(noises: [Noise], allowance: Allowance) -> Bool {

@@ -71,9 +71,10 @@ pub fn runs_never_change(before: State, after: State) -> Bool {
 
 pub fn sculptor_sets_allowance_until_end(before: State, after: State, user_id: Str) -> Bool {
   after.allowances.all_changes(before.allowances, ((id, number), _, allowance) => {
+    is_starting = after.runs.has((id, number)) and not before.runs.has((id, number))
     is_in_progress = after.runs.has((id, number)) and not after.endings.has((id, number))
     is_deleted = allowance is none and not after.sculptures.has(id)
-    is_sculptor(before, after, id, user_id) and (is_in_progress or is_deleted)
+    is_sculptor(before, after, id, user_id) and (is_starting or is_in_progress or is_deleted)
   })
 }
 
