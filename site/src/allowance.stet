@@ -43,7 +43,10 @@ pub view AllowanceTrial(own: Allowance, shown: Allowance, edit trial: Allowance?
   }
 
   <div class="stack trial">
-    <Choices label="Try an allowance of" selected={shown} on.select={@trial = value}/>
+    <div class="row">
+      <Choices label="Try an allowance of" selected={shown} on.select={@trial = value}/>
+      <small class="muted">"It's for a counter that's read up to that many turns late."</small>
+    </div>
     if shown != own {
       <p class="alert warning" role="status">
         "This is a trial of {in_turns(shown)}, on your screen alone. The run's own allowance is {in_turns(own)}."
