@@ -30,9 +30,10 @@ class Client:
 
 @contextlib.contextmanager
 def signed_in(**settings):
-    """Gives a client of a new, empty server."""
+    """Gives a client of a new server, which is empty unless DATA is given."""
     email, password = "ann@example.com", "a-long-password"
-    settings.update(ADMIN_EMAIL=email, ADMIN_PASSWORD=password, DATA=tempfile.mkdtemp(dir=os.getcwd()))
+    settings.update(ADMIN_EMAIL=email, ADMIN_PASSWORD=password)
+    settings.setdefault("DATA", tempfile.mkdtemp(dir=os.getcwd()))
     server = subprocess.Popen([os.environ["PROGRAM"]], env={**os.environ, **settings}, stderr=subprocess.DEVNULL)
     try:
         client = Client(int(os.environ["PORT"]))

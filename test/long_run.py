@@ -16,9 +16,16 @@ def crank(client):
         for turn in turns:
             client.call("reports/add", **run, noise={"turn": turn, "kind": kind})
 
+    for allowance in range(3):
+        client.call("runs/set_allowance", **run, allowance=allowance)
+        examine(client, run, allowance)
+
+
+def examine(client, run, allowance):
     started = time.monotonic()
     found = client.call("findings/of_run", **run)
-    print(f"50 dials of 1,500 noises took {time.monotonic() - started:.3f} s")
+    print(f"With an allowance of {allowance}, 50 dials of 1,500 noises took {time.monotonic() - started:.3f} s")
+    assert found["allowance"] == allowance
     assert len(found["noises"]) == 1_500 and found["ranking"][0]["name"] == "Wheel 24"
     assert [suspect["names"] for suspect in found["suspects"]] == [["Wheel 24"], ["Wheel 37"]]
     for dial in found["ranking"]:
