@@ -37,7 +37,7 @@ Runs and dials:
 - Starting a run ends the one in progress. Until it ends, a run follows any change to the parts.
 - A run takes reports after it has ended, with no deadline. A noise is marked late only if nobody reported it before the run ended. It counts like any other.
 - An allowance is 0, 1 or 2, and anything else is refused. The form that starts a run offers the previous run's, or 0 for the first. A run that was saved without one has 0. The sculptor can change it while the run is in progress, and everyone's screens follow. A run's screen and its card show one that isn't 0.
-- Anyone on the crew can try another allowance on any run, together with the choice of noises and of today's parts. The screen says that it's a trial, and gives the run's own. Nothing is saved, and no other screen changes. The trial is in the address, and ends if the run's own allowance becomes the one that's being tried.
+- Anyone on the crew can try another allowance on any run, together with the choice of noises and of today's parts. The screen says that it's a trial, and gives the run's own. Nothing is saved, and no other screen changes. The trial is in the address, and ends if the run's own allowance becomes the one that's being tried, or is set from that screen.
 - If there are parts, and noises of the kind that's shown, but no suspect, the verdict suggests a larger allowance, unless the one that's shown is 2.
 - A stretch of a dial is one turn wider than the allowance, and a dial's bunch is its busiest stretch. Its score is the bunch's share of the noises, less the share that an even spread would put there. Parts that tie share a rank.
 - A part whose cycle is no longer than a stretch is too fast to tell. It scores 0, and is never named or offered.

@@ -8,19 +8,31 @@ A web app that finds the noisy part of a hand-cranked sculpture. The sculptor li
 
 Create an account, with the code that `stet run` prints in place of mailing it, and press **Try an example**. No settings are needed, since anyone can add a sculpture and be its sculptor. Staff and admins only look after accounts, and any admin can demote or disable another. NOTES.md has the rules.
 
+## Choosing an allowance
+By the time a helper looks at the counter, it may have moved on. A run's **allowance** is how many turns late a reading may be: 0, 1 or 2. The sculptor chooses it on starting a run, and can change it until the run ends. Each bunch is one turn wider than the allowance, and a forecast gives the turns at which the part should really sound.
+
+Choose the smallest that covers your slowest helper. That's 0 if you crank slowly or stop at each noise, 1 if the counter often moves on once before it's read, and 2 if you crank fast. If nobody is named, anyone on the crew can try a larger one on their own screen, even on a run that has ended. It has limits:
+- **Early readings aren't allowed for,** and nor are those later than the allowance. One of them in a suspect's bunch can make its forecast wrong, and many can get a related part blamed.
+- **Close sounds are taken for one.** Noises within the allowance of each other all stay in the log, the dials and the scores, but they're one piece of evidence in naming a part.
+- **Too large an allowance needs a longer run,** since luck fills a wider bunch more easily. Its forecasts are vaguer too.
+- **A part whose cycle is no longer than a bunch is too fast to tell.** With 2, that's any of 3 turns or less, and its noises can be put on a slower part that's geared to it.
+- The odds are for one allowance. Trying all three gives luck more chances, so check a "possible" that only one of them gives.
+
 ## What's proved and what's tested
 These are proved of every mutation, and checked again as each change is saved:
 - Only the sculptor starts or ends a run, changes the sculpture or its parts, or changes the crew's code. Whoever adds a sculpture stays its only sculptor.
-- A run starts only once the one before it has ended. A run, and the parts that it ended with, never change while the sculpture exists.
+- A run starts only once the one before it has ended. A run's note and times, and the parts that it ended with, never change while the sculpture exists.
+- Only the sculptor sets a run's allowance, and it never changes once the run has ended.
 - A report is made by someone on the crew, in their own name, for a run that has started. It's never edited or moved to another run, and only its reporter or the sculptor can remove it.
 - Nobody is put on a crew by someone else, or taken off by anyone but themselves or the sculptor.
 - None of a deleted sculpture's rows is left.
 
 These are proved of the server's calls, from the saved rows to the reply:
 - **Reports.** A report by anyone on the crew, for any run that has started, is accepted. It's saved once, with the noise that was sent and under the run that was named, and as late just if that run had ended. Taking it back removes only that report, and striking a noise removes just that run's reports of it. The log lists each of a run's noises once. The names and marks beside them are only tested.
-- **Dials.** A run's dials have all the noises that were reported for it, or all of the chosen kind, and no others. Each is on every dial once, at its exact remainder. Each of that run's parts has exactly one dial, or each of today's if they're asked for. Starting or ending a run leaves each of that sculpture's runs with the reports and parts that it had.
-- **Ranking.** A dial's bunch is its busiest stretch that's one crank turn wide. No dial is listed below one with a lower score, which is the bunch's share of the noises less an even spread's share, as an exact fraction. If a part's cycle is over a turn and its bunch has every noise, it outranks any part with a shorter cycle.
-- **Suspects.** A suspect names just the listed parts that have its cycle, which is over a turn. Its noises are the run's own, lie in its bunch, and came at three or more turns. No cycle is blamed twice, and no noise is held against two suspects. Whether to name anyone, whom, for which bunch and how confidently rests on odds that are only tested.
+- **Allowances.** The sculptor's change is accepted just if the run is in progress. It, or starting a run, saves the allowance that was sent, for that run alone, and leaves every report as it was. A run's dials and suspects use its own allowance, which is 0 if none was saved, or else the one that's being tried.
+- **Dials.** Whatever the allowance, a run's dials have all the noises that were reported for it, or all of the chosen kind, and no others. Each is on every dial once, at its exact remainder. Each of that run's parts has exactly one dial, or each of today's if they're asked for. Starting or ending a run leaves each of that sculpture's runs with the reports and parts that it had.
+- **Ranking.** A dial's bunch is its busiest stretch that's one turn wider than the allowance. No dial is listed below one with a lower score, which is the bunch's share of the noises less an even spread's share, as an exact fraction. If a part's cycle is longer than that stretch and its bunch has every noise, it outranks any part with a shorter cycle.
+- **Suspects.** A suspect names just the listed parts that have its cycle, which is longer than a stretch. Its noises are the run's own, lie in its bunch, and came at three turns that are more than the allowance apart. The first suspect is blamed for every noise in its bunch. No cycle is blamed twice, and no noise is held against two suspects. Whether to name anyone, whom, for which bunch and how confidently rests on odds that are only tested.
 - **Leaving.** A helper who leaves or is removed is off the crew, nobody else is, and every report stays.
 - **The list of runs** gives each run the same count and suspects as its own screen.
 - **Privacy.** Someone who isn't on a sculpture's crew, even an admin, gets one fixed refusal from each call that names it, and doesn't find it in their list. That covers the calls in src/privacy.stet, where a new one has to be added by hand. Only the crew gets the Viewer that opens its private rows, which are its title, parts, code, runs and reports. The table of who is on each crew isn't private.
@@ -30,24 +42,25 @@ These are proved of functions that the page calls:
 - **Ranks.** A rank is one more than the number of dials with a higher score, so ties share one.
 - **Shading.** The stretch to shade on a suspect's dial is the bunch that it's blamed for, and on any other it's the busiest. Drawing it is only tested.
 - **"Could also be"** lists just the parts and pairs that fit its rule in NOTES.md, in ranking order.
-- **Forecasts.** A forecast has the suspect's next three laps, with just the turns that fit in one stretch, a turn wide, with all of its noises. A whole cycle has one turn a lap. If the named part sounds at one point of its cycle, and all of the suspect's noises are exact readings of that, no turn at which it will sound is skipped. The turn that the server gives it to go on from is the run's highest reading, whichever kind is shown.
+- **Forecasts.** A forecast has the suspect's next three laps, with just the turns that come first in some stretch that holds all of its noises. With an allowance of 0, a whole cycle has one turn a lap. If the named part sounds at one point of its cycle, and all of the suspect's noises are readings of that, none early and none later than the allowance, no turn at which it will sound is skipped. The turn that the server gives it to go on from is the run's highest reading, whichever kind is shown.
 
 Two rules are checked on every change, but not proved: the code changes when a helper is removed, and only staff can set someone else's name.
 
 The rest is only tested:
-- All of the page, including which run it names, the percentages that it shows, and keeping unsaved readings on the device for the account that typed them.
+- All of the page, including which run it names, the percentages that it shows, the words of a forecast, which allowance it offers or tries, and keeping unsaved readings on the device for the account that typed them.
 - Reading and writing a cycle such as 40/12, comparing parts' names, that a part is saved as it was entered, and the limits on parts, sculptures and runs.
+- That an allowance other than 0, 1 or 2 is refused, that data from before allowances still opens, and that 0 names the same suspects as it did then.
 - That the other valid calls, such as listing the runs or joining with the right code, aren't refused.
 - Accounts, races, lost replies, crashes and restarts. Generated actions compare the server with a plain notebook of runs, and two searches look for a request that breaks a rule. They can't follow a mailed link, so links have a test of their own.
 
 The proofs take the word of Stet's store, and of its sign-in for who is calling. They say nothing of a call that panics, or of how long one takes.
 
-The odds suppose that stray noises fall at random, and that a misread counter is one turn out. They say that a bunch isn't luck, and not that no other part made it. So a faulty part, listed or not, can get the blame put on one whose cycle is related to its own.
+The odds suppose that stray noises fall at random, and that a misread counter is at most one turn beyond the allowance. They say that a bunch isn't luck, and not that no other part made it. So a faulty part, listed or not, can get the blame put on one whose cycle is related to its own.
 
 "Could also be" covers two of the ways in which that happens: a part whose cycle is less than a turn from the suspect's, and two whose cycles are whole multiples of it. It has limits, so an empty list doesn't show that the suspect is guilty.
 - It can't offer a part that isn't listed, three parts together, or a part that's related in any other way. The noises of an unlisted 12 can still be put on a 6.
 - It allows for no mistakes. One stray or misread noise in the suspect's bunch can take the real culprit off the list.
-- It only looks at each part's busiest bunch, which needs noises at three turns. So it misses a part that has sounded just twice, or whose busiest bunch is an echo of another fault.
+- It only looks at each part's busiest bunch, which needs noises at three turns that are more than the allowance apart. So it misses a part that has sounded just twice, or whose busiest bunch is an echo of another fault.
 - It gives no odds, and doesn't change who is named, how confidently, or the ranking. The forecast and the list of runs are for the named suspects alone.
 
 ## The code
