@@ -13,11 +13,13 @@ Who may see and do what:
 - Only the sculptor starts or ends a run, or sets its allowance, which is how many turns late a reading may be.
 - Anyone on the crew can report a noise, but only in their own name.
 - Only its reporter or the sculptor can remove a report.
+- A helper's correction leaves everyone else's reports as they were.
 
 Runs and dials:
 - Runs are numbered in order, and only the newest can be in progress.
 - A run that has ended never changes, and keeps the parts and the allowance that it ended with, also for late reports.
 - A report stays with the run that it was made for, however late it comes.
+- A correction is saved whole or not at all, even if the connection drops or the server crashes. It never loses the old reading without saving the right one, or the other way round.
 - The same noise reported at the same turn of a run counts once, however many people report it. A click and a scrape at one turn are two noises.
 - A noise's place on a dial is the exact remainder of its turn, divided by the part's cycle.
 - An allowance never adds, drops or moves a noise. With 0, every dial, suspect and forecast is what it would be if there were no allowances.
@@ -36,6 +38,10 @@ Runs and dials:
 - A report goes to the run whose screen it was typed on. That screen never moves to a newer run by itself, but it says that one has started.
 - Starting a run ends the one in progress. Until it ends, a run follows any change to the parts.
 - A run takes reports after it has ended, with no deadline. A noise is marked late only if nobody reported it before the run ended. It counts like any other.
+- A correction changes a noise's turn, its kind or both, in any run. A helper's replaces their own report. The sculptor's replaces everyone's reports of that noise, even if one is the sculptor's own. Saving with nothing changed does nothing.
+- The right noise is a report like any other, by whoever corrected it and at that moment. So it has the same limits, it's late if the run has ended, and if they had already reported it, that report stands and none is added.
+- A correction is refused if all the reports that it was to replace have gone since its form was opened, even if the same noise has been reported again. The sculptor's change is also refused if it would remove a report that someone else has made since then, but not because one was taken back. Either refusal stands until the form is opened afresh.
+- A correction that can't be saved stays in its open form, which says so. It's never kept on the device.
 - An allowance is 0, 1 or 2, and anything else is refused. The form that starts a run offers the previous run's, or 0 for the first. A run that was saved without one has 0. The sculptor can change it while the run is in progress, and everyone's screens follow. A run's screen and its card show one that isn't 0.
 - Anyone on the crew can try another allowance on any run, together with the choice of noises and of today's parts. The screen says that it's a trial, and gives the run's own. Nothing is saved, and no other screen changes. The trial is in the address, and ends if the run's own allowance becomes the one that's being tried, or is set from that screen.
 - If there are parts, and noises of the kind that's shown, but no suspect, the verdict suggests a larger allowance, unless the one that's shown is 2.
