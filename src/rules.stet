@@ -92,11 +92,14 @@ pub fn reporter_or_sculptor_removes(before: State, after: State, user_id: Str) -
   })
 }
 
-// A report's run is in its key, so to move one, a change would have to remove a row and add
-// another.
+// A report's run is in its key, so to move one, a change would have to remove a row from one run
+// and add a row to another.
 pub fn reports_never_move(before: State, after: State) -> Bool {
-  after.reports.all_changes(before.reports, (_, old_report, _) => old_report is none)
-    or after.reports.all_changes(before.reports, (_, _, new_report) => new_report is none)
+  after.reports.all_changes(before.reports, ((to_id, to_number, _, _), _, added) => {
+    added is none or after.reports.all_changes(before.reports, ((id, number, _, _), removed, _) => {
+      removed is none or (id == to_id and number == to_number)
+    })
+  })
 }
 
 pub fn deleting_leaves_nothing(before: State, after: State) -> Bool {

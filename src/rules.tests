@@ -165,6 +165,16 @@ test "a report never moves to another run" {
   })
 }
 
+test "a report can be replaced in its own run, and in no other" {
+  (id, number) = each(("heron", 1), ("heron", 2), ("whale", 1))
+  right = Report { noise: Noise { turn: 71, kind: :click }, is_late: true }
+  var after = studio()
+  remove_bos_report(edit after)
+  after.reports.insert(("heron", 1, "bo", "right"), Private("heron", right))
+  after.reports.insert((id, number, "bo", "other"), Private(id, right))
+  expect reports_never_move(studio(), after) == (id == "heron" and number == 1)
+}
+
 test "nothing is left of a deleted sculpture" {
   forgotten = each("nothing", "codes", "crew", "runs", "endings", "allowances", "reports")
   may_delete = is_allowed("ann", db => {
