@@ -136,9 +136,15 @@ pub fn parts_of_run(db: State, viewer: Viewer, number: Int) -> List<Part> {
 
 pub data FiledReport { key: ReportKey, report: Report }
 
+pub fn FiledReport.id(self) -> Str { @key.3 }
+
 pub fn FiledReport.reporter_id(self) -> Str { @key.2 }
 
 pub fn FiledReport.is_by(self, viewer: Viewer) -> Bool { @reporter_id() == viewer.id }
+
+pub fn FiledReport.may_be_corrected_by(self, viewer: Viewer) -> Bool {
+  @is_by(viewer) or viewer.is_sculptor()
+}
 
 // This is the only way to read reports, and it never gives those of two runs together.
 pub fn reports(db: State, viewer: Viewer, number: Int) -> List<FiledReport> {

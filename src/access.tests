@@ -9,7 +9,7 @@ import ./crew { code_of, member_id, new_helper }
 import ./main { play }
 import ./parts { ListedPart, PartDetails, PartName, add_part, set_cycle }
 import ./people { id_of, invited }
-import ./reports { Heard, first_run, report }
+import ./reports { Heard, correction, first_run, report }
 import ./runs { RunNote }
 import ./sculptures { Title }
 import ./reset
@@ -231,6 +231,8 @@ fn set_up_crew(name: Str) -> Customer {
   (helper, leaver) =
     (new_helper("helper-{name}", sculptor, id), new_helper("left-{name}", sculptor, id))
   removal = sculptor.new_call(Server.crew.remove(id, member_id(sculptor, id, "left-{name}")))
+  report(sculptor, id, 1, :click, [230])
+  sculptor.send(correction(sculptor, id, 1, 230, 32))
   Customer {
     people: [sculptor, copy helper],
     refused: [(helper, only_for_sculptors)],

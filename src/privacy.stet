@@ -35,6 +35,7 @@ pub type Call =
   | report(number: Int, noise: Noise)
   | take_back(number: Int, noise: Noise)
   | strike(number: Int, seen: Seen<Heard>)
+  | correct(number: Int, wrong: Noise, seen_ids: List<Text>, right: Noise)
   | examine_run(number: Int, only: NoiseKind?, with_todays_parts: Bool, trial: Allowance?)
   | examine_each_run
 
@@ -68,6 +69,8 @@ pub fn send(user: User, edit db: State, edit tx: Tx, id: Text, call: Call) {
     :report(number, noise) => _ = reports.add(user, edit db, edit tx, id, number, noise)
     :take_back(number, noise) => reports.take_back(user, edit db, id, number, noise)
     :strike(number, seen) => reports.strike(user, edit db, id, number, seen)
+    :correct(number, wrong, seen_ids, right) =>
+      reports.correct(user, edit db, edit tx, id, number, wrong, seen_ids, right)
     :examine_run(number, only, with_todays_parts, trial) =>
       _ = findings.of_run(user, db, id, number, only, with_todays_parts, trial)
     :examine_each_run => _ = findings.of_each_run(user, db, id)

@@ -13,7 +13,12 @@ import ./state { Report, ReportKey, State }
 pub data Heard { noise: Noise, names: List<Text> = [] }
 
 // A noise is late if nobody reported it before the run ended.
-pub data LoggedNoise { heard: Heard, is_late: Bool = true, is_mine: Bool = false }
+pub data LoggedNoise {
+  heard: Heard,
+  report_ids: List<Text> = [],
+  is_late: Bool = true,
+  is_mine: Bool = false,
+}
 
 pub LoggedNoise is fields.Fields
 
@@ -39,6 +44,7 @@ export query list(user: User, db: State, sculpture_id: Text, number: Int) -> Lis
     noise = filed.report.noise
     edit logged = log.get_or_insert(noise, LoggedNoise { heard: Heard { noise } })
     logged.heard.names.push(account.name_of(db, filed.reporter_id()))
+    logged.report_ids.push(filed.id())
     if not filed.report.is_late { logged.is_late = false }
     if filed.is_by(viewer) { logged.is_mine = true }
   }
@@ -150,4 +156,37 @@ export mutation strike(
     prove filed.key.0 == sculpture_id
     db.reports.remove(filed.key)
   }
+}
+
+// Replaces a helper's own report of a noise, or for the sculptor everyone's, with their report of
+// the right one. `seen_ids` are the wrong noise's `report_ids` from when the form was opened. Names
+// wouldn't do, since two people can share one.
+export mutation correct(
+  user: User,
+  edit db: State,
+  edit tx: Tx,
+  sculpture_id: Text,
+  number: Int,
+  wrong: Noise,
+  seen_ids: List<Text>,
+  right: Noise,
+) {
+  viewer = access.viewer_for(db, user, sculpture_id)
+  replaced =
+    access.reports_of(db, viewer, number, wrong).filter(filed => filed.may_be_corrected_by(viewer))
+  if not replaced.any(filed => seen_ids.has(filed.id())) {
+    fail calls.not_found(
+      "The {wrong.describe()} that you were correcting has gone. It was struck, taken back or corrected after you opened this."
+    )
+  }
+
+  if right == wrong { return }
+  if replaced.any(filed => not filed.is_by(viewer) and not seen_ids.has(filed.id())) {
+    fail calls.invalid(
+      "Someone else has reported the {wrong.describe()} since you opened this, so it may be right. Cancel, and look at the log again."
+    )
+  }
+
+  _ = add(user, edit db, edit tx, sculpture_id, number, right)
+  for filed in replaced { db.reports.remove(filed.key) }
 }

@@ -4,10 +4,11 @@ import server/scenarios { TestClient, becomes_true, kill, start, wait }
 import ../share/cycles { Turn }
 import ../share/noises { NoiseKind }
 import ./account { joined, sign_in_by_form }
-import ./crew { member_id, new_helper }
+import ./crew { code_of, member_id, new_helper }
 import ./findings
 import ./main { play }
 import ./parts { add_heron }
+import ./people { invited }
 import ./runs
 
 with scenarios
@@ -138,6 +139,109 @@ test "the sculptor strikes a noise from one run, once they've seen all who heard
     tab.click("Strike the click at turn 17")
     tab.click("Strike it")
     expect turns_in(bo, id, 1) == [29] and turns_in(bo, id, 2) == [17]
+  })
+}
+
+// ## Corrections
+
+// The call that this person's form would make, if they opened it now for the click at `wrong`.
+pub fn correction(
+  person: TestClient,
+  id: Str,
+  number: Int,
+  wrong: Turn,
+  right: Turn,
+) -> calls.ExportCall<()> {
+  noise = Noise { turn: wrong, kind: :click }
+  logged = person.send(Server.reports.list(id, number)).first_where(it => it.heard.noise == noise)
+    else panic("that click isn't in the log")
+  Server.reports.correct(id, number, noise, logged.report_ids, Noise { turn: right, kind: :click })
+}
+
+// Run 1's log, as lines such as "17 ann bo" and "29 bo late".
+fn saved_log(person: TestClient, id: Str) -> List<Text> {
+  log = person.send(Server.reports.list(id, 1)).sorted_by(logged => logged.heard.noise.turn)
+  log.map(logged => {
+    mark = if logged.is_late { " late" } else { "" }
+    "{logged.heard.noise.turn} {logged.heard.names.sorted().join(" ")}{mark}"
+  })
+}
+
+test "a helper corrects only their own report, and the sculptor corrects everyone's" {
+  play(() => {
+    (ann, bo, id) = first_run()
+    cy = new_helper("cy", ann, id)
+    for person in [copy ann, copy bo, copy cy] { report(person, id, 1, :click, [71]) }
+    bo.send(correction(bo, id, 1, 71, 17))
+    expect saved_log(ann, id) == ["17 bo", "71 ann cy"]
+
+    stolen = correction(cy, id, 1, 17, 18)
+    expect cy.send(stolen) fails e and e.kind is :not_found
+    mal = joined("mal")
+    expect mal.send(stolen) fails e and mal.send(Server.runs.end(id, 1)) fails usual and e == usual
+
+    ann.send(correction(ann, id, 1, 71, 29))
+    ann.send(correction(ann, id, 1, 17, 5))
+    expect saved_log(ann, id) == ["5 ann", "29 ann"]
+  })
+}
+
+test "after the end, a corrected noise is late unless somebody reported it in time" {
+  play(() => {
+    (ann, bo, id) = first_run()
+    report(ann, id, 1, :click, [17])
+    report(bo, id, 1, :click, [5, 14, 41, 50, 71, 92])
+    ann.send(Server.runs.end(id, 1))
+    for (wrong, right) in [(71, 17), (92, 29), (50, 5)] {
+      bo.send(correction(bo, id, 1, Turn(wrong), Turn(right)))
+    }
+
+    ann.send(correction(ann, id, 1, 14, 53))
+    ann.send(correction(ann, id, 1, 41, 41))
+    expect saved_log(ann, id) == ["5 bo", "17 ann bo", "29 bo late", "41 bo", "53 ann late"]
+  })
+}
+
+test "a correction is refused once its report has gone, even if the noise is still logged" {
+  play(() => {
+    (ann, bo, id) = first_run()
+    for person in [copy ann, copy bo] { report(person, id, 1, :click, [71]) }
+    stale = correction(bo, id, 1, 71, 17)
+    bo.send(Server.reports.take_back(id, 1, Noise { turn: 71, kind: :click }))
+    expect bo.send(stale) fails e and e.kind is :not_found
+
+    report(bo, id, 1, :click, [71])
+    expect bo.send(stale) fails e and e.kind is :not_found
+    expect saved_log(ann, id) == ["71 ann bo"]
+  })
+}
+
+test "the sculptor's correction is stopped by a new report from a helper of the same name" {
+  play(() => {
+    (ann, bo, id) = first_run()
+    (cy, namesake) = (new_helper("cy", ann, id), invited("other-cy", shown_as: "cy").0)
+    _ = namesake.send(Server.crew.join(code_of(ann, id)))
+    for person in [copy bo, copy cy] { report(person, id, 1, :click, [71]) }
+    stale = correction(ann, id, 1, 71, 17)
+    cy.send(Server.reports.take_back(id, 1, Noise { turn: 71, kind: :click }))
+    report(namesake, id, 1, :click, [71])
+    expect ann.send(stale) fails e and e.message.starts_with("Someone else has reported")
+    expect saved_log(ann, id) == ["71 bo cy"]
+  })
+}
+
+test "a correction isn't stopped by other changes to who heard the noise" {
+  play(() => {
+    (ann, bo, id) = first_run()
+    cy = new_helper("cy", ann, id)
+    report(bo, id, 1, :click, [71, 92])
+    report(cy, id, 1, :click, [71])
+    (anns, bos) = (correction(ann, id, 1, 71, 17), correction(bo, id, 1, 92, 29))
+    cy.send(Server.reports.take_back(id, 1, Noise { turn: 71, kind: :click }))
+    report(ann, id, 1, :click, [71, 92])
+    ann.send(anns)
+    bo.send(bos)
+    expect saved_log(ann, id) == ["17 ann", "29 bo", "92 ann"]
   })
 }
 
@@ -397,7 +501,7 @@ test "a run that ended days ago has the same dials after a restart, and takes a 
   })
 }
 
-test "a removed helper's reports stay, but they can't add to them or take them back" {
+test "a removed helper's reports stay, but they can't add to them, take them back or correct them" {
   play(() => {
     (ann, bo, id) = first_run()
     report(bo, id, 1, :click, [5])
@@ -405,6 +509,7 @@ test "a removed helper's reports stay, but they can't add to them or take them b
     noise = Noise { turn: 5, kind: :click }
     expect bo.send(Server.reports.add(id, 1, noise)) fails e and e.kind is :not_found
     expect bo.send(Server.reports.take_back(id, 1, noise)) fails e and e.kind is :not_found
+    expect bo.send(correction(ann, id, 1, 5, 6)) fails e and e.kind is :not_found
     expect turns_in(ann, id, 1) == [5]
   })
 }
