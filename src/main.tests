@@ -39,6 +39,8 @@ type Action =
   | report(Person, RunNumber, Sound)
   | take_back(Person, RunNumber, Sound)
   | strike_oldest(Person, RunNumber)
+  | open_form(Person, RunNumber, Sound)
+  | save_form(Person, Sound)
   | start_next(Person, Allowance)
   | set_allowance(Person, RunNumber, Allowance)
   | try_allowance(Person, RunNumber, Allowance)
@@ -48,7 +50,11 @@ type Action =
 
 type Actions = List<Action> where it.size <= 24
 
-data Entry { person: Person, sound: Sound, is_late: Bool }
+// A step is an action's place in the test.
+data Entry { person: Person, sound: Sound, is_late: Bool, step: Int }
+
+// The form for a correction. It stays open after a save, so it's often out of date.
+data Form { number: Int, sound: Sound, step: Int, seen_ids: List<Text> }
 
 data NotebookPage {
   wing: Int,
@@ -64,20 +70,21 @@ test "the server agrees with a notebook that has a page for each run" (actions: 
   set_time_limit(2m)
   opening: List<Action> = [
     :report(:ann, 1, :early), :report(:bo, 1, :early), :start_next(:ann, 1),
-    :report(:bo, 2, :early),
+    :report(:bo, 2, :early), :open_form(:ann, 2, :early), :open_form(:bo, 1, :early),
   ]
   play(() => {
     (ann, bo, id) = first_run()
     people = [copy ann, copy bo]
     var wing = 12, pages: List<NotebookPage> = [NotebookPage { wing: 12 }]
-    for action in opening + actions {
+    var forms: List<Form?> = [none, none]
+    for step, action in opening + actions {
       newest = pages.size
       match action {
         :report(person, number, sound) => {
           reply = people[Int(person)].post_call(Server.reports.add(id, number, sound.noise()))
           expect reply.status() == if number <= newest { 200 } else { 404 }
           if edit pages.get(number - 1) is some(page) and not page.has(person, sound) {
-            page.entries.push(Entry { person, sound, is_late: page.has_ended })
+            page.entries.push(Entry { person, sound, is_late: page.has_ended, step })
           }
         }
         :take_back(person, number, sound) => {
@@ -101,6 +108,24 @@ test "the server agrees with a notebook that has a page for each run" (actions: 
           if person == :ann {
             pages[number - 1].entries.retain(entry => entry.sound != sound)
           }
+        }
+        :open_form(person, number, sound) => if number <= newest {
+          log = people[Int(person)].send(Server.reports.list(id, number))
+          if log.first_where(it => it.heard.noise == sound.noise()) is some(logged) {
+            forms[Int(person)] = Form { number, sound, step, seen_ids: logged.report_ids }
+          }
+        }
+        :save_form(person, right) => if forms[Int(person)] is some(form) {
+          reply = people[Int(person)].post_call(
+            Server.reports.correct(
+              id,
+              form.number,
+              form.sound.noise(),
+              form.seen_ids,
+              right.noise(),
+            )
+          )
+          expect reply.status() == pages[form.number - 1].correct(person, form, right, step)
         }
         :start_next(person, allowance) => {
           reply = people[Int(person)].post_call(Server.runs.start(id, newest + 1, "", allowance))
@@ -158,6 +183,21 @@ fn sculptors_status(person: Person) -> Int {
 
 fn NotebookPage.has(self, person: Person, sound: Sound) -> Bool {
   @entries.any(entry => entry.person == person and entry.sound == sound)
+}
+
+// Returns the status that the server should give.
+fn NotebookPage.correct(edit self, person: Person, form: Form, right: Sound, step: Int) -> Int {
+  wrong = @entries.filter(it => it.sound == form.sound and (person == :ann or it.person == :bo))
+  if wrong.all(it => it.step > form.step) { return 404 }
+  if right == form.sound { return 200 }
+  if person == :ann and wrong.any(it => it.person == :bo and it.step > form.step) { return 400 }
+
+  @entries.retain(it => not wrong.has(it))
+  if not @has(person, right) {
+    @entries.push(Entry { person, sound: right, is_late: @has_ended, step })
+  }
+
+  200
 }
 
 fn NotebookPage.sounds(self) -> List<Sound> {

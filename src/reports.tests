@@ -485,6 +485,49 @@ test "a report is saved once, even if the server crashes or its disk fails" {
   })
 }
 
+test "a correction is saved whole or not at all, even if the server crashes or its disk fails" {
+  set_time_limit(5m)
+  play(() => {
+    (ann, bo, id) = first_run()
+    for person in [copy ann, copy bo] { report(person, id, 1, :click, [71]) }
+    is_sculptors = each(true, false)
+    corrector = if is_sculptors { copy ann } else { copy bo }
+    corrected: List<Text> = if is_sculptors { ["17 ann"] } else { ["17 bo", "71 ann"] }
+    correcting = correction(corrector, id, 1, 71, 17)
+    reply = simulate(() => corrector.post_call(correcting))
+    saved = saved_log(ann, id)
+    expect saved == corrected or (saved == ["71 ann bo"] and reply.end != :status(200))
+
+    _ = corrector.post_call(correcting)
+    expect saved_log(ann, id) == corrected
+  })
+}
+
+test "when three people act on one noise at once, the log agrees with their replies" {
+  set_time_limit(2m)
+  play(() => {
+    (ann, bo, id) = first_run()
+    cy = new_helper("cy", ann, id)
+    report(bo, id, 1, :click, [71])
+    (anns, bos) = (correction(ann, id, 1, 71, 29), correction(bo, id, 1, 71, 17))
+    cys = Server.reports.add(id, 1, Noise { turn: 71, kind: :click })
+    replies = simulate(only: [], () => tasks.map_index(3, i => match i {
+      0 => ann.post_call(anns)
+      1 => bo.post_call(bos)
+      else => cy.post_call(cys)
+    }))
+
+    // Just one correction is saved, and neither can remove Cy's report.
+    statuses = replies.map(reply => reply.status())
+    if statuses[0] == 200 {
+      expect statuses == [200, 404, 200] and saved_log(ann, id) == ["29 ann", "71 cy"]
+    } else {
+      expect statuses == [400, 200, 200] or statuses == [404, 200, 200]
+      expect saved_log(ann, id) == ["17 bo", "71 cy"]
+    }
+  })
+}
+
 test "a run that ended days ago has the same dials after a restart, and takes a late report" {
   play(() => {
     (ann, bo, id) = first_run()
