@@ -213,7 +213,7 @@ test "a fractional dial is labeled in turns, and its bar and ring show an even s
 
 // Returns Ann, and the id of her sculpture, whose first run is in progress. A part that takes 12
 // turns is called "Wheel 12".
-fn run_with(lengths: [CycleText], allowance: Allowance = 0) -> (TestClient, Text) {
+pub fn run_with(lengths: [CycleText], allowance: Allowance = 0) -> (TestClient, Text) {
   ann = joined("ann")
   id = ann.send(Server.sculptures.add("Orrery"))
   for length in lengths {
@@ -225,7 +225,7 @@ fn run_with(lengths: [CycleText], allowance: Allowance = 0) -> (TestClient, Text
 }
 
 // The verdict, without its figures and forecasts.
-fn named(tab: BrowserTab) -> List<Text> { tab.texts(css(".verdict :is(small, h2, h3, li)")) }
+pub fn named(tab: BrowserTab) -> List<Text> { tab.texts(css(".verdict :is(small, h2, h3, li)")) }
 
 test "a part of nearly the same cycle is offered too, until a noise rules it out" {
   play(() => {
@@ -268,7 +268,7 @@ test "a run that has ended still offers its near parts, and then its pairs" {
 
 // ## Forecasts
 
-fn forecast(tab: BrowserTab) -> List<Text> { tab.texts(css(".verdict strong")) }
+pub fn forecast(tab: BrowserTab) -> List<Text> { tab.texts(css(".verdict strong")) }
 
 test "a fractional cycle's forecast gives both turns of a lap, until a noise settles it" {
   play(() => {
@@ -338,7 +338,7 @@ test "a first suspect's dial shades its own bunch too, if clicks and scrapes mak
 // ## Allowances
 
 // The first-ranked dial's name and figures.
-fn leader(tab: BrowserTab) -> Text {
+pub fn leader(tab: BrowserTab) -> Text {
   tab.texts(css(".dial:first-child :is(h3, .score strong, .score small)")).join(". ")
 }
 

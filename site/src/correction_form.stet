@@ -1,0 +1,62 @@
+// Where someone puts a mistyped reading right.
+import locale
+import widgets/dialog
+import widgets/toasts
+import ../../share/noises { Noise, NoiseKind }
+import ../../src/reports { LoggedNoise }
+import ../../src/sculptures { Summary }
+import ./layout { Field }
+import ./report_form { KindLabel }
+
+// `logged` is the noise as it was when the form was opened.
+pub view CorrectionForm(sculpture: Summary, number: Int, logged: LoggedNoise, on.close) {
+  live wrong = logged.heard.noise
+  live has_other_reports = logged.heard.names.size > 1 or not logged.is_mine
+
+  fn save(right: Noise) {
+    is_changed = right != @wrong
+    await Server.reports.correct(sculpture.id, number, @wrong, logged.report_ids, right)
+    if is_changed {
+      toasts.show("Corrected to a {right.describe()}.", kind: :success)
+    }
+
+    on.close()
+  }
+
+  <dialog.Dialog aria-label="Correct a reading" on.close={on.close()}>
+    // allow(unchecked-edit): a report is never edited, and the server checks by their ids that it
+    // only replaces those that were shown.
+    <form class="correction" data-never-store="" on.submit={await save(form)}>
+      <h2>"Correct the {@wrong.describe()}"</h2>
+      <Field
+        label="Turn"
+        name="turn"
+        value={@wrong.turn}
+        inputmode="numeric"
+        required
+        autocomplete="off"
+      />
+      <div class="kinds" role="radiogroup" aria-label="Noise">
+        for kind in NoiseKind.all {
+          <label>
+            <input type="radio" name="kind" value={kind.name} checked={kind == @wrong.kind}/>
+            <KindLabel kind={kind}/>
+          </label>
+        }
+      </div>
+      if @has_other_reports {
+        <p class="muted">
+          if sculpture.my_role == :sculptor {
+            "It was heard by {locale.list(logged.heard.names)}. Everyone's reports of it will go, and the right noise will be in your name."
+          } else {
+            "Someone else heard it too, so it will stay in the log for them."
+          }
+        </p>
+      }
+      <footer>
+        <button type="button" on.click={on.close()}>"Cancel"</button>
+        <button class="primary">"Save"</button>
+      </footer>
+    </form>
+  </dialog.Dialog>
+}
