@@ -41,7 +41,7 @@ Runs and dials:
 - A correction changes a noise's turn, its kind or both, in any run. A helper's replaces their own report. The sculptor's replaces everyone's reports of that noise, even if one is the sculptor's own. Saving with nothing changed does nothing.
 - The right noise is a report like any other, by whoever corrected it and at that moment. So it has the same limits, it's late if the run has ended, and if they had already reported it, that report stands and none is added.
 - A correction is refused if all the reports that it was to replace have gone since its form was opened, even if the same noise has been reported again. The sculptor's change is also refused if it would remove a report that someone else has made since then, but not because one was taken back. Either refusal stands until the form is opened afresh.
-- A correction that can't be saved stays in its open form, which says so. It's never kept on the device.
+- A correction that can't be saved stays in its open form, which says so. It's never kept on the device. The page tries it for 30 seconds first. If it may have arrived, the form waits until the server can say whether it did. Closing a form that's waiting doesn't cancel its correction, and a notice says if that fails.
 - An allowance is 0, 1 or 2, and anything else is refused. The form that starts a run offers the previous run's, or 0 for the first. A run that was saved without one has 0. The sculptor can change it while the run is in progress, and everyone's screens follow. A run's screen and its card show one that isn't 0.
 - Anyone on the crew can try another allowance on any run, together with the choice of noises and of today's parts. The screen says that it's a trial, and gives the run's own. Nothing is saved, and no other screen changes. The trial is in the address, and ends if the run's own allowance becomes the one that's being tried, or is set from that screen.
 - If there are parts, and noises of the kind that's shown, but no suspect, the verdict suggests a larger allowance, unless the one that's shown is 2.

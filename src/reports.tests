@@ -702,6 +702,92 @@ test "a report is saved once, even if the server crashes or its disk fails" {
   })
 }
 
+const still_trying = "The server can't be reached, so this may not be saved yet. Still trying…"
+
+test "a correction that an outage stops stays in its form, and can be saved afterward"
+    with test_tabs {
+  set_time_limit(5m)
+  play(() => {
+    (_, bo, id) = three_wheels()
+    report(bo, id, 1, :click, [71])
+    tab = bo.open_tab("/sculptures/{id}/runs/1")
+    tab.click("Correct the click at turn 71")
+    is_server_down = each(false, true)
+    if is_server_down { kill() } else { tab.set_network(:offline) }
+    save_as(tab, "17")
+    wait(5s)
+    expect tab.texts(css("dialog .alert")) == [still_trying]
+
+    // Only a device that's offline knows that nothing has reached the server.
+    wait(35s)
+    expect tab.texts(css("dialog :is(.alert, .form-error)")) == [
+      if is_server_down { still_trying } else { "The server can't be reached. Please try again." },
+    ]
+
+    if is_server_down { start([]) } else { tab.set_network(:ok) }
+    wait(20s)
+    expect form_errors(tab).size == 1 and tab.count(css("dialog .alert")) == 0
+    expect tab.value(turn_field()) == "17" and saved_log(bo, id) == ["71 bo"]
+    tab.click("Save")
+    expect log_rows(tab) == ["17 Click bo"] and tab.is_visible("1 noise from 1 report")
+  })
+}
+
+test "a correction that's waiting for the server can be closed, to go on reporting" with test_tabs {
+  set_time_limit(2m)
+  play(() => {
+    (_, bo, id) = three_wheels()
+    report(bo, id, 1, :click, [71, 92])
+    tab = bo.open_tab("/sculptures/{id}/runs/1")
+    tab.click("Correct the click at turn 71")
+    kill()
+    save_as(tab, "17")
+    wait(5s)
+    tab.click("Close, and check later")
+    report_by_form(tab, "41", "Click")
+
+    // The first correction's reply doesn't close the second one's form.
+    tab.click("Correct the click at turn 92")
+    start([])
+    wait(20s)
+    save_as(tab, "29")
+    expect log_rows(tab) == ["41 Click bo", "29 Click bo", "17 Click bo"]
+  })
+}
+
+test "a correction that wasn't saved isn't kept on the device" with test_tabs {
+  set_time_limit(2m)
+  play(() => {
+    (_, bo, id) = three_wheels()
+    report(bo, id, 1, :click, [71])
+    tab = bo.open_tab("/sculptures/{id}/runs/1")
+    tab.click("Correct the click at turn 71")
+    tab.set_network(:offline)
+    save_as(tab, "987654")
+    wait(40s)
+    tab.set_network(:ok)
+    tab.reload()
+    wait(20s)
+    expect not tab.screen().contains("987654") and saved_log(bo, id) == ["71 bo"]
+    tab.click("Correct the click at turn 71")
+    expect tab.value(turn_field()) == "71"
+  })
+}
+
+test "a correction is saved once, whatever the network does" with test_tabs {
+  set_time_limit(2m)
+  play(() => {
+    (_, bo, id) = three_wheels()
+    report(bo, id, 1, :click, [71])
+    tab = bo.open_tab("/sculptures/{id}/runs/1")
+    tab.click("Correct the click at turn 71")
+    tab.set_network(each(:lost_request(1), :lost_reply(1), :repeat(5s)))
+    save_as(tab, "17")
+    wait(15s)
+    expect not is_form_open(tab) and log_rows(tab) == ["17 Click bo"]
+  })
+}
+
 test "a correction is saved whole or not at all, even if the server crashes or its disk fails" {
   set_time_limit(5m)
   play(() => {
