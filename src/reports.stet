@@ -171,6 +171,47 @@ export mutation correct(
   seen_ids: List<Text>,
   right: Noise,
 ) {
+  // It's refused just if what they saw has gone, or if it would remove a report by someone else
+  // that they haven't seen.
+  spec is_still_there = any key: ReportKey {
+    is_replaced(old db, key, user.id, sculpture_id, number, wrong) and seen_ids.has(key.3)
+  }
+
+  spec has_seen_others = every key: ReportKey {
+    if is_replaced(old db, key, user.id, sculpture_id, number, wrong) {
+      key.2 == user.id or seen_ids.has(key.3)
+    }
+  }
+
+  claim succeeds
+    == (on_record.has_run_for(old db, user.id, sculpture_id, number)
+      and is_still_there
+      and (right == wrong or has_seen_others))
+
+  // The wrong reports go, and the only one that can come is theirs, of the right noise.
+  spec is_late = (old db).endings.row((sculpture_id, number)) is not none
+  claim if succeeds and right != wrong {
+    every key: ReportKey {
+      if is_replaced(old db, key, user.id, sculpture_id, number, wrong) {
+        db.reports.row(key) is none
+      } else {
+        is_report_unchanged(old db, db, key)
+          or ((old db).reports.row(key) is none
+            and not was_heard_by(old db, user.id, sculpture_id, number, right)
+            and on_record.is_in_run(key, sculpture_id, number)
+            and key.2 == user.id
+            and on_record.report(db, key) == Report { noise: right, is_late })
+      }
+    }
+  }
+
+  // Nobody is left with half of a correction, or loses a report to a helper's.
+  claim if succeeds and right != wrong { was_heard_by(db, user.id, sculpture_id, number, right) }
+  claim if fails or right == wrong { identical(db.reports, (old db).reports) }
+  claim if (old db).crew.row((sculpture_id, user.id)) != :sculptor {
+    every key: ReportKey { key.2 == user.id or is_report_unchanged(old db, db, key) }
+  }
+
   viewer = access.viewer_for(db, user, sculpture_id)
   replaced =
     access.reports_of(db, viewer, number, wrong).filter(filed => filed.may_be_corrected_by(viewer))
@@ -187,6 +228,23 @@ export mutation correct(
     )
   }
 
+  prove every filed in replaced {
+    is_replaced(db, filed.key, user.id, sculpture_id, number, wrong)
+  }
+
   _ = add(user, edit db, edit tx, sculpture_id, number, right)
   for filed in replaced { db.reports.remove(filed.key) }
+}
+
+// Whether the row at `key` is one that this user's correction of that noise is to remove.
+spec fn is_replaced(
+  db: State,
+  key: ReportKey,
+  user_id: Str,
+  sculpture_id: Str,
+  number: Int,
+  wrong: Noise,
+) -> Bool {
+  is_report_of(db, key, sculpture_id, number, wrong)
+    and (key.2 == user_id or db.crew.row((sculpture_id, user_id)) == :sculptor)
 }
