@@ -8,6 +8,14 @@ A web app that finds the noisy part of a hand-cranked sculpture. The sculptor li
 
 Create an account, with the code that `stet run` prints in place of mailing it, and press **Try an example**. No settings are needed, since anyone can add a sculpture and be its sculptor. Staff and admins only look after accounts, and any admin can demote or disable another. NOTES.md has the rules.
 
+## Correcting a reading
+Find the noise in the run's **Noise log**, and press **Correct**. Change its turn, its kind or both, and press **Save**. Everyone's screens follow.
+- **A helper** corrects their own report. If someone else heard the old noise too, it stays in the log for them.
+- **The sculptor** can correct any noise. Everyone's reports of it go, and the right noise is logged in the sculptor's name.
+- **After a run has ended,** the right noise is marked late, unless somebody reported it before the end.
+- **It's refused** if what you're correcting has gone since you opened the form. So is the sculptor's, if someone else has reported the old noise since then. Cancel, and look at the log again.
+- **In an outage,** the form says so and keeps what you typed. If it gives up, press Save again once the server is back. Unlike an unsaved reading, a correction isn't kept on the device, so a reload loses it.
+
 ## Choosing an allowance
 By the time a helper looks at the counter, it may have moved on. A run's **allowance** is how many turns late a reading may be: 0, 1 or 2. The sculptor chooses it on starting a run, and can change it until the run ends. Each bunch is one turn wider than the allowance, and a forecast gives the turns at which the part should really sound.
 
@@ -23,12 +31,13 @@ These are proved of every mutation, and checked again as each change is saved:
 - Only the sculptor starts or ends a run, changes the sculpture or its parts, or changes the crew's code. Whoever adds a sculpture stays its only sculptor.
 - A run starts only once the one before it has ended. A run's note and times, and the parts that it ended with, never change while the sculpture exists.
 - Only the sculptor sets a run's allowance, and it never changes once the run has ended.
-- A report is made by someone on the crew, in their own name, for a run that has started. It's never edited or moved to another run, and only its reporter or the sculptor can remove it.
+- A report is made by someone on the crew, in their own name, for a run that has started. It's never edited or moved to another run, and only its reporter or the sculptor can remove it. A change that both removes and adds reports, as a correction does, keeps to one run.
 - Nobody is put on a crew by someone else, or taken off by anyone but themselves or the sculptor.
 - None of a deleted sculpture's rows is left.
 
 These are proved of the server's calls, from the saved rows to the reply:
 - **Reports.** A report by anyone on the crew, for any run that has started, is accepted. It's saved once, with the noise that was sent and under the run that was named, and as late just if that run had ended. Taking it back removes only that report, and striking a noise removes just that run's reports of it. The log lists each of a run's noises once. The names and marks beside them are only tested.
+- **Corrections.** One that changes a noise removes just the helper's own report of it, or for the sculptor everyone's, and leaves them with a report of the right noise in that run. It adds none if they had one, and any that it adds is theirs, of that noise, and late just if the run had ended. A helper's never touches anyone else's report. One that's refused, or has nothing changed, leaves every report as it was. The crew's are refused just if none of the reports that the form names is left for them to replace, or if they would remove someone else's that it doesn't name. That the form names the reports that were in the log when it was opened is only tested, and so is that a crash or a dropped connection saves all of a correction or none.
 - **Allowances.** The sculptor's change is accepted just if the run is in progress. It, or starting a run, saves the allowance that was sent, for that run alone, and leaves every report as it was. A run's dials and suspects use its own allowance, which is 0 if none was saved, or else the one that's being tried.
 - **Dials.** Whatever the allowance, a run's dials have all the noises that were reported for it, or all of the chosen kind, and no others. Each is on every dial once, at its exact remainder. Each of that run's parts has exactly one dial, or each of today's if they're asked for. Starting or ending a run leaves each of that sculpture's runs with the reports and parts that it had.
 - **Ranking.** A dial's bunch is its busiest stretch that's one turn wider than the allowance. No dial is listed below one with a lower score, which is the bunch's share of the noises less an even spread's share, as an exact fraction. If a part's cycle is longer than that stretch and its bunch has every noise, it outranks any part with a shorter cycle.
@@ -47,7 +56,7 @@ These are proved of functions that the page calls:
 Two rules are checked on every change, but not proved: the code changes when a helper is removed, and only staff can set someone else's name.
 
 The rest is only tested:
-- All of the page, including which run it names, the percentages that it shows, the words of a forecast, which allowance it offers or tries, and keeping unsaved readings on the device for the account that typed them.
+- All of the page, including which run it names, the percentages that it shows, the words of a forecast, which allowance it offers or tries, the form for a correction, and keeping unsaved readings on the device for the account that typed them.
 - Reading and writing a cycle such as 40/12, comparing parts' names, that a part is saved as it was entered, and the limits on parts, sculptures and runs.
 - That an allowance other than 0, 1 or 2 is refused, that data from before allowances still opens, and that 0 names the same suspects as it did then.
 - That the other valid calls, such as listing the runs or joining with the right code, aren't refused.

@@ -20,6 +20,21 @@ def crank(client):
         client.call("runs/set_allowance", **run, allowance=allowance)
         examine(client, run, allowance)
 
+    correct(client, run)
+
+
+def correct(client, run):
+    wrong, right = {"turn": 999_999, "kind": "click"}, {"turn": 0, "kind": "scrape"}
+    before = client.call("reports/list", **run)
+    [seen_ids] = [logged["report_ids"] for logged in before if logged["heard"]["noise"] == wrong]
+    started = time.monotonic()
+    client.call("reports/correct", **run, wrong=wrong, seen_ids=seen_ids, right=right)
+    print(f"Correcting one of 1,500 noises took {time.monotonic() - started:.3f} s")
+
+    after = client.call("reports/list", **run)
+    assert [logged["heard"]["noise"] for logged in before if logged not in after] == [wrong]
+    assert [logged["heard"]["noise"] for logged in after if logged not in before] == [right]
+
 
 def examine(client, run, allowance):
     started = time.monotonic()
