@@ -450,8 +450,9 @@ test "the sculptor's form is refused if someone else has heard its noise, until 
 test "on a phone, the log and the form fit the screen" with test_tabs {
   set_time_limit(2m)
   play(() => {
-    (ann, bo, id) = three_wheels()
-    for person in [copy ann, copy bo] { report(person, id, 1, :scrape, [999_999]) }
+    (ann, _, id) = three_wheels()
+    long_named = new_helper("featherstonehaugh", ann, id)
+    for person in [copy ann, copy long_named] { report(person, id, 1, :scrape, [999_999]) }
     tab = ann.open_tab("/sculptures/{id}/runs/1")
     tab.resize(360, 640)
     expect tab.bounding_boxes(css("#log td, #log td button"))
