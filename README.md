@@ -27,31 +27,32 @@ Choose the smallest that covers your slowest helper. That's 0 if you crank slowl
 - The odds are for one allowance. Trying all three gives luck more chances, so check a "possible" that only one of them gives.
 
 ## What's proved and what's tested
-These are proved of every mutation, and checked again as each change is saved:
+These are proved of every call that saves anything, and checked again as each change is saved:
 - Only the sculptor starts or ends a run, changes the sculpture or its parts, or changes the crew's code. Whoever adds a sculpture stays its only sculptor.
 - A run starts only once the one before it has ended. A run's note and times, and the parts that it ended with, never change while the sculpture exists.
 - Only the sculptor sets a run's allowance, and it never changes once the run has ended.
-- A report is made by someone on the crew, in their own name, for a run that has started. It's never edited or moved to another run, and only its reporter or the sculptor can remove it. A change that both removes and adds reports, as a correction does, keeps to one run.
+- A report is made by someone on the crew, in their own name, for a run that has started. It's never edited or moved to another run, and only its reporter or the sculptor can remove it. A correction replaces reports within one run.
 - Nobody is put on a crew by someone else, or taken off by anyone but themselves or the sculptor.
 - None of a deleted sculpture's rows is left.
 
 These are proved of the server's calls, from the saved rows to the reply:
-- **Reports.** A report by anyone on the crew, for any run that has started, is accepted. It's saved once, with the noise that was sent and under the run that was named, and as late just if that run had ended. Taking it back removes only that report, and striking a noise removes just that run's reports of it. The log lists each of a run's noises once. The names and marks beside them are only tested.
-- **Corrections.** One that changes a noise removes just the helper's own report of it, or for the sculptor everyone's, and leaves them with a report of the right noise in that run. It adds none if they had one, and any that it adds is theirs, of that noise, and late just if the run had ended. A helper's never touches anyone else's report. One that's refused, or has nothing changed, leaves every report as it was. The crew's are refused just if none of the reports that the form names is left for them to replace, or if they would remove someone else's that it doesn't name. That the form names the reports that were in the log when it was opened is only tested, and so is that a crash or a dropped connection saves all of a correction or none.
+- **Reports.** A report by anyone on the crew, for any run that has started, is accepted. It's saved once, with the noise that was sent and under the run that was named, and as late just if that run had ended. Taking it back removes only that report, and striking a noise removes just that run's reports of it. The log lists each of a run's noises once. Its names and Late marks are only tested, and so is that a strike is refused if the names beside the noise have changed.
+- **Corrections.** A helper's removes their own report of the old noise, and never touches anyone else's. The sculptor's removes everyone's reports of it. Whoever made it then has a report of the right noise in that run, and no other noise is touched. If that report is new, it's late just if the run had ended. A correction that's refused, or has nothing changed, leaves every report as it was. That it's saved whole through a crash or a dropped connection is only tested.
+- **Refusing a correction.** The form sends a list of the old noise's reports. The crew are refused in just two cases: none of those is left for them to replace, or the sculptor's change would remove someone else's report that isn't on the list. That the list is what the log had when the form was opened is only tested.
 - **Allowances.** The sculptor's change is accepted just if the run is in progress. It, or starting a run, saves the allowance that was sent, for that run alone, and leaves every report as it was. A run's dials and suspects use its own allowance, which is 0 if none was saved, or else the one that's being tried.
 - **Dials.** Whatever the allowance, a run's dials have all the noises that were reported for it, or all of the chosen kind, and no others. Each is on every dial once, at its exact remainder. Each of that run's parts has exactly one dial, or each of today's if they're asked for. Starting or ending a run leaves each of that sculpture's runs with the reports and parts that it had.
 - **Ranking.** A dial's bunch is its busiest stretch that's one turn wider than the allowance. No dial is listed below one with a lower score, which is the bunch's share of the noises less an even spread's share, as an exact fraction. If a part's cycle is longer than that stretch and its bunch has every noise, it outranks any part with a shorter cycle.
-- **Suspects.** A suspect names just the listed parts that have its cycle, which is longer than a stretch. Its noises are the run's own, lie in its bunch, and came at three turns that are more than the allowance apart. The first suspect is blamed for every noise in its bunch. No cycle is blamed twice, and no noise is held against two suspects. Whether to name anyone, whom, for which bunch and how confidently rests on odds that are only tested.
+- **Suspects.** A suspect names just the listed parts that have its cycle, which is longer than a stretch. Its noises are the run's own, lie in its bunch, and include three turns that are more than the allowance apart. The first suspect is blamed for every noise in its bunch. No cycle is blamed twice, and no noise is held against two suspects. Whether to name anyone, whom, for which bunch and how confidently rests on odds that are only tested.
 - **Leaving.** A helper who leaves or is removed is off the crew, nobody else is, and every report stays.
 - **The list of runs** gives each run the same count and suspects as its own screen.
-- **Privacy.** Someone who isn't on a sculpture's crew, even an admin, gets one fixed refusal from each call that names it, and doesn't find it in their list. That covers the calls in src/privacy.stet, where a new one has to be added by hand. Only the crew gets the Viewer that opens its private rows, which are its title, parts, code, runs and reports. The table of who is on each crew isn't private.
-- **The crew's code.** The list of the crew has it only for the sculptor. Joining takes a code with the same fingerprint as the saved one. Making codes and fingerprints is only tested, and so is that no other reply gives a code away.
+- **Privacy.** Someone who isn't on a sculpture's crew, even an admin, gets one fixed refusal from each call that names it, and doesn't find it in their list. That covers the calls in src/privacy.stet, where a new one has to be added by hand. No call can read its saved title, parts, code, runs or reports without a check that someone is on its crew. Who is on the crew has no such guard, so that no other call gives it away is only tested.
+- **The crew's code.** The list of the crew gives the code only to the sculptor. Joining takes a code that matches the saved one. How codes are made and matched is only tested, and so is that no other reply gives one away.
 
 These are proved of functions that the page calls:
 - **Ranks.** A rank is one more than the number of dials with a higher score, so ties share one.
 - **Shading.** The stretch to shade on a suspect's dial is the bunch that it's blamed for, and on any other it's the busiest. Drawing it is only tested.
 - **"Could also be"** lists just the parts and pairs that fit its rule in NOTES.md, in ranking order.
-- **Forecasts.** A forecast has the suspect's next three laps, with just the turns that come first in some stretch that holds all of its noises. With an allowance of 0, a whole cycle has one turn a lap. If the named part sounds at one point of its cycle, and all of the suspect's noises are readings of that, none early and none later than the allowance, no turn at which it will sound is skipped. The turn that the server gives it to go on from is the run's highest reading, whichever kind is shown.
+- **Forecasts.** A forecast has the suspect's next three laps, with just the turns that come first in some stretch that holds all of its noises. With an allowance of 0, a whole cycle has one turn a lap. If the named part sounds at one point of its cycle, and all of the suspect's noises are readings of that, none early and none later than the allowance, those laps skip no turn at which it will sound. The server has it go on from the run's highest reading, whichever kind is shown.
 
 Two rules are checked on every change, but not proved: the code changes when a helper is removed, and only staff can set someone else's name.
 
@@ -62,7 +63,7 @@ The rest is only tested:
 - That the other valid calls, such as listing the runs or joining with the right code, aren't refused.
 - Accounts, races, lost replies, crashes and restarts. Generated actions compare the server with a plain notebook of runs, and two searches look for a request that breaks a rule. They can't follow a mailed link, so links have a test of their own.
 
-The proofs take the word of Stet's store, and of its sign-in for who is calling. They say nothing of a call that panics, or of how long one takes.
+The proofs take the word of Stet's store, and of its sign-in for who is calling. They say nothing of a call that panics, or of how long one takes. A call that's proved to be accepted can still be turned away if the server is full, its disk fails, or the caller has sent too many.
 
 The odds suppose that stray noises fall at random, and that a misread counter is at most one turn beyond the allowance. They say that a bunch isn't luck, and not that no other part made it. So a faulty part, listed or not, can get the blame put on one whose cycle is related to its own.
 
