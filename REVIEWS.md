@@ -25,3 +25,38 @@ Each was tried, and is either a known limit or could be meant.
 - **The arithmetic,** against a separate model in exact fractions: the server's remainders, bunches and order for 1,920 random runs at each allowance, and the page's ranks and scores for 58 runs, with 14 forecasts. Random noises were called "likely" in 2 of those 5,760 tries, and "possible" in 60.
 - **Size:** listing 1,960 runs of 50 parts and about 50 noises each took 1.3 s. Deleting a sculpture with 60,000 reports took 0.5 s.
 - **Not tried:** a stranger's calls, which are proved, and mailed links. Every call that names a sculpture is in src/privacy.stet.
+
+## 2027-01-08, at 2e85d5f
+A second look, where the first didn't go. It found two small bugs, both in the page and on a bad network. No reading was lost, and no stranger got in. The code hasn't changed, so the bug and questions above still stand.
+
+### Bug: a discarded reading is sent anyway
+- **Input.** The parts are 7, 12 and 19, and Bo has reported clicks at 5, 17, 29 and 41. Offline, he enters a click at 530, gets no receipt, and enters it again. 35 seconds later, he presses "Discard the click at turn 530" and confirms. Two seconds after that, the network comes back.
+- **Right answer.** 530 isn't saved, and the forecast stays at 53, 65 and 77. The dialog said "It won't be sent again", and NOTES.md keeps a reading only "until it's saved or discarded". That's what happens if he enters it once.
+- **What it did.** It saved 530 in his name, and the forecast became 533, 545 and 557. One entry is enough if the run is also open in a second tab. That tab offers Resend and Discard while the first is still sending, and discarding there doesn't stop it.
+
+### Bug: a tab shows the other kind's verdict and dials until the server answers
+- **Input.** The parts are 7, 12 and 19, with clicks at 5, 17, 29, 41 and 53. Open the Scrapes tab, go offline, and press "Clicks (5)".
+- **Right answer.** The clicks' dials, or a screen that still says that it's showing scrapes. The allowance's buttons do stay with what's shown.
+- **What it did.** With "Clicks (5)" selected, the dials are empty, and the verdict is "No clicks. Nobody has reported a click in this run." That lasts as long as the outage, and its notice says only that the page is out of date. On a slow network it lasts until the reply comes, with just the loading bar.
+- **The same elsewhere.** With scrapes at 13, 32, 70 and 108 too, going from Clicks to "Scrapes (4)" goes on naming the 12 for its clicks, though the scrapes are the 19's. The switch for today's parts also turns on over the old parts' dials.
+
+### For the owner to decide
+Each was tried, and is either a known limit or could be meant. The numbers go on from those above.
+
+9. **Editing a part for the next run changes the one in progress, for good.** Run 1 named the 12 as likely. Ann changed that cycle to 13, as after fitting a new gear, and pressed "Start run 2". Run 1 now names nobody, and keeps the 13. A muted line above the parts says to end the run first, but neither the editor nor Start warns her.
+10. **A part that sounds more than once a lap is poorly served.** These have the example's parts. A 12 that scrapes at turns 2 to 5 of five laps in a row gets "Luck could explain every bunch", with the advice that a part may be missing or its cycle wrong. One that clicks at 2 and 5 of eight laps is named, but its forecast of 98, 110 and 122 skips 101 and 113. At 2 and 8, the 6 is "likely", with no "Could also be".
+11. **Take back doesn't ask, and has no undo.** On a touch screen, two taps 0.45 s apart took back 530 and then 41, whose row had moved under the finger. Faster taps, and a mouse's double click, took just one.
+12. **Enter in the turn field reports a click,** though the form says "Type the reading, then pick the noise". Someone who heard a scrape is only told by the receipt.
+13. **A sculpture is stuck if its sculptor's account is disabled.** Nobody can end its run or change its code. That code still let a new account join and read the log.
+14. **Two helpers with one name can't be told apart.** The crew list has "cy" twice, so the sculptor has to guess whom to remove, and nobody can change their own name. A strike also goes by names. While Ann was offline, one Cy took back a click and the other reported it, and her strike removed that report without being refused.
+15. **An invitation that has expired blocks its address,** though anyone may join. Both "Create an account" and "Forgot your password?" are then no use, until staff send another or delete it.
+16. **A fifth fault is left out with no hint.** With five faulty parts, four are "likely", and nothing says that the search stopped there.
+
+### What else was tried
+- **Mailed links and codes:** expiry, a restart, a changed password, a lost reply, an address that's taken or invited, and staff inviting over an admin.
+- **Strangers, on the built server:** 16 of the calls that name a sculpture gave an outsider the same refusal for a real id and a false one. Another site's page couldn't end a run.
+- **The data folder:** a journal that was cut short, emptied, removed or had a bit flipped stopped the server with a clear message, with DATA_THERE set. A linked folder worked, and a second server waited.
+- **Parts and runs, in scenes:** odd cycles and names, two editors at once, lost replies, and a log that changes under a strike's dialog. Also Undo and then a new report on a bad network, and a session that ends or changes hands with readings waiting.
+- **The page's proved rules, in Chromium,** against a separate model in exact fractions: ranks, forecasts and "Could also be" agreed in 120 runs with related or extreme cycles. Those had 113 suspects, 68 of them with alternatives.
+- **The page's size:** 50 parts and 1,500 noises opened in 0.6 s with whole cycles. With finely divided ones they took 12 s, and 3 s for each report. Scrolling reached every part, and every turn of an open dial.
+- **Not tried:** a release, Docker, backups, and a real mail relay. README.md's `stet doc DEPLOY BACKUPS` isn't in this copy of Stet.
