@@ -1,9 +1,12 @@
 import json
 import sim
 import test_tabs { BrowserTab, css }
-import server/scenarios { TestClient }
+import server/scenarios { TestClient, wait }
 import ./account { joined }
+import ./findings { leader, named }
 import ./main { play }
+import ./reports { report, three_wheels }
+import ./runs
 import ./sculptures
 
 with scenarios
@@ -247,4 +250,54 @@ test "any number of turns is accepted or told the limits, however it's written" 
     above,
     10.pow(places),
   )
+}
+
+// ## While a run is in progress
+
+// Returns Ann's tab on a sculpture whose first run names the 12, and that sculpture's id.
+fn run_that_names_the_12() -> (BrowserTab, Text) {
+  (ann, bo, id) = three_wheels()
+  report(bo, id, 1, :click, [5, 17, 29, 41, 53])
+  (ann.open_tab("/sculptures/{id}"), copy id)
+}
+
+fn edit_by_form(tab: BrowserTab, name: Str, field: Str, text: Str) {
+  tab.click("Edit {name}")
+  tab.type(field, text)
+  tab.click("Save")
+}
+
+fn question(tab: BrowserTab) -> List<Text> { tab.texts(css("[role=alertdialog] h2")) }
+
+fn dial_cycles(tab: BrowserTab) -> List<Int> {
+  labels = tab.texts(css(".dial .heading small"))  // Each is like "Every 12 turns".
+  labels.map(label => label.words().list()[1].to_int() else never).sorted()
+}
+
+test "a run that's ended for a new gear, or for a part's removal, keeps its verdict"
+    with test_tabs {
+  set_time_limit(2m)
+  play(() => {
+    (tab, id) = run_that_names_the_12()
+    is_removed = each(false, true)
+    if is_removed {
+      tab.click("Remove Wheel 12")
+      expect question(tab) == ["Remove Wheel 12 during run 1?"]
+    } else {
+      edit_by_form(tab, "Wheel 12", "Its turns per cycle", "13")
+      expect question(tab) == ["Change the cycle of Wheel 12 during run 1?"]
+    }
+
+    tab.click("End run 1 first")
+    expect tab.count(css("dialog")) == 0 and tab.texts(css("#runs .badge")) == ["Ended"]
+    wait(1s)
+    tab.click("Start run 2")
+    expect dial_cycles(tab) == if is_removed { [7, 19] } else { [7, 13, 19] }
+
+    tab.visit("/sculptures/{id}/runs/1")
+    expect named(tab) == ["A likely culprit", "Wheel 12"]
+    expect leader(tab).starts_with("Wheel 12. +91.7.")
+    expect dial_cycles(tab) == [7, 12, 19]
+    expect tab.count(css("[role=switch]")) == 1
+  })
 }

@@ -248,7 +248,7 @@ test "a correction isn't stopped by other changes to who heard the noise" {
 // ## The form for a correction
 
 // Returns Ann, her helper Bo, and the id of a sculpture whose parts take 7, 12 and 19 turns.
-fn three_wheels(allowance: Allowance = 0) -> (TestClient, TestClient, Text) {
+pub fn three_wheels(allowance: Allowance = 0) -> (TestClient, TestClient, Text) {
   (ann, id) = run_with(["7", "12", "19"], allowance)
   (copy ann, new_helper("bo", ann, id), copy id)
 }
