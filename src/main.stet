@@ -13,13 +13,18 @@ import server/http
 import server/private_rows
 import server/saved_state
 import ./access
+import ./parts
 import ./people
 import ./privacy
 import ./routes
+import ./sculptures
 import ./state { database }
 
 // Only a Viewer from access.viewer_for can look inside a private row. This doesn't cover a copy.
 claim never uses private_rows.read_as except [access.viewer_for]
+
+// A run in progress follows the saved parts, so a change to them has to meet parts.save's claims.
+claim never uses state.State.put_sculpture except [parts.save, sculptures.rename]
 
 fn main() {
   system.private_file_modes()  // so that this machine's other users can't read what it saves

@@ -4,7 +4,8 @@ import fields
 import unicode
 import server/backend { Tx, User }
 import ../share/cycles
-import ./access
+import ./access { Viewer }
+import ./on_record
 import ./state { Part, Sculpture, State }
 
 // Each part's dial is worked out afresh whenever a run is shown.
@@ -25,6 +26,10 @@ pub data ListedPart { key id: Text, details: PartDetails }
 
 pub ListedPart is fields.Fields
 
+// A new gear looks just like a mistyped cycle, so the sculptor says what becomes of the run in
+// progress. The choice names its run, since another may have started by the time that it arrives.
+pub type RunChoice = end_first(number: Int) | follow(number: Int)
+
 fn listed(part: Part) -> ListedPart {
   cycle = CycleText.of(part.cycle.length()) else panic("a cycle reads back as it's written")
   ListedPart { id: part.id, details: PartDetails { name: part.name, cycle } }
@@ -41,14 +46,15 @@ export mutation add(
   sculpture_id: Text,
   details: PartDetails,
 ) {
-  var sculpture = sculpture_to_change(db, user, sculpture_id)
+  sculptor = access.sculptor_for(db, user, sculpture_id, :change_parts)
+  var sculpture = access.sculpture(db, sculptor)
   if sculpture.parts.size >= max_parts {
     fail calls.invalid("A sculpture can have up to {max_parts} parts.")
   }
 
   part = checked_part(sculpture, tx.new_id(), details)
   sculpture.parts.push(part)
-  db.put_sculpture(sculpture_id, sculpture)
+  save(edit db, sculptor, sculpture, none)
 }
 
 export mutation update(
@@ -57,25 +63,47 @@ export mutation update(
   sculpture_id: Text,
   part_id: Text,
   change: Edit<PartDetails>,
+  choice: RunChoice? = none,
 ) -> PartDetails {
-  var sculpture = sculpture_to_change(db, user, sculpture_id)
+  sculptor = access.sculptor_for(db, user, sculpture_id, :change_parts)
+  var sculpture = access.sculpture(db, sculptor)
   at = find_part(sculpture, part_id)
   part = checked_part(sculpture, part_id, change.over(listed(sculpture.parts[at]).details))
   sculpture.parts[at] = part
-  db.put_sculpture(sculpture_id, sculpture)
+  save(edit db, sculptor, sculpture, choice)
   listed(part).details
 }
 
-export mutation remove(user: User, edit db: State, sculpture_id: Text, seen: Seen<ListedPart>) {
-  var sculpture = sculpture_to_change(db, user, sculpture_id)
+export mutation remove(
+  user: User,
+  edit db: State,
+  sculpture_id: Text,
+  seen: Seen<ListedPart>,
+  choice: RunChoice? = none,
+) {
+  sculptor = access.sculptor_for(db, user, sculpture_id, :change_parts)
+  var sculpture = access.sculpture(db, sculptor)
   at = find_part(sculpture, seen.value.id)
   seen.check_unchanged(listed(sculpture.parts[at]))
   _ = sculpture.parts.remove(at)
-  db.put_sculpture(sculpture_id, sculpture)
+  save(edit db, sculptor, sculpture, choice)
 }
 
-fn sculpture_to_change(db: State, user: User, sculpture_id: Str) -> Sculpture {
-  access.sculpture(db, access.sculptor_for(db, user, sculpture_id, :change_parts))
+// Every change to the parts is saved here.
+fn save(edit db: State, sculptor: Viewer, sculpture: Sculpture, choice: RunChoice?) {
+  spec id = sculptor.sculpture_id()
+  spec newest = (old db).runs.count_under(id)
+
+  // A run never loses a part or has a cycle changed, unless the sculptor chose that for it.
+  claim if succeeds and newest > 0 and choice != :follow(newest) {
+    if on_record.parts_of_run(old db, id, newest) is some(had) {
+      on_record.parts_of_run(db, id, newest) is some(has) and every part in had {
+        any kept in has { kept.id == part.id and kept.cycle == part.cycle }
+      }
+    }
+  }
+
+  db.put_sculpture(sculptor.sculpture_id(), sculpture)
 }
 
 fn find_part(sculpture: Sculpture, id: Str) -> Int {

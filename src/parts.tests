@@ -6,7 +6,6 @@ import ./account { joined }
 import ./findings { leader, named }
 import ./main { play }
 import ./reports { report, three_wheels }
-import ./runs
 import ./sculptures
 
 with scenarios

@@ -7,7 +7,7 @@ import ../share/noises { Noise, NoiseKind }
 import ./access
 import ./crew
 import ./findings
-import ./parts { ListedPart, PartDetails }
+import ./parts { ListedPart, PartDetails, RunChoice }
 import ./reports { Heard }
 import ./runs
 import ./sculptures { Summary }
@@ -20,8 +20,8 @@ pub type Call =
   | delete(seen: Seen<Summary>)
   | list_parts
   | add_part(details: PartDetails)
-  | update_part(part_id: Text, change: Edit<PartDetails>)
-  | remove_part(seen: Seen<ListedPart>)
+  | update_part(part_id: Text, change: Edit<PartDetails>, choice: RunChoice?)
+  | remove_part(seen: Seen<ListedPart>, choice: RunChoice?)
   | list_crew
   | leave
   | remove_helper(helper_id: Text)
@@ -53,8 +53,9 @@ pub fn send(user: User, edit db: State, edit tx: Tx, id: Text, call: Call) {
     :delete(seen) => sculptures.delete(user, edit db, seen)
     :list_parts => _ = parts.list(user, db, id)
     :add_part(details) => parts.add(user, edit db, edit tx, id, details)
-    :update_part(part_id, change) => _ = parts.update(user, edit db, id, part_id, change)
-    :remove_part(seen) => parts.remove(user, edit db, id, seen)
+    :update_part(part_id, change, choice) =>
+      _ = parts.update(user, edit db, id, part_id, change, choice)
+    :remove_part(seen, choice) => parts.remove(user, edit db, id, seen, choice)
     :list_crew => _ = crew.list(user, db, id)
     :leave => crew.leave(user, edit db, id)
     :remove_helper(helper_id) => crew.remove(user, edit db, edit tx, id, helper_id)
