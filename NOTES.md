@@ -17,6 +17,7 @@ Who may see and do what:
 
 Runs and dials:
 - Runs are numbered in order, and only the newest can be in progress.
+- A run in progress never has a cycle changed or a part removed unless the sculptor chose that for that run. A change that's refused doesn't end it.
 - A run that has ended never changes, and keeps the parts and the allowance that it ended with, also for late reports.
 - A report stays with the run that it was made for, however late it comes.
 - A correction is saved whole or not at all, even if the connection drops or the server crashes. It never loses the old reading without saving the right one, or the other way round.
@@ -36,7 +37,8 @@ Runs and dials:
 - A helper's reports stay when they leave or are removed. Leaving doesn't change the code, and a code doesn't expire. So one who leaves just before being removed can come back, until the sculptor presses "Change the code".
 - A reading is a whole number from 0 to 999,999. The counter needn't start a run at 0, but it mustn't be reset or roll over during one. A forecast doesn't roll over either, so it can go past 999,999.
 - A report goes to the run whose screen it was typed on. That screen never moves to a newer run by itself, but it says that one has started.
-- Starting a run ends the one in progress. Until it ends, a run follows any change to the parts.
+- Starting a run ends the one in progress. Until it ends, a run follows a new part or a new name, with no question.
+- While a run is in progress, changing a cycle or removing a part asks the sculptor, naming the run. She can end it first, have it follow, or cancel. The same cycle written another way is no change. If a run that she wasn't asked about has started meanwhile, the change is refused, and asks when it's tried again. If her run has just ended, the change is saved, and the run keeps its parts.
 - A run takes reports after it has ended, with no deadline. A noise is marked late only if nobody reported it before the run ended. It counts like any other.
 - A correction changes a noise's turn, its kind or both, in any run. A helper's replaces their own report. The sculptor's replaces everyone's reports of that noise, even if one is the sculptor's own. Saving with nothing changed does nothing.
 - The right noise is a report like any other, by whoever corrected it and at that moment. So it has the same limits, it's late if the run has ended, and if they had already reported it, that report stands and none is added.

@@ -109,6 +109,11 @@ pub fn sculpture_with_code(db: State, code: Str) -> Text? {
 // Runs are numbered from 1, so this is also the newest one's number.
 pub fn run_count(db: State, viewer: Viewer) -> Int { db.runs.count_under(viewer.sculpture_id()) }
 
+pub fn run_in_progress(db: State, viewer: Viewer) -> Int? {
+  newest = run_count(db, viewer)
+  if newest > 0 and ending(db, viewer, newest) is none { newest } else { none }
+}
+
 // Fails unless the viewer's sculpture has such a run.
 pub fn run_key(db: State, viewer: Viewer, number: Int) -> (Text, Int) {
   key: (Text, Int) = (viewer.sculpture_id(), number)

@@ -127,7 +127,7 @@ fn use_mailed_links(people: [TestClient]) {
 // Their arguments have to agree with what `set_up_sculpture` saved.
 fn try_writes(person: TestClient, id: Str, part: ListedPart) {
   change = Edit.of(part.details, PartDetails { ..part.details, cycle: "8" })
-  _ = person.post_call(Server.parts.update(id, part.id, change))
+  _ = person.post_call(Server.parts.update(id, part.id, change, :follow(2)))
   _ = person.post_call(Server.runs.set_allowance(id, 2, 2))
   _ = person.post_call(Server.runs.start(id, 3, ""))
 }
@@ -168,7 +168,8 @@ fn set_up_busy_crew(name: Str) -> Customer {
   sculptor = copy customer.people[0]
   id = copy sculptor.send(Server.sculptures.mine())[0].id
   add_part(sculptor, id, "Spare", "7.5")
-  sculptor.send(Server.parts.remove(id, Seen.of(sculptor.send(Server.parts.list(id))[1])))
+  spare = Seen.of(sculptor.send(Server.parts.list(id))[1])
+  sculptor.send(Server.parts.remove(id, spare, :follow(2)))
   report(sculptor, id, 2, :click, [8, 9])
   sculptor.send(Server.reports.take_back(id, 2, Noise { turn: 9, kind: :click }))
   sculptor.send(

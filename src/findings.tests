@@ -122,7 +122,7 @@ test "each run has its own noises, and keeps the parts that it ended with" {
     (ann, bo, id) = first_run()
     report(bo, id, 1, :click, [17])
     ann.send(Server.runs.start(id, 2, ""))
-    set_cycle(ann, id, ann.send(Server.parts.list(id))[2], "13")
+    set_cycle(ann, id, ann.send(Server.parts.list(id))[2], "13", :follow(2))
     report(bo, id, 2, :click, [17, 20])
     report(bo, id, 1, :click, [30])
 

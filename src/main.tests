@@ -1,11 +1,11 @@
 // Scenes run the real main on a simulated network, disk and clock.
-import calls { Seen }
+import calls { Edit, Seen }
 import server/scenarios { TestClient, kill, start }
 import ../share/cycles { Allowance, Turn }
 import ../share/noises { Noise, NoiseKind }
 import ./account { joined }  // so that stet eval has it
 import ./findings { Findings }
-import ./parts { CycleText, set_cycle }
+import ./parts { CycleText, PartDetails, RunChoice }
 import ./reports { first_run }
 import ./runs
 
@@ -35,6 +35,9 @@ table Sound | turn: Turn | kind: NoiseKind {
   last      | 999_999    | :click
 }
 
+// What the sculptor says of a run as she changes a cycle. A stale screen names the wrong one.
+type Answer = nothing | end_newest | follow_newest | end_stale | follow_stale
+
 type Action =
   | report(Person, RunNumber, Sound)
   | take_back(Person, RunNumber, Sound)
@@ -45,7 +48,7 @@ type Action =
   | set_allowance(Person, RunNumber, Allowance)
   | try_allowance(Person, RunNumber, Allowance)
   | end_newest(Person)
-  | change_wing
+  | change_wing(Answer)
   | crash
 
 type Actions = List<Action> where it.size <= 24
@@ -159,10 +162,18 @@ test "the server agrees with a notebook that has a page for each run" (actions: 
           expect reply.status() == sculptors_status(person)
           if person == :ann { pages[newest - 1].has_ended = true }
         }
-        :change_wing => {
-          wing += 1
-          set_cycle(ann, id, ann.send(Server.parts.list(id))[2], CycleText.of("{wing}") else never)
-          if not pages[newest - 1].has_ended { pages[newest - 1].wing = wing }
+        :change_wing(answer) => {
+          part = copy ann.send(Server.parts.list(id))[2]
+          details = PartDetails { ..part.details, cycle: CycleText.of("{wing + 1}") else never }
+          reply = ann.post_call(
+            Server.parts.update(id, part.id, Edit.of(part.details, details), answer.choice(newest))
+          )
+          edit page = pages[newest - 1]
+          is_accepted = page.has_ended or answer is :end_newest | :follow_newest
+          expect reply.status() == if is_accepted { 200 } else { 400 }
+          if is_accepted { wing += 1 }
+          if answer == :end_newest { page.has_ended = true }
+          if not page.has_ended { page.wing = wing }
         }
         :crash => {
           kill()
@@ -171,10 +182,22 @@ test "the server agrees with a notebook that has a page for each run" (actions: 
       }
 
       for i, page in pages { expect_page(bo, id, i + 1, page) }
+      expect bo.send(Server.runs.list(id)).reversed().map(run => run.ended_at is not none)
+        == pages.map(page => page.has_ended)
       expect bo.send(Server.findings.of_each_run(id)).map(run => run.noise_count)
         == pages.map(page => page.sounds().size)
     }
   })
+}
+
+fn Answer.choice(self, newest: Int) -> RunChoice? {
+  match self {
+    :nothing => none
+    :end_newest => :end_first(newest)
+    :follow_newest => :follow(newest)
+    :end_stale => :end_first(newest - 1)
+    :follow_stale => :follow(newest - 1)
+  }
 }
 
 fn sculptors_status(person: Person) -> Int {

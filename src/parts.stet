@@ -6,6 +6,7 @@ import server/backend { Tx, User }
 import ../share/cycles
 import ./access { Viewer }
 import ./on_record
+import ./runs
 import ./state { Part, Sculpture, State }
 
 // Each part's dial is worked out afresh whenever a run is shown.
@@ -54,12 +55,13 @@ export mutation add(
 
   part = checked_part(sculpture, tx.new_id(), details)
   sculpture.parts.push(part)
-  save(edit db, sculptor, sculpture, none)
+  save(edit db, sculptor, sculpture, none, tx.now)
 }
 
 export mutation update(
   user: User,
   edit db: State,
+  edit tx: Tx,
   sculpture_id: Text,
   part_id: Text,
   change: Edit<PartDetails>,
@@ -70,13 +72,14 @@ export mutation update(
   at = find_part(sculpture, part_id)
   part = checked_part(sculpture, part_id, change.over(listed(sculpture.parts[at]).details))
   sculpture.parts[at] = part
-  save(edit db, sculptor, sculpture, choice)
+  save(edit db, sculptor, sculpture, choice, tx.now)
   listed(part).details
 }
 
 export mutation remove(
   user: User,
   edit db: State,
+  edit tx: Tx,
   sculpture_id: Text,
   seen: Seen<ListedPart>,
   choice: RunChoice? = none,
@@ -86,11 +89,11 @@ export mutation remove(
   at = find_part(sculpture, seen.value.id)
   seen.check_unchanged(listed(sculpture.parts[at]))
   _ = sculpture.parts.remove(at)
-  save(edit db, sculptor, sculpture, choice)
+  save(edit db, sculptor, sculpture, choice, tx.now)
 }
 
 // Every change to the parts is saved here.
-fn save(edit db: State, sculptor: Viewer, sculpture: Sculpture, choice: RunChoice?) {
+fn save(edit db: State, sculptor: Viewer, sculpture: Sculpture, choice: RunChoice?, now: Moment) {
   spec id = sculptor.sculpture_id()
   spec newest = (old db).runs.count_under(id)
 
@@ -100,6 +103,27 @@ fn save(edit db: State, sculptor: Viewer, sculpture: Sculpture, choice: RunChoic
       on_record.parts_of_run(db, id, newest) is some(has) and every part in had {
         any kept in has { kept.id == part.id and kept.cycle == part.cycle }
       }
+    }
+  }
+
+  // The run ends only if the sculptor chose that, and then has just the parts that it had.
+  claim if choice != :end_first(newest) or fails { identical(db.endings, (old db).endings) }
+  claim if not identical(db.endings, (old db).endings) {
+    identical(on_record.parts_of_run(db, id, newest), on_record.parts_of_run(old db, id, newest))
+  }
+
+  // Either choice is accepted. A proof starts from any rows, even a gap in the runs' numbers.
+  claim if (old db).runs.row((id, newest)) is not none {
+    succeeds or (choice != :end_first(newest) and choice != :follow(newest))
+  }
+
+  keeps_cycles = access.sculpture(db, sculptor).parts
+    .all(part => sculpture.parts.any(kept => kept.id == part.id and kept.cycle == part.cycle))
+  if not keeps_cycles and access.run_in_progress(db, sculptor) is some(number) {
+    if choice == :end_first(number) {
+      runs.end_run(edit db, sculptor, number, now)
+    } else if choice != :follow(number) {
+      fail calls.invalid("Run {number} has started. Try again, and choose whether to end it first.")
     }
   }
 

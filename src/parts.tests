@@ -1,11 +1,13 @@
 import json
 import sim
+import tasks
 import test_tabs { BrowserTab, css }
-import server/scenarios { TestClient, wait }
+import server/scenarios { TestClient, becomes_true, wait }
 import ./account { joined }
 import ./findings { leader, named }
 import ./main { play }
 import ./reports { report, three_wheels }
+import ./runs
 import ./sculptures
 
 with scenarios
@@ -23,9 +25,15 @@ pub fn add_part(sculptor: TestClient, id: Str, name: PartName, cycle: CycleText)
   sculptor.send(Server.parts.add(id, PartDetails { name, cycle }))
 }
 
-pub fn set_cycle(sculptor: TestClient, id: Str, part: ListedPart, cycle: CycleText) {
+pub fn set_cycle(
+  sculptor: TestClient,
+  id: Str,
+  part: ListedPart,
+  cycle: CycleText,
+  choice: RunChoice? = none,
+) {
   change = Edit.of(part.details, PartDetails { ..part.details, cycle })
-  _ = sculptor.send(Server.parts.update(id, part.id, change))
+  _ = sculptor.send(Server.parts.update(id, part.id, change, choice))
 }
 
 fn add_by_form(tab: BrowserTab, name: Str, cycle: Str) {
@@ -268,6 +276,8 @@ fn edit_by_form(tab: BrowserTab, name: Str, field: Str, text: Str) {
 
 fn question(tab: BrowserTab) -> List<Text> { tab.texts(css("[role=alertdialog] h2")) }
 
+fn run_card(tab: BrowserTab) -> List<Text> { tab.texts(css("#runs :is(.badge, .suspect)")) }
+
 fn dial_cycles(tab: BrowserTab) -> List<Int> {
   labels = tab.texts(css(".dial .heading small"))  // Each is like "Every 12 turns".
   labels.map(label => label.words().list()[1].to_int() else never).sorted()
@@ -298,5 +308,107 @@ test "a run that's ended for a new gear, or for a part's removal, keeps its verd
     expect leader(tab).starts_with("Wheel 12. +91.7.")
     expect dial_cycles(tab) == [7, 12, 19]
     expect tab.count(css("[role=switch]")) == 1
+  })
+}
+
+test "a run goes on through a rename, a cancel and a refusal, and follows a change if it's told to"
+    with test_tabs {
+  set_time_limit(2m)
+  play(() => {
+    (tab, id) = run_that_names_the_12()
+    edit_by_form(tab, "Wheel 7", "Its name", "Cam")
+    edit_by_form(tab, "Wheel 12", "Its turns per cycle", "24/2")
+    add_by_form(tab, "Spare", "50")
+    expect tab.count(css("dialog")) == 0 and run_card(tab) == ["In progress", "Wheel 12 (likely)"]
+
+    tab.click("Remove Wheel 12")
+    tab.click("Cancel")
+    edit_by_form(tab, "Wheel 12", "Its turns per cycle", "13")
+    tab.click(css("[role=alertdialog] button", text: "Cancel"))
+    expect question(tab).is_empty() and tab.value("Its turns per cycle") == "13"
+    tab.type("Its turns per cycle", "0")
+    tab.click("Save")
+    expect tab.is_visible("Enter a number of turns, such as 12, 7.5 or 40/12.")
+
+    // Only the server knows that this one is wrong.
+    tab.type("Its turns per cycle", "13")
+    tab.type("Its name", "cam")
+    tab.click("Save")
+    tab.click("End run 1 first")
+    expect tab.is_visible("Another part has that name.")
+    tab.click("Cancel")
+    expect run_card(tab) == ["In progress", "Wheel 12 (likely)"]
+    expect cells(tab) == ["Cam", "7", "Wheel 12", "12", "Wheel 19", "19", "Spare", "50"]
+
+    edit_by_form(tab, "Wheel 12", "Its turns per cycle", "13")
+    tab.click("Have run 1 follow")
+    tab.click("Remove Spare")
+    tab.click("Have run 1 follow")
+    expect run_card(tab) == ["In progress"]
+    tab.visit("/sculptures/{id}/runs/1")
+    expect named(tab) == ["Nothing stands out yet"] and dial_cycles(tab) == [7, 13, 19]
+
+    tab.click("End run")
+    tab.click("End it")
+    tab.click("Orrery")
+    edit_by_form(tab, "Wheel 12", "Its turns per cycle", "12")
+    expect tab.count(css("dialog")) == 0 and cells(tab)[3] == "12"
+  })
+}
+
+test "a screen that hasn't heard of the run in progress can't change it, and then asks"
+    with test_tabs {
+  set_time_limit(2m)
+  play(() => {
+    (ann, _, id) = three_wheels()
+    knows_of_a_run = each(false, true)
+    if not knows_of_a_run { ann.send(Server.runs.end(id, 1)) }
+    tab = ann.open_tab("/sculptures/{id}")
+    tab.set_network(:offline)
+    ann.send(Server.runs.start(id, 2, ""))
+    is_removed = each(false, true)
+    if is_removed {
+      tab.click("Remove Wheel 12")
+      if not knows_of_a_run { tab.click("Remove") }
+    } else {
+      edit_by_form(tab, "Wheel 12", "Its turns per cycle", "13")
+    }
+
+    if knows_of_a_run { tab.click("End run 1 first") }
+    tab.set_network(:ok)
+    refusal = "Run 2 has started. Try again, and choose whether to end it first."
+    expect becomes_true(20s, () => tab.is_visible(refusal))
+    expect cells(tab)[3] == "12" and ann.send(Server.sculptures.one(id)).run_in_progress == 2
+
+    wait(1s)
+    tab.click(if is_removed { "Remove Wheel 12" } else { "Save" })
+    tab.click("End run 2 first")
+    expect cells(tab)[3] == if is_removed { "19" } else { "13" }
+    expect ann.send(Server.runs.one(id, 2)).have_parts_changed
+  })
+}
+
+test "a part that's changed as the next run starts spoils neither run" {
+  play(() => {
+    (ann, _, id) = three_wheels()
+    removing = Server.parts.remove(id, Seen.of(ann.send(Server.parts.list(id))[1]), :end_first(1))
+    replies = simulate(only: [], () => tasks.map_index(2, i => match i {
+      0 => ann.post_call(removing)
+      else => ann.post_call(Server.runs.start(id, 2, ""))
+    }))
+
+    expect replies[0].status() is 200 | 400 and replies[1].status() == 200
+    expect ann.send(Server.sculptures.one(id)).run_in_progress == 2
+    expect [1, 2].map(number => ann.send(Server.findings.of_run(id, number)).ranking.size)
+      == [3, if replies[0].status() == 200 { 2 } else { 3 }]
+  })
+}
+
+test "on a phone, the question fits the screen" with test_tabs {
+  play(() => {
+    (tab, _) = run_that_names_the_12()
+    tab.resize(360, 640)
+    tab.click("Remove Wheel 12")
+    expect not tab.overflows_horizontally(css("[role=alertdialog]"))
   })
 }

@@ -54,8 +54,8 @@ pub fn send(user: User, edit db: State, edit tx: Tx, id: Text, call: Call) {
     :list_parts => _ = parts.list(user, db, id)
     :add_part(details) => parts.add(user, edit db, edit tx, id, details)
     :update_part(part_id, change, choice) =>
-      _ = parts.update(user, edit db, id, part_id, change, choice)
-    :remove_part(seen, choice) => parts.remove(user, edit db, id, seen, choice)
+      _ = parts.update(user, edit db, edit tx, id, part_id, change, choice)
+    :remove_part(seen, choice) => parts.remove(user, edit db, edit tx, id, seen, choice)
     :list_crew => _ = crew.list(user, db, id)
     :leave => crew.leave(user, edit db, id)
     :remove_helper(helper_id) => crew.remove(user, edit db, edit tx, id, helper_id)

@@ -127,7 +127,7 @@ export mutation end(user: User, edit db: State, edit tx: Tx, sculpture_id: Text,
 }
 
 // A run that has already ended stays as it is.
-fn end_run(edit db: State, sculptor: Viewer, number: Int, now: Moment) {
+pub fn end_run(edit db: State, sculptor: Viewer, number: Int, now: Moment) {
   key = access.run_key(db, sculptor, number)
   if db.endings.has(key) { return }
   ending = Ending { at: now, parts: access.sculpture(db, sculptor).parts }

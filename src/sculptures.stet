@@ -34,15 +34,13 @@ export query one(user: User, db: State, sculpture_id: Text) -> Summary {
 
 fn summary(db: State, viewer: access.Viewer) -> Summary {
   sculpture = access.sculpture(db, viewer)
-  run_count = access.run_count(db, viewer)
-  is_running = run_count > 0 and access.ending(db, viewer, run_count) is none
   Summary {
     id: viewer.sculpture_id(),
     title: sculpture.title,
     my_role: viewer.role,
     part_count: sculpture.parts.size,
-    run_count,
-    run_in_progress: if is_running { run_count } else { none },
+    run_count: access.run_count(db, viewer),
+    run_in_progress: access.run_in_progress(db, viewer),
   }
 }
 

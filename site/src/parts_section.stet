@@ -1,10 +1,12 @@
 // The table of a sculpture's parts, which its sculptor can change.
-import calls
+import calls { Edit }
 import editing { Draft }
+import form_state
 import icons { Icon }
 import extra/data_table
 import widgets/dialog
-import ../../src/parts { ListedPart }
+import ../../share/cycles
+import ../../src/parts { ListedPart, PartDetails, RunChoice }
 import ../../src/sculptures { Summary }
 import ./layout { Field, IconButton }
 
@@ -33,34 +35,48 @@ pub view PartsSection(sculpture: Summary, all_parts: List<ListedPart>) {
           if field != "actions" {
             {@table.cell_text(part, field)}
           } else if @may_change {
-            <PartButtons sculpture_id={sculpture.id} part={part} on.edit={@editing_id = part.id}/>
+            <PartButtons sculpture={sculpture} part={part} on.edit={@editing_id = part.id}/>
           }
         }
       </data_table.Table>
     }
     if @may_change { <NewPartForm sculpture_id={sculpture.id}/> }
     for part in all_parts if part.id == @editing_id {
-      <PartEditor sculpture_id={sculpture.id} part={part} on.close={@editing_id = none}/>
+      <PartEditor sculpture={sculpture} part={part} on.close={@editing_id = none}/>
     }
   </section>
 }
 
-view PartButtons(sculpture_id: Str, part: ListedPart, on.edit) {
+view PartButtons(sculpture: Summary, part: ListedPart, on.edit) {
   live name = part.details.name
   live decision = calls.deciding_on(part)
+  var asking_about_run: Int? = none
+
+  fn ask_to_remove() {
+    @asking_about_run = sculpture.run_in_progress
+    if @asking_about_run is not none { return }
+
+    detail = "Runs that have ended will keep its dial."
+    if await dialog.confirm("Remove {@name}?", detail, accept: "Remove", is_destructive: true) {
+      await remove(none)
+    }
+  }
+
+  fn remove(choice: RunChoice?) {
+    @asking_about_run = none
+    await Server.parts.remove(sculpture.id, @decision.seen, choice)
+  }
 
   <IconButton label="Edit {@name}" on.click={on.edit()}><Icon name={icons.pencil}/></IconButton>
-  <IconButton
-    label="Remove {@name}"
-    on.click={
-      detail = "Runs that have ended will keep its dial."
-      if await dialog.confirm("Remove {@name}?", detail, accept: "Remove", is_destructive: true) {
-        await Server.parts.remove(sculpture_id, @decision.seen)
-      }
-    }
-  >
+  <IconButton label="Remove {@name}" on.click={await ask_to_remove()}>
     <Icon name={icons.trash_2}/>
   </IconButton>
+  if @asking_about_run is some(number) {
+    // allow(unchecked-edit): its only fields are the choice, and the run that it's for.
+    <form on.submit={await remove(form)}>
+      <RunQuestion change="Remove {@name}" number={number} on.cancel={@asking_about_run = none}/>
+    </form>
+  }
 }
 
 view NewPartForm(sculpture_id: Str) {
@@ -81,18 +97,26 @@ view NewPartForm(sculpture_id: Str) {
   </form>
 }
 
-view PartEditor(sculpture_id: Str, part: ListedPart, on.close) {
+view PartEditor(sculpture: Summary, part: ListedPart, on.close) {
   var draft = Draft.of(part.details)
+  var asking_about_run: Int? = none
+
+  fn save(change: Edit<PartDetails>, choice: RunChoice?) {
+    is_new_cycle = cycles.parse(form_state.typed(change).cycle) != cycles.parse(part.details.cycle)
+    @asking_about_run = if is_new_cycle and choice is none {
+      sculpture.run_in_progress
+    } else {
+      none
+    }
+
+    if @asking_about_run is not none { return }
+
+    await Server.parts.update(sculpture.id, part.id, change, choice)
+    on.close()
+  }
 
   <dialog.Dialog aria-label="Edit a part" on.close={on.close()}>
-    <form
-      edits={edit @draft}
-      key={part.id}
-      on.submit={
-        await Server.parts.update(sculpture_id, part.id, form)
-        on.close()
-      }
-    >
+    <form edits={edit @draft} key={part.id} on.submit={await save(form)}>
       <h2>"Edit a part"</h2>
       <Field label="Its name" value={edit @draft.name} required/>
       <Field label="Its turns per cycle" value={edit @draft.cycle} required/>
@@ -101,8 +125,36 @@ view PartEditor(sculpture_id: Str, part: ListedPart, on.close) {
         <button type="button" on.click={on.close()}>"Cancel"</button>
         <button class="primary">"Save"</button>
       </footer>
+      if @asking_about_run is some(number) {
+        <RunQuestion
+          change="Change the cycle of {part.details.name}"
+          number={number}
+          on.cancel={@asking_about_run = none}
+        />
+      }
     </form>
   </dialog.Dialog>
+}
+
+// Either answer sends the form that this is in, with a RunChoice for its `choice`.
+view RunQuestion(change: Str, number: Int, on.cancel) {
+  live title = "{change} during run {number}?"
+
+  <dialog.AlertDialog aria-label={@title} on.close={on.cancel()}>
+    <div class="stack question">
+      <h2>{@title}</h2>
+      <p>
+        "If you've changed the mechanism, end run {number} first, so that it keeps the parts that it had. If the list was wrong, have it follow the change, which may alter its verdict."
+      </p>
+      <input type="hidden" name="choice.end_first" value={number}/>
+      <input type="hidden" name="choice.follow" value={number}/>
+      <footer class="answers">
+        <button type="button" on.click={on.cancel()}>"Cancel"</button>
+        <button name="choice" value="follow">"Have run {number} follow"</button>
+        <button name="choice" value="end_first" class="primary">"End run {number} first"</button>
+      </footer>
+    </div>
+  </dialog.AlertDialog>
 }
 
 view CycleHint() {
