@@ -32,7 +32,7 @@ pub fn report_by_form(tab: BrowserTab, turn: Str, button: Str) {
   tab.click(css("form button", text: button))
 }
 
-fn turns_in(person: TestClient, id: Str, number: Int) -> List<Turn> {
+pub fn turns_in(person: TestClient, id: Str, number: Int) -> List<Turn> {
   person.send(Server.reports.list(id, number)).map(logged => logged.heard.noise.turn).sorted()
 }
 

@@ -1,0 +1,43 @@
+// What the report form keeps, offers and says, on a bad network and in several tabs.
+import test_tabs { BrowserTab }
+import server/scenarios { TestClient, becomes_true, wait }
+import ./findings { forecast }
+import ./main { play }
+import ./reports { report, report_by_form, three_wheels, turns_in }
+
+with scenarios, test_tabs
+
+// Returns Ann, Bo, their sculpture's id, and Bo's tab on a run in which he has reported four
+// clicks.
+fn four_clicks() -> (TestClient, TestClient, Text, BrowserTab) {
+  (ann, bo, id) = three_wheels()
+  report(bo, id, 1, :click, [5, 17, 29, 41])
+  (copy ann, copy bo, copy id, bo.open_tab("/sculptures/{id}/runs/1"))
+}
+
+fn offers_any(tab: BrowserTab) -> Bool { tab.screen().contains("Resend") }
+
+// ## Discarding
+
+test "a discarded reading isn't sent, if it was entered twice or is discarded in another tab" {
+  set_time_limit(2m)
+  play(() => {
+    (_, bo, id, first) = four_clicks()
+    is_entered_twice = each(true, false)
+    tab = if is_entered_twice { copy first } else { bo.open_tab(first.address()) }
+    first.set_network(:offline)
+    report_by_form(first, "530", "Click")
+    if is_entered_twice { report_by_form(first, "530", "Click") }
+    expect becomes_true(65s, () => tab.is_visible("Discard the click at turn 530"))
+    tab.click("Discard the click at turn 530")
+    tab.click("Discard it")
+    wait(2s)
+    first.set_network(:ok)
+    wait(1m)
+    expect turns_in(bo, id, 1) == [5, 17, 29, 41] and forecast(tab) == ["53, 65, and 77"]
+    expect not offers_any(first) and not offers_any(tab)
+
+    report_by_form(first, "530", "Click")
+    expect turns_in(bo, id, 1) == [5, 17, 29, 41, 530]
+  })
+}
