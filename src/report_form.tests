@@ -84,3 +84,53 @@ fn resend_if_offered(tab: BrowserTab, turn: Int) -> Bool {
   if is_offered { tab.click("Resend the click at turn {turn}") }
   is_offered
 }
+
+test "a question about discarding is withdrawn if another tab resends the reading" {
+  set_time_limit(2m)
+  play(() => {
+    (_, bo, id, first) = four_clicks()
+    second = bo.open_tab(first.address())
+    first.set_network(:offline)
+    report_by_form(first, "530", "Click")
+    wait(35s)
+    second.click("Discard the click at turn 530")
+    expect second.is_visible("Discard it")
+    first.click("Resend the click at turn 530")
+    expect becomes_true(1s, () => not second.is_visible("Discard it"))
+    first.set_network(:ok)
+    wait(20s)
+    expect turns_in(bo, id, 1) == [5, 17, 29, 41, 530] and not offers_any(second)
+  })
+}
+
+test "a reading is offered at once if its tab is reloaded or killed, and can then be discarded" {
+  set_time_limit(2m)
+  play(() => {
+    (_, bo, _, first) = four_clicks()
+    second = bo.open_tab(first.address())
+    first.set_network(:offline)
+    report_by_form(first, "530", "Click")
+    is_killed = each(false, true)
+    if is_killed { first.close() } else { first.reload() }  // A test's tab closes with no warning.
+    wait(1s)
+    expect offers_any(second) and second.is_visible("Discard the click at turn 530") != is_killed
+    expect becomes_true(45s, () => second.is_visible("Discard the click at turn 530"))
+  })
+}
+
+test "a tab that was frozen doesn't send what was discarded from its queue meanwhile" {
+  set_time_limit(2m)
+  play(() => {
+    (_, bo, id, tab) = four_clicks()
+    tab.set_network(:offline)
+    for turn in ["53", "530"] { report_by_form(tab, turn, "Click") }
+
+    // Another tab would leave these, and a frozen one doesn't hear of that.
+    kept = `[{"sculpture_id":"` + id + `","run":1,"noise":{"turn":53,"kind":"click"}}]`
+    tab.store(:unsent, "reading-attempts", "[]", is_heard: false)
+    tab.store(:unsent, "unsaved-readings", kept, is_heard: false)
+    tab.set_network(:ok)
+    wait(20s)
+    expect turns_in(bo, id, 1) == [5, 17, 29, 41, 53] and not offers_any(tab)
+  })
+}

@@ -1,32 +1,16 @@
 // Where someone reports a noise, with one hand on a phone: they type the turn, and press a kind.
 import icons { Icon }
-import json { Json }
-import storage
 import widgets/dialog
 import ../../share/noises { Noise, NoiseKind }
 import ../../src/reports { Outcome }
 import ../../src/runs { RunDetails }
 import ./layout { Field, IconButton }
-
-data Entry { sculpture_id: Text, run: Int, noise: Noise }
-
-Entry is Json
-
-// Nobody would remember a reading, so each stays on the device until the server has it. Sending one
-// twice does no harm, since it counts once.
-live unsaved = storage.slot("unsaved-readings", List<Entry>(), area: :unsent)
-var being_sent: List<Entry> = []
-
-fn forget(entry: Entry) {
-  @unsaved.change(entries => entries.retain(other => other != entry))
-}
+import ./unsaved { Entry }
 
 pub view ReportForm(sculpture_id: Str, run: RunDetails) {
   live number = run.summary.number
   live is_late = run.summary.ended_at is not none
-  live stranded = @unsaved.value.filter(
-    entry => entry.sculpture_id == sculpture_id and not @being_sent.has(entry)
-  )
+  live stranded = unsaved.offered.filter(entry => entry.sculpture_id == sculpture_id)
   var reading = ""
   var last: (Entry, Outcome)? = none
 
@@ -37,32 +21,23 @@ pub view ReportForm(sculpture_id: Str, run: RunDetails) {
     keep_and_send(Entry { sculpture_id, run: @number, noise })
   }
 
-  fn keep_and_send(entry: Entry) {
-    @unsaved.change(entries => if not entries.has(entry) { entries.push(entry) })
-    @being_sent.push(entry)
-    send(entry)
-  }
+  // Sending a reading twice does no harm, since it counts once.
+  fn keep_and_send(entry: Entry) { send(entry, unsaved.begin_attempt(entry)) }
 
-  action send(entry: Entry) {
+  action send(entry: Entry, attempt_id: Text) {
     queue if running
 
-    on_exit(() => @being_sent.retain(other => other != entry))
+    on_exit(() => unsaved.end_attempt(attempt_id))
+    if not unsaved.renew_attempt(attempt_id) { return }
     @last = none
     outcome = await Server.reports.add(entry.sculpture_id, entry.run, entry.noise)
-    forget(entry)
+    unsaved.forget(entry)
     @last = (entry, outcome)
   }
 
   fn undo(entry: Entry) {
     await Server.reports.take_back(entry.sculpture_id, entry.run, entry.noise)
     @last = none
-  }
-
-  fn discard(entry: Entry) {
-    (title, detail) = ("Discard the {entry.noise.describe()}?", "It won't be sent again.")
-    if await dialog.confirm(title, detail, accept: "Discard it", is_destructive: true) {
-      forget(entry)
-    }
   }
 
   <form
@@ -113,17 +88,35 @@ pub view ReportForm(sculpture_id: Str, run: RunDetails) {
         <button type="button" class="danger" on.click={keep_and_send(entry)}>
           "Resend {which} {entry.noise.describe()}"
         </button>
-        <IconButton
-          type="button"
-          label="Discard {which} {entry.noise.describe()}"
-          on.click={await discard(entry)}
-        >
-          <Icon name={icons.x}/>
-        </IconButton>
+        if not unsaved.is_being_tried(entry) { <DiscardButton entry={entry} which={which}/> }
       </div>
     }
     if run.newest > @number { <NewerRun sculpture_id={sculpture_id} run={run}/> }
   </form>
+}
+
+view DiscardButton(entry: Entry, which: Str) {
+  var is_asking = false
+
+  // As a task, the question goes with its button if another tab begins to send the reading.
+  task ask {
+    run while @is_asking
+
+    (title, detail) = ("Discard the {entry.noise.describe()}?", "It won't be sent again.")
+    if await dialog.confirm(title, detail, accept: "Discard it", is_destructive: true) {
+      unsaved.forget(entry)
+    }
+
+    @is_asking = false
+  }
+
+  <IconButton
+    type="button"
+    label="Discard {which} {entry.noise.describe()}"
+    on.click={@is_asking = true}
+  >
+    <Icon name={icons.x}/>
+  </IconButton>
 }
 
 view NewerRun(sculpture_id: Str, run: RunDetails) {
