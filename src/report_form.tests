@@ -3,7 +3,8 @@ import test_tabs { BrowserTab }
 import server/scenarios { TestClient, becomes_true, wait }
 import ./findings { forecast }
 import ./main { play }
-import ./reports { report, report_by_form, three_wheels, turns_in }
+import ./reports { report, report_by_form, save_as, three_wheels, turns_in }
+import ./runs
 
 with scenarios, test_tabs
 
@@ -132,5 +133,26 @@ test "a tab that was frozen doesn't send what was discarded from its queue meanw
     tab.set_network(:ok)
     wait(20s)
     expect turns_in(bo, id, 1) == [5, 17, 29, 41, 53] and not offers_any(tab)
+  })
+}
+
+// ## Readings that were saved after all
+
+test "a reading whose reply was lost isn't offered once the log has shown it" {
+  set_time_limit(2m)
+  play(() => {
+    (ann, bo, id, tab) = four_clicks()
+    tab.set_network(:lost_reply(1))
+    report_by_form(tab, "530", "Click")
+    tab.reload()
+    expect tab.is_visible("Take back my click at turn 530") and not offers_any(tab)
+
+    tab.click("Correct the click at turn 530")
+    save_as(tab, "53")
+    tab.reload()
+    expect not offers_any(tab)
+    ann.send(Server.runs.start(id, 2, ""))
+    tab.visit("/sculptures/{id}/runs/2")
+    expect not offers_any(tab) and turns_in(bo, id, 1) == [5, 17, 29, 41, 53]
   })
 }

@@ -36,7 +36,7 @@ pub fn turns_in(person: TestClient, id: Str, number: Int) -> List<Turn> {
   person.send(Server.reports.list(id, number)).map(logged => logged.heard.noise.turn).sorted()
 }
 
-fn log_rows(tab: BrowserTab) -> List<Text> {
+pub fn log_rows(tab: BrowserTab) -> List<Text> {
   tab.texts(css("#log td:not(:last-child)")).chunks(3).map(cells => Text(cells.join(" ").trim()))
 }
 
@@ -263,7 +263,7 @@ fn form_errors(tab: BrowserTab) -> List<Text> {
   tab.texts(css("dialog :is(.field-error, .form-error)"))
 }
 
-fn save_as(tab: BrowserTab, turn: Str, kind: NoiseKind? = none) {
+pub fn save_as(tab: BrowserTab, turn: Str, kind: NoiseKind? = none) {
   tab.type(turn_field(), turn)
   if kind is some(chosen) { tab.click(kind_choice(chosen)) }
   tab.click("Save")
