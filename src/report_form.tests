@@ -1,6 +1,9 @@
 // What the report form keeps, offers and says, on a bad network and in several tabs.
+import calls { Seen }
+import test_server
 import test_tabs { BrowserTab }
 import server/scenarios { TestClient, becomes_true, wait }
+import ../share/cycles { Turn }
 import ./findings { forecast }
 import ./main { play }
 import ./reports { report, report_by_form, save_as, three_wheels, turns_in }
@@ -17,6 +20,14 @@ fn four_clicks() -> (TestClient, TestClient, Text, BrowserTab) {
 }
 
 fn offers_any(tab: BrowserTab) -> Bool { tab.screen().contains("Resend") }
+
+fn strike(sculptor: TestClient, id: Str, turn: Turn) {
+  for logged in sculptor.send(Server.reports.list(id, 1)) {
+    if logged.heard.noise.turn == turn {
+      sculptor.send(Server.reports.strike(id, 1, Seen.of(logged.heard)))
+    }
+  }
+}
 
 // ## Discarding
 
@@ -154,5 +165,59 @@ test "a reading whose reply was lost isn't offered once the log has shown it" {
     ann.send(Server.runs.start(id, 2, ""))
     tab.visit("/sculptures/{id}/runs/2")
     expect not offers_any(tab) and turns_in(bo, id, 1) == [5, 17, 29, 41, 53]
+  })
+}
+
+// What else is true of Bo's click at 17, for which his page gets no reply.
+table Story                 | is_saved: Bool {
+  every_reply_is_lost       | true
+  he_had_reported_it        | true
+  his_phone_reports_it      | true
+  ann_reports_it            | false
+  his_earlier_one_is_struck | false
+  he_has_only_ones_like_it  | false
+}
+
+test "an unanswered reading is offered just if an up-to-date log doesn't have it as his" {
+  set_time_limit(3m)
+  play(() => {
+    (ann, bo, id) = three_wheels()
+    ann.send(Server.runs.start(id, 2, ""))
+    story = each(Story.all)
+    if story is :he_had_reported_it | :his_earlier_one_is_struck { report(bo, id, 1, :click, [17]) }
+    tabs = Side.all.map(_ => bo.open_tab("/sculptures/{id}/runs/1"))
+    tabs[0].set_network(
+      if story == :every_reply_is_lost { :lost_reply(test_server.every_time) } else { :offline }
+    )
+
+    match story {
+      :every_reply_is_lost | :he_had_reported_it => {}
+      :his_phone_reports_it => report(bo, id, 1, :click, [17])
+      :ann_reports_it => report(ann, id, 1, :click, [17])
+      :his_earlier_one_is_struck => strike(ann, id, 17)
+      :he_has_only_ones_like_it => {
+        report(bo, id, 1, :scrape, [17])
+        report(bo, id, 2, :click, [17])
+      }
+    }
+
+    report_by_form(tabs[0], "17", "Click")
+    wait(45s)
+    if not story.is_saved { expect tabs.all(tab => offers_any(tab)) }
+    tabs[0].set_network(:ok)
+    wait(15s)
+    for tab in tabs { expect offers_any(tab) != story.is_saved }
+
+    // What he has been shown still counts once the report has gone.
+    if story.is_saved { strike(ann, id, 17) }
+    for number in [2, 1] {
+      tabs[0].visit("/sculptures/{id}/runs/{number}")
+      expect offers_any(tabs[0]) != story.is_saved
+    }
+
+    if story == :ann_reports_it {
+      tabs[0].click("Resend the click at turn 17")
+      expect tabs[0].is_visible("1 noise from 2 reports") and not offers_any(tabs[0])
+    }
   })
 }
