@@ -22,6 +22,7 @@ Runs and dials:
 - A report stays with the run that it was made for, however late it comes.
 - A reading that's neither saved nor discarded is still being tried, or is offered again.
 - Once Discard is confirmed, that browser doesn't send the reading again, unless it's entered afresh.
+- Once an up-to-date log has shown someone a reading as their own, no screen offers it again. Someone else's report of that noise doesn't count.
 - A correction is saved whole or not at all, even if the connection drops or the server crashes. It never loses the old reading without saving the right one, or the other way round.
 - The same noise reported at the same turn of a run counts once, however many people report it. A click and a scrape at one turn are two noises.
 - A noise's place on a dial is the exact remainder of its turn, divided by the part's cycle.
@@ -61,5 +62,5 @@ Runs and dials:
   - Each part whose cycle is less than a turn from the suspect's, if its bunch holds all of the suspect's noises.
   - Then each pair whose cycles are both whole multiples of the suspect's, if their bunches hold all of those noises between them, and neither does alone. Pairs go by their higher-ranked part, and then by the other.
 - A forecast covers the suspect's next three laps. For each, it gives every turn that comes first in some stretch that holds all of the suspect's noises, which is when the part could sound, and not when it might be read. It writes "65 or 66", and three or more in a row as "75 to 77". On a short dial the noises may fit either way round, so a lap can have a gap, as in "75 or 77". It only gives turns after the run's highest reading of either kind, and a lap that has one of those left counts as the first.
-- A reading stays on the device until it's saved or discarded, even through a sign-out, and is only offered to the account that typed it. One that couldn't be saved, as in an outage, is listed under the form of each of that sculpture's runs, to be resent to its own.
+- A reading stays on the device until it's saved or discarded, even through a sign-out, and is only offered to the account that typed it. One that couldn't be saved, as in an outage, is listed under the form of each of that sculpture's runs, to be resent to its own. The page asks the server about each one that it lists, and drops any that was saved after all.
 - Discard isn't offered while any of the browser's tabs is trying the reading, and its question is withdrawn if one begins to. The other tabs still offer Resend. If the tab that was trying is killed or frozen, Discard comes within 45 seconds of that, or of the page's next opening.

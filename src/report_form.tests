@@ -221,3 +221,21 @@ test "an unanswered reading is offered just if an up-to-date log doesn't have it
     }
   })
 }
+
+test "the log that's shown is enough, even if the server can't be asked again" {
+  set_time_limit(2m)
+  play(() => {
+    (ann, bo, id, first) = four_clicks()
+    second = bo.open_tab(first.address())
+    first.set_network(:lost_reply(test_server.every_time))
+    report_by_form(first, "530", "Click")
+    expect becomes_true(2s, () => second.is_visible("Take back my click at turn 530"))
+    first.set_network(:offline)
+    strike(ann, id, 530)
+    wait(40s)
+    expect not offers_any(first) and not offers_any(second)
+    first.set_network(:ok)
+    wait(20s)
+    expect not offers_any(first) and turns_in(bo, id, 1) == [5, 17, 29, 41]
+  })
+}

@@ -1,18 +1,34 @@
 // Where someone reports a noise, with one hand on a phone: they type the turn, and press a kind.
 import icons { Icon }
+import tab
 import widgets/dialog
 import ../../share/noises { Noise, NoiseKind }
-import ../../src/reports { Outcome }
+import ../../src/reports { LoggedNoise, Outcome }
 import ../../src/runs { RunDetails }
 import ./layout { Field, IconButton }
 import ./unsaved { Entry }
 
-pub view ReportForm(sculpture_id: Str, run: RunDetails) {
+pub view ReportForm(sculpture_id: Str, run: RunDetails, log: List<LoggedNoise>) {
   live number = run.summary.number
   live is_late = run.summary.ended_at is not none
   live stranded = unsaved.offered.filter(entry => entry.sculpture_id == sculpture_id)
+  live given_up = @stranded.filter(entry => not unsaved.is_being_tried(entry))
   var reading = ""
   var last: (Entry, Outcome)? = none
+
+  // A reading can be saved though its reply is lost.
+  task watch_log {
+    restart on log
+
+    unsaved.forget_newly_logged(sculpture_id, @number, log)
+  }
+
+  // This finds any that's for another run, or that had been reported before it was entered.
+  task check_given_up {
+    restart on @given_up, tab.online
+
+    await unsaved.forget_saved(sculpture_id, @given_up)
+  }
 
   // The next noise may come before the reply does, so the field is cleared without waiting for it.
   fn enter(noise: Noise) {
@@ -88,7 +104,7 @@ pub view ReportForm(sculpture_id: Str, run: RunDetails) {
         <button type="button" class="danger" on.click={keep_and_send(entry)}>
           "Resend {which} {entry.noise.describe()}"
         </button>
-        if not unsaved.is_being_tried(entry) { <DiscardButton entry={entry} which={which}/> }
+        if @given_up.has(entry) { <DiscardButton entry={entry} which={which}/> }
       </div>
     }
     if run.newest > @number { <NewerRun sculpture_id={sculpture_id} run={run}/> }

@@ -30,7 +30,7 @@ view RunScreen(
   <RunHeader sculpture={@sculpture} run={@run.summary}/>
   <div class="bench">
     <aside class="stack">
-      <ReportForm sculpture_id={id} run={@run}/>
+      <ReportForm sculpture_id={id} run={@run} log={@log}/>
       if @sculpture.my_role == :sculptor and @is_running {
         <AllowanceSetting sculpture_id={id} run={@run.summary} on.set={@trial = none}/>
       }

@@ -4,10 +4,28 @@ import json { Json }
 import page
 import storage
 import ../../share/noises { Noise }
+import ../../src/reports { LoggedNoise }
 
 pub data Entry { sculpture_id: Text, run: Int, noise: Noise }
 
 pub Entry is Json
+
+// `log` is that of the entry's run. Someone else's report of the noise doesn't count.
+pub fn Entry.is_in(self, log: [LoggedNoise]) -> Bool {
+  log.any(logged => logged.is_mine and logged.heard.noise == @noise)
+}
+
+// A log on the screen may be out of date, so this asks the server, for as long as that takes. It
+// returns none if it's refused, which the screen's own queries will explain.
+pub fn up_to_date_log(sculpture_id: Str, run: Int) -> List<LoggedNoise>? {
+  loop {
+    return await Server.reports.list(sculpture_id, run) catch error {
+      if error.kind is not :unreachable { return none }
+      await sleep(2s)
+      continue
+    }
+  }
+}
 
 // A reading that some tab is sending, or has in its queue. A call can't be stopped once it's made,
 // so a reading can only be discarded while it has no attempt.
@@ -35,6 +53,29 @@ pub fn is_being_tried(entry: Entry) -> Bool {
 
 pub fn forget(entry: Entry) {
   @kept.change(entries => entries.retain(other => other != entry))
+}
+
+var shown_report_ids = Set<Text>()
+
+// Only a report that's new to this page counts. An older one may have been struck since, and its
+// noise entered afresh.
+pub fn forget_newly_logged(sculpture_id: Str, run: Int, log: [LoggedNoise]) {
+  for logged in log {
+    if not logged.is_mine or logged.report_ids.all(id => @shown_report_ids.has(id)) { continue }
+    for id in logged.report_ids { @shown_report_ids.add(id) }
+    entry = Entry { sculpture_id, run, noise: logged.heard.noise }
+    if @kept.value.has(entry) { forget(entry) }
+  }
+}
+
+// Forgets any of these readings that the server has. They're all for one sculpture.
+pub fn forget_saved(sculpture_id: Str, entries: List<Entry>) {
+  for run in Set.of(entries.map(entry => entry.run)) {
+    log = await up_to_date_log(sculpture_id, run) else return
+    for entry in entries {
+      if entry.run == run and entry.is_in(log) { forget(entry) }
+    }
+  }
 }
 
 // Keeps the reading, and returns the attempt's id.
