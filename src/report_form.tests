@@ -1,7 +1,7 @@
 // What the report form keeps, offers and says, on a bad network and in several tabs.
 import calls { Seen }
 import test_server
-import test_tabs { BrowserTab }
+import test_tabs { BrowserTab, css }
 import server/scenarios { TestClient, becomes_true, wait }
 import ../share/cycles { Turn }
 import ./findings { forecast }
@@ -237,5 +237,31 @@ test "the log that's shown is enough, even if the server can't be asked again" {
     first.set_network(:ok)
     wait(20s)
     expect not offers_any(first) and turns_in(bo, id, 1) == [5, 17, 29, 41]
+  })
+}
+
+// ## The receipt
+
+const no_receipt: List<Text> = ["Type the reading, then pick the noise."]
+
+fn receipt(tab: BrowserTab) -> List<Text> { tab.texts(css(".receipt :is(p, button)")) }
+
+test "a receipt stays while another report is corrected, and goes with its own" {
+  set_time_limit(2m)
+  play(() => {
+    (ann, bo, id) = three_wheels()
+    tab = bo.open_tab("/sculptures/{id}/runs/1")
+    for turn in ["41", "530"] { report_by_form(tab, turn, "Click") }
+    tab.click("Correct the click at turn 41")
+    save_as(tab, "29")
+    expect receipt(tab) == ["Noted a click at turn 530.", "Undo"]
+    tab.click("Correct the click at turn 530")
+    save_as(tab, "53")
+    expect receipt(tab) == no_receipt
+
+    report_by_form(tab, "65", "Click")
+    expect receipt(tab) == ["Noted a click at turn 65.", "Undo"]
+    strike(ann, id, 65)
+    expect becomes_true(2s, () => receipt(tab) == no_receipt)
   })
 }
