@@ -4,9 +4,10 @@ import test_server
 import test_tabs { BrowserTab, css }
 import server/scenarios { TestClient, becomes_true, wait }
 import ../share/cycles { Turn }
+import ../share/noises { Noise }
 import ./findings { forecast }
 import ./main { play }
-import ./reports { report, report_by_form, save_as, three_wheels, turns_in }
+import ./reports { correction, report, report_by_form, save_as, three_wheels, turns_in }
 import ./runs
 
 with scenarios, test_tabs
@@ -263,5 +264,47 @@ test "a receipt stays while another report is corrected, and goes with its own" 
     expect receipt(tab) == ["Noted a click at turn 65.", "Undo"]
     strike(ann, id, 65)
     expect becomes_true(2s, () => receipt(tab) == no_receipt)
+  })
+}
+
+type Arrival = first | after_anns | after_his_own | from_the_next_run | with_a_late_reply
+type Removal = taken_back | struck | corrected_by_ann
+
+test "any receipt lasts just as long as its report, however that came and went" {
+  set_time_limit(2m)
+  play(() => {
+    (ann, bo, id) = three_wheels()
+    arrival = each(Arrival.all)
+    if arrival == :after_anns { report(ann, id, 1, :click, [17]) }
+    if arrival == :after_his_own { report(bo, id, 1, :click, [17]) }
+    tab = bo.open_tab("/sculptures/{id}/runs/1")
+    if arrival == :from_the_next_run { tab.set_network(:lost_request(1)) }
+    if arrival == :with_a_late_reply { tab.set_network(:late_reply(1900ms)) }
+    report_by_form(tab, "17", "Click")
+    if arrival == :from_the_next_run {
+      ann.send(Server.runs.start(id, 2, ""))
+      tab.visit("/sculptures/{id}/runs/2")
+      tab.click("Resend run 1's click at turn 17")
+    }
+
+    // A late reply only comes once its report has gone.
+    if arrival != :with_a_late_reply {
+      report(ann, id, 1, :click, [29])
+      wait(2s)
+      expect receipt(tab)[0].contains("click at turn 17")
+    }
+
+    match each(Removal.all) {
+      :taken_back => bo.send(Server.reports.take_back(id, 1, Noise { turn: 17, kind: :click }))
+      :struck => strike(ann, id, 17)
+      :corrected_by_ann => ann.send(correction(ann, id, 1, 17, 18))
+    }
+
+    expect becomes_true(3s, () => receipt(tab) == no_receipt)
+
+    // It was for the report that has gone, and not for a later one of that noise.
+    report(bo, id, 1, :click, [17])
+    wait(2s)
+    expect receipt(tab) == no_receipt
   })
 }
