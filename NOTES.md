@@ -63,4 +63,5 @@ Runs and dials:
   - Then each pair whose cycles are both whole multiples of the suspect's, if their bunches hold all of those noises between them, and neither does alone. Pairs go by their higher-ranked part, and then by the other.
 - A forecast covers the suspect's next three laps. For each, it gives every turn that comes first in some stretch that holds all of the suspect's noises, which is when the part could sound, and not when it might be read. It writes "65 or 66", and three or more in a row as "75 to 77". On a short dial the noises may fit either way round, so a lap can have a gap, as in "75 or 77". It only gives turns after the run's highest reading of either kind, and a lap that has one of those left counts as the first.
 - A reading stays on the device until it's saved or discarded, even through a sign-out, and is only offered to the account that typed it. One that couldn't be saved, as in an outage, is listed under the form of each of that sculpture's runs, to be resent to its own. The page asks the server about each one that it lists, and drops any that was saved after all.
+- The form's receipt and its Undo go once an up-to-date log no longer has that person's report, even if it was resent to another run. They don't come back if the noise does.
 - Discard isn't offered while any of the browser's tabs is trying the reading, and its question is withdrawn if one begins to. The other tabs still offer Resend. If the tab that was trying is killed or frozen, Discard comes within 45 seconds of that, or of the page's next opening.

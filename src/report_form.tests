@@ -308,3 +308,20 @@ test "any receipt lasts just as long as its report, however that came and went" 
     expect receipt(tab) == no_receipt
   })
 }
+
+test "a receipt goes if its report was struck before any log had it, but outlasts an outage" {
+  set_time_limit(2m)
+  play(() => {
+    (ann, _, id, tab) = four_clicks()
+    tab.set_network(:lost_reply(1))
+    report_by_form(tab, "530", "Click")
+    strike(ann, id, 530)
+    wait(5s)
+    expect receipt(tab) == no_receipt and not offers_any(tab)
+
+    report_by_form(tab, "53", "Click")
+    tab.set_network(:offline)
+    wait(40s)
+    expect receipt(tab) == ["Noted a click at turn 53.", "Undo"]
+  })
+}

@@ -95,6 +95,13 @@ pub view ReportForm(sculpture_id: Str, run: RunDetails, log: List<LoggedNoise>) 
       if @last is some((entry, :first | :after_another)) {
         <button type="button" class="link" on.click={await undo(entry)}>"Undo"</button>
       }
+      if @last is some((entry, _)) {
+        if entry.run == @number {
+          <ReportWatch entry={entry} log={log} on.gone={@last = none}/>
+        } else {
+          <OtherRunsReportWatch entry={entry} on.gone={@last = none}/>
+        }
+      }
     </div>
 
     // These come last, so that they don't move the buttons from under someone's thumb.
@@ -109,6 +116,33 @@ pub view ReportForm(sculpture_id: Str, run: RunDetails, log: List<LoggedNoise>) 
     }
     if run.newest > @number { <NewerRun sculpture_id={sculpture_id} run={run}/> }
   </form>
+}
+
+// Draws nothing, and says when a report that was saved has gone from its run's `log`.
+view ReportWatch(entry: Entry, log: List<LoggedNoise>, on.gone) {
+  var was_logged = false
+
+  task watch {
+    restart on log
+
+    if entry.is_in(log) {
+      @was_logged = true
+    } else if @was_logged {
+      on.gone()
+    } else {
+      // Either the report went at once, or this log is from before it.
+      current = await unsaved.up_to_date_log(entry.sculpture_id, entry.run) else return
+      if not entry.is_in(current) { on.gone() }
+    }
+  }
+}
+
+view OtherRunsReportWatch(entry: Entry, on.gone) {
+  live log = Server.reports.list(entry.sculpture_id, entry.run)
+
+  if @log is some(log) {
+    <ReportWatch entry={entry} log={log} on.gone={on.gone()}/>
+  }
 }
 
 view DiscardButton(entry: Entry, which: Str) {
