@@ -5,7 +5,7 @@ import ./account { joined }
 import ./crew { new_helper }
 import ./main { play }
 import ./parts { CycleText, PartName, add_part, set_cycle }
-import ./reports { first_run, report }
+import ./reports { first_run, report, report_by_form, three_wheels, turns_in }
 import ./runs
 import ./sculptures
 
@@ -533,5 +533,53 @@ test "an allowance can be tried on an ended run, with one kind of noise and toda
     expect trial_notice(tab).is_empty() and not tab.address().contains("trial")
     tab.click("Orrery")
     expect tab.count(css("#runs .suspect")) == 0 and tab.texts(css("#runs .badge")) == ["Ended"]
+  })
+}
+
+// ## Choices that are made in an outage
+
+fn selected_tab(tab: BrowserTab) -> Text {
+  copy tab.texts(css("[role=tab][aria-selected=true]"))[0]
+}
+
+test "a tab isn't selected over the other kind's verdict" {
+  set_time_limit(2m)
+  play(() => {
+    (ann, bo, id) = three_wheels()
+    report(bo, id, 1, :click, [5, 17, 29, 41, 53])
+    report(bo, id, 1, :scrape, [13, 32, 70, 108])
+    tab = bo.open_tab("/sculptures/{id}/runs/1")
+    tab.click("Clicks (5)")
+    tab.set_network(:offline)
+    tab.click("Scrapes (4)")
+    for pause in [0s, 10s] {
+      wait(pause)
+      expect selected_tab(tab) == "Clicks (5)" and named(tab) == ["A likely culprit", "Wheel 12"]
+    }
+
+    report_by_form(tab, "65", "Click")
+    tab.set_network(:ok)
+    expect becomes_true(20s, () => selected_tab(tab) == "Scrapes (4)")
+    expect named(tab) == ["A likely culprit", "Wheel 19"] and turns_in(ann, id, 1).has(65)
+  })
+}
+
+test "the switch for today's parts isn't on over the old parts' dials" {
+  set_time_limit(2m)
+  play(() => {
+    (ann, bo, id) = three_wheels()
+    ann.send(Server.runs.end(id, 1))
+    add_part(ann, id, "Wheel 5", "5")
+    (tab, switch) = (bo.open_tab("/sculptures/{id}/runs/1"), css("[role=switch]"))
+    tab.set_network(:offline)
+    tab.click(switch)
+    for pause in [0s, 10s] {
+      wait(pause)
+      expect not tab.is_checked(switch) and of_dials(tab, "h3").size == 3
+    }
+
+    tab.set_network(:ok)
+    expect becomes_true(20s, () => tab.is_checked(switch))
+    expect of_dials(tab, "h3").size == 4
   })
 }
