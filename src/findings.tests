@@ -583,3 +583,50 @@ test "the switch for today's parts isn't on over the old parts' dials" {
     expect of_dials(tab, "h3").size == 4
   })
 }
+
+test "whatever is pressed in an outage, the dials are for the choices that are shown" {
+  set_time_limit(3m)
+  play(() => {
+    (ann, bo, id) = three_wheels()
+    report(bo, id, 1, :click, late_clicks)
+    ann.send(Server.runs.end(id, 1))
+    add_part(ann, id, "Wheel 5", "5")
+    tab = bo.open_tab("/sculptures/{id}/runs/1?show=scrapes&todays_parts=true&trial=1")
+    controls: List<Text> = [
+      "Clicks (9)",
+      css("[role=switch]"),
+      "Try an allowance of 2",
+      "Scrapes (0)",
+      "All (9)",
+      "Try an allowance of 0",
+    ]
+
+    // Each outage has one press that's on its way, and one that's made while the first is.
+    for i, control in controls {
+      tab.set_network(:offline)
+      for pressed in [copy control, copy controls[(i + 2) % controls.size]] {
+        tab.click(pressed)
+        expect_dials_as_chosen(tab, bo, id)
+      }
+
+      tab.set_network(:ok)
+      wait(5s)
+      expect_dials_as_chosen(tab, bo, id)
+    }
+  })
+}
+
+// Asks the server for whatever the screen shows as chosen, and compares the screen with that.
+fn expect_dials_as_chosen(tab: BrowserTab, person: TestClient, id: Str) {
+  only = NoiseKind.all.first_where(kind => selected_tab(tab).starts_with(kind.label))
+  allowance = Allowance(tab.texts(css(".trial [aria-pressed=true]"))[0].to_int() else never)
+  is_switched_on = tab.is_checked(css("[role=switch]"))
+  found = person.send(Server.findings.of_run(id, 1, only, is_switched_on, allowance))
+  expect of_dials(tab, "h3") == found.ranking.map(dial => copy dial.name)
+  if found.noises.is_empty() {
+    expect named(tab) == ["No scrapes"] and of_dials(tab, ".score").is_empty()
+  } else {
+    expect leader(tab).contains("Bunch: {found.ranking[0].bunch_size} of {found.noises.size},")
+    expect tab.texts(css(".verdict.has-suspect h2")) == found.suspects.map(it => copy it.names[0])
+  }
+}
