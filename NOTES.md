@@ -28,6 +28,7 @@ Runs and dials:
 - A noise's place on a dial is the exact remainder of its turn, divided by the part's cycle.
 - An allowance never adds, drops or moves a noise. With 0, every dial, suspect and forecast is what it would be if there were no allowances.
 - A dial shows one run. Noises are never pooled across runs.
+- The verdict and dials on a screen are always for the noises, parts and allowance that it shows as chosen.
 - Parts are ranked by how far the bunching on their dials exceeds an even spread.
 - "Could also be" lists just the parts and pairs that fit its rule, which is below.
 - If a suspect's part sounds at one point of its cycle, and all of the suspect's noises are readings of that, none early and none later than the allowance, its forecast skips no turn at which it will sound.
@@ -49,6 +50,7 @@ Runs and dials:
 - A correction that can't be saved stays in its open form, which says so. It's never kept on the device. The page tries it for 30 seconds first. If it may have arrived, the form waits until the server can say whether it did. Closing a form that's waiting doesn't cancel its correction, and a notice says if that fails.
 - An allowance is 0, 1 or 2, and anything else is refused. The form that starts a run offers the previous run's, or 0 for the first. A run that was saved without one has 0. The sculptor can change it while the run is in progress, and everyone's screens follow. A run's screen and its card show one that isn't 0.
 - Anyone on the crew can try another allowance on any run, together with the choice of noises and of today's parts. The screen says that it's a trial, and gives the run's own. Nothing is saved, and no other screen changes. The trial is in the address, and ends if the run's own allowance becomes the one that's being tried, or is set from that screen.
+- A tab, the switch for today's parts or a trial's allowance only shows as chosen once its dials have come. One that's pressed in an outage takes effect when the server is back.
 - If there are parts, and noises of the kind that's shown, but no suspect, the verdict suggests a larger allowance, unless the one that's shown is 2.
 - A stretch of a dial is one turn wider than the allowance, and a dial's bunch is its busiest stretch. Its score is the bunch's share of the noises, less the share that an even spread would put there. Parts that tie share a rank.
 - A part whose cycle is no longer than a stretch is too fast to tell. It scores 0, and is never named or offered.

@@ -8,8 +8,11 @@ import ./access { Viewer }
 import ./on_record
 import ./state { Part, State }
 
-// `allowance` is the one that they were worked out with. A forecast goes on from `last_turn`.
+// The first three fields are the choices that they were worked out with. A screen shows those as
+// chosen, since it may be waiting for others. A forecast goes on from `last_turn`.
 pub data Findings {
+  only: NoiseKind? = none,
+  with_todays_parts: Bool = false,
   allowance: Allowance,
   noises: List<Noise>,
   ranking: List<Dial>,
@@ -30,6 +33,10 @@ export query of_run(
   trial: Allowance? = none,
 ) -> Findings {
   claim succeeds == on_record.has_run_for(db, user.id, sculpture_id, number)
+
+  claim if succeeds {
+    result.only == only and result.with_todays_parts == with_todays_parts
+  }
 
   spec own_allowance = on_record.allowance(db, sculpture_id, number)
   claim if succeeds {
@@ -81,7 +88,8 @@ export query of_run(
   }
 
   allowance = trial else access.allowance(db, viewer, number)
-  examine(parts, chosen, allowance, heard.map(noise => noise.turn).max() else 0)
+  found = examine(parts, chosen, allowance, heard.map(noise => noise.turn).max() else 0)
+  Findings { ..found, only, with_todays_parts }
 }
 
 pub data RunResult { number: Int, noise_count: Int, suspects: List<Suspect> }

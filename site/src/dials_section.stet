@@ -14,7 +14,8 @@ pub table NoiseFilter | label: Str | only: NoiseKind? {
   scrapes             | "Scrapes"  | :scrape
 }
 
-pub view DialsSection(found: Findings, log: List<LoggedNoise>, edit filter: NoiseFilter) {
+pub view DialsSection(found: Findings, log: List<LoggedNoise>, on.filter: NoiseFilter) {
+  live shown = NoiseFilter.all.first_where(filter => filter.only == found.only) else never
   var open_name: Text? = none
 
   <section>
@@ -25,8 +26,8 @@ pub view DialsSection(found: Findings, log: List<LoggedNoise>, edit filter: Nois
         class="end"
         aria-label="Noises to show"
         items={NoiseFilter.all}
-        selected={@filter}
-        on.select={@filter = value}
+        selected={@shown}
+        on.select={on.filter(value)}
       >
         view label(choice) {
           "{choice.label} ({log.count(logged => logged.heard.noise.passes(choice.only))})"

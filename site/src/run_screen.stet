@@ -41,13 +41,13 @@ view RunScreen(
     <div class="stack results">
       if @run.have_parts_changed {
         <label>
-          <input type="checkbox" role="switch" checked={edit @todays_parts}/>
+          <input type="checkbox" role="switch" checked={@found.with_todays_parts} on.change={@todays_parts = checked}/>
           "The parts have changed since this run. Try its noises on today's."
         </label>
       }
       <AllowanceTrial own={@run.summary.allowance} shown={@found.allowance} trial={edit @trial}/>
-      <Verdict found={@found} only={@show.only} is_running={@is_running}/>
-      <DialsSection found={@found} log={@log} filter={edit @show}/>
+      <Verdict found={@found} is_running={@is_running}/>
+      <DialsSection found={@found} log={@log} on.filter={@show = value}/>
       <NoiseLog sculpture={@sculpture} number={number} log={@log}/>
     </div>
   </div>

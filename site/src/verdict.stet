@@ -9,10 +9,10 @@ import ../../src/findings { Findings }
 import ./allowance { in_turns }
 import ./dial_card { in_words }
 
-pub view Verdict(found: Findings, only: NoiseKind?, is_running: Bool) {
+pub view Verdict(found: Findings, is_running: Bool) {
   <div class="verdict" class.has-suspect={not found.suspects.is_empty()}>
     if found.suspects.is_empty() {
-      (title, advice) = without_suspect(found, only, is_running)
+      (title, advice) = without_suspect(found, is_running)
       <div><h2>{title}</h2><p>{advice}</p></div>
     }
     for i, suspect in found.suspects key i {
@@ -21,7 +21,7 @@ pub view Verdict(found: Findings, only: NoiseKind?, is_running: Bool) {
   </div>
 }
 
-fn without_suspect(found: Findings, only: NoiseKind?, is_running: Bool) -> (Text, Text) {
+fn without_suspect(found: Findings, is_running: Bool) -> (Text, Text) {
   if found.ranking.is_empty() {
     return ("No parts to compare", "Each part that the sculptor lists gets a dial here.")
   }
@@ -30,7 +30,7 @@ fn without_suspect(found: Findings, only: NoiseKind?, is_running: Bool) -> (Text
     return ("Nothing stands out yet", why_nobody(found.allowance))
   }
 
-  match only {
+  match found.only {
     some(kind) => ("No {kind.plural}", "Nobody has reported a {kind.name} in this run.")
     none if is_running =>
       ("All quiet so far", "Turn the crank, and report the counter at each noise.")
