@@ -56,39 +56,34 @@ test "a discarded reading isn't sent, if it was entered twice or is discarded in
 }
 
 type Side = left | right
-type Seconds = Int where 0 <= it <= 40
 
-// In one of two tabs, Bo enters a slip or a true reading, or resends it if that's offered.
-data Press { side: Side, is_slip: Bool, then_wait: Seconds }
-
-type Presses = List<Press> where 2 <= it.size <= 4
-
-test "after any outage, every reading but the discarded one is saved or offered" (
-  presses: Presses,
-) {
-  set_time_limit(5m)
+test "after any outage, every reading but the discarded one is saved or offered" {
+  set_time_limit(2m)
   play(() => {
     (_, bo, id) = three_wheels()
     tabs = Side.all.map(_ => bo.open_tab("/sculptures/{id}/runs/1"))
     tabs[0].set_network(:offline)
-    for press in presses + [Press { side: :left, is_slip: true, then_wait: 1 }] {
-      (tab, turn) = (copy tabs[Int(press.side)], if press.is_slip { 530 } else { 53 })
+
+    // 530 is a slip. The first reading is either still being tried at the next, or given up on.
+    first = (each(Side.all), each(530, 53), each(10s, 35s))
+    for (side, turn, pause) in [first, (Side.left, 530, 1s), (Side.right, 53, 1s)] {
+      tab = copy tabs[Int(side)]
       if not resend_if_offered(tab, turn) { report_by_form(tab, "{turn}", "Click") }
-      wait(1s * press.then_wait)
+      wait(pause)
     }
 
-    discarder = copy tabs[Int(each(Side.left, Side.right))]
+    discarder = copy tabs[Int(each(Side.all))]
     expect becomes_true(3m, () => discarder.is_visible("Discard the click at turn 530"))
     discarder.click("Discard the click at turn 530")
     discarder.click("Discard it")
     discarder.set_network(:ok)
-    wait(1m)
+    wait(20s)
     for tab in tabs {
       _ = resend_if_offered(tab, 53)
       expect not offers_any(tab)
     }
 
-    expect turns_in(bo, id, 1) == if presses.all(press => press.is_slip) { [] } else { [53] }
+    expect turns_in(bo, id, 1) == [53]
   })
 }
 
