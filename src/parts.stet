@@ -47,6 +47,8 @@ export mutation add(
   sculpture_id: Text,
   details: PartDetails,
 ) {
+  claim identical(db.endings, (old db).endings)
+
   sculptor = access.sculptor_for(db, user, sculpture_id, :change_parts)
   var sculpture = access.sculpture(db, sculptor)
   if sculpture.parts.size >= max_parts {
@@ -96,6 +98,9 @@ export mutation remove(
 fn save(edit db: State, sculptor: Viewer, sculpture: Sculpture, choice: RunChoice?, now: Moment) {
   spec id = sculptor.sculpture_id()
   spec newest = (old db).runs.count_under(id)
+
+  claim db.sculptures.differs_only_at((old db).sculptures, id)
+  claim if succeeds { on_record.todays_parts(db, id) == sculpture.parts }
 
   // A run never loses a part or has a cycle changed, unless the sculptor chose that for it.
   claim if succeeds and newest > 0 and choice != :follow(newest) {

@@ -41,7 +41,12 @@ view RunScreen(
     <div class="stack results">
       if @run.have_parts_changed {
         <label>
-          <input type="checkbox" role="switch" checked={@found.with_todays_parts} on.change={@todays_parts = checked}/>
+          <input
+            type="checkbox"
+            role="switch"
+            checked={@found.with_todays_parts}
+            on.change={@todays_parts = checked}
+          />
           "The parts have changed since this run. Try its noises on today's."
         </label>
       }
