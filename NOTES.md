@@ -43,7 +43,7 @@ Runs and dials:
 - A report goes to the run whose screen it was typed on. That screen never moves to a newer run by itself, but it says that one has started.
 - Starting a run ends the one in progress. Until it ends, a run follows a new part or a new name, with no question.
 - While a run is in progress, changing a cycle or removing a part asks the sculptor, naming the run. She can end it first, have it follow, or cancel. The same cycle written another way is no change. If a run that she wasn't asked about has started meanwhile, the change is refused, and asks when it's tried again. If her run has just ended, the change is saved, and the run keeps its parts.
-- A run takes reports after it has ended, with no deadline. A noise is marked late only if nobody reported it before the run ended. It counts like any other.
+- A run takes reports after it has ended, with no deadline. A noise is marked late only if none of its reports that still stand was made before the run ended. It counts like any other.
 - A correction changes a noise's turn, its kind or both, in any run. A helper's replaces their own report. The sculptor's replaces everyone's reports of that noise, even if one is the sculptor's own. Saving with nothing changed does nothing.
 - The right noise is a report like any other, by whoever corrected it and at that moment. So it has the same limits, it's late if the run has ended, and if they had already reported it, that report stands and none is added.
 - A correction is refused if all the reports that it was to replace have gone since its form was opened, even if the same noise has been reported again. The sculptor's change is also refused if it would remove a report that someone else has made since then, but not because one was taken back. Either refusal stands until the form is opened afresh.

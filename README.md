@@ -8,11 +8,18 @@ A web app that finds the noisy part of a hand-cranked sculpture. The sculptor li
 
 Create an account, with the code that `stet run` prints in place of mailing it, and press **Try an example**. No settings are needed, since anyone can add a sculpture and be its sculptor. Staff and admins only look after accounts, and any admin can demote or disable another. NOTES.md has the rules.
 
+## Changing a part during a run
+The app can't tell a new gear from a mistyped cycle. So while a run is in progress, it asks the sculptor before it changes a cycle or removes a part.
+- **End the run first** if the mechanism has changed. The run keeps its parts and its verdict, and the next one has the new list.
+- **Have the run follow** if the list was wrong. Its dials are worked out again, and its verdict may change.
+
+A change that's canceled or refused doesn't end the run. Adding a part, or only renaming one, doesn't ask.
+
 ## Correcting a reading
 Find the noise in the run's **Noise log**, and press **Correct**. Change its turn, its kind or both, and press **Save**. Everyone's screens follow.
 - **A helper** corrects their own report. If someone else heard the old noise too, it stays in the log for them.
 - **The sculptor** can correct any noise. Everyone's reports of it go, and the right noise is logged in the sculptor's name.
-- **After a run has ended,** the right noise is marked late, unless somebody reported it before the end.
+- **After a run has ended,** the right noise is marked late, unless a report of it from before the end still stands.
 - **It's refused** if what you're correcting has gone since you opened the form. So is the sculptor's, if someone else has reported the old noise since then. Cancel, and look at the log again.
 - **In an outage,** the form says so and keeps what you typed. If it gives up, press Save again once the server is back. Unlike an unsaved reading, a correction isn't kept on the device, so a reload loses it.
 
@@ -25,6 +32,13 @@ Choose the smallest that covers your slowest helper. That's 0 if you crank slowl
 - **Too large an allowance needs a longer run,** since luck fills a wider bunch more easily. Its forecasts are vaguer too.
 - **A part whose cycle is no longer than a bunch is too fast to tell.** With 2, that's any of 3 turns or less, and its noises can be put on a slower part that's geared to it.
 - The odds are for one allowance. Trying all three gives luck more chances, so check a "possible" that only one of them gives.
+
+## Other limits
+- **A discarded reading may still arrive** if it had already left the device. A reading that couldn't be saved is offered under the form, to resend or discard. Discard waits until none of the browser's tabs is trying it, and takes a tab that has been silent for 40 seconds to have given up.
+- **A saved reading may still be offered** if it's struck before its page learns that it was saved.
+- **A part that sounds more than once a lap** may go unnamed, get half a forecast, or have another blamed.
+- **The Late mark goes by the reports that still stand.** A noise turns late if those that were made in time are removed.
+- **While a sculptor's account is disabled,** nobody can end their runs or change their codes.
 
 ## What's proved and what's tested
 These are proved of every call that saves anything, and checked again as each change is saved:
@@ -40,7 +54,8 @@ These are proved of the server's calls, from the saved rows to the reply:
 - **Corrections.** A helper's removes their own report of the old noise, and never touches anyone else's. The sculptor's removes everyone's reports of it. Whoever made it then has a report of the right noise in that run, and no other noise is touched. If that report is new, it's late just if the run had ended. A correction that's refused, or has nothing changed, leaves every report as it was. That it's saved whole through a crash or a dropped connection is only tested.
 - **Refusing a correction.** The form sends a list of the old noise's reports. The crew are refused in just two cases: none of those is left for them to replace, or the sculptor's change would remove someone else's report that isn't on the list. That the list is what the log had when the form was opened is only tested.
 - **Allowances.** The sculptor's change is accepted just if the run is in progress. It, or starting a run, saves the allowance that was sent, for that run alone, and leaves every report as it was. A run's dials and suspects use its own allowance, which is 0 if none was saved, or else the one that's being tried.
-- **Dials.** Whatever the allowance, a run's dials have all the noises that were reported for it, or all of the chosen kind, and no others. Each is on every dial once, at its exact remainder. Each of that run's parts has exactly one dial, or each of today's if they're asked for. Starting or ending a run leaves each of that sculpture's runs with the reports and parts that it had.
+- **Changing the parts.** Adding, editing and removing a part all save through one function. It never takes a part from the newest run, or changes a cycle there, unless it's given the choice that this run is to follow. It only ends the run if it's given that choice and isn't refused, and the run then has just the parts that it had. It accepts either choice. That the calls pass on the choice that was sent, that choosing to end the run does end it, and that a rename needs no choice are only tested.
+- **Dials.** Whatever the allowance, a run's dials have all the noises that were reported for it, or all of the chosen kind, and no others. Each is on every dial once, at its exact remainder. Each of that run's parts has exactly one dial, or each of today's if they're asked for. The reply says truly which noises and parts it's for. Starting or ending a run leaves each of that sculpture's runs with the reports and parts that it had.
 - **Ranking.** A dial's bunch is its busiest stretch that's one turn wider than the allowance. No dial is listed below one with a lower score, which is the bunch's share of the noises less an even spread's share, as an exact fraction. If a part's cycle is longer than that stretch and its bunch has every noise, it outranks any part with a shorter cycle.
 - **Suspects.** A suspect names just the listed parts that have its cycle, which is longer than a stretch. Its noises are the run's own, lie in its bunch, and include three turns that are more than the allowance apart. The first suspect is blamed for every noise in its bunch. No cycle is blamed twice, and no noise is held against two suspects. Whether to name anyone, whom, for which bunch and how confidently rests on odds that are only tested.
 - **Leaving.** A helper who leaves or is removed is off the crew, nobody else is, and every report stays.
@@ -57,7 +72,7 @@ These are proved of functions that the page calls:
 Two rules are checked on every change, but not proved: the code changes when a helper is removed, and only staff can set someone else's name.
 
 The rest is only tested:
-- All of the page, including which run it names, the percentages that it shows, the words of a forecast, which allowance it offers or tries, the form for a correction, and keeping unsaved readings on the device for the account that typed them.
+- All of the page, including which run it names, the percentages that it shows, the words of a forecast, which allowance it offers or tries, the form for a correction, the question before a part is changed, and that the choices shown are those of the dials. So are receipts, and keeping, offering and discarding unsaved readings for the account that typed them.
 - Reading and writing a cycle such as 40/12, comparing parts' names, that a part is saved as it was entered, and the limits on parts, sculptures and runs.
 - That an allowance other than 0, 1 or 2 is refused, that data from before allowances still opens, and that 0 names the same suspects as it did then.
 - That the other valid calls, such as listing the runs or joining with the right code, aren't refused.
@@ -76,7 +91,7 @@ The odds suppose that stray noises fall at random, and that a misread counter is
 ## The code
 - share/ has the arithmetic: cycles, noises, dials, suspects, alternatives and forecasts, in that order. Their lemmas are in share/proofs/.
 - src/ is the server. Start at state.stet for the data, rules.stet for its rules, and access.stet for who may do what. on_record.stet and privacy.stet are only for proofs.
-- site/ is the page, which starts in site/src/app.stet.
+- site/ is the page, which starts in site/src/app.stet. unsaved.stet there keeps the readings that the server may not have.
 
 The page uses Stet's look, data tables, dialogs, menus, tabs, toasts, tooltips and icons. There's no part for charts, so it draws the dials itself. It leaves out extra/zoomable, since an open dial lists its exact remainders; extra/sortable, since the ranking orders the parts; and widgets/shortcuts, since a helper's focus stays in a field, where plain keys don't work as shortcuts.
 

@@ -21,6 +21,20 @@ def crank(client):
         examine(client, run, allowance)
 
     correct(client, run)
+    change_parts(client, sculpture, run)
+
+
+def change_parts(client, sculpture, run):
+    *_, removed, changed = client.call("parts/list", **sculpture)
+    started = time.monotonic()
+    client.call("parts/remove", **sculpture, seen=removed, choice={"follow": 1})
+    before = client.call("findings/of_run", **run)
+    change = {"was": changed["details"], "now": {**changed["details"], "cycle": "99"}}
+    client.call("parts/update", **sculpture, part_id=changed["id"], change=change, choice={"end_first": 1})
+    print(f"Changing two of 50 parts, and examining the run between, took {time.monotonic() - started:.3f} s")
+
+    assert client.call("sculptures/one", **sculpture)["run_in_progress"] is None
+    assert len(before["ranking"]) == 49 and client.call("findings/of_run", **run) == before
 
 
 def correct(client, run):
