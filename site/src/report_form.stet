@@ -1,6 +1,5 @@
 // Where someone reports a noise, with one hand on a phone: they type the turn, and press a kind.
 import icons { Icon }
-import tab
 import widgets/dialog
 import ../../share/noises { Noise, NoiseKind }
 import ../../src/reports { LoggedNoise, Outcome }
@@ -25,7 +24,7 @@ pub view ReportForm(sculpture_id: Str, run: RunDetails, log: List<LoggedNoise>) 
 
   // This finds any that's for another run, or that had been reported before it was entered.
   task check_given_up {
-    restart on @given_up, tab.online
+    restart on @given_up
 
     await unsaved.forget_saved(sculpture_id, @given_up)
   }
