@@ -33,7 +33,7 @@ def change_parts(client, sculpture, run):
     client.call("parts/update", **sculpture, part_id=changed["id"], change=change, choice={"end_first": 1})
     print(f"Changing two of 50 parts, and examining the run between, took {time.monotonic() - started:.3f} s")
 
-    assert client.call("sculptures/one", **sculpture)["run_in_progress"] is None
+    assert "ended_at" in client.call("runs/one", **run)["summary"]
     assert len(before["ranking"]) == 49 and client.call("findings/of_run", **run) == before
 
 
