@@ -5,11 +5,14 @@ import server/scenarios { TestClient, anonymous, checkpoint }
 import server/two_worlds
 import ../share/noises { Noise }
 import ./account { joined, mailed_code, signed_in }
-import ./crew { code_of, member_id, new_helper }
+import ./crew
+import ./helpers/studio {
+  add_part, code_of, correction, first_run, member_id, new_helper, report, set_cycle,
+}
 import ./main { play }
-import ./parts { ListedPart, PartDetails, PartName, add_part, set_cycle }
+import ./parts { ListedPart, PartDetails, PartName }
 import ./people { id_of, invited }
-import ./reports { Heard, correction, first_run, report }
+import ./reports { Heard }
 import ./runs { RunNote }
 import ./sculptures { Title }
 import ./reset

@@ -1,26 +1,10 @@
 import test_tabs { css, open_tab }
 import server/scenarios { TestClient, becomes_true }
 import ./account { join_by_form, joined }
+import ./helpers/studio { add_heron, code_of, member_id, new_helper }
 import ./main { play }
-import ./parts { add_heron }
 
 with scenarios
-
-pub fn code_of(sculptor: TestClient, id: Str) -> Text {
-  sculptor.send(Server.crew.list(id)).code else panic("that isn't the sculptor")
-}
-
-// Makes an account, and has it join the sculpture's crew.
-pub fn new_helper(name: Str, sculptor: TestClient, id: Str) -> TestClient {
-  helper = joined(name)
-  _ = helper.send(Server.crew.join(code_of(sculptor, id)))
-  helper
-}
-
-pub fn member_id(sculptor: TestClient, id: Str, name: Str) -> Text {
-  members = sculptor.send(Server.crew.list(id)).members
-  copy (members.first_where(member => member.name == name) else panic("not on the crew")).id
-}
 
 test "a newcomer follows the sculptor's link, makes an account and joins" with test_tabs {
   play(() => {

@@ -1,21 +1,15 @@
 import test_tabs { BrowserTab, css }
 import server/scenarios { TestClient, becomes_true, kill, start, wait }
 import ../share/cycles { Allowance }
-import ./account { joined }
-import ./crew { new_helper }
+import ./helpers/screens { forecast, leader, named, of_dials, report_by_form, verdict }
+import ./helpers/studio {
+  add_part, first_run, new_helper, report, run_with, set_cycle, three_wheels, turns_in,
+}
 import ./main { play }
-import ./parts { CycleText, PartName, add_part, set_cycle }
-import ./reports { first_run, report, report_by_form, three_wheels, turns_in }
 import ./runs
-import ./sculptures
+import ./parts
 
 with scenarios, test_tabs
-
-fn verdict(tab: BrowserTab) -> List<Text> {
-  tab.texts(css(".verdict small, .verdict h2, .verdict p"))
-}
-
-fn of_dials(tab: BrowserTab, selector: Str) -> List<Text> { tab.texts(css(".dial {selector}")) }
 
 test "the sculptor watches the parts fall into rank as the reports come" {
   play(() => {
@@ -211,22 +205,6 @@ test "a fractional dial is labeled in turns, and its bar and ring show an even s
 
 // ## Parts whose cycles are related
 
-// Returns Ann, and the id of her sculpture, whose first run is in progress. A part that takes 12
-// turns is called "Wheel 12".
-pub fn run_with(lengths: [CycleText], allowance: Allowance = 0) -> (TestClient, Text) {
-  ann = joined("ann")
-  id = ann.send(Server.sculptures.add("Orrery"))
-  for length in lengths {
-    add_part(ann, id, PartName.of("Wheel {length}") else never, length)
-  }
-
-  ann.send(Server.runs.start(id, 1, "", allowance))
-  (copy ann, copy id)
-}
-
-// The verdict, without its figures and forecasts.
-pub fn named(tab: BrowserTab) -> List<Text> { tab.texts(css(".verdict :is(small, h2, h3, li)")) }
-
 test "a part of nearly the same cycle is offered too, until a noise rules it out" {
   play(() => {
     (ann, id) = run_with(["6", "12", "12.1"])
@@ -267,8 +245,6 @@ test "a run that has ended still offers its near parts, and then its pairs" {
 }
 
 // ## Forecasts
-
-pub fn forecast(tab: BrowserTab) -> List<Text> { tab.texts(css(".verdict strong")) }
 
 test "a fractional cycle's forecast gives both turns of a lap, until a noise settles it" {
   play(() => {
@@ -336,11 +312,6 @@ test "a first suspect's dial shades its own bunch too, if clicks and scrapes mak
 }
 
 // ## Allowances
-
-// The first-ranked dial's name and figures.
-pub fn leader(tab: BrowserTab) -> Text {
-  tab.texts(css(".dial:first-child :is(h3, .score strong, .score small)")).join(". ")
-}
 
 fn marked_remainders(tab: BrowserTab, name: Str) -> List<Text> {
   tab.click(css(".dial button", text: name))

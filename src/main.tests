@@ -5,8 +5,9 @@ import ../share/cycles { Allowance, Turn }
 import ../share/noises { Noise, NoiseKind }
 import ./account { joined }  // so that stet eval has it
 import ./findings { Findings }
+import ./helpers/studio { first_run }
 import ./parts { CycleText, PartDetails, RunChoice }
-import ./reports { first_run }
+import ./reports
 import ./runs
 
 // Starts the server and runs a scene. Put any settings that the server needs here, as in "LIMIT=5".

@@ -4,37 +4,14 @@ import tasks
 import test_tabs { BrowserTab, css }
 import server/scenarios { TestClient, becomes_true, wait }
 import ./account { joined }
-import ./findings { leader, named }
+import ./findings
+import ./helpers/screens { leader, named }
+import ./helpers/studio { add_heron, add_part, report, set_cycle, three_wheels }
 import ./main { play }
-import ./reports { report, three_wheels }
 import ./runs
 import ./sculptures
 
 with scenarios
-
-// Adds a sculpture whose parts take 5, 6 and 12 turns, and returns its id.
-pub fn add_heron(sculptor: TestClient) -> Text {
-  id = sculptor.send(Server.sculptures.add("Heron"))
-  add_part(sculptor, id, "Beak", "5")
-  add_part(sculptor, id, "Neck", "6")
-  add_part(sculptor, id, "Wing", "12")
-  id
-}
-
-pub fn add_part(sculptor: TestClient, id: Str, name: PartName, cycle: CycleText) {
-  sculptor.send(Server.parts.add(id, PartDetails { name, cycle }))
-}
-
-pub fn set_cycle(
-  sculptor: TestClient,
-  id: Str,
-  part: ListedPart,
-  cycle: CycleText,
-  choice: RunChoice? = none,
-) {
-  change = Edit.of(part.details, PartDetails { ..part.details, cycle })
-  _ = sculptor.send(Server.parts.update(id, part.id, change, choice))
-}
 
 fn add_by_form(tab: BrowserTab, name: Str, cycle: Str) {
   tab.type("New part", name)

@@ -3,11 +3,11 @@ import calls { Seen }
 import test_server
 import test_tabs { BrowserTab, css }
 import server/scenarios { TestClient, becomes_true, wait }
-import ../share/cycles { Turn }
 import ../share/noises { Noise }
-import ./findings { forecast }
+import ./helpers/screens { forecast, offers_any, report_by_form, save_as }
+import ./helpers/studio { correction, report, strike, three_wheels, turns_in }
 import ./main { play }
-import ./reports { correction, report, report_by_form, save_as, three_wheels, turns_in }
+import ./reports
 import ./runs
 
 with scenarios, test_tabs
@@ -18,16 +18,6 @@ fn four_clicks() -> (TestClient, TestClient, Text, BrowserTab) {
   (ann, bo, id) = three_wheels()
   report(bo, id, 1, :click, [5, 17, 29, 41])
   (copy ann, copy bo, copy id, bo.open_tab("/sculptures/{id}/runs/1"))
-}
-
-fn offers_any(tab: BrowserTab) -> Bool { tab.screen().contains("Resend") }
-
-fn strike(sculptor: TestClient, id: Str, turn: Turn) {
-  for logged in sculptor.send(Server.reports.list(id, 1)) {
-    if logged.heard.noise.turn == turn {
-      sculptor.send(Server.reports.strike(id, 1, Seen.of(logged.heard)))
-    }
-  }
 }
 
 // ## Discarding

@@ -4,41 +4,20 @@ import server/scenarios { TestClient, becomes_true, kill, start, wait }
 import ../share/cycles { Allowance, Turn }
 import ../share/noises { NoiseKind }
 import ./account { joined, sign_in_by_form }
-import ./crew { code_of, member_id, new_helper }
-import ./findings { forecast, leader, named, run_with }
+import ./crew
+import ./findings
+import ./helpers/screens {
+  forecast, kind_choice, leader, log_rows, named, report_by_form, save_as, turn_field,
+}
+import ./helpers/studio {
+  add_heron, code_of, correction, first_run, member_id, new_helper, report, saved_log, three_wheels,
+  turns_in,
+}
 import ./main { play }
-import ./parts { add_heron }
 import ./people { invited }
 import ./runs
 
 with scenarios
-
-// Returns Ann, her helper Bo, and the id of her heron, whose first run is in progress.
-pub fn first_run() -> (TestClient, TestClient, Text) {
-  ann = joined("ann")
-  id = add_heron(ann)
-  ann.send(Server.runs.start(id, 1, ""))
-  (copy ann, new_helper("bo", ann, id), copy id)
-}
-
-pub fn report(person: TestClient, id: Str, number: Int, kind: NoiseKind, turns: [Turn]) {
-  for turn in turns {
-    _ = person.send(Server.reports.add(id, number, Noise { turn, kind }))
-  }
-}
-
-pub fn report_by_form(tab: BrowserTab, turn: Str, button: Str) {
-  tab.type("Turn counter", turn)
-  tab.click(css("form button", text: button))
-}
-
-pub fn turns_in(person: TestClient, id: Str, number: Int) -> List<Turn> {
-  person.send(Server.reports.list(id, number)).map(logged => logged.heard.noise.turn).sorted()
-}
-
-pub fn log_rows(tab: BrowserTab) -> List<Text> {
-  tab.texts(css("#log td:not(:last-child)")).chunks(3).map(cells => Text(cells.join(" ").trim()))
-}
 
 test "the same noise at the same turn is logged once, with all who heard it" with test_tabs {
   play(() => {
@@ -144,29 +123,6 @@ test "the sculptor strikes a noise from one run, once they've seen all who heard
 
 // ## Corrections
 
-// The call that this person's form would make, if they opened it now for the click at `wrong`.
-pub fn correction(
-  person: TestClient,
-  id: Str,
-  number: Int,
-  wrong: Turn,
-  right: Turn,
-) -> calls.ExportCall<()> {
-  noise = Noise { turn: wrong, kind: :click }
-  logged = person.send(Server.reports.list(id, number)).first_where(it => it.heard.noise == noise)
-    else panic("that click isn't in the log")
-  Server.reports.correct(id, number, noise, logged.report_ids, Noise { turn: right, kind: :click })
-}
-
-// Run 1's log, as lines such as "17 ann bo" and "29 bo late".
-fn saved_log(person: TestClient, id: Str) -> List<Text> {
-  log = person.send(Server.reports.list(id, 1)).sorted_by(logged => logged.heard.noise.turn)
-  log.map(logged => {
-    mark = if logged.is_late { " late" } else { "" }
-    "{logged.heard.noise.turn} {logged.heard.names.sorted().join(" ")}{mark}"
-  })
-}
-
 test "a helper corrects only their own report, and the sculptor corrects everyone's" {
   play(() => {
     (ann, bo, id) = first_run()
@@ -247,26 +203,10 @@ test "a correction isn't stopped by other changes to who heard the noise" {
 
 // ## The form for a correction
 
-// Returns Ann, her helper Bo, and the id of a sculpture whose parts take 7, 12 and 19 turns.
-pub fn three_wheels(allowance: Allowance = 0) -> (TestClient, TestClient, Text) {
-  (ann, id) = run_with(["7", "12", "19"], allowance)
-  (copy ann, new_helper("bo", ann, id), copy id)
-}
-
-fn turn_field() -> Text { css("dialog [name=turn]") }
-
-fn kind_choice(kind: NoiseKind) -> Text { css("dialog [value={kind.name}]") }
-
 fn is_form_open(tab: BrowserTab) -> Bool { tab.count(css("dialog form")) == 1 }
 
 fn form_errors(tab: BrowserTab) -> List<Text> {
   tab.texts(css("dialog :is(.field-error, .form-error)"))
-}
-
-pub fn save_as(tab: BrowserTab, turn: Str, kind: NoiseKind? = none) {
-  tab.type(turn_field(), turn)
-  if kind is some(chosen) { tab.click(kind_choice(chosen)) }
-  tab.click("Save")
 }
 
 test "a helper corrects a mistyped turn, and everyone's screens follow" with test_tabs {

@@ -3,10 +3,9 @@ import tasks
 import test_tabs { css }
 import server/scenarios { Reply, becomes_true, wait }
 import ./account { joined }
-import ./crew { code_of, new_helper }
+import ./crew
+import ./helpers/studio { add_heron, code_of, first_run, new_helper, report }
 import ./main { play }
-import ./parts { add_heron }
-import ./reports { first_run, report }
 import ./sculptures
 
 with scenarios

@@ -1,10 +1,9 @@
 import test_tabs { css, open_tab }
 import server/scenarios
 import ./account { join_by_form, joined }
-import ./crew { new_helper }
+import ./helpers/studio { add_heron, first_run, new_helper, report }
 import ./main { play }
-import ./parts { add_heron }
-import ./reports { first_run, report }
+import ./reports
 import ./runs
 import ./example
 
