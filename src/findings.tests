@@ -1,10 +1,10 @@
 import test_tabs { BrowserTab, css }
 import server/scenarios { TestClient, becomes_true, kill, start, wait }
 import ../share/cycles { Allowance }
-import ./helpers/screens { forecast, leader, named, of_dials, report_by_form, verdict }
-import ./helpers/studio {
-  add_part, first_run, new_helper, report, run_with, set_cycle, three_wheels, turns_in,
+import ./helpers/screens {
+  forecast, leader, named, of_dials, open_run, report_by_form, run_address, verdict,
 }
+import ./helpers/studio { add_part, first_run, report, run_with, set_cycle, three_wheels, turns_in }
 import ./main { play }
 import ./runs
 import ./parts
@@ -14,7 +14,7 @@ with scenarios, test_tabs
 test "the sculptor watches the parts fall into rank as the reports come" {
   play(() => {
     (ann, bo, id) = first_run()
-    tab = ann.open_tab("/sculptures/{id}/runs/1")
+    tab = open_run(ann, id)
     expect verdict(tab)[0] == "All quiet so far" and of_dials(tab, ".rank").is_empty()
     report(ann, id, 1, :click, [5, 17])
     expect becomes_true(2s, () => verdict(tab)[0] == "Nothing stands out yet")
@@ -48,7 +48,7 @@ test "beads are drawn at their remainders, and pile up from the rim" {
     (_, bo, id) = first_run()
     report(bo, id, 1, :click, [3, 15, 27, 8])
     report(bo, id, 1, :scrape, [39])
-    tab = bo.open_tab("/sculptures/{id}/runs/1")
+    tab = open_run(bo, id)
     (wing, pile) = (".dial:first-child", ".dial:first-child .pile:first-of-type")
 
     // On a dial of 12, a remainder of 3 is a quarter of the way round, and 8 is two thirds.
@@ -72,7 +72,7 @@ test "clicks and scrapes can point to different parts, and be shown apart" {
     report(bo, id, 1, :click, [5, 17, 29, 41, 53, 65, 77, 89])
     report(bo, id, 1, :scrape, [2, 21, 40, 59])
     ann.send(Server.runs.end(id, 1))
-    tab = bo.open_tab("/sculptures/{id}/runs/1")
+    tab = open_run(bo, id)
     expect tab.texts(css(".verdict h2")) == ["Wing", "Tail"]
       and not tab.screen().contains("sound again")
     expect tab.texts(css("[role=tab]")) == ["All (12)", "Clicks (8)", "Scrapes (4)"]
@@ -88,7 +88,7 @@ test "a forecast names no turn that has gone by, whichever noises are shown" {
     add_part(ann, id, "Tail", "19")
     report(bo, id, 1, :scrape, [2, 21, 40, 59])
     report(bo, id, 1, :click, [125])
-    tab = bo.open_tab("/sculptures/{id}/runs/1")
+    tab = open_run(bo, id)
     expect verdict(tab)[3] == "It should sound again at turns 135, 154, and 173."
     tab.click("Scrapes (4)")
     expect verdict(tab)[3] == "It should sound again at turns 135, 154, and 173."
@@ -101,7 +101,7 @@ test "the verdict owns up to twins, and to a part that outranks its suspect" {
     add_part(ann, id, "Tail", "12")
     add_part(ann, id, "Crank", "1")
     report(bo, id, 1, :click, [5, 17, 29, 41, 53, 65, 77, 89, 11])
-    tab = bo.open_tab("/sculptures/{id}/runs/1")
+    tab = open_run(bo, id)
     expect of_dials(tab, "h3") == ["Neck", "Wing", "Tail", "Beak", "Crank"]
     expect of_dials(tab, ".rank") == ["1", "2", "2", "4", "5"]
     expect verdict(tab)[1] == "Wing or Tail"
@@ -131,7 +131,7 @@ test "a dial opens to show each turn's exact remainder" {
     (ann, bo, id) = first_run()
     add_part(ann, id, "Eye", "40/12")
     report(bo, id, 1, :click, [999_991, 1, 4, 3])
-    tab = bo.open_tab("/sculptures/{id}/runs/1")
+    tab = open_run(bo, id)
     tab.click("Eye")
     expect tab.texts(css("dialog td:first-child")) == ["2/3", "1", "3"]
     expect tab.texts(css("dialog .bead")) == ["4", "1", "999991", "3"]
@@ -160,10 +160,10 @@ test "a part that was forgotten can be tried against a run that has ended" {
     (ann, bo, id) = first_run()
     report(bo, id, 1, :scrape, [2, 21, 40, 59])
     ann.send(Server.runs.end(id, 1))
-    expect ann.open_tab("/sculptures/{id}/runs/1").count(css("[role=switch]")) == 0
+    expect open_run(ann, id).count(css("[role=switch]")) == 0
 
     add_part(ann, id, "Tail", "19")
-    tab = bo.open_tab("/sculptures/{id}/runs/1")
+    tab = open_run(bo, id)
     expect verdict(tab)[0] == "Nothing stands out yet" and of_dials(tab, "h3").size == 3
     tab.click(css("[role=switch]"))
     expect verdict(tab)[1] == "Tail" and of_dials(tab, "h3").size == 4
@@ -173,7 +173,7 @@ test "a part that was forgotten can be tried against a run that has ended" {
 test "an open dial stays open as its rank changes, and a filter with no noises says so" {
   play(() => {
     (ann, bo, id) = first_run()
-    tab = ann.open_tab("/sculptures/{id}/runs/1")
+    tab = open_run(ann, id)
     tab.click("Beak")
     report(bo, id, 1, :click, [5, 17])
     expect becomes_true(2s, () => tab.texts(css("dialog td:first-child")) == ["0", "2"])
@@ -189,7 +189,7 @@ test "a fractional dial is labeled in turns, and its bar and ring show an even s
     (ann, bo, id) = first_run()
     add_part(ann, id, "Eye", "7.5")
     report(bo, id, 1, :click, [2, 9, 17, 24, 32, 39, 50, 51])
-    tab = bo.open_tab("/sculptures/{id}/runs/1")
+    tab = open_run(bo, id)
     eye = ".dial:first-child"
     expect tab.texts(css("{eye} text")).join(" ") == "0 1 2 3 4 5 6 7"
     expect verdict(tab)[3] == "It should sound again at turns 54, 62, and 69."
@@ -209,7 +209,7 @@ test "a part of nearly the same cycle is offered too, until a noise rules it out
   play(() => {
     (ann, id) = run_with(["6", "12", "12.1"])
     report(ann, id, 1, :click, [5, 17, 29, 41, 53])
-    tab = ann.open_tab("/sculptures/{id}/runs/1")
+    tab = open_run(ann, id)
     expect named(tab) == ["A likely culprit", "Wheel 12", "Could also be", "Wheel 12.1"]
 
     report(ann, id, 1, :click, [65, 77, 89, 101, 113])
@@ -225,7 +225,7 @@ test "two slower parts are offered together, until a noise is in neither's bunch
   play(() => {
     (ann, id) = run_with(["4", "8", "12"])
     report(ann, id, 1, :click, [1, 5, 9, 17, 25, 29, 33, 41, 49, 53, 57])
-    tab = ann.open_tab("/sculptures/{id}/runs/1")
+    tab = open_run(ann, id)
     expect named(tab)
       == ["A likely culprit", "Wheel 4", "Could also be", "Wheel 8 and Wheel 12 together"]
 
@@ -239,7 +239,7 @@ test "a run that has ended still offers its near parts, and then its pairs" {
     (ann, id) = run_with(["12", "8", "4.05", "4"])
     report(ann, id, 1, :click, [1, 5, 9, 17, 25, 29, 33, 41, 49, 53, 57])
     ann.send(Server.runs.end(id, 1))
-    expect named(ann.open_tab("/sculptures/{id}/runs/1"))[1..]
+    expect named(open_run(ann, id))[1..]
       == ["Wheel 4", "Could also be", "Wheel 4.05", "Wheel 8 and Wheel 12 together"]
   })
 }
@@ -250,7 +250,7 @@ test "a fractional cycle's forecast gives both turns of a lap, until a noise set
   play(() => {
     (ann, id) = run_with(["7", "12.1"])
     report(ann, id, 1, :click, [5, 17, 29, 41, 53])
-    tab = ann.open_tab("/sculptures/{id}/runs/1")
+    tab = open_run(ann, id)
     expect forecast(tab) == ["65 or 66, 77 or 78, and 89 or 90"]
     report(ann, id, 1, :click, [66])
     expect becomes_true(2s, () => forecast(tab) == ["78, 90, and 102"])
@@ -261,7 +261,7 @@ test "a lap that only one turn fits has just that turn in the forecast" {
   play(() => {
     (ann, id) = run_with(["7", "12.1"])
     report(ann, id, 1, :click, [5, 17, 29, 41, 53, 65, 77, 89])
-    expect forecast(ann.open_tab("/sculptures/{id}/runs/1")) == ["101 or 102, 113 or 114, and 126"]
+    expect forecast(open_run(ann, id)) == ["101 or 102, 113 or 114, and 126"]
   })
 }
 
@@ -273,7 +273,7 @@ test "a second suspect's dial shades the bunch that it's blamed for, and not the
     (ann, id) = run_with(["6", "24"])
     report(ann, id, 1, :click, List.filled_by(40, lap => Turn(1 + lap * 6)))
     report(ann, id, 1, :scrape, [10, 34, 58, 82, 130, 154, 178, 202, 226])
-    tab = ann.open_tab("/sculptures/{id}/runs/1")
+    tab = open_run(ann, id)
     expect named(tab) == ["A likely culprit", "Wheel 6", "Another likely culprit", "Wheel 24"]
     expect of_dials(tab, "h3") == ["Wheel 6", "Wheel 24"] and of_dials(tab, ".rank") == ["1", "2"]
     expect of_dials(tab, ".score strong")[1] == "+16.2"
@@ -303,7 +303,7 @@ test "a first suspect's dial shades its own bunch too, if clicks and scrapes mak
     (ann, id) = run_with(["7.5"])
     report(ann, id, 1, :click, [2, 9, 17, 24, 32, 39, 47, 5, 12, 20, 27])
     report(ann, id, 1, :scrape, [5, 12, 20, 27])
-    tab = ann.open_tab("/sculptures/{id}/runs/1")
+    tab = open_run(ann, id)
     expect of_dials(tab, ".score small")[0] == "Bunch: 8 of 15, or 53.3%"
     expect of_dials(tab, ".blamed")[0].ends_with("which starts at remainder 4.5.")
     tab.click("Wheel 7.5")
@@ -326,7 +326,7 @@ test "with an allowance, a forecast narrows as late readings come" {
   play(() => {
     (ann, id) = run_with(["7", "12"], allowance: 2)
     report(ann, id, 1, :click, [5, 17, 29, 41, 53, 65])
-    tab = ann.open_tab("/sculptures/{id}/runs/1")
+    tab = open_run(ann, id)
     expect verdict(tab) == [
       "A likely culprit",
       "Wheel 12",
@@ -345,7 +345,7 @@ test "noises within the allowance are all logged and scored, but are no extra ev
   play(() => {
     (ann, id) = run_with(["7", "45"], allowance: 2)
     report(ann, id, 1, :click, [17, 18, 19, 62, 63, 64])
-    tab = ann.open_tab("/sculptures/{id}/runs/1")
+    tab = open_run(ann, id)
     expect tab.is_visible("6 noises from 6 reports")
     expect leader(tab) == "Wheel 45. +93.3. Bunch: 6 of 6, or 100.0%. Even spread: 6.7%"
     expect verdict(tab) == [
@@ -363,7 +363,7 @@ test "a larger allowance makes a short cycle too fast to tell" {
   play(() => {
     (ann, id) = run_with(["3", "7"], allowance: 1)
     report(ann, id, 1, :click, List.filled_by(20, lap => Turn(1 + lap * 3)))
-    tab = ann.open_tab("/sculptures/{id}/runs/1")
+    tab = open_run(ann, id)
     expect named(tab) == ["A likely culprit", "Wheel 3"]
       and leader(tab).starts_with("Wheel 3. +33.3.")
 
@@ -379,7 +379,7 @@ test "an allowance widens a fractional cycle's bunch over the top of its dial" {
   play(() => {
     (ann, id) = run_with(["7.5", "11"], allowance: 1)
     report(ann, id, 1, :click, [7, 16, 22, 31, 38, 45, 53, 60, 67])
-    tab = ann.open_tab("/sculptures/{id}/runs/1")
+    tab = open_run(ann, id)
     expect named(tab) == ["A likely culprit", "Wheel 7.5"] and forecast(tab) == ["75, 82, and 90"]
     expect leader(tab) == "Wheel 7.5. +73.3. Bunch: 9 of 9, or 100.0%. Even spread: 26.7%"
     expect marked_remainders(tab, "Wheel 7.5") == ["0", "0.5", "1", "7"]
@@ -394,7 +394,7 @@ test "an allowance can bring back a part of nearly the same cycle" {
   play(() => {
     (ann, id) = run_with(["6", "12", "12.1"])
     report(ann, id, 1, :click, List.filled_by(11, lap => Turn(5 + lap * 12)))
-    tab = ann.open_tab("/sculptures/{id}/runs/1")
+    tab = open_run(ann, id)
     expect named(tab) == ["A likely culprit", "Wheel 12"]
     tab.click("Set the allowance to 1")
     expect named(tab) == ["A likely culprit", "Wheel 12", "Could also be", "Wheel 12.1"]
@@ -410,10 +410,8 @@ fn trial_notice(tab: BrowserTab) -> List<Text> { tab.texts(css(".trial [role=sta
 test "a helper tries other allowances on their own screen, until the sculptor sets one" {
   set_time_limit(2m)
   play(() => {
-    (ann, id) = run_with(["7", "12", "19"])
-    bo = new_helper("bo", ann, id)
-    report(bo, id, 1, :click, late_clicks)
-    address: Text = "/sculptures/{id}/runs/1"
+    (ann, bo, id) = three_wheels(bos_clicks: late_clicks)
+    address = run_address(id)
     (anns, bos, list) =
       (ann.open_tab(address), bo.open_tab(address), bo.open_tab("/sculptures/{id}"))
     expect named(bos) == ["Nothing stands out yet"] and suggests_more(bos)
@@ -452,10 +450,8 @@ test "a helper tries other allowances on their own screen, until the sculptor se
 test "a run that has ended keeps its allowance, for a late report and after a restart" {
   set_time_limit(2m)
   play(() => {
-    (ann, id) = run_with(["7", "12", "19"], allowance: 2)
-    bo = new_helper("bo", ann, id)
-    report(bo, id, 1, :click, late_clicks[..8])
-    stale = ann.open_tab("/sculptures/{id}/runs/1", browser: "phone")
+    (ann, bo, id) = three_wheels(allowance: 2, bos_clicks: late_clicks[..8])
+    stale = ann.open_tab(run_address(id), browser: "phone")
     stale.set_network(:offline)
 
     tab = ann.open_tab("/sculptures/{id}")
@@ -473,7 +469,7 @@ test "a run that has ended keeps its allowance, for a late report and after a re
     kill()
     start([])
     expect ann.send(Server.runs.list(id)).map(run => Int(run.allowance)) == [0, 2]
-    tab.visit("/sculptures/{id}/runs/1")
+    tab.visit(run_address(id))
     expect tab.is_visible("Allowance: 2 turns") and named(tab) == ["A likely culprit", "Wheel 12"]
     expect leader(tab).starts_with("Wheel 12. +75.0. Bunch: 9 of 9,")
     tab.click("Try an allowance of 0")
@@ -489,7 +485,7 @@ test "an allowance can be tried on an ended run, with one kind of noise and toda
     report(ann, id, 1, :scrape, [10])
     ann.send(Server.runs.end(id, 1))
     add_part(ann, id, "Wheel 12", "12")
-    tab = ann.open_tab("/sculptures/{id}/runs/1")
+    tab = open_run(ann, id)
     tab.click("Try an allowance of 1")
     expect named(tab) == ["Nothing stands out yet"] and suggests_more(tab)
 
@@ -516,10 +512,9 @@ fn selected_tab(tab: BrowserTab) -> Text {
 test "a tab isn't selected over the other kind's verdict" {
   set_time_limit(2m)
   play(() => {
-    (ann, bo, id) = three_wheels()
-    report(bo, id, 1, :click, [5, 17, 29, 41, 53])
+    (ann, bo, id) = three_wheels(bos_clicks: [5, 17, 29, 41, 53])
     report(bo, id, 1, :scrape, [13, 32, 70, 108])
-    tab = bo.open_tab("/sculptures/{id}/runs/1")
+    tab = open_run(bo, id)
     tab.click("Clicks (5)")
     tab.set_network(:offline)
     tab.click("Scrapes (4)")
@@ -541,7 +536,7 @@ test "the switch for today's parts isn't on over the old parts' dials" {
     (ann, bo, id) = three_wheels()
     ann.send(Server.runs.end(id, 1))
     add_part(ann, id, "Wheel 5", "5")
-    (tab, switch) = (bo.open_tab("/sculptures/{id}/runs/1"), css("[role=switch]"))
+    (tab, switch) = (open_run(bo, id), css("[role=switch]"))
     tab.set_network(:offline)
     tab.click(switch)
     for pause in [0s, 10s] {
@@ -558,11 +553,10 @@ test "the switch for today's parts isn't on over the old parts' dials" {
 test "whatever is pressed in an outage, the dials are for the choices that are shown" {
   set_time_limit(3m)
   play(() => {
-    (ann, bo, id) = three_wheels()
-    report(bo, id, 1, :click, late_clicks)
+    (ann, bo, id) = three_wheels(bos_clicks: late_clicks)
     ann.send(Server.runs.end(id, 1))
     add_part(ann, id, "Wheel 5", "5")
-    tab = bo.open_tab("/sculptures/{id}/runs/1?show=scrapes&todays_parts=true&trial=1")
+    tab = bo.open_tab("{run_address(id)}?show=scrapes&todays_parts=true&trial=1")
     controls: List<Text> = [
       "Clicks (9)",
       css("[role=switch]"),

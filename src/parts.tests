@@ -5,8 +5,8 @@ import test_tabs { BrowserTab, css }
 import server/scenarios { TestClient, becomes_true, wait }
 import ./account { joined }
 import ./findings
-import ./helpers/screens { leader, named }
-import ./helpers/studio { add_heron, add_part, report, set_cycle, three_wheels }
+import ./helpers/screens { leader, named, run_address }
+import ./helpers/studio { add_heron, add_part, set_cycle, three_wheels }
 import ./main { play }
 import ./runs
 import ./sculptures
@@ -238,13 +238,6 @@ test "any number of turns is accepted or told the limits, however it's written" 
 
 // ## While a run is in progress
 
-// Returns Ann's tab on a sculpture whose first run names the 12, and that sculpture's id.
-fn run_that_names_the_12() -> (BrowserTab, Text) {
-  (ann, bo, id) = three_wheels()
-  report(bo, id, 1, :click, [5, 17, 29, 41, 53])
-  (ann.open_tab("/sculptures/{id}"), copy id)
-}
-
 fn edit_by_form(tab: BrowserTab, name: Str, field: Str, text: Str) {
   tab.click("Edit {name}")
   tab.type(field, text)
@@ -264,7 +257,8 @@ test "a run that's ended for a new gear, or for a part's removal, keeps its verd
     with test_tabs {
   set_time_limit(2m)
   play(() => {
-    (tab, id) = run_that_names_the_12()
+    (ann, _, id) = three_wheels(bos_clicks: [5, 17, 29, 41, 53])
+    tab = ann.open_tab("/sculptures/{id}")
     is_removed = each(false, true)
     if is_removed {
       tab.click("Remove Wheel 12")
@@ -280,7 +274,7 @@ test "a run that's ended for a new gear, or for a part's removal, keeps its verd
     tab.click("Start run 2")
     expect dial_cycles(tab) == if is_removed { [7, 19] } else { [7, 13, 19] }
 
-    tab.visit("/sculptures/{id}/runs/1")
+    tab.visit(run_address(id))
     expect named(tab) == ["A likely culprit", "Wheel 12"]
     expect leader(tab).starts_with("Wheel 12. +91.7.")
     expect dial_cycles(tab) == [7, 12, 19]
@@ -292,7 +286,8 @@ test "a run goes on through a rename, a cancel and a refusal, and follows a chan
     with test_tabs {
   set_time_limit(2m)
   play(() => {
-    (tab, id) = run_that_names_the_12()
+    (ann, _, id) = three_wheels(bos_clicks: [5, 17, 29, 41, 53])
+    tab = ann.open_tab("/sculptures/{id}")
     edit_by_form(tab, "Wheel 7", "Its name", "Cam")
     edit_by_form(tab, "Wheel 12", "Its turns per cycle", "24/2")
     add_by_form(tab, "Spare", "50")
@@ -322,7 +317,7 @@ test "a run goes on through a rename, a cancel and a refusal, and follows a chan
     tab.click("Remove Spare")
     tab.click("Have run 1 follow")
     expect run_card(tab) == ["In progress"]
-    tab.visit("/sculptures/{id}/runs/1")
+    tab.visit(run_address(id))
     expect named(tab) == ["Nothing stands out yet"] and dial_cycles(tab) == [7, 13, 19]
 
     tab.click("End run")
@@ -383,7 +378,8 @@ test "a part that's changed as the next run starts spoils neither run" {
 
 test "on a phone, the question fits the screen" with test_tabs {
   play(() => {
-    (tab, _) = run_that_names_the_12()
+    (ann, _, id) = three_wheels(bos_clicks: [5, 17, 29, 41, 53])
+    tab = ann.open_tab("/sculptures/{id}")
     tab.resize(360, 640)
     tab.click("Remove Wheel 12")
     expect not tab.overflows_horizontally(css("[role=alertdialog]"))

@@ -4,7 +4,7 @@ import test_server
 import test_tabs { BrowserTab, css }
 import server/scenarios { TestClient, becomes_true, wait }
 import ../share/noises { Noise }
-import ./helpers/screens { forecast, offers_any, report_by_form, save_as }
+import ./helpers/screens { forecast, offers_any, open_run, report_by_form, run_address, save_as }
 import ./helpers/studio { correction, report, strike, three_wheels, turns_in }
 import ./main { play }
 import ./reports
@@ -12,20 +12,13 @@ import ./runs
 
 with scenarios, test_tabs
 
-// Returns Ann, Bo, their sculpture's id, and Bo's tab on a run in which he has reported four
-// clicks.
-fn four_clicks() -> (TestClient, TestClient, Text, BrowserTab) {
-  (ann, bo, id) = three_wheels()
-  report(bo, id, 1, :click, [5, 17, 29, 41])
-  (copy ann, copy bo, copy id, bo.open_tab("/sculptures/{id}/runs/1"))
-}
-
 // ## Discarding
 
 test "a discarded reading isn't sent, if it was entered twice or is discarded in another tab" {
   set_time_limit(2m)
   play(() => {
-    (_, bo, id, first) = four_clicks()
+    (_, bo, id) = three_wheels(bos_clicks: [5, 17, 29, 41])
+    first = open_run(bo, id)
     is_entered_twice = each(true, false)
     tab = if is_entered_twice { copy first } else { bo.open_tab(first.address()) }
     first.set_network(:offline)
@@ -51,7 +44,7 @@ test "after any outage, every reading but the discarded one is saved or offered"
   set_time_limit(2m)
   play(() => {
     (_, bo, id) = three_wheels()
-    tabs = Side.all.map(_ => bo.open_tab("/sculptures/{id}/runs/1"))
+    tabs = Side.all.map(_ => open_run(bo, id))
     tabs[0].set_network(:offline)
 
     // 530 is a slip. The first reading is either still being tried at the next, or given up on.
@@ -86,7 +79,8 @@ fn resend_if_offered(tab: BrowserTab, turn: Int) -> Bool {
 test "a question about discarding is withdrawn if another tab resends the reading" {
   set_time_limit(2m)
   play(() => {
-    (_, bo, id, first) = four_clicks()
+    (_, bo, id) = three_wheels(bos_clicks: [5, 17, 29, 41])
+    first = open_run(bo, id)
     second = bo.open_tab(first.address())
     first.set_network(:offline)
     report_by_form(first, "530", "Click")
@@ -104,7 +98,8 @@ test "a question about discarding is withdrawn if another tab resends the readin
 test "a reading is offered at once if its tab is reloaded or killed, and can then be discarded" {
   set_time_limit(2m)
   play(() => {
-    (_, bo, _, first) = four_clicks()
+    (_, bo, id) = three_wheels(bos_clicks: [5, 17, 29, 41])
+    first = open_run(bo, id)
     second = bo.open_tab(first.address())
     first.set_network(:offline)
     report_by_form(first, "530", "Click")
@@ -119,7 +114,8 @@ test "a reading is offered at once if its tab is reloaded or killed, and can the
 test "a tab that was frozen doesn't send what was discarded from its queue meanwhile" {
   set_time_limit(2m)
   play(() => {
-    (_, bo, id, tab) = four_clicks()
+    (_, bo, id) = three_wheels(bos_clicks: [5, 17, 29, 41])
+    tab = open_run(bo, id)
     tab.set_network(:offline)
     for turn in ["53", "530"] { report_by_form(tab, turn, "Click") }
 
@@ -138,7 +134,8 @@ test "a tab that was frozen doesn't send what was discarded from its queue meanw
 test "a reading whose reply was lost isn't offered once the log has shown it" {
   set_time_limit(2m)
   play(() => {
-    (ann, bo, id, tab) = four_clicks()
+    (ann, bo, id) = three_wheels(bos_clicks: [5, 17, 29, 41])
+    tab = open_run(bo, id)
     tab.set_network(:lost_reply(1))
     report_by_form(tab, "530", "Click")
     tab.reload()
@@ -149,7 +146,7 @@ test "a reading whose reply was lost isn't offered once the log has shown it" {
     tab.reload()
     expect not offers_any(tab)
     ann.send(Server.runs.start(id, 2, ""))
-    tab.visit("/sculptures/{id}/runs/2")
+    tab.visit(run_address(id, 2))
     expect not offers_any(tab) and turns_in(bo, id, 1) == [5, 17, 29, 41, 53]
   })
 }
@@ -171,7 +168,7 @@ test "an unanswered reading is offered just if an up-to-date log doesn't have it
     ann.send(Server.runs.start(id, 2, ""))
     story = each(Story.all)
     if story is :he_had_reported_it | :his_earlier_one_is_struck { report(bo, id, 1, :click, [17]) }
-    tabs = Side.all.map(_ => bo.open_tab("/sculptures/{id}/runs/1"))
+    tabs = Side.all.map(_ => open_run(bo, id))
     tabs[0].set_network(
       if story == :every_reply_is_lost { :lost_reply(test_server.every_time) } else { :offline }
     )
@@ -197,7 +194,7 @@ test "an unanswered reading is offered just if an up-to-date log doesn't have it
     // What he has been shown still counts once the report has gone.
     if story.is_saved { strike(ann, id, 17) }
     for number in [2, 1] {
-      tabs[0].visit("/sculptures/{id}/runs/{number}")
+      tabs[0].visit(run_address(id, number))
       expect offers_any(tabs[0]) != story.is_saved
     }
 
@@ -211,7 +208,8 @@ test "an unanswered reading is offered just if an up-to-date log doesn't have it
 test "the log that's shown is enough, even if the server can't be asked again" {
   set_time_limit(2m)
   play(() => {
-    (ann, bo, id, first) = four_clicks()
+    (ann, bo, id) = three_wheels(bos_clicks: [5, 17, 29, 41])
+    first = open_run(bo, id)
     second = bo.open_tab(first.address())
     first.set_network(:lost_reply(test_server.every_time))
     report_by_form(first, "530", "Click")
@@ -236,7 +234,7 @@ test "a receipt stays while another report is corrected, and goes with its own" 
   set_time_limit(2m)
   play(() => {
     (ann, bo, id) = three_wheels()
-    tab = bo.open_tab("/sculptures/{id}/runs/1")
+    tab = open_run(bo, id)
     for turn in ["41", "530"] { report_by_form(tab, turn, "Click") }
     tab.click("Correct the click at turn 41")
     save_as(tab, "29")
@@ -262,13 +260,13 @@ test "any receipt lasts just as long as its report, however that came and went" 
     arrival = each(Arrival.all)
     if arrival == :after_anns { report(ann, id, 1, :click, [17]) }
     if arrival == :after_his_own { report(bo, id, 1, :click, [17]) }
-    tab = bo.open_tab("/sculptures/{id}/runs/1")
+    tab = open_run(bo, id)
     if arrival == :from_the_next_run { tab.set_network(:lost_request(1)) }
     if arrival == :with_a_late_reply { tab.set_network(:late_reply(1900ms)) }
     report_by_form(tab, "17", "Click")
     if arrival == :from_the_next_run {
       ann.send(Server.runs.start(id, 2, ""))
-      tab.visit("/sculptures/{id}/runs/2")
+      tab.visit(run_address(id, 2))
       tab.click("Resend run 1's click at turn 17")
     }
 
@@ -297,7 +295,8 @@ test "any receipt lasts just as long as its report, however that came and went" 
 test "a receipt goes if its report was struck before any log had it, but outlasts an outage" {
   set_time_limit(2m)
   play(() => {
-    (ann, _, id, tab) = four_clicks()
+    (ann, bo, id) = three_wheels(bos_clicks: [5, 17, 29, 41])
+    tab = open_run(bo, id)
     tab.set_network(:lost_reply(1))
     report_by_form(tab, "530", "Click")
     strike(ann, id, 530)

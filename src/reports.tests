@@ -7,7 +7,8 @@ import ./account { joined, sign_in_by_form }
 import ./crew
 import ./findings
 import ./helpers/screens {
-  forecast, kind_choice, leader, log_rows, named, report_by_form, save_as, turn_field,
+  forecast, kind_choice, leader, log_rows, named, offers_any, open_run, report_by_form, run_address,
+  save_as, turn_field,
 }
 import ./helpers/studio {
   add_heron, code_of, correction, first_run, member_id, new_helper, report, saved_log, three_wheels,
@@ -23,7 +24,7 @@ test "the same noise at the same turn is logged once, with all who heard it" wit
   play(() => {
     (ann, bo, id) = first_run()
     report(ann, id, 1, :click, [17])
-    tab = bo.open_tab("/sculptures/{id}/runs/1")
+    tab = open_run(bo, id)
     report_by_form(tab, "17", "Click")
     expect tab.is_visible("Someone else heard the click at turn 17 too. It counts once.")
     report_by_form(tab, "017", "Click")
@@ -41,7 +42,7 @@ test "the same noise at the same turn is logged once, with all who heard it" wit
 test "a reading that the counter can't show is refused" with test_tabs {
   play(() => {
     (_, bo, id) = first_run()
-    tab = bo.open_tab("/sculptures/{id}/runs/1")
+    tab = open_run(bo, id)
     for reading in ["", "2.5", "ten", "1000000", "-1"] { report_by_form(tab, reading, "Click") }
     expect tab.is_visible("Enter the counter's reading, from 0 to 999999.")
     expect turns_in(bo, id, 1).is_empty()
@@ -51,7 +52,7 @@ test "a reading that the counter can't show is refused" with test_tabs {
 test "the field is only marked as wrong after a reading that's refused" with test_tabs {
   play(() => {
     (_, bo, id) = first_run()
-    tab = bo.open_tab("/sculptures/{id}/runs/1")
+    tab = open_run(bo, id)
     marked = css("#turn:user-invalid, #turn[aria-invalid=true]")
     report_by_form(tab, "ten", "Click")
     expect tab.count(marked) == 1 and tab.value("Turn counter") == "ten"
@@ -64,7 +65,7 @@ test "a report that's typed as the next run starts stays with its own run" with 
   play(() => {
     (ann, bo, id) = first_run()
     report(ann, id, 1, :click, [29])
-    tab = bo.open_tab("/sculptures/{id}/runs/1")
+    tab = open_run(bo, id)
     tab.type("Turn counter", "41")
     ann.send(Server.runs.start(id, 2, ""))
     expect becomes_true(2s, () => tab.is_visible("Late report for run 1"))
@@ -91,7 +92,7 @@ test "a helper takes back only their own report" with test_tabs {
   play(() => {
     (ann, bo, id) = first_run()
     report(ann, id, 1, :click, [17])
-    tab = bo.open_tab("/sculptures/{id}/runs/1")
+    tab = open_run(bo, id)
     report_by_form(tab, "17", "Click")
     report_by_form(tab, "71", "Click")
     tab.click("Undo")
@@ -114,7 +115,7 @@ test "the sculptor strikes a noise from one run, once they've seen all who heard
     for number in 1..=2 { report(bo, id, number, :click, [17]) }
     expect ann.send(Server.reports.strike(id, 1, stale)) fails e and e.code == "changed_elsewhere"
 
-    tab = ann.open_tab("/sculptures/{id}/runs/1")
+    tab = open_run(ann, id)
     tab.click("Strike the click at turn 17")
     tab.click("Strike it")
     expect turns_in(bo, id, 1) == [29] and turns_in(bo, id, 2) == [17]
@@ -212,9 +213,8 @@ fn form_errors(tab: BrowserTab) -> List<Text> {
 test "a helper corrects a mistyped turn, and everyone's screens follow" with test_tabs {
   set_time_limit(2m)
   play(() => {
-    (ann, bo, id) = three_wheels()
-    report(bo, id, 1, :click, [5, 17, 29, 41, 530])
-    (anns, bos) = (ann.open_tab("/sculptures/{id}/runs/1"), bo.open_tab("/sculptures/{id}/runs/1"))
+    (ann, bo, id) = three_wheels(bos_clicks: [5, 17, 29, 41, 530])
+    (anns, bos) = (open_run(ann, id), open_run(bo, id))
     expect leader(bos).starts_with("Wheel 12. +71.7. Bunch: 4 of 5,")
     expect forecast(bos) == ["533, 545, and 557"]
 
@@ -238,7 +238,7 @@ test "a correction can change a noise's kind, with or without its turn" with tes
     (ann, _, id) = three_wheels()
     report(ann, id, 1, :click, [5, 17, 41, 53])
     report(ann, id, 1, :scrape, [92])
-    tab = ann.open_tab("/sculptures/{id}/runs/1")
+    tab = open_run(ann, id)
     tab.click("Correct the scrape at turn 92")
     expect tab.is_checked(kind_choice(:scrape))
     save_as(tab, "29", :click)
@@ -259,16 +259,16 @@ test "the form says what becomes of other people's reports, and is only offered 
     (ann, bo, id) = three_wheels()
     cy = new_helper("cy", ann, id)
     for person in [copy bo, copy cy] { report(person, id, 1, :click, [71]) }
-    bos = bo.open_tab("/sculptures/{id}/runs/1")
+    bos = open_run(bo, id)
     bos.click("Correct the click at turn 71")
     expect bos.is_visible("Someone else heard it too, so it will stay in the log for them.")
     save_as(bos, "17")
 
-    cys = cy.open_tab("/sculptures/{id}/runs/1")
+    cys = open_run(cy, id)
     expect log_rows(cys) == ["71 Click cy", "17 Click bo"]
     expect cys.texts(css("#log td:last-child")) == ["Correct", ""]
 
-    anns = ann.open_tab("/sculptures/{id}/runs/1")
+    anns = open_run(ann, id)
     anns.click("Correct the click at turn 71")
     expect anns.is_visible(
       "It was heard by cy. Everyone's reports of it will go, and the right noise will be in your name."
@@ -282,9 +282,8 @@ test "a corrected turn has the limits and messages of any reading, and can be ca
     with test_tabs {
   set_time_limit(2m)
   play(() => {
-    (_, bo, id) = three_wheels()
-    report(bo, id, 1, :click, [71])
-    tab = bo.open_tab("/sculptures/{id}/runs/1")
+    (_, bo, id) = three_wheels(bos_clicks: [71])
+    tab = open_run(bo, id)
     for reading in ["1000000", "-1", "5.5", ""] {
       report_by_form(tab, reading, "Click")
       usual = tab.texts(css(".report .field-error"))
@@ -311,9 +310,8 @@ test "a corrected turn has the limits and messages of any reading, and can be ca
 test "a correction to a run that has ended is late, and stays with that run" with test_tabs {
   set_time_limit(2m)
   play(() => {
-    (ann, bo, id) = three_wheels(allowance: 1)
-    report(bo, id, 1, :click, [5, 18, 29, 42, 35])
-    (tab, list) = (bo.open_tab("/sculptures/{id}/runs/1"), ann.open_tab("/sculptures/{id}"))
+    (ann, bo, id) = three_wheels(allowance: 1, bos_clicks: [5, 18, 29, 42, 35])
+    (tab, list) = (open_run(bo, id), ann.open_tab("/sculptures/{id}"))
     expect named(tab) == ["Nothing stands out yet"]
     ann.send(Server.runs.start(id, 2, ""))
     expect becomes_true(2s, () => tab.is_visible("Late report for run 1"))
@@ -346,9 +344,8 @@ test "a correction to a run that has ended is late, and stays with that run" wit
 
 test "the form says so if its noise has been struck" with test_tabs {
   play(() => {
-    (ann, bo, id) = three_wheels()
-    report(bo, id, 1, :click, [71])
-    tab = bo.open_tab("/sculptures/{id}/runs/1")
+    (ann, bo, id) = three_wheels(bos_clicks: [71])
+    tab = open_run(bo, id)
     tab.click("Correct the click at turn 71")
     ann.send(Server.reports.strike(id, 1, Seen.of(ann.send(Server.reports.list(id, 1))[0].heard)))
     expect becomes_true(2s, () => tab.count(css("#log .bead:not(dialog *)")) == 0)
@@ -368,7 +365,7 @@ test "the sculptor's form is refused if someone else has heard its noise, until 
   play(() => {
     (ann, bo, id) = three_wheels()
     report(ann, id, 1, :click, [71])
-    tab = ann.open_tab("/sculptures/{id}/runs/1")
+    tab = open_run(ann, id)
     tab.click("Correct the click at turn 71")
     report(bo, id, 1, :click, [71])
     for _ in 0..2 {
@@ -393,7 +390,7 @@ test "on a phone, the log and the form fit the screen" with test_tabs {
     (ann, _, id) = three_wheels()
     long_named = new_helper("featherstonehaugh", ann, id)
     for person in [copy ann, copy long_named] { report(person, id, 1, :scrape, [999_999]) }
-    tab = ann.open_tab("/sculptures/{id}/runs/1")
+    tab = open_run(ann, id)
     tab.resize(360, 640)
     expect tab.bounding_boxes(css("#log td, #log td button"))
       .all(box => box.x >= 0 and box.x + box.width <= 360)
@@ -408,7 +405,7 @@ test "on a phone, the log and the form fit the screen" with test_tabs {
 test "a report that's held up until the next run has started stays with its own" with test_tabs {
   play(() => {
     (ann, bo, id) = first_run()
-    tab = bo.open_tab("/sculptures/{id}/runs/1")
+    tab = open_run(bo, id)
     tab.set_network(:offline)
     report_by_form(tab, "41", "Scrape")
     ann.send(Server.runs.start(id, 2, ""))
@@ -422,7 +419,7 @@ test "a report is saved once, whatever the network does" with test_tabs {
   set_time_limit(2m)
   play(() => {
     (_, bo, id) = first_run()
-    tab = bo.open_tab("/sculptures/{id}/runs/1")
+    tab = open_run(bo, id)
     tab.set_network(each(:lost_request(1), :lost_reply(1), :repeat(5s)))
     report_by_form(tab, "17", "Click")
     wait(15s)
@@ -433,7 +430,7 @@ test "a report is saved once, whatever the network does" with test_tabs {
 test "noises that come faster than a slow network are all saved" with test_tabs {
   play(() => {
     (_, bo, id) = first_run()
-    tab = bo.open_tab("/sculptures/{id}/runs/1")
+    tab = open_run(bo, id)
     tab.set_network(:late_reply(1900ms))
     report_by_form(tab, "17", "Click")
     wait(1s)
@@ -448,13 +445,13 @@ test "reports that are still waiting aren't lost by going on to the next run" wi
   play(() => {
     (ann, bo, id) = first_run()
     ann.send(Server.runs.start(id, 2, ""))
-    tab = bo.open_tab("/sculptures/{id}/runs/1")
+    tab = open_run(bo, id)
     tab.set_network(:late_reply(1900ms))
     for turn in ["17", "19", "21", "23"] { report_by_form(tab, turn, "Click") }
     tab.click("Go to run 2")
     wait(10s)
-    expect tab.address() == "/sculptures/{id}/runs/2" and not tab.is_visible("Undo")
-    expect not tab.screen().contains("Resend")
+    expect tab.address() == run_address(id, 2) and not tab.is_visible("Undo")
+    expect not offers_any(tab)
     expect turns_in(bo, id, 1) == [17, 19, 21, 23] and turns_in(bo, id, 2).is_empty()
   })
 }
@@ -463,7 +460,7 @@ test "readings that a long outage kept from being saved can be sent again" with 
   set_time_limit(2m)
   play(() => {
     (_, bo, id) = first_run()
-    tab = bo.open_tab("/sculptures/{id}/runs/1")
+    tab = open_run(bo, id)
     tab.set_network(:offline)
     report_by_form(tab, "17", "Click")
     report_by_form(tab, "19", "Scrape")
@@ -473,7 +470,7 @@ test "readings that a long outage kept from being saved can be sent again" with 
     tab.click("Resend the click at turn 17")
     wait(1s)
     tab.click("Resend the scrape at turn 19")
-    expect log_rows(tab) == ["19 Scrape bo", "17 Click bo"] and not tab.screen().contains("Resend")
+    expect log_rows(tab) == ["19 Scrape bo", "17 Click bo"] and not offers_any(tab)
   })
 }
 
@@ -481,7 +478,7 @@ test "a reading that wasn't saved can be sent to its own run from the next one" 
   set_time_limit(2m)
   play(() => {
     (ann, bo, id) = first_run()
-    tab = bo.open_tab("/sculptures/{id}/runs/1")
+    tab = open_run(bo, id)
     tab.set_network(:offline)
     report_by_form(tab, "17", "Click")
     ann.send(Server.runs.start(id, 2, ""))
@@ -504,21 +501,21 @@ test "an unsaved reading isn't offered on another sculpture, and can be discarde
     (_, bo, id) = first_run()
     other = add_heron(bo)
     bo.send(Server.runs.start(other, 1, ""))
-    tab = bo.open_tab("/sculptures/{id}/runs/1")
+    tab = open_run(bo, id)
     tab.set_network(:offline)
     report_by_form(tab, "71", "Click")
-    expect not tab.screen().contains("Resend")  // The page is still trying.
+    expect not offers_any(tab)  // The page is still trying.
     wait(40s)
     tab.set_network(:ok)
     wait(20s)
-    tab.visit("/sculptures/{other}/runs/1")
-    expect tab.is_visible("Heard something?") and not tab.screen().contains("Resend")
+    tab.visit(run_address(other))
+    expect tab.is_visible("Heard something?") and not offers_any(tab)
 
-    tab.visit("/sculptures/{id}/runs/1")
+    tab.visit(run_address(id))
     tab.click("Discard the click at turn 71")
     tab.click("Discard it")
     tab.reload()
-    expect not tab.screen().contains("Resend") and turns_in(bo, id, 1).is_empty()
+    expect not offers_any(tab) and turns_in(bo, id, 1).is_empty()
   })
 }
 
@@ -528,7 +525,7 @@ test "an unsaved reading outlasts a sign-out, and is only offered to whoever typ
   play(() => {
     (ann, bo, id) = first_run()
     _ = new_helper("cy", ann, id)
-    address: Text = "/sculptures/{id}/runs/1"
+    address = run_address(id)
     tab = bo.open_tab(address)
     tab.set_network(:offline)
     report_by_form(tab, "17", "Click")
@@ -538,13 +535,13 @@ test "an unsaved reading outlasts a sign-out, and is only offered to whoever typ
     expect tab.is_visible("Resend the click at turn 17")
 
     hand_over(tab, "cy", address)
-    expect tab.is_visible("Heard something?") and not tab.screen().contains("Resend")
+    expect tab.is_visible("Heard something?") and not offers_any(tab)
     expect turns_in(ann, id, 1).is_empty()
 
     hand_over(tab, "bo", address)
     tab.click("Resend the click at turn 17")
     expect log_rows(tab) == ["17 Click bo"] and tab.is_visible("1 noise from 1 report")
-    expect not tab.screen().contains("Resend")
+    expect not offers_any(tab)
   })
 }
 
@@ -560,7 +557,7 @@ fn hand_over(tab: BrowserTab, name: Str, address: Str) {
 test "a reading is sent even if the device has no room to keep it" with test_tabs {
   play(() => {
     (_, bo, id) = first_run()
-    tab = bo.open_tab("/sculptures/{id}/runs/1")
+    tab = open_run(bo, id)
     tab.set_storage_full(true)
     report_by_form(tab, "17", "Click")
     expect turns_in(bo, id, 1) == [17]
@@ -574,7 +571,7 @@ test "each reading is saved or offered again, whenever and however its screen is
   set_time_limit(5m)
   play(() => {
     (_, bo, id) = first_run()
-    address: Text = "/sculptures/{id}/runs/1"
+    address = run_address(id)
     var tab = bo.open_tab(address)
     report_by_form(tab, "5", "Click")
     tab.set_network(:offline)
@@ -605,7 +602,7 @@ test "each reading is saved or offered again, whenever and however its screen is
       wait(1s)
     }
 
-    expect turns_in(bo, id, 1) == [5, 17, 29] and not tab.screen().contains("Resend")
+    expect turns_in(bo, id, 1) == [5, 17, 29] and not offers_any(tab)
   })
 }
 
@@ -649,9 +646,8 @@ test "a correction that an outage stops stays in its form, and can be saved afte
     with test_tabs {
   set_time_limit(5m)
   play(() => {
-    (_, bo, id) = three_wheels()
-    report(bo, id, 1, :click, [71])
-    tab = bo.open_tab("/sculptures/{id}/runs/1")
+    (_, bo, id) = three_wheels(bos_clicks: [71])
+    tab = open_run(bo, id)
     tab.click("Correct the click at turn 71")
     is_server_down = each(false, true)
     if is_server_down { kill() } else { tab.set_network(:offline) }
@@ -677,9 +673,8 @@ test "a correction that an outage stops stays in its form, and can be saved afte
 test "a correction that's waiting for the server can be closed, to go on reporting" with test_tabs {
   set_time_limit(2m)
   play(() => {
-    (_, bo, id) = three_wheels()
-    report(bo, id, 1, :click, [71, 92])
-    tab = bo.open_tab("/sculptures/{id}/runs/1")
+    (_, bo, id) = three_wheels(bos_clicks: [71, 92])
+    tab = open_run(bo, id)
     tab.click("Correct the click at turn 71")
     kill()
     save_as(tab, "17")
@@ -699,9 +694,8 @@ test "a correction that's waiting for the server can be closed, to go on reporti
 test "a correction that wasn't saved isn't kept on the device" with test_tabs {
   set_time_limit(2m)
   play(() => {
-    (_, bo, id) = three_wheels()
-    report(bo, id, 1, :click, [71])
-    tab = bo.open_tab("/sculptures/{id}/runs/1")
+    (_, bo, id) = three_wheels(bos_clicks: [71])
+    tab = open_run(bo, id)
     tab.click("Correct the click at turn 71")
     tab.set_network(:offline)
     save_as(tab, "987654")
@@ -718,9 +712,8 @@ test "a correction that wasn't saved isn't kept on the device" with test_tabs {
 test "a correction is saved once, whatever the network does" with test_tabs {
   set_time_limit(2m)
   play(() => {
-    (_, bo, id) = three_wheels()
-    report(bo, id, 1, :click, [71])
-    tab = bo.open_tab("/sculptures/{id}/runs/1")
+    (_, bo, id) = three_wheels(bos_clicks: [71])
+    tab = open_run(bo, id)
     tab.click("Correct the click at turn 71")
     tab.set_network(each(:lost_request(1), :lost_reply(1), :repeat(5s)))
     save_as(tab, "17")

@@ -4,6 +4,7 @@ import test_tabs { css }
 import server/scenarios { Reply, becomes_true, wait }
 import ./account { joined }
 import ./crew
+import ./helpers/screens { open_run, run_address }
 import ./helpers/studio { add_heron, code_of, first_run, new_helper, report }
 import ./main { play }
 import ./sculptures
@@ -19,7 +20,7 @@ test "a sculptor starts a run, starts another, and ends that" with test_tabs {
     tab.click("Heron")
     tab.type("What's different this time? (optional)", "Oiled the neck")
     tab.click("Start run 2")
-    expect tab.address() == "/sculptures/{id}/runs/2" and tab.is_visible("Oiled the neck")
+    expect tab.address() == run_address(id, 2) and tab.is_visible("Oiled the neck")
 
     tab.click("Heron")
     expect tab.texts(css("#runs h3, #runs .badge")) == ["Run 2", "In progress", "Run 1", "Ended"]
@@ -29,7 +30,7 @@ test "a sculptor starts a run, starts another, and ends that" with test_tabs {
     expect tab.is_visible("Ended") and not tab.is_visible("End run")
     expect tab.is_visible("A quiet run")
     tab.click("Start run 3")
-    expect tab.address() == "/sculptures/{id}/runs/3"
+    expect tab.address() == run_address(id, 3)
   })
 }
 
@@ -43,7 +44,7 @@ test "a helper isn't offered the start or the end of a run, and is refused both"
       and e.message == "Only the sculptor can start a run."
 
     ann.send(Server.runs.start(id, 1, ""))
-    expect not bo.open_tab("/sculptures/{id}/runs/1").is_visible("End run")
+    expect not open_run(bo, id).is_visible("End run")
     expect bo.send(Server.runs.end(id, 1)) fails e
       and e.message == "Only the sculptor can end a run."
   })

@@ -1,6 +1,11 @@
 // Helpers that use a run's screen, and read back what it shows.
 import test_tabs { BrowserTab, css }
+import server/scenarios { TestClient }
 import ../../share/noises { NoiseKind }
+
+pub fn run_address(id: Str, number: Int = 1) -> Text { "/sculptures/{id}/runs/{number}" }
+
+pub fn open_run(person: TestClient, id: Str) -> BrowserTab { person.open_tab(run_address(id)) }
 
 // ## Reporting and correcting
 
@@ -9,6 +14,7 @@ pub fn report_by_form(tab: BrowserTab, turn: Str, button: Str) {
   tab.click(css("form button", text: button))
 }
 
+// Whether any unsaved reading is offered for resending.
 pub fn offers_any(tab: BrowserTab) -> Bool { tab.screen().contains("Resend") }
 
 pub fn log_rows(tab: BrowserTab) -> List<Text> {

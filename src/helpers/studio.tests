@@ -42,10 +42,16 @@ pub fn run_with(lengths: [CycleText], allowance: Allowance = 0) -> (TestClient, 
   (copy ann, copy id)
 }
 
-// Returns Ann, her helper Bo, and the id of a sculpture whose parts take 7, 12 and 19 turns.
-pub fn three_wheels(allowance: Allowance = 0) -> (TestClient, TestClient, Text) {
+// Returns Ann, her helper Bo, and the id of a sculpture whose parts take 7, 12 and 19 turns. Its
+// first run is in progress, and Bo has reported `bos_clicks`.
+pub fn three_wheels(
+  allowance: Allowance = 0,
+  bos_clicks: [Turn] = [],
+) -> (TestClient, TestClient, Text) {
   (ann, id) = run_with(["7", "12", "19"], allowance)
-  (copy ann, new_helper("bo", ann, id), copy id)
+  bo = new_helper("bo", ann, id)
+  report(bo, id, 1, :click, bos_clicks)
+  (copy ann, copy bo, copy id)
 }
 
 // ## Parts and crews
