@@ -13,9 +13,9 @@ import ./main { play }
 import ./parts { ListedPart, PartDetails, PartName }
 import ./people { id_of, invited }
 import ./reports { Heard }
+import ./reset
 import ./runs { RunNote }
 import ./sculptures { Title }
-import ./reset
 
 // This fails if a user can see or change what's another's, or use what's only for staff. It finds
 // each export by itself. If the app is meant to share something, list that here.

@@ -1,5 +1,5 @@
 import test_tabs { css, open_tab }
-import server/scenarios { TestClient, becomes_true }
+import server/scenarios { becomes_true }
 import ./account { join_by_form, joined }
 import ./helpers/studio { add_heron, code_of, member_id, new_helper }
 import ./main { play }

@@ -6,8 +6,8 @@ import ./helpers/screens {
 }
 import ./helpers/studio { add_part, first_run, report, run_with, set_cycle, three_wheels, turns_in }
 import ./main { play }
-import ./runs
 import ./parts
+import ./runs
 
 with scenarios, test_tabs
 

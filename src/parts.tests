@@ -2,7 +2,7 @@ import json
 import sim
 import tasks
 import test_tabs { BrowserTab, css }
-import server/scenarios { TestClient, becomes_true, wait }
+import server/scenarios { becomes_true, wait }
 import ./account { joined }
 import ./findings
 import ./helpers/screens { leader, named, run_address }

@@ -1,11 +1,11 @@
 import test_tabs { css, open_tab }
 import server/scenarios
 import ./account { join_by_form, joined }
+import ./example
 import ./helpers/studio { add_heron, first_run, new_helper, report }
 import ./main { play }
 import ./reports
 import ./runs
-import ./example
 
 with scenarios
 
