@@ -2,9 +2,7 @@
 import calls { Seen }
 import test_tabs { BrowserTab, css }
 import server/scenarios { becomes_true, kill, start, wait }
-import ./helpers/screens {
-  forecast, kind_choice, leader, log_rows, named, open_run, report_by_form, save_as, turn_field,
-}
+import ./helpers/screens { forecast, kind_choice, leader, log_rows, named, open_run, report_by_form, save_as, turn_field }
 import ./helpers/studio { new_helper, report, saved_log, three_wheels, turns_in }
 import ./main { play }
 import ./reports

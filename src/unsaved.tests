@@ -3,9 +3,7 @@ import test_server
 import test_tabs { BrowserTab, css }
 import server/scenarios { becomes_true, wait }
 import ./account { sign_in_by_form }
-import ./helpers/screens {
-  forecast, log_rows, offers_any, open_run, report_by_form, run_address, save_as,
-}
+import ./helpers/screens { forecast, log_rows, offers_any, open_run, report_by_form, run_address, save_as }
 import ./helpers/studio { add_heron, first_run, new_helper, report, strike, three_wheels, turns_in }
 import ./main { play }
 import ./runs
