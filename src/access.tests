@@ -6,7 +6,9 @@ import server/two_worlds
 import ../share/noises { Noise }
 import ./account { joined, mailed_code, signed_in }
 import ./crew
-import ./helpers/studio { add_part, code_of, correction, first_run, member_id, new_helper, report, set_cycle }
+import ./helpers/studio {
+  add_part, code_of, correction, first_run, member_id, new_helper, report, set_cycle,
+}
 import ./main { play }
 import ./parts { ListedPart, PartDetails, PartName }
 import ./people { id_of, invited }

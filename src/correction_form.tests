@@ -2,8 +2,11 @@
 import calls { Seen }
 import test_tabs { BrowserTab, css }
 import server/scenarios { becomes_true, kill, start, wait }
-import ./helpers/screens { forecast, kind_choice, leader, log_rows, named, open_run, report_by_form, save_as, turn_field }
-import ./helpers/studio { new_helper, report, saved_log, three_wheels, turns_in }
+import ./crew
+import ./helpers/screens {
+  forecast, kind_choice, leader, log_rows, named, open_run, report_by_form, save_as, turn_field,
+}
+import ./helpers/studio { code_of, new_helper, report, saved_log, three_wheels, turns_in }
 import ./main { play }
 import ./reports
 import ./runs
@@ -36,6 +39,23 @@ test "a helper corrects a mistyped turn, and everyone's screens follow" {
       expect named(tab) == ["A likely culprit", "Wheel 12"]
       expect leader(tab).starts_with("Wheel 12. +91.7. Bunch: 5 of 5,")
     }
+  })
+}
+
+test "a helper who leaves and joins again can correct what they had reported" {
+  set_time_limit(2m)
+  play(() => {
+    (ann, bo, id) = three_wheels(bos_clicks: [5, 17, 29, 41])
+    code = code_of(ann, id)
+    bo.send(Server.crew.leave(id))
+    expect saved_log(ann, id) == ["5 bo", "17 bo", "29 bo", "41 bo"]
+
+    _ = bo.send(Server.crew.join(code))
+    tab = open_run(bo, id)
+    tab.click("Correct the click at turn 41")
+    save_as(tab, "53")
+    expect log_rows(tab) == ["53 Click bo", "29 Click bo", "17 Click bo", "5 Click bo"]
+    expect forecast(tab) == ["65, 77, and 89"]
   })
 }
 

@@ -2,7 +2,7 @@
 import test_tabs { css }
 import server/scenarios { becomes_true, wait }
 import ./helpers/screens { forecast, named, of_dials, open_run, verdict }
-import ./helpers/studio { add_part, first_run, report, run_with, set_cycle }
+import ./helpers/studio { add_part, first_run, report, run_with, set_cycle, three_wheels }
 import ./main { play }
 import ./parts
 import ./runs
@@ -198,6 +198,43 @@ test "a fractional dial is labeled in turns, and its bar and ring show an even s
 
     // Each position would get 8/15 of a bead, which is 5.1 in from the pile's edge at 71.75.
     expect tab.attribute(css("{eye} circle.even"), "r") == "66.7"
+  })
+}
+
+// ## Several faults
+
+test "a scrape in the first suspect's bunch isn't held against the second" {
+  play(() => {
+    (_, bo, id) = three_wheels(bos_clicks: [5, 17, 29, 41, 53])
+    report(bo, id, 1, :scrape, [13, 32, 51, 65, 70])
+    expect verdict(open_run(bo, id)) == [
+      "A likely culprit",
+      "Wheel 12",
+      "It comes round every 12 turns, and 5 clicks and 1 scrape came at the same point of that cycle.",
+      "It should sound again at turns 77, 89, and 101.",
+      "Another likely culprit",
+      "Wheel 19",
+      "It comes round every 19 turns. Of the other noises, 4 scrapes came at the same point of that cycle.",
+      "It should sound again at turns 89, 108, and 127.",
+    ]
+  })
+}
+
+test "of five faulty parts, four are named, and the fifth still has its dial" {
+  set_time_limit(2m)
+  play(() => {
+    turns = List
+      .filled_by(300, i => Turn(i + 1))
+      .filter(turn => [7, 11, 12, 13, 19].any(cycle => turn % cycle == 0))
+    (ann, bo, id) = three_wheels(bos_clicks: turns)
+    add_part(ann, id, "Wheel 11", "11")
+    add_part(ann, id, "Wheel 13", "13")
+    tab = open_run(bo, id)
+    expect tab.is_visible("113 noises from 113 reports")
+    expect tab.texts(css(".verdict h2")) == ["Wheel 7", "Wheel 11", "Wheel 12", "Wheel 13"]
+    expect tab.texts(css(".verdict small"))
+      == ["A likely culprit"] + List.filled(3, Text("Another likely culprit"))
+    expect tab.texts(css(".dial:not(.suspect) h3")) == ["Wheel 19"]
   })
 }
 

@@ -5,19 +5,13 @@ import test_tabs { BrowserTab, css }
 import server/scenarios { becomes_true, wait }
 import ./account { joined }
 import ./findings
-import ./helpers/screens { leader, named, run_address }
+import ./helpers/screens { add_part_by_form, forecast, leader, named, open_run, run_address }
 import ./helpers/studio { add_heron, add_part, set_cycle, three_wheels }
 import ./main { play }
 import ./runs
 import ./sculptures
 
 with scenarios
-
-fn add_by_form(tab: BrowserTab, name: Str, cycle: Str) {
-  tab.type("New part", name)
-  tab.type("Crank turns per cycle", cycle)
-  tab.click("Add part")
-}
 
 fn cells(tab: BrowserTab) -> List<Text> {
   tab.texts(css("#parts td")).filter(text => not text.is_empty())
@@ -28,8 +22,8 @@ test "a sculptor adds, edits and removes parts" with test_tabs {
     tab = joined("ann").open_tab("/")
     tab.type("Title", "Heron")
     tab.click("Add sculpture")
-    add_by_form(tab, "Wing", "12")
-    add_by_form(tab, "Eye", "40/12")
+    add_part_by_form(tab, "Wing", "12")
+    add_part_by_form(tab, "Eye", "40/12")
     expect cells(tab) == ["Wing", "12", "Eye", "3 1/3"]
 
     tab.click("Edit Eye")
@@ -45,9 +39,9 @@ test "a mistake in a part is explained, and what was typed stays" with test_tabs
   play(() => {
     ann = joined("ann")
     tab = ann.open_tab("/sculptures/{add_heron(ann)}")
-    add_by_form(tab, "Tail", "0")
+    add_part_by_form(tab, "Tail", "0")
     expect tab.is_visible("Enter a number of turns, such as 12, 7.5 or 40/12.")
-    add_by_form(tab, "wing ", "9")
+    add_part_by_form(tab, "wing ", "9")
     expect tab.is_visible("Another part has that name.") and tab.value("New part") == "wing "
     expect cells(tab) == ["Beak", "5", "Neck", "6", "Wing", "12"]
   })
@@ -99,9 +93,9 @@ test "a name that differs from another's only in its spacing is refused" with te
     add_part(ann, id, "Wing wheel", "9")
     tab = ann.open_tab("/sculptures/{id}")
     name = each("wing  wheel", "Wing\u{a0}wheel")
-    add_by_form(tab, name, "9")
+    add_part_by_form(tab, name, "9")
     expect tab.is_visible("Another part has that name.")
-    add_by_form(tab, "Wingwheel", "9")
+    add_part_by_form(tab, "Wingwheel", "9")
     expect not tab.is_visible("Another part has that name.")
 
     tab.click("Edit Beak")
@@ -176,9 +170,9 @@ test "a cycle that's too long or too fine is told the limits" with test_tabs {
     for (refused, accepted) in [
       ("3.3333", "3.333"), ("100001", "100000"), ("3127/1081", "2002/2000"),
     ] {
-      add_by_form(tab, "Wheel {accepted}", refused)
+      add_part_by_form(tab, "Wheel {accepted}", refused)
       expect tab.texts(css(".field-error")) == [limits_message]
-      add_by_form(tab, "Wheel {accepted}", accepted)
+      add_part_by_form(tab, "Wheel {accepted}", accepted)
       expect tab.count(css(".field-error")) == 0
     }
 
@@ -290,7 +284,7 @@ test "a run goes on through a rename, a cancel and a refusal, and follows a chan
     tab = ann.open_tab("/sculptures/{id}")
     edit_by_form(tab, "Wheel 7", "Its name", "Cam")
     edit_by_form(tab, "Wheel 12", "Its turns per cycle", "24/2")
-    add_by_form(tab, "Spare", "50")
+    add_part_by_form(tab, "Spare", "50")
     expect tab.count(css("dialog")) == 0 and run_card(tab) == ["In progress", "Wheel 12 (likely)"]
 
     tab.click("Remove Wheel 12")
@@ -325,6 +319,49 @@ test "a run goes on through a rename, a cancel and a refusal, and follows a chan
     tab.click("Orrery")
     edit_by_form(tab, "Wheel 12", "Its turns per cycle", "12")
     expect tab.count(css("dialog")) == 0 and cells(tab)[3] == "12"
+  })
+}
+
+test "a run that follows the removal of every part keeps its noises for a new one" with test_tabs {
+  set_time_limit(2m)
+  play(() => {
+    (ann, bo, id) = three_wheels(bos_clicks: [5, 17, 29, 41, 53])
+    tab = ann.open_tab("/sculptures/{id}")
+    for turns in [7, 12, 19] {
+      tab.click("Remove Wheel {turns}")
+      tab.click("Have run 1 follow")
+    }
+
+    run = open_run(bo, id)
+    expect named(run) == ["No parts to compare"] and run.count(css(".dial")) == 0
+    expect run.is_visible("5 noises from 5 reports")
+
+    add_part_by_form(tab, "Cam", "12")
+    expect becomes_true(2s, () => named(run) == ["A likely culprit", "Cam"])
+    expect leader(run).starts_with("Cam. +91.7.") and forecast(run) == ["65, 77, and 89"]
+  })
+}
+
+test "a run that ends while its question is open keeps its parts, and the change is saved"
+    with test_tabs {
+  set_time_limit(2m)
+  play(() => {
+    (ann, _, id) = three_wheels(bos_clicks: [5, 17, 29, 41, 53])
+    (tab, run) = (ann.open_tab("/sculptures/{id}"), open_run(ann, id))
+    edit_by_form(tab, "Wheel 12", "Its turns per cycle", "13")
+    run.click("End run")
+    run.click("End it")
+    expect becomes_true(2s, () => run_card(tab) == ["Ended", "Wheel 12 (likely)"])
+    expect question(tab) == ["Change the cycle of Wheel 12 during run 1?"]
+    wait(1s)
+    tab.click("Have run 1 follow")
+    expect cells(tab) == ["Wheel 7", "7", "Wheel 12", "13", "Wheel 19", "19"]
+
+    tab.visit(run_address(id))
+    expect named(tab) == ["A likely culprit", "Wheel 12"]
+    expect leader(tab).starts_with("Wheel 12. +91.7.")
+    tab.click(css("[role=switch]"))
+    expect named(tab) == ["Nothing stands out yet"]
   })
 }
 

@@ -5,7 +5,9 @@ import server/scenarios { kill, start, wait }
 import ./crew
 import ./findings
 import ./helpers/screens { log_rows, open_run, report_by_form }
-import ./helpers/studio { correction, first_run, member_id, new_helper, report, turns_in }
+import ./helpers/studio {
+  correction, first_run, member_id, new_helper, report, three_wheels, turns_in,
+}
 import ./main { play }
 import ./runs
 
@@ -52,6 +54,19 @@ test "a helper takes back only their own report" with test_tabs {
     heard = copy bo.send(Server.reports.list(id, 1))[0].heard
     expect bo.send(Server.reports.take_back(id, 1, heard.noise)) fails e and e.kind is :not_found
     expect bo.send(Server.reports.strike(id, 1, Seen.of(heard))) fails e and e.kind is :forbidden
+  })
+}
+
+test "a noise turns late once the report that was made in time is taken back" with test_tabs {
+  play(() => {
+    (ann, bo, id) = three_wheels()
+    report(ann, id, 1, :click, [17])
+    ann.send(Server.runs.end(id, 1))
+    report(bo, id, 1, :click, [17])
+    tab = open_run(ann, id)
+    expect log_rows(tab) == ["17 Click ann and bo"]
+    tab.click("Take back my click at turn 17")
+    expect log_rows(tab) == ["17 Click bo Late"] and tab.is_visible("1 noise from 1 report")
   })
 }
 

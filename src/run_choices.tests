@@ -252,6 +252,29 @@ test "the switch for today's parts isn't on over the old parts' dials" {
   })
 }
 
+test "in an outage, only an allowance's press is canceled by pressing what's still shown" {
+  set_time_limit(2m)
+  play(() => {
+    (ann, bo, id) = three_wheels(bos_clicks: [5])
+    ann.send(Server.runs.end(id, 1))
+    add_part(ann, id, "Wheel 5", "5")
+    (tab, switch) = (open_run(bo, id), css("[role=switch]"))
+    (first, second, query) = each(
+      ("Clicks (1)", "All (1)", "?show=clicks"),
+      (switch[..], switch[..], "?todays_parts=true"),
+      ("Try an allowance of 1", "Try an allowance of 0", ""),
+    )
+    tab.set_network(:offline)
+    tab.click(first)
+    wait(1s)
+    tab.click(second)
+    tab.set_network(:ok)
+    wait(20s)
+    expect tab.address() == run_address(id) + query
+    expect_dials_as_chosen(tab, bo, id)
+  })
+}
+
 test "whatever is pressed in an outage, the dials are for the choices that are shown" {
   set_time_limit(3m)
   play(() => {

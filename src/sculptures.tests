@@ -2,9 +2,11 @@ import test_tabs { css, open_tab }
 import server/scenarios
 import ./account { join_by_form, joined }
 import ./example
-import ./helpers/studio { add_heron, first_run, new_helper, report }
+import ./helpers/screens { add_part_by_form, run_address }
+import ./helpers/studio { add_heron, first_run, new_helper, report, three_wheels }
 import ./main { play }
 import ./reports
+import ./parts
 import ./runs
 
 with scenarios
@@ -83,5 +85,35 @@ test "a sculptor keeps up to 200 sculptures, besides those that they help with" 
     bo.send(Server.sculptures.delete(Seen.of(bo.send(Server.sculptures.mine())[0])))
     _ = bo.send(Server.sculptures.add("Whale"))
     expect bo.send(Server.sculptures.mine()).size == 201
+  })
+}
+
+test "a part's name, a run's note and a title are refused one letter past their limits"
+    with test_tabs {
+  set_time_limit(2m)
+  play(() => {
+    (ann, _, id) = three_wheels()
+    tab = ann.open_tab("/sculptures/{id}")
+    add_part_by_form(tab, "a".repeat(61), "5")
+    expect tab.is_visible("Name the part in up to 60 characters.")
+    add_part_by_form(tab, "a".repeat(60), "5")
+    expect ann.send(Server.parts.list(id))[3..].map(part => part.details.name.size) == [60]
+
+    note = "What's different this time? (optional)"
+    tab.type(note, "b".repeat(201))
+    tab.click("Start run 2")
+    expect tab.is_visible("Keep the note to 200 characters.")
+    expect ann.send(Server.sculptures.one(id)).run_in_progress == 1
+    tab.type(note, "b".repeat(200))
+    tab.click("Start run 2")
+    expect tab.address() == run_address(id, 2) and tab.is_visible("b".repeat(200))
+
+    tab.visit("/")
+    tab.type("Title", "c".repeat(81))
+    tab.click("Add sculpture")
+    expect tab.is_visible("Enter a title of up to 80 characters.")
+    tab.type("Title", "c".repeat(80))
+    tab.click("Add sculpture")
+    expect tab.texts(css("h1")) == ["c".repeat(80)]
   })
 }

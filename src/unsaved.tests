@@ -3,7 +3,9 @@ import test_server
 import test_tabs { BrowserTab, css }
 import server/scenarios { becomes_true, wait }
 import ./account { sign_in_by_form }
-import ./helpers/screens { forecast, log_rows, offers_any, open_run, report_by_form, run_address, save_as }
+import ./helpers/screens {
+  forecast, log_rows, offers_any, open_run, report_by_form, run_address, save_as,
+}
 import ./helpers/studio { add_heron, first_run, new_helper, report, strike, three_wheels, turns_in }
 import ./main { play }
 import ./runs
@@ -107,6 +109,23 @@ fn hand_over(tab: BrowserTab, name: Str, address: Str) {
   tab.visit(address)
   wait(5s)  // What the device has kept can come a moment after the page.
   expect tab.has_text(css(".account .wide-only"), name)
+}
+
+test "a reading and an attempt that an earlier release left on the device still open" {
+  set_time_limit(2m)
+  play(() => {
+    (_, bo, id) = three_wheels()
+    tab = open_run(bo, id)
+    reading = `{"sculpture_id":"` + id + `","run":1,"noise":{"turn":53,"kind":"click"}}`
+    attempt = `{"id":"a","entry":` + reading + `,"expires_at":"2027-03-01T09:00:30Z"}`
+    tab.store(:unsent, "unsaved-readings", "[{reading}]")
+    tab.store(:unsent, "reading-attempts", "[{attempt}]")
+    tab.reload()
+    expect offers_any(tab) and not tab.is_visible("Discard the click at turn 53")
+    expect becomes_true(45s, () => tab.is_visible("Discard the click at turn 53"))
+    tab.click("Resend the click at turn 53")
+    expect turns_in(bo, id, 1) == [53] and not offers_any(tab)
+  })
 }
 
 test "a reading is sent even if the device has no room to keep it" {

@@ -1,4 +1,4 @@
-// Helpers that use a run's screen, and read back what it shows.
+// Helpers that use the screens, and read back what they show.
 import test_tabs { BrowserTab, css }
 import server/scenarios { TestClient }
 import ../../share/noises { NoiseKind }
@@ -6,6 +6,12 @@ import ../../share/noises { NoiseKind }
 pub fn run_address(id: Str, number: Int = 1) -> Text { "/sculptures/{id}/runs/{number}" }
 
 pub fn open_run(person: TestClient, id: Str) -> BrowserTab { person.open_tab(run_address(id)) }
+
+pub fn add_part_by_form(tab: BrowserTab, name: Str, cycle: Str) {
+  tab.type("New part", name)
+  tab.type("Crank turns per cycle", cycle)
+  tab.click("Add part")
+}
 
 // ## Reporting and correcting
 
