@@ -12,8 +12,8 @@ pub table Confidence | max_luck: F64 {
   possible           | 0.1
 }
 
-// Two noises are a coincidence, however long the cycle.
-const min_turns_in_bunch = 3
+// Two sounds are a coincidence, however long the cycle.
+const min_sounds_in_bunch = 3
 const max_suspects = 4
 
 // Each suspect may also make a bunch of early readings, and one of late ones.
@@ -91,7 +91,7 @@ pub fn find(ranking: [Dial], noises: [Noise], allowance: Allowance) -> List<Susp
   // The first is charged with all the noises in its bunch.
   claim if result.first() is some(first) { first.has_all_due_in(noises) }
 
-  var suspects = List<Suspect>(), set_aside = List<Suspect>()
+  var suspects = List<Suspect>(), set_aside = List<Dial>()
   var unexplained: List<Noise> = noises
   for _ in 0..max_bunches {
     invariant every noise in unexplained { noises.has(noise) }
@@ -106,44 +106,44 @@ pub fn find(ranking: [Dial], noises: [Noise], allowance: Allowance) -> List<Susp
     invariant if suspects.first() is some(first) {
       first.has_all_due_in(noises)
     } else {
-      unexplained == noises
+      unexplained == noises and set_aside.is_empty()
     }
 
     if suspects.size == max_suspects { break }
-    suspect = best_suspect(ranking, unexplained, allowance) else break
+    sounds = one_for_each_sound(unexplained, allowance)
+    best = strongest_bunch(ranking, sounds, allowance) else break
+    if not stands_out(best, ranking.size) { break }
 
     // A part bunches twice if the counter was often read later than the allowance.
-    is_new = not suspects.any(earlier => earlier.cycle == suspect.cycle)
-    if is_new
-        and suspect.confidence_beside(set_aside, unexplained, ranking.size) is some(confidence) {
-      suspects.push(Suspect { ..suspect, confidence })
+    is_new = not suspects.any(earlier => earlier.cycle == best.cycle)
+    if is_new and confidence_in(best, sounds, set_aside, ranking.size) is some(confidence) {
+      suspect = accuse(best, ranking, unexplained, confidence)
+      proof bunch_has_three_turns(suspect, best, sounds)
+      suspects.push(suspect)
     }
 
-    unexplained.retain(noise => not suspect.explains(noise))
-    set_aside.push(suspect)
+    unexplained.retain(noise => not explains(best, noise))
+    set_aside.push(best)
   }
 
   suspects
 }
 
-fn best_suspect(ranking: [Dial], noises: [Noise], allowance: Allowance) -> Suspect? {
-  claim if result is some(suspect) {
-    suspect.allowance == allowance
-      and suspect.is_listed_in(ranking)
-      and suspect.has_evidence_in(noises)
-      and suspect.has_all_due_in(noises)
+// Wraps the sounds round each part's dial, and gives the one whose bunch is least like luck.
+fn strongest_bunch(ranking: [Dial], sounds: [Noise], allowance: Allowance) -> Dial? {
+  claim if result is some(best) {
+    best.allowance == allowance
+      and best.positions == sounds.map(sound => best.cycle.position_of(sound.turn))
+      and best.has_busiest_bunch()
+      and best.bunch_size >= 3
+      and not best.is_too_fast()
+      and any dial in ranking { dial.cycle == best.cycle }
   }
 
-  moments = one_for_each_sound(noises, allowance)
-  candidates = ranking
-    .map(dial => dials.wrap(dial.name, dial.cycle, allowance, moments))
-    .filter(dial => dial.bunch_size >= min_turns_in_bunch and not dial.is_too_fast())
-  best = try candidates.min_by(dial => log_luck(dial, dial.even_share()))
-
-  confidence = try confidence_in(best, best.even_share(), ranking.size)
-  suspect = accuse(best, ranking, noises, confidence)
-  proof bunch_has_three_turns(suspect, best, moments)
-  suspect
+  ranking
+    .map(dial => dials.wrap(dial.name, dial.cycle, allowance, sounds))
+    .filter(dial => dial.bunch_size >= min_sounds_in_bunch and not dial.is_too_fast())
+    .min_by(dial => log_luck(dial, dial.even_share()))
 }
 
 fn accuse(best: Dial, ranking: [Dial], noises: [Noise], confidence: Confidence) -> Suspect {
@@ -152,21 +152,21 @@ fn accuse(best: Dial, ranking: [Dial], noises: [Noise], confidence: Confidence) 
   claim if any dial in ranking { dial.cycle == best.cycle } { result.is_listed_in(ranking) }
   claim result.has_all_due_in(noises)
 
-  prove every noise in noises {
-    best.is_in_bunch(best.cycle.position_of(noise.turn))
-      == is_due(best.cycle, best.allowance, best.bunch_start, noise.turn)
-  } by {
-    position_decides(best.cycle, best.allowance, best.bunch_start, noise.turn)
-  }
-
   Suspect {
     names: ranking.filter(dial => dial.cycle == best.cycle).map(dial => copy dial.name),
     cycle: best.cycle,
     allowance: best.allowance,
     bunch_start: best.bunch_start,
-    noises: noises.filter(noise => best.is_in_bunch(best.cycle.position_of(noise.turn))),
+    noises: noises.filter(noise => explains(best, noise)),
     confidence,
   }
+}
+
+fn explains(dial: Dial, noise: Noise) -> Bool {
+  claim result == is_due(dial.cycle, dial.allowance, dial.bunch_start, noise.turn)
+
+  proof position_decides(dial.cycle, dial.allowance, dial.bunch_start, noise.turn)
+  dial.is_in_bunch(dial.cycle.position_of(noise.turn))
 }
 
 // Noises within the allowance of each other may be one sound that two helpers heard, and a click
@@ -174,24 +174,25 @@ fn accuse(best: Dial, ranking: [Dial], noises: [Noise], confidence: Confidence) 
 fn one_for_each_sound(noises: [Noise], allowance: Allowance) -> List<Noise> {
   claim are_spaced(result, allowance) and every noise in result { noises.has(noise) }
 
-  // A noise is only skipped if it came within the allowance after one that's kept.
+  // A noise is only skipped if it came within the allowance after one of the sounds.
   claim every noise in noises { stands_for(result, noise, allowance) }
 
   in_order = noises.sorted_by(noise => noise.turn)
-  var kept = List<Noise>()
+  var sounds = List<Noise>()
   for at, noise in in_order {
-    invariant are_spaced(kept, allowance) and every earlier in kept { in_order[..at].has(earlier) }
-    invariant every i in 0..at { stands_for(kept, in_order[i], allowance) }
+    invariant are_spaced(sounds, allowance)
+      and every earlier in sounds { in_order[..at].has(earlier) }
+    invariant every i in 0..at { stands_for(sounds, in_order[i], allowance) }
 
-    if kept.last() is some(last) and noise.turn <= last.turn + allowance { continue }
-    kept.push(noise)
+    if sounds.last() is some(last) and noise.turn <= last.turn + allowance { continue }
+    sounds.push(noise)
   }
 
-  kept
+  sounds
 }
 
-spec fn stands_for(kept: [Noise], noise: Noise, allowance: Allowance) -> Bool {
-  any earlier in kept { earlier.turn <= noise.turn <= earlier.turn + allowance }
+spec fn stands_for(sounds: [Noise], noise: Noise, allowance: Allowance) -> Bool {
+  any sound in sounds { sound.turn <= noise.turn <= sound.turn + allowance }
 }
 
 spec fn are_spaced(noises: [Noise], allowance: Allowance) -> Bool {
@@ -202,20 +203,21 @@ spec fn are_spaced(noises: [Noise], allowance: Allowance) -> Bool {
 
 // ## The odds
 
-// What other bunches leave isn't spread evenly. If a wheel of 2 turns explains the even turns, the
-// rest can only reach half of a dial of 4, and so luck makes larger bunches there.
-fn Suspect.confidence_beside(
-  self,
-  set_aside: [Suspect],
-  unexplained: [Noise],
-  part_count: Int,
-) -> Confidence? {
-  if set_aside.is_empty() { return @confidence }
+// Whether the bunch is more than luck would make of sounds that were spread evenly.
+fn stands_out(dial: Dial, part_count: Int) -> Bool {
+  confidence_at(dial, dial.even_share(), part_count) is not none
+}
 
-  moments = one_for_each_sound(unexplained, @allowance)
-  dial = dials.wrap("", @cycle, @allowance, moments)
-  chance = chance_in_bunch(dial, moments.map(noise => noise.turn), set_aside)
-  confidence_in(dial, max(chance, dial.even_share()), part_count)
+// `dial` has the `sounds` that the bunches in `set_aside` have left, and those aren't spread
+// evenly. If a wheel of 2 turns explains the even turns, the rest can only reach half of a dial of
+// 4, and so luck makes larger bunches there.
+fn confidence_in(dial: Dial, sounds: [Noise], set_aside: [Dial], part_count: Int) -> Confidence? {
+  claim if set_aside.is_empty() { (result is not none) == stands_out(dial, part_count) }
+
+  if set_aside.is_empty() { return confidence_at(dial, dial.even_share(), part_count) }
+
+  chance = chance_in_bunch(dial, sounds.map(sound => sound.turn), set_aside)
+  confidence_at(dial, max(chance, dial.even_share()), part_count)
 }
 
 // This is enough to show how cycles mesh, and keeps one far-off reading from making a run slow.
@@ -225,7 +227,7 @@ data TurnCount { all: Int = 0, in_bunch: Int = 0 }
 
 // The chance that a noise like these would fall in the bunch if its part were innocent. Each might
 // as well have come at any other turn with the same standing.
-fn chance_in_bunch(dial: Dial, sorted: [Turn], set_aside: [Suspect]) -> F64 {
+fn chance_in_bunch(dial: Dial, sorted: [Turn], set_aside: [Dial]) -> F64 {
   var counts = Map<Standing, TurnCount>()
   for turn in sorted[0]..=min(sorted[sorted.size - 1], sorted[0] + max_turns_counted) {
     edit count = counts.get_or_insert(standing_of(turn, set_aside, dial.allowance), TurnCount {})
@@ -246,23 +248,27 @@ fn chance_in_bunch(dial: Dial, sorted: [Turn], set_aside: [Suspect]) -> F64 {
 // often are, which makes even random noises lean to some of those turns.
 type Standing = explained | just_after(bunch: Int, turns: Int) | just_before(bunch: Int) | elsewhere
 
-fn standing_of(turn: Turn, set_aside: [Suspect], allowance: Allowance) -> Standing {
-  if set_aside.any(it => it.would_be_read_at(turn, 0)) { return :explained }
+fn standing_of(turn: Turn, set_aside: [Dial], allowance: Allowance) -> Standing {
+  if set_aside.any(it => would_be_read_at(it, turn, 0)) { return :explained }
   for turns in 1..=allowance + 1 {
-    bunch = set_aside.find_where(it => it.would_be_read_at(turn, turns)) else continue
+    bunch = set_aside.find_where(it => would_be_read_at(it, turn, turns)) else continue
     return :just_after(bunch, turns)
   }
 
-  if set_aside.find_where(it => it.would_be_read_at(turn, -1)) is some(i) { return :just_before(i) }
+  if set_aside.find_where(it => would_be_read_at(it, turn, -1)) is some(i) {
+    return :just_before(i)
+  }
+
   :elsewhere
 }
 
-fn Suspect.would_be_read_at(self, turn: Turn, turns_late: Int) -> Bool {
-  start = @bunch_start + turns_late * @cycle.steps_per_turn
-  @cycle.is_in_stretch(@allowance, start, @cycle.position_of(turn))
+// Whether a noise in that dial's bunch would be read at `turn`, if it were that many turns late.
+fn would_be_read_at(dial: Dial, turn: Turn, turns_late: Int) -> Bool {
+  start = dial.bunch_start + turns_late * dial.cycle.steps_per_turn
+  dial.cycle.is_in_stretch(dial.allowance, start, dial.cycle.position_of(turn))
 }
 
-fn confidence_in(dial: Dial, chance: F64, part_count: Int) -> Confidence? {
+fn confidence_at(dial: Dial, chance: F64, part_count: Int) -> Confidence? {
   luck = log_luck(dial, chance).exp() * F64(part_count)
   Confidence.all.first_where(level => luck <= level.max_luck)
 }
@@ -313,11 +319,4 @@ pub fn shading_start(suspects: [Suspect], dial: Dial) -> Int {
   claim if every suspect in suspects { suspect.cycle != dial.cycle } { result == dial.bunch_start }
 
   suspects.first_where(suspect => suspect.cycle == dial.cycle)?.bunch_start else dial.bunch_start
-}
-
-pub fn Suspect.explains(self, noise: Noise) -> Bool {
-  claim result == @is_due_at(noise.turn)
-
-  proof position_decides(@cycle, @allowance, @bunch_start, noise.turn)
-  @cycle.is_in_stretch(@allowance, @bunch_start, @cycle.position_of(noise.turn))
 }

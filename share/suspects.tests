@@ -190,11 +190,11 @@ test "a wider bunch gathers readings that are up to two turns late" {
 
 test "a turn is skipped if it's close to the last one kept, and not to the last one heard" {
   heard = clicks([23, 17, 19, 18, 21, 20, 999_999, 0]) + [Noise { turn: 17, kind: :scrape }]
-  kept = [0, 1, 2].map(allowance => {
+  sounds = [0, 1, 2].map(allowance => {
     one_for_each_sound(heard, Allowance(allowance)).map(noise => "{noise.turn}").join(" ")
   })
 
-  expect kept == ["0 17 18 19 20 21 23 999999", "0 17 19 21 23 999999", "0 17 20 23 999999"]
+  expect sounds == ["0 17 18 19 20 21 23 999999", "0 17 19 21 23 999999", "0 17 20 23 999999"]
 }
 
 test "close noises are no extra evidence, but a suspect is blamed for them all" {
