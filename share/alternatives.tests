@@ -1,10 +1,11 @@
 import ./cycles { Turn }
 import ./dials { clicks, ranking }
+import ./search
 
 // Gives what each suspect could also be. Each part is named for its cycle.
 fn offered(lengths: [Str], heard: [Noise], allowance: Allowance = 0) -> List<Text> {
   dials = ranking(lengths, heard, allowance)
-  named = suspects.find(dials, heard, allowance)
+  named = search.find(dials, heard, allowance)
   named.map(suspect => {
     Alternatives { parts, pairs } = to(suspect, dials, heard, named)
     others = parts + pairs.map(((first, second)) => "{first} and {second}")

@@ -1,5 +1,6 @@
 import ./cycles { cycle }
 import ./dials { clicks, ranking }
+import ./search
 
 // Gives a suspect that's blamed for a click at each of those turns.
 fn blamed_for(length: Str, turns: [Turn], allowance: Allowance = 0) -> Suspect {
@@ -22,7 +23,7 @@ fn in_words(forecast: [List<Int>]) -> Text {
 
 test "a suspect says when to listen next" {
   heard = clicks([2, 9, 17, 24, 32, 39])
-  eye = copy suspects.find(ranking(["7.5"], heard), heard, 0)[0]
+  eye = copy search.find(ranking(["7.5"], heard), heard, 0)[0]
   expect in_words(after(39, eye)) == "47, 54, 62" and in_words(after(38, eye)) == "39, 47, 54"
   expect in_words(after(0, eye)) == "2, 9, 17"
 }

@@ -3,6 +3,7 @@ import server/backend { User }
 import ../share/cycles { Allowance, Turn }
 import ../share/dials { Dial }
 import ../share/noises { Noise, NoiseKind, counted_once, has_no_repeats }
+import ../share/search
 import ../share/suspects { Suspect }
 import ./access { Viewer }
 import ./on_record
@@ -142,7 +143,7 @@ fn examine(parts: [Part], reports: [Noise], allowance: Allowance, last_turn: Tur
   prove wrapped.map(dial => (dial.name, dial.cycle)) == parts.map(part => (part.name, part.cycle))
   proof permutation_map(ranking, wrapped, dial => (dial.name, dial.cycle))
 
-  named = suspects.find(ranking, counted, allowance)
+  named = search.find(ranking, counted, allowance)
   Findings { allowance, suspects: named, noises: counted, ranking, last_turn }
 }
 

@@ -1,6 +1,7 @@
 // One part's place in the ranking, with its dial and the figures behind it.
 import ../../share/cycles { Cycle }
 import ../../share/dials { Dial }
+import ../../share/shading
 import ../../share/suspects
 import ../../src/findings { Findings }
 import ./allowance { in_turns }
@@ -9,7 +10,7 @@ import ./verdict { names_of }
 
 pub view DialCard(dial: Dial, found: Findings, on.open) {
   live is_suspect = suspects.include(found.suspects, dial)
-  live shading_start = suspects.shading_start(found.suspects, dial)
+  live shading_start = shading.start(found.suspects, dial)
   live tallest = found.ranking
       .filter(other => not other.is_too_fast())
       .map(other => other.bunch_size)

@@ -1,6 +1,7 @@
 // The ranked dials, and the choice of which noises go on them.
 import widgets/tabs
 import ../../share/noises { NoiseKind }
+import ../../share/shading
 import ../../share/suspects
 import ../../src/findings { Findings }
 import ../../src/reports { LoggedNoise }
@@ -52,7 +53,7 @@ pub view DialsSection(found: Findings, log: List<LoggedNoise>, on.filter: NoiseF
       <DialDetails
         dial={dial}
         noises={found.noises}
-        shading_start={suspects.shading_start(found.suspects, dial)}
+        shading_start={shading.start(found.suspects, dial)}
         is_suspect={suspects.include(found.suspects, dial)}
         on.close={@open_name = none}
       />

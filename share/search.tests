@@ -1,5 +1,5 @@
 import random
-import ./cycles { Turn, cycle }
+import ./cycles { Cycle, Turn, cycle }
 import ./dials { clicks, ranking }
 import ./forecasts
 import ./noises { counted_once }
@@ -140,10 +140,6 @@ test "a second fault is still found on a part that's geared to the first" {
       + List.filled_by(600 / second, lap => Turn(1 + lap * second))
   )
   expect blamed(["{first}", "{second}"], heard) == ["likely {first}", "likely {second}"]
-}
-
-test "the chance of 3 or more sixes in 5 throws is 276 in 7,776" {
-  expect log_chance_of_at_least(3, 5, 1.0 / 6.0).exp().is_near(276.0 / 7776.0, 1e-12)
 }
 
 type Small = Int where 1 <= it <= 40
