@@ -9,11 +9,14 @@ import ./access { Viewer }
 import ./on_record
 import ./state { Part, State }
 
-// The first three fields are the choices that they were worked out with. A screen shows those as
+// Which noises, which parts and what allowance a run is examined with.
+data Choices { only: NoiseKind?, with_todays_parts: Bool, allowance: Allowance }
+
+// The first three fields are the Choices that they were worked out with. A screen shows those as
 // chosen, since it may be waiting for others. A forecast goes on from `last_turn`.
 pub data Findings {
-  only: NoiseKind? = none,
-  with_todays_parts: Bool = false,
+  only: NoiseKind?,
+  with_todays_parts: Bool,
   allowance: Allowance,
   noises: List<Noise>,
   ranking: List<Dial>,
@@ -81,7 +84,6 @@ export query of_run(
 
   viewer = access.viewer_for(db, user, sculpture_id)
   heard = reported(db, viewer, number)
-  chosen = heard.filter(noise => noise.passes(only))
   parts = if with_todays_parts {
     access.sculpture(db, viewer).parts
   } else {
@@ -89,8 +91,7 @@ export query of_run(
   }
 
   allowance = trial else access.allowance(db, viewer, number)
-  found = examine(parts, chosen, allowance, heard.map(noise => noise.turn).max() else 0)
-  Findings { ..found, only, with_todays_parts }
+  examine(parts, heard, Choices { only, with_todays_parts, allowance })
 }
 
 pub data RunResult { number: Int, noise_count: Int, suspects: List<Suspect> }
@@ -129,13 +130,22 @@ fn reported(db: State, viewer: Viewer, number: Int) -> List<Noise> {
   access.reports(db, viewer, number).map(filed => filed.report.noise)
 }
 
-fn examine(parts: [Part], reports: [Noise], allowance: Allowance, last_turn: Turn) -> Findings {
-  claim result.allowance == allowance and result.last_turn == last_turn
-  claim every noise: Noise { result.noises.has(noise) == reports.has(noise) }
+// `parts` are the ones that were chosen, and `heard` has all of the run's reports, of either kind.
+fn examine(parts: [Part], heard: [Noise], choices: Choices) -> Findings {
+  claim result.only == choices.only
+    and result.with_todays_parts == choices.with_todays_parts
+    and result.allowance == choices.allowance
+
+  claim result.last_turn == (heard.map(noise => noise.turn).max() else 0)
+  claim every noise: Noise {
+    result.noises.has(noise) == (heard.has(noise) and noise.passes(choices.only))
+  }
+
   claim result.has_dials_for(parts)
   claim result.has_suspects_among(parts)
 
-  counted = counted_once(reports)
+  Choices { only, with_todays_parts, allowance } = choices
+  counted = counted_once(heard.filter(noise => noise.passes(only)))
   wrapped = parts.map(part => dials.wrap(part.name, part.cycle, allowance, counted))
   ranking = dials.ranked(wrapped)
 
@@ -143,8 +153,15 @@ fn examine(parts: [Part], reports: [Noise], allowance: Allowance, last_turn: Tur
   prove wrapped.map(dial => (dial.name, dial.cycle)) == parts.map(part => (part.name, part.cycle))
   proof permutation_map(ranking, wrapped, dial => (dial.name, dial.cycle))
 
-  named = search.find(ranking, counted, allowance)
-  Findings { allowance, suspects: named, noises: counted, ranking, last_turn }
+  Findings {
+    only,
+    with_todays_parts,
+    allowance,
+    noises: counted,
+    ranking,
+    suspects: search.find(ranking, counted, allowance),
+    last_turn: heard.map(noise => noise.turn).max() else 0,
+  }
 }
 
 // ## What the findings have to be
