@@ -21,7 +21,7 @@ pub view AllowanceField(offered: Allowance) {
 // For the sculptor, while the run is in progress.
 pub view AllowanceSetting(sculpture_id: Str, run: RunSummary, on.set) {
   <div>
-    <Choices
+    <AllowanceButtons
       label="Set the allowance to"
       selected={run.allowance}
       on.select={
@@ -33,29 +33,33 @@ pub view AllowanceSetting(sculpture_id: Str, run: RunSummary, on.set) {
   </div>
 }
 
-// For anyone on the crew. `shown` is the allowance that the dials on the screen have.
-pub view AllowanceTrial(own: Allowance, shown: Allowance, edit trial: Allowance?) {
+// For anyone on the crew. `asked` is none while they're asking for the run's own.
+pub view AllowanceTrial(own: Allowance, edit asked: Allowance?, on_screen: Allowance) {
   // A screen that no longer says that it's a trial has to follow the sculptor's next change.
   task end_when_adopted {
-    run while @trial == own
+    run while @asked == own
 
-    @trial = none
+    @asked = none
   }
 
   <div class="stack trial">
     <div class="row">
-      <Choices label="Try an allowance of" selected={shown} on.select={@trial = value}/>
+      <AllowanceButtons
+        label="Try an allowance of"
+        selected={on_screen}
+        on.select={@asked = value}
+      />
       <small class="muted">"It's for a counter that's read up to that many turns late."</small>
     </div>
-    if shown != own {
+    if on_screen != own {
       <p class="alert warning" role="status">
-        "This is a trial of {in_turns(shown)}, on your screen alone. The run's own allowance is {in_turns(own)}."
+        "This is a trial of {in_turns(on_screen)}, on your screen alone. The run's own allowance is {in_turns(own)}."
       </p>
     }
   </div>
 }
 
-view Choices(label: Str, selected: Allowance, on.select: Allowance) {
+view AllowanceButtons(label: Str, selected: Allowance, on.select: Allowance) {
   <div class="row">
     {label}
     <div class="segmented" role="group" aria-label={label}>

@@ -9,14 +9,15 @@ import ./dial_card { DialCard }
 import ./dial_details { DialDetails }
 import ./report_form { KindLabel }
 
-pub table NoiseFilter | label: Str | only: NoiseKind? {
+// A tab. `only` is how the server is asked for it, and how its reply says which it has.
+pub table NoiseChoice | label: Str | only: NoiseKind? {
   both                | "All"      | none
   clicks              | "Clicks"   | :click
   scrapes             | "Scrapes"  | :scrape
 }
 
-pub view DialsSection(found: Findings, log: List<LoggedNoise>, on.filter: NoiseFilter) {
-  live shown = NoiseFilter.all.first_where(filter => filter.only == found.only) else never
+pub view DialsSection(found: Findings, log: List<LoggedNoise>, edit asked: NoiseChoice) {
+  live on_screen = NoiseChoice.all.first_where(choice => choice.only == found.only) else never
   var open_name: Text? = none
 
   <section>
@@ -26,9 +27,9 @@ pub view DialsSection(found: Findings, log: List<LoggedNoise>, on.filter: NoiseF
         id="noises"
         class="end"
         aria-label="Noises to show"
-        items={NoiseFilter.all}
-        selected={@shown}
-        on.select={on.filter(value)}
+        items={NoiseChoice.all}
+        selected={@on_screen}
+        on.select={@asked = value}
       >
         view label(choice) {
           "{choice.label} ({log.count(logged => logged.heard.noise.passes(choice.only))})"

@@ -6,17 +6,20 @@ import ../../src/reports
 import ../../src/runs { RunSummary }
 import ../../src/sculptures { Summary }
 import ./allowance { AllowanceSetting, AllowanceTrial }
-import ./dials_section { DialsSection, NoiseFilter }
+import ./dials_section { DialsSection, NoiseChoice }
 import ./layout { BackLink, Shell }
 import ./noise_log { NoiseLog }
 import ./report_form { ReportForm }
 import ./runs_section { RunStatus, StartRunForm }
 import ./verdict { Verdict }
 
+// `show`, `todays_parts` and `trial` are the choices that have been asked for, and the address has
+// them under those names. `found` has the choices that are on the screen, which can lag behind in
+// an outage. So each control changes what's `asked`, and draws what's `on_screen`.
 view RunScreen(
   id: Text,
   number: Int,
-  edit show: NoiseFilter = :both,
+  edit show: NoiseChoice = :both,
   edit todays_parts: Bool = false,
   edit trial: Allowance? = none,
 ) at "/sculptures/{id}/runs/{number}" in Shell {
@@ -40,22 +43,25 @@ view RunScreen(
     </aside>
     <div class="stack results">
       if @run.have_parts_changed {
-        <label>
-          <input
-            type="checkbox"
-            role="switch"
-            checked={@found.with_todays_parts}
-            on.change={@todays_parts = checked}
-          />
-          "The parts have changed since this run. Try its noises on today's."
-        </label>
+        <TodaysPartsSwitch asked={edit @todays_parts} on_screen={@found.with_todays_parts}/>
       }
-      <AllowanceTrial own={@run.summary.allowance} shown={@found.allowance} trial={edit @trial}/>
+      <AllowanceTrial
+        own={@run.summary.allowance}
+        asked={edit @trial}
+        on_screen={@found.allowance}
+      />
       <Verdict found={@found} is_running={@is_running}/>
-      <DialsSection found={@found} log={@log} on.filter={@show = value}/>
+      <DialsSection found={@found} log={@log} asked={edit @show}/>
       <NoiseLog sculpture={@sculpture} number={number} log={@log}/>
     </div>
   </div>
+}
+
+view TodaysPartsSwitch(edit asked: Bool, on_screen: Bool) {
+  <label>
+    <input type="checkbox" role="switch" checked={on_screen} on.change={@asked = checked}/>
+    "The parts have changed since this run. Try its noises on today's."
+  </label>
 }
 
 view RunHeader(sculpture: Summary, run: RunSummary) {
