@@ -1,10 +1,9 @@
 // The controls for how many turns late a reading may be.
 import ../../share/cycles { Allowance, max_allowance }
 import ../../src/runs { RunSummary }
+import ./labels { count_of_turns }
 
 const choices: List<Allowance> = List.filled_by(max_allowance + 1, turns => Allowance(turns))
-
-pub fn in_turns(count: Int) -> Text { count.with_noun("turn", "turns") }
 
 // For the form that starts a run.
 pub view AllowanceField(offered: Allowance) {
@@ -12,7 +11,9 @@ pub view AllowanceField(offered: Allowance) {
     <label>
       "Allowance for late readings"
       <select name="allowance" value={offered}>
-        for choice in choices key choice { <option value={choice}>{in_turns(choice)}</option> }
+        for choice in choices key choice {
+          <option value={choice}>{count_of_turns(choice)}</option>
+        }
       </select>
     </label>
   </div>
@@ -53,7 +54,7 @@ pub view AllowanceTrial(own: Allowance, edit asked: Allowance?, on_screen: Allow
     </div>
     if on_screen != own {
       <p class="alert warning" role="status">
-        "This is a trial of {in_turns(on_screen)}, on your screen alone. The run's own allowance is {in_turns(own)}."
+        "This is a trial of {count_of_turns(on_screen)}, on your screen alone. The run's own allowance is {count_of_turns(own)}."
       </p>
     }
   </div>

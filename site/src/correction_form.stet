@@ -5,8 +5,8 @@ import widgets/toasts
 import ../../share/noises { Noise, NoiseKind }
 import ../../src/reports { LoggedNoise }
 import ../../src/sculptures { Summary }
+import ./labels { KindLabel }
 import ./layout { Field }
-import ./report_form { KindLabel }
 
 // `logged` is the noise as it was when the form was opened.
 pub view CorrectionForm(sculpture: Summary, number: Int, logged: LoggedNoise, on.close) {

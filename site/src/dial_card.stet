@@ -1,12 +1,10 @@
 // One part's place in the ranking, with its dial and the figures behind it.
-import ../../share/cycles { Cycle }
 import ../../share/dials { Dial }
 import ../../share/shading
 import ../../share/suspects
 import ../../src/findings { Findings }
-import ./allowance { in_turns }
 import ./dial_face { DialFace }
-import ./verdict { names_of }
+import ./labels { count_of_turns, names_of, period_of }
 
 pub view DialCard(dial: Dial, found: Findings, on.open) {
   live is_suspect = suspects.include(found.suspects, dial)
@@ -25,7 +23,7 @@ pub view DialCard(dial: Dial, found: Findings, on.open) {
         <h3>
           <button class="plain" aria-haspopup="dialog" on.click={on.open()}>{dial.name}</button>
         </h3>
-        <small class="muted">"Every {in_words(dial.cycle)}"</small>
+        <small class="muted">"Every {period_of(dial.cycle)}"</small>
         if @is_suspect { <span class="sr-only">"Suspect"</span> }
       </div>
     </div>
@@ -40,7 +38,7 @@ pub view DialCard(dial: Dial, found: Findings, on.open) {
       <small class="muted">"It comes round too fast for the counter to tell."</small>
     } else if dial.is_too_fast() {
       <small class="muted">
-        "It comes round too fast to tell with an allowance of {in_turns(dial.allowance)}."
+        "It comes round too fast to tell with an allowance of {count_of_turns(dial.allowance)}."
       </small>
     } else if not found.noises.is_empty() {
       <div>
@@ -76,8 +74,4 @@ view Score(dial: Dial) {
     </small>
     <small class="muted">"Even spread: {@even.to_fixed(1)}%"</small>
   </div>
-}
-
-pub fn in_words(cycle: Cycle) -> Text {
-  if cycle.steps == cycle.steps_per_turn { "turn" } else { "{cycle.length()} turns" }
 }

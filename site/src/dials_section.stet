@@ -7,7 +7,7 @@ import ../../src/findings { Findings }
 import ../../src/reports { LoggedNoise }
 import ./dial_card { DialCard }
 import ./dial_details { DialDetails }
-import ./report_form { KindLabel }
+import ./labels { KindLabel }
 
 // A tab. `only` is how the server is asked for it, and how its reply says which it has.
 pub table NoiseChoice | label: Str | only: NoiseKind? {

@@ -7,8 +7,8 @@ import widgets/dialog
 import ../../src/reports { LoggedNoise }
 import ../../src/sculptures { Summary }
 import ./correction_form { CorrectionForm }
+import ./labels { KindLabel }
 import ./layout { IconButton }
-import ./report_form { KindLabel }
 
 pub view NoiseLog(sculpture: Summary, number: Int, log: List<LoggedNoise>) {
   live report_count = log.sum(logged => logged.heard.names.size)

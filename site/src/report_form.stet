@@ -4,6 +4,7 @@ import widgets/dialog
 import ../../share/noises { Noise, NoiseKind }
 import ../../src/reports { LoggedNoise, Outcome }
 import ../../src/runs { RunDetails }
+import ./labels { KindLabel }
 import ./layout { Field, IconButton }
 import ./unsaved { Entry }
 
@@ -184,6 +185,3 @@ fn receipt(noise: Noise, outcome: Outcome) -> Text {
     :after_myself => "You've already reported the {noise.describe()}. It counts once."
   }
 }
-
-// A kind's name, after the bead that stands for it on a dial.
-pub view KindLabel(kind: NoiseKind) { <span class="bead bead-{kind.name}">{kind.label}</span> }

@@ -5,9 +5,9 @@ import router
 import ../../src/findings { RunResult }
 import ../../src/runs { RunSummary }
 import ../../src/sculptures { Summary }
-import ./allowance { AllowanceField, in_turns }
+import ./allowance { AllowanceField }
+import ./labels { count_of_turns, names_of }
 import ./layout { Field }
-import ./verdict { names_of }
 
 pub view RunsSection(sculpture: Summary, all_runs: List<RunSummary>, results: List<RunResult>) {
   <section id="runs">
@@ -77,6 +77,6 @@ pub view RunStatus(run: RunSummary) {
     <span class="badge">"Ended"</span>
   }
   if run.allowance > 0 {
-    <span class="badge">"Allowance: {in_turns(run.allowance)}"</span>
+    <span class="badge">"Allowance: {count_of_turns(run.allowance)}"</span>
   }
 }

@@ -6,8 +6,7 @@ import ../../share/forecasts
 import ../../share/noises { Noise, NoiseKind }
 import ../../share/suspects { Suspect }
 import ../../src/findings { Findings }
-import ./allowance { in_turns }
-import ./dial_card { in_words }
+import ./labels { count_of_turns, names_of, period_of }
 
 pub view Verdict(found: Findings, is_running: Bool) {
   <div class="verdict" class.has-suspect={not found.suspects.is_empty()}>
@@ -41,7 +40,7 @@ fn without_suspect(found: Findings, is_running: Bool) -> (Text, Text) {
 fn why_nobody(allowance: Allowance) -> Text {
   var advice: Text = "Luck could explain every bunch so far"
   if allowance > 0 {
-    advice += ", taking noises up to {in_turns(allowance)} apart for one sound"
+    advice += ", taking noises up to {count_of_turns(allowance)} apart for one sound"
   }
 
   advice += ". If more noises don't change that, a part may be missing, or its cycle may be wrong."
@@ -74,7 +73,7 @@ view SuspectNote(suspect: Suspect, found: Findings, is_first: Bool, is_running: 
     </small>
     <h2>{names_of(suspect)}</h2>
     <p>
-      "It comes round every {in_words(suspect.cycle)}{@among} {tally(suspect.noises)} came {@place} of that cycle."
+      "It comes round every {period_of(suspect.cycle)}{@among} {tally(suspect.noises)} came {@place} of that cycle."
     </p>
     if suspect.names.size > 1 {
       <p>
@@ -88,7 +87,7 @@ view SuspectNote(suspect: Suspect, found: Findings, is_first: Bool, is_running: 
       <p>
         "It should sound again at turns " <strong>{forecast(suspect, found)}</strong> "."
         if suspect.allowance > 0 {
-          " Its readings may be up to {in_turns(suspect.allowance)} later."
+          " Its readings may be up to {count_of_turns(suspect.allowance)} later."
         }
       </p>
     }
@@ -107,8 +106,6 @@ view CouldAlsoBe(suspect: Suspect, found: Findings) {
     </ul>
   }
 }
-
-pub fn names_of(suspect: Suspect) -> Text { locale.list(suspect.names, :disjunction) }
 
 // Gives words such as "101 or 102, 113 or 114, and 126".
 fn forecast(suspect: Suspect, found: Findings) -> Text {
