@@ -9,6 +9,7 @@ import ../../share/cycles
 import ../../src/parts { ListedPart, PartDetails, RunChoice }
 import ../../src/sculptures { Summary }
 import ./layout { Field, IconButton }
+import ./run_question { RunQuestion, run_question }
 
 pub view PartsSection(sculpture: Summary, all_parts: List<ListedPart>) {
   live may_change = sculpture.my_role == :sculptor
@@ -50,11 +51,10 @@ pub view PartsSection(sculpture: Summary, all_parts: List<ListedPart>) {
 view PartButtons(sculpture: Summary, part: ListedPart, on.edit) {
   live name = part.details.name
   live decision = calls.deciding_on(part)
-  var asking_about_run: Int? = none
+  live question = run_question(sculpture.run_in_progress)
 
   fn ask_to_remove() {
-    @asking_about_run = sculpture.run_in_progress
-    if @asking_about_run is not none { return }
+    if @question.ask() { return }
 
     detail = "Runs that have ended will keep its dial."
     if await dialog.confirm("Remove {@name}?", detail, accept: "Remove", is_destructive: true) {
@@ -63,7 +63,7 @@ view PartButtons(sculpture: Summary, part: ListedPart, on.edit) {
   }
 
   fn remove(choice: RunChoice?) {
-    @asking_about_run = none
+    @question.close()
     await Server.parts.remove(sculpture.id, @decision.seen, choice)
   }
 
@@ -71,10 +71,10 @@ view PartButtons(sculpture: Summary, part: ListedPart, on.edit) {
   <IconButton label="Remove {@name}" on.click={await ask_to_remove()}>
     <Icon name={icons.trash_2}/>
   </IconButton>
-  if @asking_about_run is some(number) {
+  if @question.is_open {
     // allow(unchecked-edit): its only fields are the choice, and the run that it's for.
     <form on.submit={await remove(form)}>
-      <RunQuestion change="Remove {@name}" number={number} on.cancel={@asking_about_run = none}/>
+      <RunQuestion question={@question} change="Remove {@name}"/>
     </form>
   }
 }
@@ -99,18 +99,13 @@ view NewPartForm(sculpture_id: Str) {
 
 view PartEditor(sculpture: Summary, part: ListedPart, on.close) {
   var draft = Draft.of(part.details)
-  var asking_about_run: Int? = none
+  live question = run_question(sculpture.run_in_progress)
 
   fn save(change: Edit<PartDetails>, choice: RunChoice?) {
     is_new_cycle = cycles.parse(form_state.typed(change).cycle) != cycles.parse(part.details.cycle)
-    @asking_about_run = if is_new_cycle and choice is none {
-      sculpture.run_in_progress
-    } else {
-      none
-    }
+    if is_new_cycle and choice is none and @question.ask() { return }
 
-    if @asking_about_run is not none { return }
-
+    @question.close()
     await Server.parts.update(sculpture.id, part.id, change, choice)
     on.close()
   }
@@ -125,36 +120,9 @@ view PartEditor(sculpture: Summary, part: ListedPart, on.close) {
         <button type="button" on.click={on.close()}>"Cancel"</button>
         <button class="primary">"Save"</button>
       </footer>
-      if @asking_about_run is some(number) {
-        <RunQuestion
-          change="Change the cycle of {part.details.name}"
-          number={number}
-          on.cancel={@asking_about_run = none}
-        />
-      }
+      <RunQuestion question={@question} change="Change the cycle of {part.details.name}"/>
     </form>
   </dialog.Dialog>
-}
-
-// Either answer sends the form that this is in, with a RunChoice for its `choice`.
-view RunQuestion(change: Str, number: Int, on.cancel) {
-  live title = "{change} during run {number}?"
-
-  <dialog.AlertDialog aria-label={@title} on.close={on.cancel()}>
-    <div class="stack question">
-      <h2>{@title}</h2>
-      <p>
-        "If you've changed the mechanism, end run {number} first, so that it keeps the parts that it had. If the list was wrong, have it follow the change, which may alter its verdict."
-      </p>
-      <input type="hidden" name="choice.end_first" value={number}/>
-      <input type="hidden" name="choice.follow" value={number}/>
-      <footer class="answers">
-        <button type="button" on.click={on.cancel()}>"Cancel"</button>
-        <button name="choice" value="follow">"Have run {number} follow"</button>
-        <button name="choice" value="end_first" class="primary">"End run {number} first"</button>
-      </footer>
-    </div>
-  </dialog.AlertDialog>
 }
 
 view CycleHint() {
