@@ -6,15 +6,16 @@ import ../../src/reports { LoggedNoise, Outcome }
 import ../../src/runs { RunDetails }
 import ./labels { KindLabel }
 import ./layout { Field, IconButton }
-import ./unsaved { Entry }
+import ./readings { Reading, up_to_date_log }
+import ./unsaved { Receipt }
 
 pub view ReportForm(sculpture_id: Str, run: RunDetails, log: List<LoggedNoise>) {
   live number = run.summary.number
   live is_late = run.summary.ended_at is not none
-  live stranded = unsaved.offered.filter(entry => entry.sculpture_id == sculpture_id)
-  live given_up = @stranded.filter(entry => not unsaved.is_being_tried(entry))
-  var reading = ""
-  var last: (Entry, Outcome)? = none
+  live resendable = unsaved.resendable(sculpture_id)
+  live discardable = @resendable.filter(reading => unsaved.is_discardable(reading))
+  var typed_turn = ""
+  live sender = unsaved.sender()
 
   // A reading can be saved though its reply is lost.
   task watch_log {
@@ -24,36 +25,22 @@ pub view ReportForm(sculpture_id: Str, run: RunDetails, log: List<LoggedNoise>) 
   }
 
   // This finds any that's for another run, or that had been reported before it was entered.
-  task check_given_up {
-    restart on @given_up
+  task check_discardable {
+    restart on @discardable
 
-    await unsaved.forget_saved(sculpture_id, @given_up)
+    await unsaved.forget_saved(sculpture_id, @discardable)
   }
 
   // The next noise may come before the reply does, so the field is cleared without waiting for it.
   fn enter(noise: Noise) {
-    @reading = ""
+    @typed_turn = ""
     Window.focus("turn")
-    keep_and_send(Entry { sculpture_id, run: @number, noise })
+    @sender.send(Reading { sculpture_id, run: @number, noise })
   }
 
-  // Sending a reading twice does no harm, since it counts once.
-  fn keep_and_send(entry: Entry) { send(entry, unsaved.begin_attempt(entry)) }
-
-  action send(entry: Entry, attempt_id: Text) {
-    queue if running
-
-    on_exit(() => unsaved.end_attempt(attempt_id))
-    if not unsaved.renew_attempt(attempt_id) { return }
-    @last = none
-    outcome = await Server.reports.add(entry.sculpture_id, entry.run, entry.noise)
-    unsaved.forget(entry)
-    @last = (entry, outcome)
-  }
-
-  fn undo(entry: Entry) {
-    await Server.reports.take_back(entry.sculpture_id, entry.run, entry.noise)
-    @last = none
+  fn undo(reading: Reading) {
+    await Server.reports.take_back(reading.sculpture_id, reading.run, reading.noise)
+    @sender.drop_receipt()
   }
 
   <form
@@ -72,7 +59,7 @@ pub view ReportForm(sculpture_id: Str, run: RunDetails, log: List<LoggedNoise>) 
       label="Turn counter"
       id="turn"
       name="turn"
-      value={edit @reading}
+      value={edit @typed_turn}
       inputmode="numeric"
       required
       autocomplete="off"
@@ -84,34 +71,34 @@ pub view ReportForm(sculpture_id: Str, run: RunDetails, log: List<LoggedNoise>) 
     </div>
     <div class="receipt">
       <p role="status">
-        if @last is some((entry, outcome)) {
-          {receipt(entry.noise, outcome)}
-        } else if send.running {
+        if @sender.receipt is some(Receipt { reading, outcome }) {
+          {receipt(reading.noise, outcome)}
+        } else if @sender.is_sending {
           "Sending…"
         } else {
           <span class="muted">"Type the reading, then pick the noise."</span>
         }
       </p>
-      if @last is some((entry, :first | :after_another)) {
-        <button type="button" class="link" on.click={await undo(entry)}>"Undo"</button>
+      if @sender.receipt is some(Receipt { reading, outcome: :first | :after_another }) {
+        <button type="button" class="link" on.click={await undo(reading)}>"Undo"</button>
       }
-      if @last is some((entry, _)) {
-        if entry.run == @number {
-          <ReportWatch entry={entry} log={log} on.gone={@last = none}/>
+      if @sender.receipt is some(Receipt { reading, .. }) {
+        if reading.run == @number {
+          <ReportWatch reading={reading} log={log} on.gone={@sender.drop_receipt()}/>
         } else {
-          <OtherRunsReportWatch entry={entry} on.gone={@last = none}/>
+          <OtherRunsReportWatch reading={reading} on.gone={@sender.drop_receipt()}/>
         }
       }
     </div>
 
     // These come last, so that they don't move the buttons from under someone's thumb.
-    for entry in @stranded key "{entry.run} {entry.noise.describe()}" {
-      which: Text = if entry.run == @number { "the" } else { "run {entry.run}'s" }
+    for reading in @resendable key "{reading.run} {reading.noise.describe()}" {
+      which: Text = if reading.run == @number { "the" } else { "run {reading.run}'s" }
       <div class="stranded">
-        <button type="button" class="danger" on.click={keep_and_send(entry)}>
-          "Resend {which} {entry.noise.describe()}"
+        <button type="button" class="danger" on.click={@sender.send(reading)}>
+          "Resend {which} {reading.noise.describe()}"
         </button>
-        if @given_up.has(entry) { <DiscardButton entry={entry} which={which}/> }
+        if @discardable.has(reading) { <DiscardButton reading={reading} which={which}/> }
       </div>
     }
     if run.newest > @number { <NewerRun sculpture_id={sculpture_id} run={run}/> }
@@ -119,42 +106,42 @@ pub view ReportForm(sculpture_id: Str, run: RunDetails, log: List<LoggedNoise>) 
 }
 
 // Draws nothing, and says when a report that was saved has gone from its run's `log`.
-view ReportWatch(entry: Entry, log: List<LoggedNoise>, on.gone) {
+view ReportWatch(reading: Reading, log: List<LoggedNoise>, on.gone) {
   var was_logged = false
 
   task watch {
     restart on log
 
-    if entry.is_in(log) {
+    if reading.is_in(log) {
       @was_logged = true
     } else if @was_logged {
       on.gone()
     } else {
       // Either the report went at once, or this log is from before it.
-      current = await unsaved.up_to_date_log(entry.sculpture_id, entry.run) else return
-      if not entry.is_in(current) { on.gone() }
+      current = await up_to_date_log(reading.sculpture_id, reading.run) else return
+      if not reading.is_in(current) { on.gone() }
     }
   }
 }
 
-view OtherRunsReportWatch(entry: Entry, on.gone) {
-  live log = Server.reports.list(entry.sculpture_id, entry.run)
+view OtherRunsReportWatch(reading: Reading, on.gone) {
+  live log = Server.reports.list(reading.sculpture_id, reading.run)
 
   if @log is some(log) {
-    <ReportWatch entry={entry} log={log} on.gone={on.gone()}/>
+    <ReportWatch reading={reading} log={log} on.gone={on.gone()}/>
   }
 }
 
-view DiscardButton(entry: Entry, which: Str) {
+view DiscardButton(reading: Reading, which: Str) {
   var is_asking = false
 
   // As a task, the question goes with its button if another tab begins to send the reading.
   task ask {
     run while @is_asking
 
-    (title, detail) = ("Discard the {entry.noise.describe()}?", "It won't be sent again.")
+    (title, detail) = ("Discard the {reading.noise.describe()}?", "It won't be sent again.")
     if await dialog.confirm(title, detail, accept: "Discard it", is_destructive: true) {
-      unsaved.forget(entry)
+      unsaved.forget(reading)
     }
 
     @is_asking = false
@@ -162,7 +149,7 @@ view DiscardButton(entry: Entry, which: Str) {
 
   <IconButton
     type="button"
-    label="Discard {which} {entry.noise.describe()}"
+    label="Discard {which} {reading.noise.describe()}"
     on.click={@is_asking = true}
   >
     <Icon name={icons.x}/>

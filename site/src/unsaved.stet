@@ -1,59 +1,71 @@
-// Nobody would remember a reading, so each stays on the device until it's saved or discarded.
+// Sends readings to the server. Nobody would remember one, so each stays on the device until it's
+// saved or discarded.
+//
+// A discarded reading is never sent. That's because a tab only sends one for which it has a current
+// attempt, and a reading can only be discarded while no tab has an attempt for it.
 import browser
 import json { Json }
 import page
 import storage
-import ../../share/noises { Noise }
-import ../../src/reports { LoggedNoise }
+import ../../src/reports { LoggedNoise, Outcome }
+import ./readings { Reading, up_to_date_log }
 
-pub data Entry { sculpture_id: Text, run: Int, noise: Noise }
+// Every reading that's neither saved nor discarded, whether or not it's being sent.
+live on_device = storage.slot("unsaved-readings", List<Reading>(), area: :unsent)
 
-pub Entry is Json
+// ## Sending
 
-// `log` is that of the entry's run. Someone else's report of the noise doesn't count.
-pub fn Entry.is_in(self, log: [LoggedNoise]) -> Bool {
-  log.any(logged => logged.is_mine and logged.heard.noise == @noise)
-}
+// The server's answer to a reading.
+pub data Receipt { reading: Reading, outcome: Outcome }
 
-// A log on the screen may be out of date, so this asks the server, for as long as that takes. It
-// returns none if it's refused, which the screen's own queries will explain.
-pub fn up_to_date_log(sculpture_id: Str, run: Int) -> List<LoggedNoise>? {
-  loop {
-    return await Server.reports.list(sculpture_id, run) catch error {
-      if error.kind is not :unreachable { return none }
-      await sleep(2s)
-      continue
-    }
+// Sends one form's readings in turn.
+pub helper sender() {
+  pub var receipt: Receipt? = none  // It's for the reading that was sent last.
+  pub live is_sending = send_in_turn.running
+
+  // Sending a reading twice does no harm, since it counts once.
+  pub fn send(reading: Reading) {
+    attempt_id = begin_attempt(reading)
+    @on_device.change(all => if not all.has(reading) { all.push(reading) })
+    send_in_turn(reading, attempt_id)
   }
+
+  action send_in_turn(reading: Reading, attempt_id: Text) {
+    queue if running
+
+    on_exit(() => end_attempt(attempt_id))
+
+    // If the attempt expired in the queue, another tab may have discarded its reading.
+    if not renew_attempt(attempt_id) { return }
+    @receipt = none
+    outcome = await Server.reports.add(reading.sculpture_id, reading.run, reading.noise)
+    forget(reading)
+    @receipt = Receipt { reading, outcome }
+  }
+
+  pub fn drop_receipt() { @receipt = none }
 }
 
-// A reading that some tab is sending, or has in its queue. A call can't be stopped once it's made,
-// so a reading can only be discarded while it has no attempt.
-data Attempt { id: Text, entry: Entry, expires_at: Moment }
+// ## Resending and discarding
 
-Attempt is Json
-
-// A tab that's killed or frozen can't end its attempts, so they expire unless it renews them. This
-// outlasts the 30 seconds for which a call is tried.
-const attempt_lifetime = 40s
-
-live kept = storage.slot("unsaved-readings", List<Entry>(), area: :unsent)
-
-live attempts =
-  storage.slot("reading-attempts", List<Attempt>(), area: :unsent, shows_notice: false)
-
-var own_attempts = Map<Text, Entry>()  // This tab's, by id.
-
-// These include any that only another tab is trying, since that tab may have died.
-pub live offered = @kept.value.filter(entry => not @own_attempts.any((_, own) => own == entry))
-
-pub fn is_being_tried(entry: Entry) -> Bool {
-  @attempts.value.any(attempt => attempt.entry == entry)
+// The readings that this tab isn't sending. Another may be, but that one may have died.
+pub fn resendable(sculpture_id: Str) -> List<Reading> {
+  @on_device.value.filter(reading => {
+    reading.sculpture_id == sculpture_id and not @own_attempts.any((_, own) => own == reading)
+  })
 }
 
-pub fn forget(entry: Entry) {
-  @kept.change(entries => entries.retain(other => other != entry))
+// Whether no tab is sending it. A call can't be stopped once it's made.
+pub fn is_discardable(reading: Reading) -> Bool {
+  not @attempts.value.any(attempt => attempt.reading == reading)
 }
+
+// For a reading that has been saved, or that's discardable and has been discarded.
+pub fn forget(reading: Reading) {
+  @on_device.change(all => all.retain(other => other != reading))
+}
+
+// ## Readings that were saved, though no reply came
 
 var shown_report_ids = Set<Text>()
 
@@ -63,33 +75,47 @@ pub fn forget_newly_logged(sculpture_id: Str, run: Int, log: [LoggedNoise]) {
   for logged in log {
     if not logged.is_mine or logged.report_ids.all(id => @shown_report_ids.has(id)) { continue }
     for id in logged.report_ids { @shown_report_ids.add(id) }
-    entry = Entry { sculpture_id, run, noise: logged.heard.noise }
-    if @kept.value.has(entry) { forget(entry) }
+    reading = Reading { sculpture_id, run, noise: logged.heard.noise }
+    if @on_device.value.has(reading) { forget(reading) }
   }
 }
 
 // Forgets any of these readings that the server has. They're all for one sculpture.
-pub fn forget_saved(sculpture_id: Str, entries: List<Entry>) {
-  for run in Set.of(entries.map(entry => entry.run)) {
+pub fn forget_saved(sculpture_id: Str, readings: List<Reading>) {
+  for run in Set.of(readings.map(reading => reading.run)) {
     log = await up_to_date_log(sculpture_id, run) else return
-    for entry in entries {
-      if entry.run == run and entry.is_in(log) { forget(entry) }
+    for reading in readings {
+      if reading.run == run and reading.is_in(log) { forget(reading) }
     }
   }
 }
 
-// Keeps the reading, and returns the attempt's id.
-pub fn begin_attempt(entry: Entry) -> Text {
-  attempt = Attempt { id: page.uuid(), entry, expires_at: Clock.now() + attempt_lifetime }
-  @own_attempts[attempt.id] = entry
+// ## Attempts
+
+// Tells every tab that one of them is sending a reading, or has it in its queue.
+data Attempt { id: Text, reading: Reading, expires_at: Moment }
+
+Attempt is Json { reading as "entry" }  // Devices already have it under that name.
+
+// A tab that's killed or frozen can't end its attempts, so they expire unless it renews them. This
+// outlasts the 30 seconds for which a call is tried.
+const attempt_lifetime = 40s
+
+live attempts =
+  storage.slot("reading-attempts", List<Attempt>(), area: :unsent, shows_notice: false)
+
+var own_attempts = Map<Text, Reading>()  // This tab's, by id.
+
+// Returns the attempt's id.
+fn begin_attempt(reading: Reading) -> Text {
+  attempt = Attempt { id: page.uuid(), reading, expires_at: Clock.now() + attempt_lifetime }
+  @own_attempts[attempt.id] = reading
   @attempts.change(all => all.push(attempt))
-  @kept.change(entries => if not entries.has(entry) { entries.push(entry) })
   attempt.id
 }
 
-// Returns false if another tab has found it expired, since its reading may then have been
-// discarded.
-pub fn renew_attempt(id: Str) -> Bool {
+// Returns false if another tab has found it expired.
+fn renew_attempt(id: Str) -> Bool {
   expires_at = Clock.now() + attempt_lifetime
   @attempts.change(all => {
     at = all.find_where(attempt => attempt.id == id) else return false
@@ -98,7 +124,7 @@ pub fn renew_attempt(id: Str) -> Bool {
   })
 }
 
-pub fn end_attempt(id: Str) {
+fn end_attempt(id: Str) {
   _ = @own_attempts.swap_remove(id)
   @attempts.change(all => all.retain(attempt => attempt.id != id))
 }
