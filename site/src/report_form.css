@@ -6,6 +6,3 @@
 
 .kinds { display: grid; grid-template-columns: 1fr 1fr; gap: 0.75rem }
 .kinds button { height: 3.25rem; font-size: 1.1rem }
-.receipt { display: flex; align-items: baseline; justify-content: space-between; gap: 0.75rem; min-height: 1.5rem }
-.stranded { display: grid; grid-template-columns: minmax(0, 1fr) auto; align-items: center; gap: 0.75rem }
-.stranded .danger { height: auto; padding-block: 0.35rem; white-space: normal }
