@@ -18,7 +18,7 @@ import ./runs { RunNote }
 import ./sculptures { Title }
 
 // This fails if a user can see or change what's another's, or use what's only for staff. It finds
-// each export by itself. If the app is meant to share something, list that here.
+// each export by itself. Anyone may join or reset a password, so those are listed as shared.
 test "each route keeps users apart" with scenarios {
   set_time_limit(5m)
   access_test.run(play, set_up_users, [
@@ -43,9 +43,8 @@ test "each route keeps crews apart, and keeps a helper from the sculptor's jobs"
   ])
 }
 
-// The tests above let a `:shared` route send anything. This one plays a scene twice, changing only
-// a secret, and fails if any route then sends an outsider something different. Copy it for each
-// thing that your app hides, such as a private title or a bid.
+// The tests above let a `:shared` route send anything. Each of the next three plays a scene twice,
+// changing only a secret, and fails if any route then sends an outsider something different.
 test "only staff can tell what a member's email address is" with scenarios {
   set_time_limit(5m)
   two_worlds.run(play, worlds => {

@@ -30,6 +30,9 @@ export mutation add(user: User, edit db: State, edit tx: Tx) -> Text {
 
   clicks = click_turns.map(turn => Noise { turn, kind: :click })
   scrapes = scrape_turns.map(turn => Noise { turn, kind: :scrape })
+
+  // With `reports.add` in this loop, the prover can't show that the rules on reports are kept.
+  // These noises all differ and the run has just begun, so it would save the same rows.
   for noise in clicks + scrapes {
     db.reports.insert((id, 1, user.id, tx.new_id()), Private(id, Report { noise, is_late: false }))
   }

@@ -10,7 +10,7 @@ import ./parts { CycleText, PartDetails, RunChoice }
 import ./reports
 import ./runs
 
-// Starts the server and runs a scene. Put any settings that the server needs here, as in "LIMIT=5".
+// Starts the server, with an admin and a mail relay, and runs a scene.
 pub fn play(scene: fn()) {
   settings: [Str] = [
     "ADMIN_EMAIL=admin@example.com",

@@ -12,11 +12,11 @@ import ./state { Report, ReportKey, State }
 // A noise, and the names of those who reported it.
 pub data Heard { noise: Noise, names: List<Text> = [] }
 
-// A noise is late if nobody reported it before the run ended.
+// A noise is late if none of its reports that still stand was made before the run ended.
 pub data LoggedNoise {
   heard: Heard,
   report_ids: List<Text> = [],
-  is_late: Bool = true,
+  is_late: Bool = true,  // `list` starts with no reports, and clears this if it finds one in time.
   is_mine: Bool = false,
 }
 
