@@ -43,8 +43,8 @@ Runs and reports:
 - Starting a run ends the one in progress. A run's screen never moves to a newer run by itself, but it says that one has started.
 - A reading is a whole number from 0 to 999,999. The counter needn't start a run at 0, but it mustn't be reset or roll over during one. A forecast doesn't roll over either, so it can go past 999,999.
 - The form's receipt and its Undo go once an up-to-date log no longer has that person's report, even if it was resent to another run. They don't come back if the noise does.
-- A correction is refused if all the reports that it was to replace have gone since its form was opened, even if the same noise has been reported again. The sculptor's is also refused if it would remove a report that someone else has made since then, but not because one was taken back. Either refusal stands until the form is opened afresh.
-- The page tries a correction for 30 seconds. If it may have arrived, the form then waits until the server can say whether it did. Closing a form that's waiting doesn't cancel its correction, and a notice says if that fails.
+- A correction goes by the reports that its form was opened on. So it's refused once all those that it was to replace have gone, even if the same noise has been reported again, but not because just one of several was taken back. A refusal stands until the form is opened afresh.
+- The page tries a correction for 30 seconds, and its form says if it can't be saved. If it may have arrived, the form then waits until the server can say whether it did. Closing a form that's waiting doesn't cancel its correction, and a notice says if that fails.
 
 Choices on a run's screen:
 - The form that starts a run offers the previous run's allowance, or 0 for the first. A run that was saved without one has 0. When the sculptor changes it, everyone's screens follow. A run's screen and its card show one that isn't 0.
@@ -53,11 +53,11 @@ Choices on a run's screen:
 - If there are parts, and noises of the kind that's shown, but no suspect, the verdict suggests a larger allowance, unless the one that's shown is 2.
 
 Suspects and forecasts:
-- A stretch of a dial is one turn wider than the allowance. A part whose cycle is no longer than a stretch scores 0, and is never named or offered.
+- A part that's too fast to tell scores 0, and is never named or offered.
 - The suspect is the part whose bunch is the least likely to be luck. That's nearly always the first-ranked part, and the page says why when it isn't. Parts with the same cycle are named together.
 - In deciding whom to name, and how confidently, the app counts sounds. It goes up through the turns of the unexplained noises, and skips each that's within the allowance of the last one counted.
-- A part is only named if its bunch has three or more sounds. It's "likely" if random noises would bunch so much, on any dial, in at most 1 run in 100, and "possible" for 1 in 10.
+- A part is only named if its bunch has three or more sounds. Its odds are those of such a bunch on any of the dials, so more parts take more evidence.
 - A suspect's bunch is found among the sounds, and it's blamed for every unexplained noise in that bunch, counted or not. Its dial shades that bunch, and marks its remainders. Its rank and figures come from its busiest bunch, and its card says so where the two differ.
 - Once a suspect is named, the other noises are searched for another, up to four in all, among the twelve strongest bunches. A fifth fault isn't mentioned.
 - A later suspect's odds allow for the turns that earlier bunches have taken, for their noises having been read a turn outside those bunches, and for the skipping, which favors some of the turns just after one. So a second fault on a part that's geared to the first needs a longer run to show.
-- A forecast covers the suspect's next three laps. For each, it gives every turn that comes first in some stretch that holds all of the suspect's noises. It writes "65 or 66", and three or more in a row as "75 to 77". On a short dial the noises may fit either way round, so a lap can have a gap, as in "75 or 77". It only gives turns after the run's highest reading of either kind, and a lap that has one of those left counts as the first.
+- A forecast covers the suspect's next three laps. For each, it gives every turn that comes first in some stretch, as wide as a bunch, that holds all of the suspect's noises. It writes "65 or 66", and three or more in a row as "75 to 77". On a short dial the noises may fit either way round, so a lap can have a gap, as in "75 or 77". It only gives turns after the run's highest reading of either kind, and a lap that has one of those left counts as the first.
