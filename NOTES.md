@@ -47,7 +47,7 @@ Runs and reports:
 - The page tries a correction for 30 seconds, and its form says if it can't be saved. If it may have arrived, the form then waits until the server can say whether it did. Closing a form that's waiting doesn't cancel its correction, and a notice says if that fails.
 
 Choices on a run's screen:
-- The form that starts a run offers the previous run's allowance, or 0 for the first. A run that was saved without one has 0. When the sculptor changes it, everyone's screens follow. A run's screen and its card show one that isn't 0.
+- An allowance other than 0, 1 or 2 is refused. The form that starts a run offers the previous run's allowance, or 0 for the first. A run that was saved without one has 0. When the sculptor changes it, everyone's screens follow. A run's screen and its card show one that isn't 0.
 - A trial of another allowance can be combined with the choice of noises and of today's parts. The screen says that it's a trial, and gives the run's own. Nothing is saved. The trial is in the address, and ends if the run's own allowance becomes the one that's being tried, or is set from that screen.
 - A choice that's pressed in an outage takes effect when the server is back, unless another has replaced it. Pressing the tab that's still selected does nothing, so it doesn't cancel an earlier press. Nor does pressing the switch again. Pressing the allowance that's still shown does cancel one.
 - If there are parts, and noises of the kind that's shown, but no suspect, the verdict suggests a larger allowance, unless the one that's shown is 2.

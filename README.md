@@ -27,7 +27,7 @@ A dial's *bunch* is its busiest stretch of one turn. The **score** is the bunch'
 Some dial always comes first, so a part is only named, as a *suspect*, once luck can hardly explain its bunch. It's "possible" if random noises would bunch so much in at most 1 run in 10, and "likely" at 1 in 100. "Could also be" lists related parts that fit the same noises.
 
 ## When a run doesn't go so smoothly
-**If a reading was mistyped,** press **Correct** beside it in the **Noise log**, and change its turn or its kind. A helper corrects their own report, and the sculptor corrects everyone's. After a run has ended, a new or corrected noise is marked late, unless a report of it that was made in time still stands.
+**If a reading was mistyped,** press **Correct** beside it in the **Noise log**, and change its turn, its kind or both. A helper corrects their own report, and the sculptor corrects everyone's. After a run has ended, a new or corrected noise is marked late, unless a report of it that was made in time still stands.
 
 **If a reading couldn't be saved,** it's offered under the form, to resend or discard.
 

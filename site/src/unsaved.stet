@@ -1,8 +1,8 @@
 // Sends readings to the server. Nobody would remember one, so each stays on the device until it's
 // saved or discarded.
 //
-// A discarded reading is never sent. That's because a tab only sends one for which it has a current
-// attempt, and a reading can only be discarded while no tab has an attempt for it.
+// A discarded reading isn't sent again, because a tab only sends one for which it has a current
+// attempt, and Discard is only offered while no tab has an attempt for it.
 import browser
 import json { Json }
 import page

@@ -1,4 +1,4 @@
-// Helpers that set a scene up, and read the server's answers, by calls. Ann is always the sculptor.
+// Helpers that set a scene up, and read the server's answers, by calls.
 import calls { Edit, Seen }
 import server/scenarios { TestClient }
 import ../../share/cycles { Allowance, Turn }
